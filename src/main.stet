@@ -1,0 +1,64 @@
+// The command: reads its options and a rent roll, and prints the outlook.
+import cli
+import io
+import system
+import time { YearMonth }
+import ./building { Building, Start }
+import ./rent_roll
+import ./report
+
+type Costs = Decimal(2) where 0 <= it <= 1_000_000_000, "has to be from 0 to 1000000000"
+
+// Simulates an office building's renewals, empty months and refits, and suggests lease lengths that
+// keep too many from ending together.
+data Options {
+  file: cli.FileOrDash,  // the rent roll, as CSV with a row for each suite
+  costs: Costs = 0,  // what the building pays each month whoever is in it, such as staff and loans
+  start: Start?,  // the first month to simulate, if it isn't this one
+}
+
+Options is cli.Cli {
+  file as "FILE", costs as "--costs AMOUNT", start as "--start YYYY-MM"
+}
+
+type Failure = bad_roll(Text) | unreadable(Text) | output_lost(Text)
+
+fn this_month() -> YearMonth {
+  today = time.date(Clock.now())
+  YearMonth { year: today.year, month: today.month }
+}
+
+fn read_building(options: Options) -> Building {
+  bytes = io.reader_or_stdin(options.file.path()).read_all() catch e {
+    fail Failure.unreadable("{e}")
+  }
+
+  text = bytes.utf8() else fail Failure.bad_roll("the rent roll has to be saved as UTF-8")
+  rent_roll.read(text, options.start else this_month(), options.costs.units) catch problem {
+    fail Failure.bad_roll("line {problem.line}: {problem.message}")
+  }
+}
+
+fn run(options: Options) {
+  output = report.heading(read_building(options))
+  io.with_stdout(add => add(output)) catch e {
+    fail Failure.output_lost("the output is incomplete: {e.text()}")
+  }
+}
+
+fn report_error(exit_code: u8, message: Str) -> u8 {
+  io.report(exit_code, "outlook: {system.unquoted_line(message)}")
+}
+
+fn main() -> u8 {
+  options = cli.read<Options>("outlook") catch e { return cli.report(e) }
+  run(options) catch failure {
+    return match failure {
+      :bad_roll(message) => report_error(1, message)
+      :unreadable(message) => report_error(2, message)
+      :output_lost(message) => report_error(3, message)
+    }
+  }
+
+  0
+}

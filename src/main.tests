@@ -1,0 +1,46 @@
+// These tests run the real main on a simulated machine.
+import server/scenarios { CommandResult, run_command, start_command }
+
+// Nothing here is left to chance: Acme is sure to leave, and the suite to be let a month later.
+const certain_roll = """
+  suite,tenant,area,rent,market_rent,expires,renewal_odds,refit,empty_months,empty_cost,free_months
+  100,Acme,300,1000.25,1200,2027-03,0,5000,1,50,2
+  200,Bolt,700,2000,,2040-01,50,0,,,
+  """
+
+fn with_tool(scene: fn()) {
+  scenarios.run(main, autostart: false, files: [("roll.csv", certain_roll)], scene)
+}
+
+fn refusal(exit_code: u8, message: Str) -> CommandResult {
+  CommandResult { exit_code, stderr: "outlook: {message}\n" }
+}
+
+test "a roll is read from a file or from standard input" with scenarios {
+  with_tool(() => {
+    from_file = run_command("roll.csv --start 2027-01")
+    expect from_file.stdout.starts_with(
+      "2 suites with a floor area of 1,000, of which 0% is vacant."
+    )
+    expect run_command("- --start 2027-01", input: certain_roll) == from_file
+  })
+}
+
+test "a bad roll exits with 1, and a bad command with 2" with scenarios {
+  with_tool(() => {
+    expect run_command("roll.csv --start 2027-04")
+      == refusal(1, "line 2: expires is before the outlook starts, in 2027-04")
+    expect run_command("x") == refusal(2, "\"x\": no such file or folder")
+    expect run_command("roll.csv --costs=-1").exit_code == 2
+    expect run_command("roll.csv --start 9999-01").exit_code == 2
+    expect run_command("--help").stdout.contains("usage")
+  })
+}
+
+test "a reader that goes away ends the tool with 141" with scenarios {
+  with_tool(() => {
+    process = start_command("roll.csv --start 2027-01")
+    process.close_output()
+    expect process.wait_for_exit(1m) == 141
+  })
+}

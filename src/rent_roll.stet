@@ -1,0 +1,237 @@
+// Reads a rent roll: a CSV file with a row for each suite. README.md describes its columns.
+import csv
+import time { YearMonth }
+import ./building { Area, Building, Cents, Lease, Month, Percent, Start, Suite, Term, TermRange }
+
+const default_term = 60
+const default_empty_months = 9
+
+pub data Problem { line: Int, message: Text }
+
+type Column =
+  | suite
+  | tenant
+  | area
+  | rent
+  | free_until
+  | expires
+  | breaks
+  | break_odds
+  | min_term
+  | max_term
+  | planned_term
+  | market_rent
+  | renewal_odds
+  | refit
+  | renewal_refit
+  | empty_months
+  | empty_cost
+  | free_months
+  | term
+  | notes
+
+// These describe a sitting tenant's lease, so a vacant suite leaves them blank.
+const lease_columns: List<Column> = [
+  :rent,
+  :free_until,
+  :expires,
+  :breaks,
+  :break_odds,
+  :min_term,
+  :max_term,
+  :planned_term,
+]
+
+type Amount = Decimal(2)
+
+// One suite's cells, without the blank ones.
+type Row { line: Int, start: Start, cells: Map<Column, Text> }
+
+pub fn read(text: Str, start: Start, costs: Cents) -> Building {
+  var suites = List<Suite>(), names = Set<Text>(), area = 0
+  for row in read_rows(text, start) {
+    suite = row.suite()
+    if names.has(suite.name) { fail row.problem(:suite, "repeats an earlier suite's name") }
+    if suites.size == building.max_suites {
+      fail row.problem(:suite, "is over the limit of {building.max_suites.with_commas()} suites")
+    }
+
+    area += suite.area
+    if area > building.max_area {
+      fail row.problem(:area, "takes the building over {building.max_area.with_commas()}")
+    }
+
+    names.add(suite.name)
+    suites.push(suite)
+  }
+
+  if suites.is_empty() { fail Problem { line: 1, message: "there are no suites" } }
+  Building { start, suites, costs }
+}
+
+fn read_rows(text: Str, start: Start) -> List<Row> {
+  {
+    var reader = csv.named_reader(text, ','), rows = List<Row>()
+    reader.rename_columns(name => name.trim().lower_ascii())
+    columns = reader.names.map(name => column_named(name))
+    while reader.next() {
+      var cells = Map<Column, Text>()
+      for i, cell in reader.row {
+        if not cell.is_blank() { cells[columns[i]] = cell.trim() }
+      }
+
+      if not cells.is_empty() { rows.push(Row { line: reader.line, start, cells }) }
+    }
+
+    rows
+  } catch csv.ParseError(error) {
+    fail Problem { line: error.line, message: "{error.kind.message()}" }
+  }
+}
+
+// An unknown column is refused, or a misspelled one would silently get its default.
+fn column_named(name: Str) -> Column {
+  Column.from_name(name) else {
+    known = Column.all.map(column => column.name).join(", ")
+    fail Problem { line: 1, message: "\"{name}\" isn't a column. The columns are {known}" }
+  }
+}
+
+fn Row.suite(self) -> Suite {
+  name = @cells.get(:suite) else fail @missing(:suite)
+  area = @number(:area, 1, building.max_area) else fail @missing(:area)
+  term = @term(:term) else default_term
+  lease = @lease(term)
+  free_months = @number(:free_months, 0, building.max_term) else 0
+  if free_months >= term {
+    fail @problem(:free_months, "has to be less than the term, {term}")
+  }
+
+  Suite {
+    name,
+    area,
+    market_rent: @money(:market_rent) else lease?.rent else fail @missing(:market_rent),
+    lease,
+    renewal_odds: @percent(:renewal_odds) else fail @missing(:renewal_odds),
+    refit: @money(:refit) else fail @missing(:refit),
+    renewal_refit: @money(:renewal_refit) else 0,
+    empty_months: @term(:empty_months) else default_empty_months,
+    empty_cost: @money(:empty_cost) else 0,
+    free_months,
+    term,
+  }
+}
+
+fn Row.lease(self, usual_term: Term) -> Lease? {
+  tenant = @cells.get(:tenant) else {
+    if lease_columns.first_where(column => @cells.has(column)) is some(column) {
+      fail @problem(column, "has to be blank, since the suite has no tenant")
+    }
+
+    return none
+  }
+
+  last_month = @last_month()
+  last_free_month = @month(:free_until) else -1
+  if last_free_month > last_month { fail @problem(:free_until, "is after the lease expires") }
+
+  breaks = @breaks(last_month)
+  break_odds = @percent(:break_odds)
+  if break_odds is none and not breaks.is_empty() { fail @missing(:break_odds) }
+
+  (accepted_terms, planned_term) = @renewal_terms(usual_term)
+  Lease {
+    tenant,
+    rent: @money(:rent) else fail @missing(:rent),
+    first_paid_month: max(last_free_month + 1, 0),
+    last_month,
+    breaks,
+    break_odds: break_odds else 0,
+    accepted_terms,
+    planned_term,
+  }
+}
+
+fn Row.last_month(self) -> Month {
+  month = @month(:expires) else fail @missing(:expires)
+  if month < 0 {
+    fail @problem(:expires, "is before the outlook starts, in {@start}")
+  }
+
+  Month.of(month) else fail @problem(:expires, "is over {building.latest_month / 12} years away")
+}
+
+// Returns the breaks that are still to come, in order.
+fn Row.breaks(self, last_month: Month) -> List<Month> {
+  var months = List<Month>()
+  cell = @cells.get(:breaks) else return months
+  for word in cell.words() {
+    month = @parse_month(:breaks, word)
+    if month >= last_month {
+      fail @problem(:breaks, "have to be before the lease expires")
+    }
+
+    if month >= 0 { months.push(month) }
+  }
+
+  months.sort()
+  months.dedup()
+  months
+}
+
+// Returns the terms that the tenant would accept, and the one that's planned.
+fn Row.renewal_terms(self, usual_term: Term) -> (TermRange, Term) {
+  planned = @term(:planned_term)
+  if not @cells.has(:min_term) and not @cells.has(:max_term) {
+    only = planned else usual_term
+    return (TermRange { shortest: only, longest: only }, only)
+  }
+
+  shortest = @term(:min_term) else fail @missing(:min_term)
+  longest = @term(:max_term) else fail @missing(:max_term)
+  if longest < shortest { fail @problem(:max_term, "is less than min_term") }
+
+  accepted = TermRange { shortest, longest }
+  term = planned else usual_term.clamp(shortest, longest)
+  if not accepted.has(term) {
+    fail @problem(:planned_term, "has to be from min_term to max_term")
+  }
+
+  (accepted, term)
+}
+
+// This and the readers below it return none for a blank cell, and fail for a bad one.
+fn Row.number(self, column: Column, low: Int, high: Int) -> Int? {
+  cell = try @cells.get(column)
+  if cell.to_int() is some(number) and low <= number <= high { return number }
+  fail @problem(column, "has to be a whole number from {low} to {high}")
+}
+
+fn Row.term(self, column: Column) -> Term? { Term(try @number(column, 1, building.max_term)) }
+
+// Fractions are refused, so that 0.7 can't be meant as 70% and read as under 1%.
+fn Row.percent(self, column: Column) -> Percent? {
+  cell = try @cells.get(column)
+  if cell.trim_suffix("%").to_int() is some(number) and 0 <= number <= 100 { return number }
+  fail @problem(column, "has to be a whole percentage from 0 to 100")
+}
+
+fn Row.money(self, column: Column) -> Cents? {
+  cell = try @cells.get(column)
+  if Amount.read(cell) is some(amount) and Cents.of(amount.units) is some(cents) { return cents }
+  fail @problem(column, "has to be an amount such as 1250.50, from 0 to {building.max_cents / 100}")
+}
+
+// A month before the start is negative.
+fn Row.month(self, column: Column) -> Int? { @parse_month(column, try @cells.get(column)) }
+
+fn Row.parse_month(self, column: Column, text: Str) -> Int {
+  date = YearMonth.parse(text) else fail @problem(column, "has to be written like 2029-06")
+  @start.months_until(date)
+}
+
+fn Row.missing(self, column: Column) -> Problem { @problem(column, "is needed") }
+
+fn Row.problem(self, column: Column, complaint: Str) -> Problem {
+  Problem { line: @line, message: "{column.name} {complaint}" }
+}

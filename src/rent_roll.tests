@@ -1,0 +1,153 @@
+const start = YearMonth { year: 2027, month: 1 }
+
+const usual_cells: List<(Text, Text)> = [
+  ("suite", "100"),
+  ("tenant", "Acme"),
+  ("area", "500"),
+  ("rent", "1250.5"),
+  ("expires", "2029-06"),
+  ("renewal_odds", "70"),
+  ("refit", "9000"),
+]
+
+// Reads a roll with one suite, after changes such as "area=7,tenant=".
+fn suite_with(changes: Str) -> Suite {
+  var cells = Map.of_pairs(usual_cells)
+  for change in changes.split(',') {
+    if change.cut('=') is (name, some(value)) { cells[name] = value }
+  }
+
+  read("{cells.keys().join(",")}\n{cells.values().join(",")}\n", start, 0).suites[0]
+}
+
+fn lease_with(changes: Str) -> Lease { suite_with(changes).lease else panic("it has a tenant") }
+
+fn complaint(changes: Str) -> Text {
+  _ = suite_with(changes) catch problem { return problem.message }
+  "accepted"
+}
+
+test "blank columns get their defaults" {
+  expect suite_with("") == Suite {
+    name: "100",
+    area: 500,
+    lease: Lease {
+      tenant: "Acme",
+      rent: 125_050,
+      first_paid_month: 0,
+      last_month: 29,
+      breaks: [],
+      break_odds: 0,
+      accepted_terms: TermRange { shortest: 60, longest: 60 },
+      planned_term: 60,
+    },
+    market_rent: 125_050,
+    renewal_odds: 70,
+    refit: 900_000,
+    renewal_refit: 0,
+    empty_months: 9,
+    empty_cost: 0,
+    free_months: 0,
+    term: 60,
+  }
+}
+
+test "a vacant suite has no lease" {
+  expect suite_with(
+    "tenant=,rent=,expires=,market_rent=1,renewal_refit=2,empty_months=3,empty_cost=4,free_months=5,term=6"
+  )
+    == Suite {
+      name: "100",
+      area: 500,
+      lease: none,
+      market_rent: 100,
+      renewal_odds: 70,
+      refit: 900_000,
+      renewal_refit: 200,
+      empty_months: 3,
+      empty_cost: 400,
+      free_months: 5,
+      term: 6,
+    }
+}
+
+test "breaks are put in order, and past dates are dropped" {
+  lease = lease_with("breaks=2028-01 2026-12 2027-01 2028-01,break_odds=25%,free_until=2027-03")
+  expect lease.breaks == [0, 12] and lease.break_odds == 25 and lease.first_paid_month == 3
+  expect lease_with("free_until=2020-01").first_paid_month == 0
+  expect lease_with("expires=2027-01").last_month == 0
+}
+
+test "the planned term defaults to the accepted one that's nearest the usual term" {
+  expect lease_with("min_term=36,max_term=84").planned_term == 60
+  expect lease_with("min_term=72,max_term=84").planned_term == 72
+  expect lease_with("min_term=12,max_term=24").planned_term == 24
+  expect lease_with("min_term=12,max_term=24,planned_term=13").planned_term == 13
+  expect lease_with("planned_term=13").accepted_terms == TermRange { shortest: 13, longest: 13 }
+}
+
+test "a bad cell is named" {
+  for column in ["suite", "area", "rent", "expires", "renewal_odds", "refit"] {
+    expect complaint("{column}=") == "{column} is needed"
+  }
+
+  expect complaint("area=0") == "area has to be a whole number from 1 to 2000000000"
+  expect complaint("term=1201") == "term has to be a whole number from 1 to 1200"
+  expect complaint("renewal_odds={each("0.7", "101", "-1")}")
+    == "renewal_odds has to be a whole percentage from 0 to 100"
+  expect complaint("rent={each("-1", "1.005", "$5", "1000000000.01")}")
+    == "rent has to be an amount such as 1250.50, from 0 to 1000000000"
+  expect complaint("expires=2029-13") == "expires has to be written like 2029-06"
+}
+
+test "cells that contradict each other are refused" {
+  expect complaint("tenant=") == "rent has to be blank, since the suite has no tenant"
+  expect complaint("tenant=,rent=,expires=") == "market_rent is needed"
+  expect complaint("expires=2026-12") == "expires is before the outlook starts, in 2027-01"
+  expect complaint("expires=9999-12") == "expires is over 1000 years away"
+  expect complaint("free_until=2029-07") == "free_until is after the lease expires"
+  expect complaint("breaks=2029-06") == "breaks have to be before the lease expires"
+  expect complaint("breaks=2029-05") == "break_odds is needed"
+  expect complaint("min_term=12") == "max_term is needed"
+  expect complaint("min_term=12,max_term=11") == "max_term is less than min_term"
+  expect complaint("min_term=12,max_term=24,planned_term=25")
+    == "planned_term has to be from min_term to max_term"
+  expect complaint("free_months=60") == "free_months has to be less than the term, 60"
+  expect complaint("brakes=2028-01").starts_with("\"brakes\" isn't a column")
+}
+
+const header = "suite,area,market_rent,renewal_odds,refit\n"
+
+test "a problem with the whole file has its line" {
+  expect read(header, start, 0) fails Problem { line: 1, message: "there are no suites" }
+  expect read("", start, 0) fails Problem { line: 1, message: "there are no suites" }
+  expect read("{header}a,1,1,1,1\n\na,1,1,1,1", start, 0) fails Problem {
+    line: 4,
+    message: "suite repeats an earlier suite's name",
+  }
+
+  expect read("{header}a,2000000000,1,1,1\nb,1,1,1,1", start, 0) fails Problem {
+    line: 3,
+    message: "area takes the building over 2,000,000,000",
+  }
+
+  expect read("{header}a,1,1", start, 0) fails Problem { line: 2, .. }
+}
+
+test "a spreadsheet's export is read" {
+  text =
+    "\u{feff}Suite, Area,market_rent,renewal_odds,refit,notes\r\n a ,7,1,1,1,\"x, y\"\r\n,,,,,\r\n"
+  expect read(text, start, 0).suites.map(suite => (suite.name, suite.area)) == [("a", 7)]
+}
+
+const sample: [u8] = embed "../examples/harbor-house.csv"
+
+test "a damaged roll is read or refused, and never panics" (position: u16, new_byte: u8?) {
+  var input = copy sample
+  index = Int(position) % input.size
+  if new_byte is some(byte) { input[index] = byte } else { input.truncate(index) }
+  _ = read(input.utf8_lossy(), start, 0) catch problem {
+    expect problem.line >= 1
+    return
+  }
+}

@@ -1,0 +1,36 @@
+#!/bin/sh
+# Tests the output and exit codes of the built program, $PROGRAM. It runs in an empty folder.
+set -eu
+
+# Runs a command, saves what it prints in the files out and err, and checks its exit code.
+expect_exit() {
+  expected_code=$1
+  shift
+  code=0
+  "$@" > out 2> err || code=$?
+  if [ "$code" != "$expected_code" ]; then
+    echo "$*: expected exit code $expected_code, but got $code: $(cat err)"
+    exit 1
+  fi
+}
+
+expect_text() {
+  grep -qF -- "$2" "$1" || { echo "expected '$2' in $1, but got: $(cat "$1")"; exit 1; }
+}
+
+cat > roll.csv << END
+suite,tenant,area,rent,expires,renewal_odds,refit,min_term,max_term
+1,Acme,500,1000,2029-06,50,20000,36,84
+2,Bolt,500,1000,2029-06,50,20000,36,84
+END
+expect_exit 0 "$PROGRAM" roll.csv --start 2027-01
+expect_text out '2 suites'
+
+expect_exit 1 "$PROGRAM" roll.csv --start 2030-01
+expect_text err 'line 2: expires'
+
+expect_exit 2 "$PROGRAM" missing
+expect_text err 'no such file or folder'
+
+expect_exit 0 "$PROGRAM" --help
+expect_text out usage
