@@ -15,6 +15,9 @@ pub type Area = Int where 1 <= it <= max_area
 pub type Cents = Int where 0 <= it <= max_cents
 pub type Percent = Int where 0 <= it <= 100
 
+// Money as people read and write it. Its units are cents.
+pub type Amount = Decimal(2)
+
 // A length of time, in months.
 pub type Term = Int where 1 <= it <= max_term
 

@@ -3,11 +3,15 @@ import cli
 import io
 import system
 import time { YearMonth }
-import ./building { Building, Start }
+import ./building { Amount, Building, Start }
+import ./ledger
+import ./market { Market }
+import ./plain
 import ./rent_roll
 import ./report
+import ./scenario { Scenario, Years }
 
-type Costs = Decimal(2) where 0 <= it <= 1_000_000_000, "has to be from 0 to 1000000000"
+type Costs = Amount where 0 <= it <= 1_000_000_000, "has to be from 0 to 1000000000"
 
 // Simulates an office building's renewals, empty months and refits, and suggests lease lengths that
 // keep too many from ending together.
@@ -15,10 +19,18 @@ data Options {
   file: cli.FileOrDash,  // the rent roll, as CSV with a row for each suite
   costs: Costs = 0,  // what the building pays each month whoever is in it, such as staff and loans
   start: Start?,  // the first month to simulate, if it isn't this one
+  years: Years = 15,  // how far to look ahead
+  market: Market = :normal,  // how much the rental market swings
+  seed: u32 = 1,  // chooses the random numbers
+  ledger: u32?,  // print this future's months as CSV, instead of the report
 }
 
 Options is cli.Cli {
-  file as "FILE", costs as "--costs AMOUNT", start as "--start YYYY-MM"
+  file as "FILE",
+  costs as "--costs AMOUNT",
+  start as "--start YYYY-MM",
+  market as "--market",
+  ledger as "--ledger FUTURE"
 }
 
 type Failure = bad_roll(Text) | unreadable(Text) | output_lost(Text)
@@ -40,7 +52,19 @@ fn read_building(options: Options) -> Building {
 }
 
 fn run(options: Options) {
-  output = report.heading(read_building(options))
+  scenario = Scenario {
+    building: read_building(options),
+    market: options.market,
+    years: options.years,
+    seed: options.seed,
+  }
+
+  output = if options.ledger is some(future) {
+    ledger.as_csv(scenario.building, plain.run(scenario, future))
+  } else {
+    report.heading(scenario.building)
+  }
+
   io.with_stdout(add => add(output)) catch e {
     fail Failure.output_lost("the output is incomplete: {e.text()}")
   }

@@ -26,6 +26,24 @@ test "a roll is read from a file or from standard input" with scenarios {
   })
 }
 
+test "a ledger has each month of one future" with scenarios {
+  expected = """
+    month,market,occupied,rent_free,vacant,rent,refits,costs,cash,running_cash,events
+    2027-02,0,1000,0,0,3000.25,0.00,100.10,2900.15,2900.15,
+    2027-03,0,1000,0,0,3000.25,0.00,100.10,2900.15,5800.30,suite 100 leaves at expiry
+    2027-04,0,700,0,300,2000.00,5000.00,150.10,-3150.10,2650.20,suite 100 is let
+    2027-05,0,1000,300,0,2000.00,0.00,100.10,1899.90,4550.10,
+    2027-06,0,1000,300,0,2000.00,0.00,100.10,1899.90,6450.00,
+    2027-07,0,1000,0,0,3200.00,0.00,100.10,3099.90,9549.90,
+    """
+  with_tool(() => {
+    result =
+      run_command("roll.csv --start 2027-02 --years 1 --market flat --costs 100.10 --ledger 3")
+    expect result.stdout.lines().size == 13
+    expect result.stdout.lines()[..7].join("\n") == expected
+  })
+}
+
 test "a bad roll exits with 1, and a bad command with 2" with scenarios {
   with_tool(() => {
     expect run_command("roll.csv --start 2027-04")

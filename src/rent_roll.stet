@@ -1,7 +1,7 @@
 // Reads a rent roll: a CSV file with a row for each suite. README.md describes its columns.
 import csv
 import time { YearMonth }
-import ./building { Area, Building, Cents, Lease, Month, Percent, Start, Suite, Term, TermRange }
+import ./building { Amount, Building, Cents, Lease, Month, Percent, Start, Suite, Term, TermRange }
 
 const default_term = 60
 const default_empty_months = 9
@@ -41,8 +41,6 @@ const lease_columns: List<Column> = [
   :max_term,
   :planned_term,
 ]
-
-type Amount = Decimal(2)
 
 // One suite's cells, without the blank ones.
 type Row { line: Int, start: Start, cells: Map<Column, Text> }
