@@ -1,0 +1,23 @@
+import ./samples { any_scenario, harbor_house }
+
+test "every lane matches the plain run, to the cent" (seed: u32, first: u16) {
+  scenario = any_scenario(seed)
+  tallies = run(scenario, first)
+  expect tallies == plain_run(scenario, first)
+  for tally in tallies {
+    for k in 0..lanes {
+      expect tally.occupied[k] + tally.vacant[k] == scenario.building.area()
+    }
+  }
+}
+
+test "a real building matches the plain run in each market" {
+  scenario = Scenario {
+    building: harbor_house(),
+    market: each(market.Market.all),
+    years: 12,
+    seed: 5,
+  }
+
+  expect run(scenario, 32) == plain_run(scenario, 32)
+}
