@@ -1,0 +1,23 @@
+// How an amount varies from one future to another.
+import sorted/numbers
+
+pub type Share = Int where 1 <= it <= 100
+
+// The amounts are in ascending order.
+pub type Spread { amounts: List<Int> } where amounts.size > 0
+
+pub fn Spread.of(take amounts: List<Int>) -> Spread {
+  require amounts.size > 0
+
+  numbers.sort_ints(edit amounts)
+  Spread { amounts }
+}
+
+// Returns the least amount that at least `percent` of the futures don't exceed.
+pub fn Spread.percentile(self, percent: Share) -> Int {
+  @amounts[(@amounts.size * percent).ceil_div(100) - 1]
+}
+
+pub fn Spread.count_below(self, limit: Int) -> Int {
+  @amounts.partition_point(amount => amount < limit)
+}
