@@ -6,6 +6,7 @@ import time { YearMonth }
 import ./building { Amount, Building, Start }
 import ./ledger
 import ./market { Market }
+import ./outlook { Futures }
 import ./plain
 import ./rent_roll
 import ./report
@@ -20,6 +21,7 @@ data Options {
   costs: Costs = 0,  // what the building pays each month whoever is in it, such as staff and loans
   start: Start?,  // the first month to simulate, if it isn't this one
   years: Years = 15,  // how far to look ahead
+  futures: Futures = 10_000,  // how many to simulate
   market: Market = :normal,  // how much the rental market swings
   seed: u32 = 1,  // chooses the random numbers
   ledger: u32?,  // print this future's months as CSV, instead of the report
@@ -62,7 +64,7 @@ fn run(options: Options) {
   output = if options.ledger is some(future) {
     ledger.as_csv(scenario.building, plain.run(scenario, future))
   } else {
-    report.heading(scenario.building)
+    report.text(scenario, outlook.simulate(scenario, options.futures))
   }
 
   io.with_stdout(add => add(output)) catch e {

@@ -18,11 +18,11 @@ fn refusal(exit_code: u8, message: Str) -> CommandResult {
 
 test "a roll is read from a file or from standard input" with scenarios {
   with_tool(() => {
-    from_file = run_command("roll.csv --start 2027-01")
+    from_file = run_command("roll.csv --start 2027-01 --futures 3")
     expect from_file.stdout.starts_with(
       "2 suites with a floor area of 1,000, of which 0% is vacant."
     )
-    expect run_command("- --start 2027-01", input: certain_roll) == from_file
+    expect run_command("- --start 2027-01 --futures 3", input: certain_roll) == from_file
   })
 }
 
@@ -57,7 +57,7 @@ test "a bad roll exits with 1, and a bad command with 2" with scenarios {
 
 test "a reader that goes away ends the tool with 141" with scenarios {
   with_tool(() => {
-    process = start_command("roll.csv --start 2027-01")
+    process = start_command("roll.csv --start 2027-01 --futures 3")
     process.close_output()
     expect process.wait_for_exit(1m) == 141
   })
