@@ -1,0 +1,68 @@
+// When rent is at risk. The rent that's at risk on a date is the monthly rent, times the chance in
+// a normal market that it's lost on that date.
+//
+// This looks one lease ahead in each suite: at the sitting tenant's lease, and then at its renewal
+// or the next tenant's lease. Later ones are too uncertain to plan around.
+import ./building { Building, Suite }
+
+// Dates that are less than this many months apart count as together.
+pub const window = 12
+
+// Chances are counted in millionths.
+const certain = 1_000_000
+
+// Rent that may be lost at the end of a month.
+pub data Exposure { month: Int, rent: Int }
+
+pub data Risks {
+  fixed: List<Exposure>,  // those that the renewal's term doesn't move
+  renewal: Int,           // the rent that's at risk when the renewal ends
+}
+
+pub fn of(suite: Suite) -> Risks {
+  lease = suite.lease else return Risks { fixed: [next_tenant(suite, -1, certain)], renewal: 0 }
+
+  var fixed = List<Exposure>(), staying = certain
+  for month in lease.breaks + [lease.last_month] {
+    odds = if month < lease.last_month { lease.break_odds } else { 100 - suite.renewal_odds }
+    leaving = staying * odds / 100
+    fixed.push(Exposure { month, rent: lease.rent * leaving / certain })
+    fixed.push(next_tenant(suite, month, leaving))
+    staying -= leaving
+  }
+
+  Risks { fixed, renewal: later_risk(suite, staying) }
+}
+
+// The end of the lease that follows, if the suite is given up at the end of `month`.
+fn next_tenant(suite: Suite, month: Int, chance: Int) -> Exposure {
+  Exposure { month: month + suite.empty_months + suite.term, rent: later_risk(suite, chance) }
+}
+
+// The rent that's at risk at the end of a lease that has this chance of being signed.
+fn later_risk(suite: Suite, chance: Int) -> Int {
+  suite.market_rent * (chance * (100 - suite.renewal_odds) / 100) / certain
+}
+
+// Returns the rent that's at risk in each month on the planned terms, up to the last that has any.
+pub fn by_month(building: Building) -> List<Int> {
+  var months = List<Int>()
+  for suite in building.suites {
+    risks = of(suite)
+    for exposure in risks.fixed { add(edit months, exposure) }
+    if suite.lease is some(lease) {
+      add(edit months, Exposure {
+        month: lease.last_month + lease.planned_term,
+        rent: risks.renewal,
+      })
+    }
+  }
+
+  months
+}
+
+fn add(edit months: List<Int>, exposure: Exposure) {
+  if exposure.rent == 0 { return }
+  months.grow_to(exposure.month + 1, 0)
+  months[exposure.month] += exposure.rent
+}

@@ -1,0 +1,30 @@
+import ./samples { scenario_of }
+
+// Returns each month that has rent at risk, and how much.
+fn risks_in(roll: Str) -> List<(Int, Int)> {
+  var risks = List<(Int, Int)>()
+  for month, rent in by_month(scenario_of(roll, 1).building) {
+    if rent > 0 { risks.push((month, rent)) }
+  }
+
+  risks
+}
+
+test "rent is at risk at a break, at expiry, and when the next lease ends" {
+  roll = """
+    suite,tenant,area,rent,market_rent,expires,breaks,break_odds,renewal_odds,refit,empty_months,term,planned_term
+    1,Acme,1,100,200,2028-01,2027-03,20,75,0,5,40,30
+    """
+
+  // The tenant leaves at the break 20% of the time, leaves at expiry 20% and renews 60%.
+  expect risks_in(roll) == [(2, 2000), (12, 2000), (42, 3000), (47, 1000), (57, 1000)]
+}
+
+test "a vacant suite's first lease is at risk, and a tenant who is sure to renew is not" {
+  roll = """
+    suite,tenant,area,rent,market_rent,expires,renewal_odds,refit,empty_months,term
+    1,,1,,200,,75,0,5,40
+    2,Acme,1,100,200,2028-01,100,0,5,40
+    """
+  expect risks_in(roll) == [(44, 5000)]
+}
