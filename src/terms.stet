@@ -1,0 +1,178 @@
+// Searches for renewal terms that keep leases from ending together.
+//
+// Two exposures in different suites overlap by the product of their rents, times the number of
+// twelve-month windows that hold both. The search lowers the total overlap, and never lets a window
+// have more at risk than the worst one does on the planned terms.
+import random
+import ./building { Building, Lease, Suite, Term, TermRange }
+import ./risk { Exposure, Risks, window }
+
+// To escape a local best, the search restarts this many times for each term that it can choose. In
+// a large building it stops sooner, when the restarts times the choices reach the budget.
+const restarts_per_choice = 5
+const restart_budget = 2_000_000
+
+// One suite's choice. A vacant suite has only one term to choose from, and nothing at risk on it.
+data Renewal {
+  after: Int,  // the last month of the current lease
+  accepted: TermRange,
+  planned: Term,
+  rent: Int,               // what's at risk when it ends
+  own_overlap: List<Int>,  // for each accepted term, the part of its overlap that's with this suite
+}
+
+// A term for each suite, and the risk that follows.
+data Plan {
+  terms: List<Term>,
+  windows: List<Int>,       // the rent that's at risk in the twelve months that end in each month
+  overlaps: List<Int>,      // how much one cent at risk in each month would overlap with the rest
+  extra_overlap: i128 = 0,  // compared with the planned terms, so it's negative in a better plan
+}
+
+// Returns a term for each suite. That of a vacant one is its usual term.
+pub fn suggest(building: Building) -> List<Term> {
+  risks = building.suites.map(suite => risk.of(suite))
+  renewals = List.filled_by(risks.size, i => Renewal.new(building.suites[i], risks[i]))
+  var best = Plan.new(renewals, risks)
+  ceiling = best.windows.max() else panic("there's at least one suite")
+  best.improve(renewals, ceiling, 0)
+
+  // A fixed seed makes the terms depend on the building alone.
+  var rng = random.new(1)
+  choices = renewals.sum(renewal => renewal.own_overlap.size)
+  for _ in 0..min(restart_budget / choices, restarts_per_choice * choices) {
+    var trial = copy best
+    moved = trial.shake(renewals, ceiling, edit rng)
+    trial.improve(renewals, ceiling, moved + 1)
+    if trial.score(renewals) < best.score(renewals) { best = trial }
+  }
+
+  best.terms
+}
+
+// Returns the building as it would be if these terms were the planned ones.
+pub fn applied(take building: Building, terms: [Term]) -> Building {
+  require terms.size == building.suites.size
+
+  suites = List.filled_by(terms.size, i => {
+    suite = building.suites[i]
+    Suite { ..suite, lease: suite.lease.map(lease => Lease { ..lease, planned_term: terms[i] }) }
+  })
+
+  Building { ..building, suites }
+}
+
+fn Renewal.new(suite: Suite, risks: Risks) -> Renewal {
+  after = suite.lease?.last_month else 0
+  planned = suite.lease?.planned_term else suite.term
+  accepted = suite.lease?.accepted_terms else TermRange { shortest: planned, longest: planned }
+
+  var own_overlap = List.filled(accepted.longest - accepted.shortest + 1, 0)
+  for exposure in risks.fixed {
+    add_overlap(edit own_overlap, exposure.month - (after + accepted.shortest), exposure.rent)
+  }
+
+  Renewal { after, accepted, planned, rent: risks.renewal, own_overlap }
+}
+
+fn Plan.new(renewals: [Renewal], risks: [Risks]) -> Plan {
+  var last_month = 0
+  for renewal in renewals {
+    last_month = max(last_month, renewal.after + renewal.accepted.longest)
+  }
+
+  fixed = risks.flat_map(suite => copy suite.fixed)
+  for exposure in fixed { last_month = max(last_month, exposure.month) }
+
+  var plan = Plan {
+    terms: renewals.map(renewal => renewal.planned),
+    windows: List.filled(last_month + window, 0),
+    overlaps: List.filled(last_month + 1, 0),
+  }
+
+  for exposure in fixed { plan.expose(exposure.month, exposure.rent) }
+  for renewal in renewals { plan.expose(renewal.after + renewal.planned, renewal.rent) }
+  plan
+}
+
+// Lower is better. Among plans that overlap equally, the best is nearest to what was planned.
+fn Plan.score(self, renewals: [Renewal]) -> (i128, Int) {
+  var distance = 0
+  for i, renewal in renewals { distance += (@terms[i] - renewal.planned).abs() }
+  (@extra_overlap, distance)
+}
+
+// Gives each suite in turn its best term, starting with `first`, until none can do better. That
+// ends, because each change lowers the score.
+fn Plan.improve(edit self, renewals: [Renewal], ceiling: Int, first: Size) {
+  var turn = first, settled = 0
+  while settled < renewals.size {
+    i = turn % renewals.size
+    before = @terms[i]
+    @lift(renewals[i], before)
+    @terms[i] = @best_term(renewals[i], before, ceiling)
+    @place(renewals[i], @terms[i])
+    settled = if @terms[i] == before { settled + 1 } else { 1 }
+    turn += 1
+  }
+}
+
+// Gives up to three suites a random term, and returns the index of the last.
+fn Plan.shake(edit self, renewals: [Renewal], ceiling: Int, edit rng: random.Rng) -> Size {
+  var i: Size = 0
+  for _ in 0..rng.between(1, 3) {
+    i = rng.below(renewals.size)
+    renewal = renewals[i]
+    term = rng.between(renewal.accepted.shortest, renewal.accepted.longest)
+    @lift(renewal, @terms[i])
+    if @has_room(renewal, term, ceiling) { @terms[i] = term }
+    @place(renewal, @terms[i])
+  }
+
+  i
+}
+
+// The renewal has to have been lifted out of the plan.
+fn Plan.best_term(self, renewal: Renewal, current: Term, ceiling: Int) -> Term {
+  if renewal.rent == 0 { return renewal.planned }
+
+  var best = current, lowest = (@overlap(renewal, current), (current - renewal.planned).abs())
+  for term in renewal.accepted.shortest..=renewal.accepted.longest {
+    cost = (@overlap(renewal, term), (term - renewal.planned).abs())
+    if cost < lowest and @has_room(renewal, term, ceiling) { (best, lowest) = (term, cost) }
+  }
+
+  best
+}
+
+// Returns how much each cent of the renewal would overlap with the other suites.
+fn Plan.overlap(self, renewal: Renewal, term: Term) -> Int {
+  @overlaps[renewal.after + term] - renewal.own_overlap[term - renewal.accepted.shortest]
+}
+
+fn Plan.has_room(self, renewal: Renewal, term: Term, ceiling: Int) -> Bool {
+  month = renewal.after + term
+  @windows[month..month + window].all(rent => rent + renewal.rent <= ceiling)
+}
+
+fn Plan.lift(edit self, renewal: Renewal, term: Term) {
+  @expose(renewal.after + term, -renewal.rent)
+  @extra_overlap -= i128(renewal.rent) * @overlap(renewal, term)
+}
+
+fn Plan.place(edit self, renewal: Renewal, term: Term) {
+  @extra_overlap += i128(renewal.rent) * @overlap(renewal, term)
+  @expose(renewal.after + term, renewal.rent)
+}
+
+fn Plan.expose(edit self, month: Int, rent: Int) {
+  for edit total in @windows[month..month + window] { total += rent }
+  add_overlap(edit @overlaps, month, rent)
+}
+
+// Two months that are d apart share 12 - d windows. `at` may be outside the list.
+fn add_overlap(edit overlaps: [Int], at: Int, rent: Int) {
+  for i in max(at - window + 1, 0)..min(at + window, overlaps.size) {
+    overlaps[i] += rent * (window - (i - at).abs())
+  }
+}

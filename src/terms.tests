@@ -1,0 +1,94 @@
+import ./samples { any_scenario, scenario_of }
+
+// These slow versions look at each pair of exposures and each window, and keep no tables.
+fn exposures(suite: Suite) -> List<Exposure> {
+  risks = risk.of(suite)
+  lease = suite.lease else return risks.fixed
+  risks.fixed + [Exposure { month: lease.last_month + lease.planned_term, rent: risks.renewal }]
+}
+
+fn total_overlap(building: Building) -> i128 {
+  suites = building.suites.map(suite => exposures(suite))
+  var total: i128 = 0
+  for i, suite in suites {
+    for a in suite {
+      for other in suites[..i] {
+        for b in other {
+          total += i128(a.rent) * b.rent * max(12 - (a.month - b.month).abs(), 0)
+        }
+      }
+    }
+  }
+
+  total
+}
+
+fn worst_twelve_months(building: Building) -> Int {
+  all = building.suites.flat_map(suite => exposures(suite))
+  totals =
+    all.map(first => all.sum(it => if 0 <= it.month - first.month < 12 { it.rent } else { 0 }))
+  totals.max() else 0
+}
+
+const header =
+  "suite,tenant,area,rent,expires,renewal_odds,refit,min_term,max_term,planned_term,term\n"
+
+// The usual term is long enough to put the next tenants' leases out of the way.
+fn building_of(tenants: [Str]) -> Building {
+  var roll = copy header
+  for i, tenant in tenants { roll.add("{i},Tenant,1,{tenant},240\n") }
+  scenario_of(roll, 1).building
+}
+
+test "three leases that end together are renewed to end a year apart" {
+  tenant = "1000,2029-06,50,0,36,84,60"
+  expect suggest(building_of([tenant, tenant, tenant])).sorted() == [48, 60, 72]
+}
+
+test "a tenant with a narrow range stays in it, and the other makes room" {
+  expect suggest(building_of(["9000,2029-06,50,0,59,60,60", "10,2029-06,50,0,36,65,60"]))
+    == [60, 48]
+}
+
+test "terms are left alone where nothing would be gained" {
+  expect suggest(building_of(["1000,2029-06,50,0,1,600,245"])) == [245]
+  expect suggest(building_of(["9,2029-06,50,0,36,84,60", "9,2030-06,50,0,36,84,60"])) == [60, 60]
+  expect suggest(building_of(["9,2029-06,100,0,36,84,60", "9,2029-06,50,0,36,84,60"])) == [60, 60]
+}
+
+test "suggested terms are in range, and never worse than the planned ones" (seed: u32) {
+  building = any_scenario(seed).building
+  terms = suggest(building)
+  for i, suite in building.suites {
+    if suite.lease is some(lease) {
+      expect lease.accepted_terms.shortest <= terms[i] <= lease.accepted_terms.longest
+    }
+  }
+
+  suggested = applied(building, terms)
+  expect total_overlap(suggested) <= total_overlap(building)
+  expect worst_twelve_months(suggested) <= worst_twelve_months(building)
+}
+
+// The search isn't certain to find the best plan, so these buildings are fixed.
+test "it finds the best plan for these small buildings, as trying every one shows" {
+  var rng = random.new(u64(each(0..12)))
+  tenants = List.filled_by(4, _ => {
+    shortest = rng.between(6, 18)
+    "{rng.between(1, 9)}00,2028-0{rng.between(1, 9)},{rng.between(5, 9)}0,0,{shortest},{shortest + 4},{shortest + 2}"
+  })
+
+  building = building_of(tenants.map(tenant => tenant[..]))
+  ceiling = worst_twelve_months(building)
+  var lowest = total_overlap(building)
+  for choice in 0..5.pow(4) {
+    terms = List.filled_by(4, i => {
+      Term((building.suites[i].lease?.planned_term else 0) - 2 + choice / 5.pow(i) % 5)
+    })
+
+    other = applied(building, terms)
+    if worst_twelve_months(other) <= ceiling { lowest = min(lowest, total_overlap(other)) }
+  }
+
+  expect total_overlap(applied(building, suggest(building))) == lowest
+}
