@@ -20,6 +20,11 @@ pub fn Scale.range(self, low: Int, typical: Int, high: Int) -> Text {
   marks.join("").trim_end()
 }
 
+pub fn Scale.bar(self, amount: Int) -> Text { "█".repeat(@position(amount)) }
+
+expect [0, 4, 8].map(amount => Scale { low: 0, high: 8, width: 5 }.bar(amount))
+  == ["", "██", "████"]
+
 expect Scale { low: -3, high: 6, width: 10 }.range(2, 4, 5) == "   │ ──●─"
 expect Scale { low: -3, high: 6, width: 10 }.range(-3, 2, 6) == "───┼─●────"
 expect Scale { low: 0, high: 0, width: 10 }.range(0, 0, 0) == "●"

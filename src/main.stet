@@ -9,8 +9,9 @@ import ./market { Market }
 import ./outlook { Futures }
 import ./plain
 import ./rent_roll
-import ./report
+import ./report { Forecast }
 import ./scenario { Scenario, Years }
+import ./terms
 
 type Costs = Amount where 0 <= it <= 1_000_000_000, "has to be from 0 to 1000000000"
 
@@ -53,6 +54,15 @@ fn read_building(options: Options) -> Building {
   }
 }
 
+fn report_on(planned: Scenario, futures: Futures) -> Text {
+  building = terms.applied(planned.building, terms.suggest(planned.building))
+  report.text(forecast(planned, futures), forecast(Scenario { ..planned, building }, futures))
+}
+
+fn forecast(scenario: Scenario, futures: Futures) -> Forecast {
+  Forecast { scenario, outlook: outlook.simulate(scenario, futures) }
+}
+
 fn run(options: Options) {
   scenario = Scenario {
     building: read_building(options),
@@ -64,7 +74,7 @@ fn run(options: Options) {
   output = if options.ledger is some(future) {
     ledger.as_csv(scenario.building, plain.run(scenario, future))
   } else {
-    report.text(scenario, outlook.simulate(scenario, options.futures))
+    report_on(scenario, options.futures)
   }
 
   io.with_stdout(add => add(output)) catch e {

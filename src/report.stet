@@ -3,17 +3,29 @@ import unicode
 import ./building { Building }
 import ./chart { Scale }
 import ./outlook { Outlook, confidence }
+import ./risk
 import ./scenario { Scenario }
 
 const reserve_levels = [50, 90, 95, 99]
 
-pub fn text(scenario: Scenario, planned: Outlook) -> Text {
+pub data Forecast { scenario: Scenario, outlook: Outlook }
+
+// The two forecasts differ only in their renewal terms.
+pub fn text(planned: Forecast, suggested: Forecast) -> Text {
+  building = planned.scenario.building
   sections = [
-    heading(scenario, planned.futures),
-    income(scenario.building, planned),
-    reserve(planned),
+    heading(planned.scenario, planned.outlook.futures),
+    income(building, planned.outlook),
+    reserve(planned.outlook),
+    renewal_terms(building, suggested.scenario.building),
   ]
-  sections.join("\n")
+
+  if suggested.scenario == planned.scenario { return sections.join("\n") }
+  more = [
+    rent_at_risk(planned.scenario, suggested.scenario),
+    comparison(building, planned.outlook, suggested.outlook),
+  ]
+  "{sections.join("\n")}\n{more.join("\n")}"
 }
 
 fn heading(scenario: Scenario, futures: Int) -> Text {
@@ -49,17 +61,17 @@ fn income(building: Building, planned: Outlook) -> Text {
 
   """
     NET INCOME, after refits and costs, on your planned terms
-    1 future in 20 is worse than Bad, and 1 is better than Good. Loss is the chance of one.
+    1 future in 20 is worse than Bad, and 1 in 20 is better than Good. Loss is the chance of a loss.
 
     {unicode.format_table(rows, [:left, :right, :right, :right, :right, :right])}
     """
 }
 
 fn reserve(planned: Outlook) -> Text {
-  rows = reserve_levels.map(level => {
-    row: List<Text> = ["Enough in {level}% of futures", money_up(planned.reserve.percentile(level))]
-    row
-  })
+  var rows = List<List<Text>>()
+  for level in reserve_levels {
+    rows.push(["Enough in {level}% of futures", money_up(planned.reserve.percentile(level))])
+  }
 
   """
     CASH RESERVE, on your planned terms
@@ -67,6 +79,99 @@ fn reserve(planned: Outlook) -> Text {
 
     {unicode.format_table(rows, [:left, :right])}
     """
+}
+
+fn renewal_terms(planned: Building, suggested: Building) -> Text {
+  if suggested == planned {
+    return "RENEWAL TERMS\nNo better terms were found within the tenants' ranges, min_term to max_term.\n"
+  }
+
+  var rows: List<List<Text>> = [
+    ["Suite", "Tenant", "Expires", "Range", "Planned", "Suggested", "Then ends"],
+  ]
+  for i, suite in planned.suites {
+    lease = suite.lease else continue
+    term = suggested.suites[i].lease?.planned_term else panic("the suites have the same tenants")
+    rows.push([
+      suite.name,
+      lease.tenant,
+      "{planned.date_of(lease.last_month)}",
+      "{lease.accepted_terms.shortest}-{lease.accepted_terms.longest}",
+      "{lease.planned_term}",
+      if term == lease.planned_term { "same" } else { "{term}" },
+      "{planned.date_of(lease.last_month + term)}",
+    ])
+  }
+
+  """
+    RENEWAL TERMS, in months, that keep leases from ending together
+
+    {unicode.format_table(rows, [:left, :left, :left, :right, :right, :right])}
+    """
+}
+
+fn rent_at_risk(planned: Scenario, suggested: Scenario) -> Text {
+  before = risk.by_year(planned.building)
+  after = risk.by_year(suggested.building)
+  scale = Scale { low: 0, high: (before + after).max() else 0, width: 24 }
+
+  var rows: List<List<Text>> = [["Year from", "Planned", "", "Suggested"]]
+  for year in 0..planned.years {
+    var cells: List<Text> = ["{planned.building.date_of(12 * year)}"]
+    for rent in [before.get(year) else 0, after.get(year) else 0] {
+      cells.extend([money(rent), scale.bar(rent)])
+    }
+
+    rows.push(cells)
+  }
+
+  """
+    RENT AT RISK: the monthly rent of the leases that may end, times the chance of losing it
+    This counts each suite's current lease and its next one.
+
+    {unicode.format_table(rows, [:left, :right, :left, :right])}
+    """
+}
+
+fn comparison(building: Building, planned: Outlook, suggested: Outlook) -> Text {
+  both = [planned, suggested]
+  rows: List<List<Text>> = [
+    ["", "Planned", "Suggested"],
+    row(
+      "Reserve for {confidence}% of futures",
+      both,
+      it => money_up(it.reserve.percentile(confidence)),
+    ),
+    row("Worst year's income, typical", both, it => money(it.worst_year.percentile(50))),
+    row("Worst year's income, bad", both, it => money(it.worst_year.percentile(100 - confidence))),
+    row(
+      "Peak vacancy, typical",
+      both,
+      it => percent(it.peak_vacancy.percentile(50), building.area()),
+    ),
+    row(
+      "Peak vacancy, bad",
+      both,
+      it => percent(it.peak_vacancy.percentile(confidence), building.area()),
+    ),
+    row("Total income, typical", both, it => money(it.total_income.percentile(50))),
+  ]
+
+  needs_more = suggested.reserve.percentile(confidence) > planned.reserve.percentile(confidence)
+  warning =
+    "\nCareful: the suggested terms spread out the leases, but need a larger reserve than yours.\n"
+  """
+    WHAT THE SUGGESTED TERMS WOULD CHANGE, in the same futures
+    Longer terms put off refits and empty months, some of them until after the outlook ends.
+
+    {unicode.format_table(rows, [:left, :right, :right])}{if needs_more { warning } else { "" }}
+    """
+}
+
+fn row(label: Str, outlooks: [Outlook], cell: fn(Outlook) -> Text) -> List<Text> {
+  var cells: List<Text> = [label]
+  for each_outlook in outlooks { cells.push(cell(each_outlook)) }
+  cells
 }
 
 fn counted(count: Int, noun: Str) -> Text {

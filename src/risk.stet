@@ -61,6 +61,10 @@ pub fn by_month(building: Building) -> List<Int> {
   months
 }
 
+pub fn by_year(building: Building) -> List<Int> {
+  by_month(building).chunks(12).map(year => year.sum())
+}
+
 fn add(edit months: List<Int>, exposure: Exposure) {
   if exposure.rent == 0 { return }
   months.grow_to(exposure.month + 1, 0)

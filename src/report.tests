@@ -1,0 +1,62 @@
+import ./samples { scenario_of }
+import ./terms
+
+fn report_on(roll: Str, years: Int, new_terms: [building.Term]) -> Text {
+  planned = scenario_of(roll, years)
+  suggested = Scenario { ..planned, building: terms.applied(planned.building, new_terms) }
+  text(
+    Forecast { scenario: planned, outlook: outlook.simulate(planned, 16) },
+    Forecast { scenario: suggested, outlook: outlook.simulate(suggested, 16) },
+  )
+}
+
+// Acme pays 1,000 for a year and leaves. The suite is then empty for a month, at a cost of 100 and
+// a refit of 20,000.50, and pays 1,200 from there on.
+test "a report in which nothing is left to chance" {
+  roll = """
+    suite,tenant,area,rent,market_rent,expires,renewal_odds,refit,empty_months,empty_cost
+    1,Acme,300,1000,1200,2027-12,0,20000.50,1,100
+    """
+  expect report_on(roll, 2, [60]) == """
+    1 suite with a floor area of 300, of which 0% is vacant.
+    16 futures of 2 years from 2027-01, in a flat market.
+
+    NET INCOME, after refits and costs, on your planned terms
+    1 future in 20 is worse than Bad, and 1 in 20 is better than Good. Loss is the chance of a loss.
+
+    Year from     Bad  Typical    Good  Loss  Vacant
+    2027-01    12,000   12,000  12,000    0%      0%          │              ●
+    2028-01    -6,900   -6,900  -6,900  100%      8%  ●       │
+
+    CASH RESERVE, on your planned terms
+    Keep 20,101 to get through 95% of futures. To see one that needs it all, add --ledger 0.
+
+    Enough in 50% of futures  20,101
+    Enough in 90% of futures  20,101
+    Enough in 95% of futures  20,101
+    Enough in 99% of futures  20,101
+
+    RENEWAL TERMS
+    No better terms were found within the tenants' ranges, min_term to max_term.
+
+    """
+}
+
+// The tenants are sure to renew. If both do so in the same month, that costs 1,800 more than the
+// rent.
+const renewing_roll = """
+  suite,tenant,area,rent,expires,renewal_odds,refit,renewal_refit,min_term,max_term,planned_term
+  1,Acme,300,100,2027-01,100,0,1000,1,36,23
+  2,Bolt,300,100,2028-01,100,0,1000,1,36,36
+  """
+
+test "other terms are compared with the planned ones, with a warning if they need more cash" {
+  lines = report_on(renewing_roll, 2, [12, 36]).lines().map(line => line.words().list().join(" "))
+  expect lines.has("1 Acme 2027-01 1-36 23 12 2028-01")
+  expect lines.has("2 Bolt 2028-01 1-36 36 same 2031-01")
+  expect lines.has("Reserve for 95% of futures 800 1,800")
+  expect lines.has("Worst year's income, typical 400 400")
+  expect lines.has("Total income, typical 1,800 1,800")
+  expect lines.any(line => line.starts_with("Careful"))
+  expect not report_on(renewing_roll, 2, [36, 36]).contains("Careful")
+}
