@@ -26,7 +26,10 @@ data Options {
   market: Market = :normal,  // how much the rental market swings
   seed: u32 = 1,  // chooses the random numbers
   ledger: u32?,  // print this future's months as CSV, instead of the report
+  check: Bool,  // also run each future the slow and plain way, and compare
 }
+  where not (check and ledger is not none),
+    "--check is for the report, since a ledger is always a plain run"
 
 Options is cli.Cli {
   file as "FILE",
@@ -36,7 +39,7 @@ Options is cli.Cli {
   ledger as "--ledger FUTURE"
 }
 
-type Failure = bad_roll(Text) | unreadable(Text) | output_lost(Text)
+type Failure = bad_roll(Text) | unreadable(Text) | output_lost(Text) | mismatch
 
 fn this_month() -> YearMonth {
   today = time.date(Clock.now())
@@ -54,13 +57,20 @@ fn read_building(options: Options) -> Building {
   }
 }
 
-fn report_on(planned: Scenario, futures: Futures) -> Text {
+fn report_on(planned: Scenario, options: Options) -> Text {
   building = terms.applied(planned.building, terms.suggest(planned.building))
-  report.text(forecast(planned, futures), forecast(Scenario { ..planned, building }, futures))
+  suggested = Scenario { ..planned, building }
+  text = report.text(forecast(planned, options), forecast(suggested, options))
+  if not options.check { return text }
+  "{text}\nChecked: every month of every future matches a plain run, to the cent.\n"
 }
 
-fn forecast(scenario: Scenario, futures: Futures) -> Forecast {
-  Forecast { scenario, outlook: outlook.simulate(scenario, futures) }
+fn forecast(scenario: Scenario, options: Options) -> Forecast {
+  if options.check and not outlook.matches_plain_run(scenario, options.futures) {
+    fail Failure.mismatch
+  }
+
+  Forecast { scenario, outlook: outlook.simulate(scenario, options.futures) }
 }
 
 fn run(options: Options) {
@@ -74,7 +84,7 @@ fn run(options: Options) {
   output = if options.ledger is some(future) {
     ledger.as_csv(scenario.building, plain.run(scenario, future))
   } else {
-    report_on(scenario, options.futures)
+    report_on(scenario, options)
   }
 
   io.with_stdout(add => add(output)) catch e {
@@ -93,6 +103,7 @@ fn main() -> u8 {
       :bad_roll(message) => report_error(1, message)
       :unreadable(message) => report_error(2, message)
       :output_lost(message) => report_error(3, message)
+      :mismatch => report_error(4, "the fast run differs from the plain one, which is a bug")
     }
   }
 

@@ -44,6 +44,16 @@ test "a ledger has each month of one future" with scenarios {
   })
 }
 
+test "--check adds a line to the same report" with scenarios {
+  with_tool(() => {
+    command = "roll.csv --start 2027-01 --years 2 --futures 17"
+    line = "Checked: every month of every future matches a plain run, to the cent."
+    expect run_command("{command} --check")
+      == CommandResult { stdout: "{run_command(command).stdout}\n{line}\n" }
+    expect run_command("{command} --check --ledger 1").exit_code == 2
+  })
+}
+
 test "a bad roll exits with 1, and a bad command with 2" with scenarios {
   with_tool(() => {
     expect run_command("roll.csv --start 2027-04")

@@ -4,7 +4,7 @@ import ./fast { Tally, lanes }
 import ./scenario { Scenario }
 import ./spread { Share, Spread }
 
-// Every future's yearly income is held in memory, which comes to 400 MB at this limit.
+// Every future's yearly income is held in memory, so this many futures of 50 years take 700 MB.
 pub type Futures = Int where 1 <= it <= 1_000_000
 
 // The share of futures that the recommended reserve is enough for.
@@ -57,6 +57,17 @@ pub fn simulate(scenario: Scenario, futures: Futures) -> Outlook {
       else panic("a percentile is one of the amounts"),
     reserve,
   }
+}
+
+// Whether the plain run gives the same cash and areas as the fast one, in every month of each
+// future.
+pub fn matches_plain_run(scenario: Scenario, futures: Futures) -> Bool {
+  matches = parallel.filled_by(futures.ceil_div(lanes), block => {
+    first = u32(block * lanes)
+    fast.run(scenario, first) == fast.plain_run(scenario, first)
+  })
+
+  not matches.has(false)
 }
 
 // The last block may have more lanes than there are futures left, so only `used` of them count.

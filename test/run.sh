@@ -25,6 +25,25 @@ suite,tenant,area,rent,expires,renewal_odds,refit,min_term,max_term
 END
 expect_exit 0 "$PROGRAM" roll.csv --start 2027-01
 expect_text out '2 suites'
+expect_text out 'WHAT THE SUGGESTED TERMS WOULD CHANGE'
+
+# One core gives the same report as all of them, and another seed gives a different one.
+mv out first
+if taskset -c 0 true 2> /dev/null; then
+  expect_exit 0 taskset -c 0 "$PROGRAM" roll.csv --start 2027-01
+  cmp first out
+fi
+expect_exit 0 "$PROGRAM" roll.csv --start 2027-01 --seed 2
+if cmp -s first out; then echo 'the seed was ignored'; exit 1; fi
+
+# The future that the report names loses just what the reserve covers.
+reserve=$(sed -n 's/^Keep \([0-9,]*\) .*/\1/p' first | tr -d ,)
+future=$(sed -n 's/.*--ledger \([0-9]*\).*/\1/p' first)
+expect_exit 0 "$PROGRAM" roll.csv --start 2027-01 --ledger "$future"
+awk -F, -v reserve="$reserve" '
+  NR > 1 { if ($10 > high) high = $10; if (high - $10 > fall) fall = high - $10 }
+  END { if (fall > reserve + 0.001 || fall <= reserve - 1) { print fall, "is not", reserve; exit 1 } }
+' out
 
 expect_exit 1 "$PROGRAM" roll.csv --start 2030-01
 expect_text err 'line 2: expires'
