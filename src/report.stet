@@ -73,9 +73,17 @@ fn reserve(planned: Outlook) -> Text {
     rows.push(["Enough in {level}% of futures", money_up(planned.reserve.percentile(level))])
   }
 
+  needed = planned.reserve.percentile(confidence)
+  advice = if needed == 0 {
+    "No reserve is needed in {confidence}% of futures."
+  } else {
+    "Keep {money_up(needed)} to get through {confidence}% of futures. "
+      + "To see one that needs it all, add --ledger {planned.hard_future}."
+  }
+
   """
     CASH RESERVE, on your planned terms
-    Keep {money_up(planned.reserve.percentile(confidence))} to get through {confidence}% of futures. To see one that needs it all, add --ledger {planned.hard_future}.
+    {advice}
 
     {unicode.format_table(rows, [:left, :right])}
     """

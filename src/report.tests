@@ -42,6 +42,11 @@ test "a report in which nothing is left to chance" {
     """
 }
 
+test "a building that never loses money is told that it needs no reserve" {
+  roll = "suite,tenant,area,rent,expires,renewal_odds,refit\n1,Acme,300,1000,2030-12,0,0"
+  expect report_on(roll, 1, [60]).contains("\nNo reserve is needed in 95% of futures.\n")
+}
+
 // The tenants are sure to renew. If both do so in the same month, that costs 1,800 more than the
 // rent.
 const renewing_roll = """
