@@ -35,11 +35,18 @@ pub fn run(scenario: Scenario, future: u32) -> List<Statement> {
     statement.occupied + statement.vacant == scenario.building.suites.sum(suite => suite.area)
   }
 
+  // No month is short of the tenants who have had no chance to leave yet.
+  claim every month, statement in result {
+    statement.occupied >= committed_area(scenario.building.suites, month)
+  }
+
   suites = scenario.building.suites
   future_key = dice.future_key(scenario.seed, future)
   var tenancies = suites.map(suite => first_tenancy(suite))
   var statements = List<Statement>(), mood: Mood = 0
   for month in 0..scenario.months() {
+    invariant keeps_commitments(suites, tenancies, month)
+
     key = dice.month_key(future_key, u32(month))
     var statement = Statement { mood, costs: scenario.building.costs }
     run_month(suites, edit tenancies, month, key, edit statement)
@@ -48,6 +55,22 @@ pub fn run(scenario: Scenario, future: u32) -> List<Statement> {
   }
 
   statements
+}
+
+spec fn is_committed(suite: Suite, month: Int) -> Bool {
+  suite.lease is some(lease)
+    and month <= lease.last_month
+    and every at in lease.breaks { month <= at }
+}
+
+spec fn committed_area(suites: [Suite], month: Int) -> Int {
+  suites.sum(suite => if is_committed(suite, month) { suite.area } else { 0 })
+}
+
+spec fn keeps_commitments(suites: [Suite], tenancies: [Tenancy?], month: Int) -> Bool {
+  tenancies.size == suites.size and every i, suite in suites {
+    if is_committed(suite, month) { tenancies[i] == first_tenancy(suite) }
+  }
 }
 
 fn first_tenancy(suite: Suite) -> Tenancy? {
@@ -67,7 +90,9 @@ fn run_month(
   key: u32,
   edit statement: Statement,
 ) {
-  require tenancies.size == suites.size
+  proved require keeps_commitments(suites, tenancies, month)
+  claim keeps_commitments(suites, tenancies, month + 1)
+  claim statement.occupied >= old statement.occupied + committed_area(suites, month)
 
   for i, suite in suites {
     statement.count(suite, tenancies[i], month)

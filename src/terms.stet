@@ -19,7 +19,7 @@ data Renewal {
   planned: Term,
   rent: Int,               // what's at risk when it ends
   own_overlap: List<Int>,  // for each accepted term, the part of its overlap that's with this suite
-}
+} where accepted.has(planned)
 
 // A term for each suite, and the risk that follows.
 data Plan {
@@ -31,6 +31,13 @@ data Plan {
 
 // Returns a term for each suite. That of a vacant one is its usual term.
 pub fn suggest(building: Building) -> List<Term> {
+  claim result.size == building.suites.size
+  claim every i, suite in building.suites {
+    if suite.lease is some(lease) {
+      lease.accepted_terms.shortest <= result[i] <= lease.accepted_terms.longest
+    }
+  }
+
   risks = building.suites.map(suite => risk.of(suite))
   renewals = List.filled_by(risks.size, i => Renewal.new(building.suites[i], risks[i]))
   var best = Plan.new(renewals, risks)
@@ -41,6 +48,8 @@ pub fn suggest(building: Building) -> List<Term> {
   var rng = random.new(1)
   choices = renewals.sum(renewal => renewal.own_overlap.size)
   for _ in 0..min(restart_budget / choices, restarts_per_choice * choices) {
+    invariant all_accepted(renewals, best.terms)
+
     var trial = copy best
     moved = trial.shake(renewals, ceiling, edit rng)
     trial.improve(renewals, ceiling, moved + 1)
@@ -62,7 +71,13 @@ pub fn applied(take building: Building, terms: [Term]) -> Building {
   Building { ..building, suites }
 }
 
+spec fn all_accepted(renewals: [Renewal], terms: [Term]) -> Bool {
+  terms.size == renewals.size and every i, renewal in renewals { renewal.accepted.has(terms[i]) }
+}
+
 fn Renewal.new(suite: Suite, risks: Risks) -> Renewal {
+  claim if suite.lease is some(lease) { result.accepted == lease.accepted_terms }
+
   after = suite.lease?.last_month else 0
   planned = suite.lease?.planned_term else suite.term
   accepted = suite.lease?.accepted_terms else TermRange { shortest: planned, longest: planned }
@@ -76,6 +91,8 @@ fn Renewal.new(suite: Suite, risks: Risks) -> Renewal {
 }
 
 fn Plan.new(renewals: [Renewal], risks: [Risks]) -> Plan {
+  claim all_accepted(renewals, result.terms)
+
   var last_month = 0
   for renewal in renewals {
     last_month = max(last_month, renewal.after + renewal.accepted.longest)
@@ -105,6 +122,9 @@ fn Plan.score(self, renewals: [Renewal]) -> (i128, Int) {
 // Gives each suite in turn its best term, starting with `first`, until none can do better. That
 // ends, because each change lowers the score.
 fn Plan.improve(edit self, renewals: [Renewal], ceiling: Int, first: Size) {
+  proved require all_accepted(renewals, @terms)
+  claim all_accepted(renewals, @terms)
+
   var turn = first, settled = 0
   while settled < renewals.size {
     i = turn % renewals.size
@@ -119,6 +139,9 @@ fn Plan.improve(edit self, renewals: [Renewal], ceiling: Int, first: Size) {
 
 // Gives up to three suites a random term, and returns the index of the last.
 fn Plan.shake(edit self, renewals: [Renewal], ceiling: Int, edit rng: random.Rng) -> Size {
+  proved require all_accepted(renewals, @terms)
+  claim all_accepted(renewals, @terms)
+
   var i: Size = 0
   for _ in 0..rng.between(1, 3) {
     i = rng.below(renewals.size)
@@ -134,6 +157,8 @@ fn Plan.shake(edit self, renewals: [Renewal], ceiling: Int, edit rng: random.Rng
 
 // The renewal has to have been lifted out of the plan.
 fn Plan.best_term(self, renewal: Renewal, current: Term, ceiling: Int) -> Term {
+  claim result == current or renewal.accepted.has(result)
+
   if renewal.rent == 0 { return renewal.planned }
 
   var best = current, lowest = (@overlap(renewal, current), (current - renewal.planned).abs())
