@@ -92,6 +92,8 @@ fn run_month(
 ) {
   proved require keeps_commitments(suites, tenancies, month)
   claim keeps_commitments(suites, tenancies, month + 1)
+  claim statement.occupied + statement.vacant
+    == old statement.occupied + old statement.vacant + suites.sum(suite => suite.area)
   claim statement.occupied >= old statement.occupied + committed_area(suites, month)
 
   for i, suite in suites {

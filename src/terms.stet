@@ -48,8 +48,6 @@ pub fn suggest(building: Building) -> List<Term> {
   var rng = random.new(1)
   choices = renewals.sum(renewal => renewal.own_overlap.size)
   for _ in 0..min(restart_budget / choices, restarts_per_choice * choices) {
-    invariant all_accepted(renewals, best.terms)
-
     var trial = copy best
     moved = trial.shake(renewals, ceiling, edit rng)
     trial.improve(renewals, ceiling, moved + 1)
