@@ -65,3 +65,21 @@ test "other terms are compared with the planned ones, with a warning if they nee
   expect lines.any(line => line.starts_with("Careful"))
   expect not report_on(renewing_roll, 2, [36, 36]).contains("Careful")
 }
+
+// Acme's 1,000 is half at risk at expiry, and a quarter at the end of its renewal or the next
+// lease.
+test "the rent at risk moves with the term" {
+  roll = """
+    suite,tenant,area,rent,expires,renewal_odds,refit,empty_months,term,min_term,max_term,planned_term
+    1,Acme,300,1000,2027-06,50,0,2,10,12,36,12
+    """
+  lines = report_on(roll, 4, [24]).lines()
+  at = lines.find_where(line => line.starts_with("RENT AT RISK")) else panic("it's in the report")
+  expect lines[at + 3..at + 8].join("\n") == """
+    Year from  Planned                           Suggested
+    2027-01        500  ███████████████████████        500  ███████████████████████
+    2028-01        500  ███████████████████████        250  ████████████
+    2029-01          0                                 250  ████████████
+    2030-01          0                                   0
+    """
+}

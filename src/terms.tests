@@ -56,6 +56,17 @@ test "terms are left alone where nothing would be gained" {
   expect suggest(building_of(["9,2029-06,100,0,36,84,60", "9,2029-06,50,0,36,84,60"])) == [60, 60]
 }
 
+// Any longer term would take Acme's renewal away from Bolt's expiry, in month 48. But it would come
+// within a year of month 60, when a new lease of Acme's suite would end, with far more at risk.
+test "less overlap isn't bought with a worse twelve months" {
+  roll = """
+    suite,tenant,area,rent,market_rent,expires,renewal_odds,refit,term,min_term,max_term,planned_term
+    1,Acme,1,100,1000,2027-01,50,0,51,48,60,48
+    2,Bolt,1,10,0,2031-01,50,0,60,,,
+    """
+  expect suggest(scenario_of(roll, 1).building) == [48, 60]
+}
+
 test "suggested terms are in range, and never worse than the planned ones" (seed: u32) {
   building = any_scenario(seed).building
   terms = suggest(building)
