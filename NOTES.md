@@ -21,3 +21,27 @@ SPEC.md is a brief, so these were decided here. Each is the owner's to overrule.
 5. The suggested terms never put more rent at risk in the worst twelve months than my own plan does.
 6. The reserve that I'm told to keep is enough in as many futures as the report says.
 7. The same rent roll and options give the same report, on any machine and any number of cores.
+
+## Other rules
+- Leases are signed and given up at a month's end, and a refit is paid in the month of signing. So a
+  suite that's given up, or is vacant at the start, is empty for at least a month.
+- A renewal is at the market's rent, with no free months. Rent is fixed for the length of a lease.
+- Only a sitting tenant's current lease has breaks, and using one costs nothing. Every lease but
+  their next renewal is for the suite's `term`, and has the suite's `renewal_odds`.
+- The roll's odds, market rents, and empty and free months are those of a normal market, which is
+  where every future starts. A ledger shows the market from -100 to 100.
+- At those two extremes, new rents are a quarter lower or higher, and free months are doubled or
+  gone. Odds of p move by up to p × (1 − p), so 0% and 100% are certain in any market.
+- Rent at risk counts each suite's current lease and the next one, even past the outlook's end. The
+  terms depend on the roll and the start alone, and not on the other options.
+- Among equally good terms, the search prefers those that are nearest to the planned ones.
+- The income table, the reserve and a ledger use the planned terms. To see them for the suggested
+  ones, copy those into `planned_term`.
+- Years are counted from the start, which is the current month in UTC unless `--start` is given.
+- Breaks and free months before the start are ignored. A lease that expired before it is refused,
+  and so is an unknown column.
+- Futures are numbered from 0. A suite's luck follows its row's position, so reordering the rows
+  changes the figures as another seed would.
+- The report rounds a reserve up to a whole unit, and other amounts to the nearest.
+- The limits on suites, areas, amounts and terms keep the lanes' sums from overflowing, and those on
+  futures and years bound the memory. SPEC.md gives none.

@@ -1,4 +1,93 @@
 # Office Vacancy Outlook
 
-Simulates renewals, empty months and refitting costs across a building's suites, and suggests lease
-lengths that keep too many from ending together.
+An office building can look healthy until three big tenants leave in the same year. This command
+reads a rent roll and simulates thousands of futures, month by month. It reports each year's range
+of income, the cash reserve that's needed, and renewal terms that keep leases from ending together.
+
+    stet build -o tmp/outlook
+    tmp/outlook examples/harbor-house.csv --start 2027-01 --costs 260000
+
+Here are some lines of that report:
+
+    Year from         Bad    Typical       Good  Loss  Vacant
+    2029-01      -682,067    924,901  1,372,908   22%      7%           ────┼───●──
+    2030-01    -2,675,958    -81,018  1,825,087   52%     14%  ────────────●┼────────
+
+    Keep 5,910,019 to get through 95% of futures. To see one that needs it all, add --ledger 5317.
+
+    Suite  Tenant               Expires   Range  Planned  Suggested  Then ends
+    200    Marlow & Finch LLP   2029-06  48-120       60        120  2039-06
+    300    Northwind Insurance  2029-09   36-96       60         85  2036-10
+    400    Tern Software        2029-12   36-84       60         53  2034-05
+
+                                     Planned   Suggested
+    Reserve for 95% of futures     5,910,019   5,067,078
+
+To see that future's months as CSV, with who left and when:
+
+    tmp/outlook examples/harbor-house.csv --start 2027-01 --costs 260000 --ledger 5317
+
+`--costs` is what the building pays each month whoever is in it, such as staff and loans. `--help`
+lists the other options. The exit code is 1 for a bad rent roll, 2 for a bad option or a file that
+can't be read, 3 if output was lost, and 4 if `--check` finds a difference.
+
+## The rent roll
+It's a CSV file with a row for each suite, and its columns in any order. Write amounts like 1250.50,
+months like 2029-06, and odds as whole percentages. Any one currency and unit of area will do.
+
+| Column | Meaning | If it's blank or left out |
+|-|-|-|
+| suite | its name | needed |
+| area | its floor area, as a whole number | needed |
+| renewal_odds | the chance that a tenant renews at expiry | needed |
+| refit | the cost of fitting it out for a new tenant | needed |
+| renewal_refit | the cost of a renewal | 0 |
+| market_rent | the monthly rent of a new lease or a renewal | rent, so it's needed if vacant |
+| empty_months | how long it takes to let, on average | 9 |
+| empty_cost | what it costs each month while it's empty | 0 |
+| free_months | a new tenant's rent-free months | 0 |
+| term | the usual length of a lease, in months | 60 |
+| notes | anything you like | |
+| tenant | who is there now | it's vacant, and the rest are blank too |
+| rent | their monthly rent | needed |
+| expires | their lease's last month | needed |
+| free_until | their last rent-free month | none |
+| breaks | months at whose end they may leave, with spaces between | none |
+| break_odds | the chance that they use each break | needed if a break is still to come |
+| min_term, max_term | the renewal terms that they'd accept | only the planned one |
+| planned_term | the renewal term that you plan to offer | the accepted one nearest to term |
+
+A roll can have 10,000 suites, amounts of up to a billion and terms of up to 1,200 months.
+
+## How it works
+Each future has one rental market, which all the suites share. When it's weak, tenants are likelier
+to leave, suites stay empty longer, and new leases have lower rents and more free months. NOTES.md
+has the details, and src/plain.stet is the whole model of the leases, written to be read.
+
+src/fast.stet runs 16 futures at once in vector lanes, on every core. On four cores with AVX-512,
+the example takes 0.02 s, or 0.7 s with a million futures (1.4 s with AVX2). That's about ten times
+the plain run's speed. 10,000 suites for 50 years take 35 s with 20,000 futures.
+
+The terms come from a search in src/terms.stet, which lowers the rent that's at risk in the same
+twelve months. It may miss the very best plan. The planned and suggested terms are then simulated
+with the same luck, and the report warns you if the suggested ones need a larger reserve.
+
+## What's proved
+- In the plain run, occupied and vacant area add up to the building's total in every month.
+- In the plain run, the decision at a month's end leaves a lease as it is, unless the lease expires
+  then or the tenant leaves at one of its breaks. And the occupied area is never less than that of
+  today's tenants who haven't yet reached a break or an expiry. The dates that a new lease is given
+  are only tested.
+- The search's terms are within each tenant's range. That's checked again on every run.
+- Given each future's reserve, the one that's picked for 95% (or any other share) covers that share
+  of them, and no smaller one does. Working out each future's reserve is only tested.
+
+## What's only tested
+- The fast run, which the report uses, matches the plain run's cash to the cent and its areas, in
+  every month. So the first two rules above are only tested for it. `--check` makes that comparison
+  for your own building and processor.
+- An account that starts with the reserve stays solvent as often as the report says.
+- The suggested terms never put more rent at risk in the worst twelve months than the planned ones,
+  and are the best that there are for a dozen small buildings.
+- Reading the roll, the fairness of the random numbers, the report's figures, and that one core
+  gives the same report as several.
