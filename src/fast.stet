@@ -10,6 +10,9 @@ import ./scenario { Scenario }
 
 pub const lanes = 16
 
+// The highest future that can go in lane 0, and leave a number for each of the other lanes.
+const last_first = u32.max_value() - (lanes - 1)
+
 type Row = [i32; lanes]
 type MoneyRow = [Int; lanes]
 
@@ -49,7 +52,7 @@ type Date { month: Int, suite: Size, lease: read Lease }
 
 // Returns a tally for each month. Lane k follows future `first + k`.
 pub simd fn run(scenario: Scenario, first: u32) -> List<Tally> {
-  require first <= u32.max_value() - lanes
+  require first <= last_first
   tested claim same as plain_run
 
   suites = scenario.building.suites
@@ -88,6 +91,8 @@ pub simd fn run(scenario: Scenario, first: u32) -> List<Tally> {
 
 // Gives what `run` has to, from a plain run of each future.
 pub fn plain_run(scenario: Scenario, first: u32) -> List<Tally> {
+  require first <= last_first
+
   blank = Tally { cash: [0; lanes], occupied: [0; lanes], vacant: [0; lanes] }
   var tallies = List.filled(scenario.months(), blank)
   for k in 0..lanes {

@@ -21,3 +21,8 @@ test "a real building matches the plain run in each market" {
 
   expect run(scenario, 32) == plain_run(scenario, 32)
 }
+
+test "the highest futures match too" {
+  scenario = Scenario { building: harbor_house(), market: :rough, years: 3, seed: 5 }
+  expect run(scenario, last_first) == plain_run(scenario, last_first)
+}
