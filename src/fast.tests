@@ -1,4 +1,4 @@
-import ./samples { any_scenario, harbor_house }
+import ./samples { any_scenario, harbor_house, tower }
 
 test "every lane matches the plain run, to the cent" (seed: u32, first: u16) {
   scenario = any_scenario(seed)
@@ -20,6 +20,11 @@ test "a real building matches the plain run in each market" {
   }
 
   expect run(scenario, 32) == plain_run(scenario, 32)
+}
+
+test "a tower matches the plain run" {
+  scenario = Scenario { building: tower(), market: :normal, years: 2, seed: 5 }
+  expect run(scenario, 0) == plain_run(scenario, 0)
 }
 
 test "the highest futures match too" {

@@ -14,6 +14,12 @@ pub fn harbor_house() -> Building {
   rent_roll.read(harbor_house_roll.utf8_lossy(), start, 26_000_000)
 }
 
+const tower_roll: [u8] = embed "../examples/tower.csv"
+
+pub fn tower() -> Building {
+  rent_roll.read(tower_roll.utf8_lossy(), start, 2_500_000_000)
+}
+
 pub fn scenario_of(roll: Str, years: Years, market: Market = :flat) -> Scenario {
   Scenario { building: rent_roll.read(roll, start, 0), market, years, seed: 1 }
 }
