@@ -1,0 +1,20 @@
+// A block is the futures that run side by side, one in each vector lane. It's many vectors wide, so
+// that even a small building has enough going on in a month to pay for starting each loop.
+
+pub const lanes = 256
+pub const words = lanes / 64
+
+pub type LaneCount = Int where 1 <= it <= lanes
+
+// A set of lanes, with a bit for each.
+pub type Mask = [u64; words]
+
+pub const no_lanes: Mask = [0; words]
+
+pub fn first_lanes(count: LaneCount) -> Mask {
+  var mask = no_lanes
+  for lane in 0..count { mask[lane / 64] |= u64(1) << (lane % 64) }
+  mask
+}
+
+expect first_lanes(66) == [u64.max_value(), 3, 0, 0]
