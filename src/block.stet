@@ -1,10 +1,15 @@
 // A block is the futures that run side by side, one in each vector lane. It's many vectors wide, so
 // that even a small building has enough going on in a month to pay for starting each loop.
+import ./market { Mood }
 
 pub const lanes = 256
 pub const words = lanes / 64
 
 pub type LaneCount = Int where 1 <= it <= lanes
+
+// One month's key for the dice in each lane, and the market's mood.
+pub type Keys = [u32; lanes]
+pub type Moods = [Mood; lanes]
 
 // A set of lanes, with a bit for each.
 pub type Mask = [u64; words]

@@ -14,10 +14,13 @@ pub inline fn future_key(seed: u32, future: u32) -> u32 { mix(mix(seed) ^ future
 
 pub inline fn month_key(future: u32, month: u32) -> u32 { mix(future +% month *% 0x9e37_79b9) }
 
-// Both keys are hashes already, so this skips the first and last steps of `mix`.
-pub inline fn roll(month: u32, roller: u32) -> Roll {
+pub inline fn roll(month: u32, roller: u32) -> Roll { i32(fine_roll(month, roller) >> 16) }
+
+// A roll, followed by 16 bits that don't count. Both keys are hashes already, so this skips the
+// first and last steps of `mix`.
+pub inline fn fine_roll(month: u32, roller: u32) -> u32 {
   x = (month ^ roller) *% 0x7feb_352d
-  i32(((x ^ (x >> 15)) *% 0x846c_a68b) >> 16)
+  (x ^ (x >> 15)) *% 0x846c_a68b
 }
 
 // Chris Wellons's lowbias32, which needs only operations that 32-bit vector lanes have.
