@@ -88,6 +88,14 @@ pub fn Books.end_month(edit self) {
   @turn_to(@month + 1)
 }
 
+// Returns a lane's cash and vacant area under one plan, once this month's entries have been made.
+pub fn Books.this_month(self, plan: Book, lane: Int) -> (Int, Int) {
+  (own, shared) = (plan * lanes + lane, both * lanes + lane)
+  cash = @cash_pages[@this_page - @area_page..=@this_page].sum(page => page[own] + page[shared])
+  vacant = @area_pages[..@area_page].sum(page => Int(page[own]) + page[shared])
+  (@totals[plan].cash[lane] + cash, @totals[plan].vacant[lane] + vacant)
+}
+
 fn Books.turn_to(edit self, month: u16) {
   @month = month
   @this_page = @page_of_month[month]
@@ -118,7 +126,7 @@ pub inline fn Books.add_vacant(edit self, account: Account, change: i32) {
 
 // Does what `pay_and_add_cash` does, in each lane of `changing`. Only those of `paying` pay the
 // refit, and `change` gives a lane's change if it pays and if it doesn't.
-pub inline fn Books.add_cash_in(
+pub simd fn Books.add_cash_in(
   edit self,
   book: Book,
   changing: Mask,

@@ -1,243 +1,352 @@
-// The fast run, which follows 16 futures side by side, one in each vector lane.
+// The fast run, which follows a block of futures month by month, one in each vector lane, on the
+// planned and the suggested terms at once.
 //
-// The wrapping operators here never wrap, since the limits in building.stet keep every sum in
-// range. They only save the overflow tests, and plain.stet has the same sums with those tests.
-import ./building { Lease, Percent, Suite }
+// A lease that's just running takes no work. Vectors move the market, roll for the empty suites,
+// settle the dates that many lanes share and close the books. A new tenant's lease has dates of its
+// own in each lane, so those are entered one at a time.
+import masks
+import ./block { Keys, LaneCount, Mask, Moods, lanes, no_lanes, words }
+import ./books { Account, Book, Books }
+import ./building { Cents, Term }
+import ./chance { Chance }
 import ./dice
-import ./market { Mood, boom, mood_bits }
+import ./market { Mood, Step }
+import ./model { Decision, Model, Rates, Rent }
 import ./plain
 import ./scenario { Scenario }
+import ./terms
+import ./vacancies { Vacancies }
 
-pub const lanes = 16
+// One month of one future.
+pub data Tally { cash: Int, occupied: Int, vacant: Int }
 
-// The highest future that can go in lane 0, and leave a number for each of the other lanes.
-const last_first = u32.max_value() - (lanes - 1)
+// A lease in one lane, and the mood in which it was signed.
+type Tenancy { mood: Mood, suite: u16, account: Account }
 
-type Row = [i32; lanes]
-type MoneyRow = [Int; lanes]
+// The lanes in which a suite's lease was signed in the same month.
+type Cohort { members: Mask, suite: u16, book: Book, signed_in: Size }
 
-// One month's totals for the building, in each lane.
-pub data Tally { cash: MoneyRow, occupied: Row, vacant: Row }
+// This can be started again and again, to reuse its memory.
+pub type Run {
+  future_keys: Keys = [0; lanes],
+  keys: Keys = [0; lanes],
+  pub readonly books: Books,
+  month: Size = 0,
+  moods: List<Moods>,  // reused in turn, once the longest lease has run out
+  vacancies: Vacancies,
+  sitting: List<Mask>,  // for each suite, the lanes in which today's tenant hasn't left
 
-// The shared market in one month.
-type Climate { month: i32, key: [u32; lanes], mood: [Mood; lanes] }
+  // The leases that expire in each month.
+  cohorts: List<List<Cohort>>,
+  tenancies: List<List<Tenancy>>,
 
-// Odds in a normal market, and how far a boom would raise them.
-type Chance { odds: i32, leeway: i32 }
-
-// What's the same about a suite in every future, in the widths that the lanes use.
-type Rates {
-  key: u32,
-  area: i32,
-  renewal: Chance,
-  letting: Chance,
-  term: i32,
-  free_months: i32,
-  market_rent: Int,
-  refit: Int,
-  renewal_refit: Int,
-  empty_cost: Int,
+  // Scratch space, for positions in this month's tenancies.
+  renewing: List<u32> = [],
+  leaving: List<u32> = [],
 }
 
-// A suite's state in each lane. It's vacant after `last_month`, and until then it's rent-free
-// before `first_paid_month`.
-type Tenancies { last_month: Row, first_paid_month: Row, rent: MoneyRow }
-
-// The `last_month` of a sitting tenant's lease. It hides the lease's end from `run_month`, which
-// so needs no code for breaks or planned terms, and leaves those to `reach_date`.
-const sitting = i32.max_value()
-
-// A break in a sitting tenant's lease, or its expiry.
-type Date { month: Int, suite: Size, lease: read Lease }
-
-// Returns a tally for each month. Lane k follows future `first + k`.
-pub simd fn run(scenario: Scenario, first: u32) -> List<Tally> {
-  require first <= last_first
+// Returns each month's tally in `count` futures on the planned terms, and then in the same futures
+// on the suggested ones.
+pub fn run(
+  scenario: Scenario,
+  suggested: [Term],
+  first: u32,
+  count: LaneCount,
+) -> List<List<Tally>> {
+  require terms.are_accepted(scenario.building, suggested), first + count - 1 <= u32.max_value()
   tested claim same as plain_run
 
-  suites = scenario.building.suites
-  rates = List.filled_by(suites.size, i => Rates.new(suites[i], i))
-  dates = key_dates(suites, scenario.months())
-  var tenancies = suites.map(suite => Tenancies.new(suite)), tallies = List<Tally>(), next_date = 0
-  tallies.reserve(scenario.months())
-
-  step = scenario.market.step
-  var futures = [u32(0); lanes], key = [u32(0); lanes], mood = [Mood(0); lanes]
-  for k in 0..lanes { futures[k] = dice.future_key(scenario.seed, first +% u32(k)) }
-
-  for month in 0..scenario.months() {
-    for k in 0..lanes { key[k] = dice.month_key(futures[k], u32(month)) }
-    climate = Climate { month: i32(month), key, mood }
-    var tally = run_month(rates, edit tenancies, climate, scenario.building.costs)
-    while dates.get(next_date) is some(date) and date.month == month {
-      reach_date(
-        date.lease,
-        rates[date.suite],
-        edit tenancies[date.suite],
-        climate,
-        edit tally.cash,
-      )
-      next_date += 1
+  model = Model.new(scenario, suggested)
+  area = scenario.building.area()
+  var state = Run.new(model), tallies = List.filled(2 * count, List<Tally>())
+  state.start(model, first, count)
+  for _ in 0..model.months() {
+    state.enter_month(model)
+    for i, edit months in tallies {
+      (cash, vacant) = state.books.this_month(i / count, i % count)
+      months.push(Tally { cash, occupied: area - vacant, vacant })
     }
 
-    tallies.push(tally)
-    for k in 0..lanes {
-      mood[k] = market.next_mood(mood[k], step, dice.roll(key[k], dice.market_key))
-    }
+    state.end_month()
   }
 
   tallies
 }
 
 // Gives what `run` has to, from a plain run of each future.
-pub fn plain_run(scenario: Scenario, first: u32) -> List<Tally> {
-  require first <= last_first
+pub fn plain_run(
+  scenario: Scenario,
+  suggested: [Term],
+  first: u32,
+  count: LaneCount,
+) -> List<List<Tally>> {
+  require terms.are_accepted(scenario.building, suggested), first + count - 1 <= u32.max_value()
 
-  blank = Tally { cash: [0; lanes], occupied: [0; lanes], vacant: [0; lanes] }
-  var tallies = List.filled(scenario.months(), blank)
-  for k in 0..lanes {
-    for month, statement in plain.run(scenario, first + u32(k)) {
-      tallies[month].cash[k] = statement.cash()
-      tallies[month].occupied[k] = i32(statement.occupied)
-      tallies[month].vacant[k] = i32(statement.vacant)
-    }
-  }
-
-  tallies
+  plans = [scenario, Scenario { ..scenario, building: terms.applied(scenario.building, suggested) }]
+  List.filled_by(2 * count, i => {
+    plain.run(plans[i / count], first + u32(i % count)).map(statement => {
+      Tally { cash: statement.cash(), occupied: statement.occupied, vacant: statement.vacant }
+    })
+  })
 }
 
-// The hot loop. A suite has at most one decision in a month, so one roll serves for a renewal or a
-// letting, whichever is due in that lane.
-inline fn run_month(
-  rates: [Rates],
-  edit tenancies: [Tenancies],
-  climate: Climate,
-  costs: Int,
-) -> Tally {
-  require tenancies.size == rates.size
-
-  month = climate.month
-  var cash = [-costs; lanes], occupied = [i32(0); lanes], vacant = [i32(0); lanes]
-  for i, suite in rates {
-    edit state = tenancies[i]
-    var last_month = state.last_month, first_paid_month = state.first_paid_month, rent = state.rent
-    for k in 0..lanes {
-      mood = climate.mood[k]
-      is_let = month <= last_month[k]
-      occupied[k] = occupied[k] +% if is_let { suite.area } else { 0 }
-      vacant[k] = vacant[k] +% if is_let { 0 } else { suite.area }
-
-      odds = if is_let { suite.renewal.odds } else { suite.letting.odds }
-      leeway = if is_let { suite.renewal.leeway } else { suite.letting.leeway }
-      signs =
-        (month >= last_month[k]) & wins(Chance { odds, leeway }, mood, climate.key[k], suite.key)
-
-      paid = if month >= first_paid_month[k] { rent[k] } else { 0 }
-      income = if is_let { paid } else { 0 -% suite.empty_cost }
-      refit = if is_let { suite.renewal_refit } else { suite.refit }
-      cash[k] = cash[k] +% income -% if signs { refit } else { 0 }
-
-      free = if is_let {
-        0
-      } else {
-        (suite.free_months *% (boom - mood) +% boom / 2) >> mood_bits
-      }
-
-      first_paid_month[k] = if signs { month +% 1 +% free } else { first_paid_month[k] }
-      last_month[k] = if signs { month +% suite.term } else { last_month[k] }
-      rent[k] = if signs { going_rent(suite, mood) } else { rent[k] }
-    }
-
-    state = Tenancies { last_month, first_paid_month, rent }
+pub fn Run.new(model: Model) -> Run {
+  Run {
+    books: Books.new(model.months(), model.most_free_months),
+    moods: List.filled(min(model.longest_term, model.months()) + 2, [Mood(0); lanes]),
+    vacancies: Vacancies.new(model.listings),
+    sitting: List.filled(model.suites.size, no_lanes),
+    cohorts: List.filled(model.months(), List<Cohort>()),
+    tenancies: List.filled(model.months(), List<Tenancy>()),
   }
-
-  Tally { cash, occupied, vacant }
 }
 
-// Lets the sitting tenant decide, in the lanes where they haven't left at an earlier break.
-inline fn reach_date(
-  lease: Lease,
-  suite: Rates,
-  edit state: Tenancies,
-  climate: Climate,
-  edit cash: MoneyRow,
+// Puts future `first + k` in lane k. Any earlier block has to have been run to its end.
+pub fn Run.start(edit self, model: Model, first: u32, count: LaneCount) {
+  require @month == 0 or @month == model.months()
+
+  for lane in 0..count {
+    @future_keys[lane] = dice.future_key(model.seed, first + u32(lane))
+  }
+
+  @month = 0
+  @moods[0].fill(0)
+  @books.open(count, model.first_cash, model.first_vacant_area)
+
+  used = block.first_lanes(count)
+  @sitting.fill(used)
+  @vacancies.clear()
+  for suite in model.first_vacant_suites {
+    for word, bits in used { @vacancies.add(suite, books.both, word, bits) }
+  }
+}
+
+pub fn Run.run_year(edit self, model: Model) {
+  for _ in 0..12 {
+    @enter_month(model)
+    @end_month()
+  }
+}
+
+// Suites are let first, since one that's given up this month stays empty for the next.
+fn Run.enter_month(edit self, model: Model) {
+  @roll_market(model.step)
+  now = @month % @moods.size
+  let_suites(
+    model.suites,
+    @keys,
+    @moods[now],
+    edit @vacancies,
+    edit @books,
+    edit @tenancies[@month..],
+  )
+  @reach_dates(model)
+  @expire_cohorts(model.suites)
+  @expire_tenancies(model.suites)
+}
+
+fn Run.end_month(edit self) {
+  @books.end_month()
+  @month += 1
+}
+
+// Sets this month's keys, and next month's moods.
+simd fn Run.roll_market(edit self, step: Step) {
+  month = u32(@month)
+  (now, next) = (@month % @moods.size, (@month + 1) % @moods.size)
+  for at in 0..lanes by 16 {
+    var keys = [u32(0); 16], moods = [Mood(0); 16]
+    for k in 0..16 { keys[k] = dice.month_key(@future_keys[at + k], month) }
+    for k in 0..16 {
+      moods[k] = market.next_mood(@moods[now][at + k], step, dice.roll(keys[k], dice.market_key))
+    }
+
+    for k in 0..16 { @keys[at + k] = keys[k] }
+    for k in 0..16 { @moods[next][at + k] = moods[k] }
+  }
+}
+
+// `calendar` has the tenancies that expire in each month, from this one on.
+fn let_suites(
+  suites: [Rates],
+  keys: Keys,
+  moods: Moods,
+  edit vacancies: Vacancies,
+  edit books: Books,
+  edit calendar: [List<Tenancy>],
 ) {
-  month = climate.month
-  if month < lease.last_month {
-    staying = Chance.of_percent(100 - lease.break_odds)
-    for k in 0..lanes {
-      stays = wins(staying, climate.mood[k], climate.key[k], suite.key)
-      leaves = (state.last_month[k] == sitting) & (not stays)
-      state.last_month[k] = if leaves { month } else { state.last_month[k] }
+  vacancies.fill(keys, moods, (suite, account) => {
+    (rates, mood) = (suites[suite], moods[account % lanes])
+    books.add_cash_after(account, rates.unpaid_months(mood), rates.going_rent(mood))
+    books.pay_and_add_cash(account, rates.refit, rates.empty_cost)
+    books.add_vacant(account, -rates.area)
+    if rates.term < calendar.size { calendar[rates.term].push(Tenancy { mood, suite, account }) }
+  })
+}
+
+fn Run.reach_dates(edit self, model: Model) {
+  for date in model.dates[@month] {
+    suite = date.suite
+    members = @decide(date.decision, suite, model.suites[suite], books.both, @sitting[suite])
+    @sitting[suite] = members
+    terms = date.renewal_terms else continue
+    if terms[books.planned] == terms[books.suggested] {
+      @schedule(Cohort { members, suite, book: books.both, signed_in: @month }, terms[0])
+    } else {
+      for book, term in terms {
+        @schedule(Cohort { members, suite, book, signed_in: @month }, term)
+      }
+    }
+  }
+}
+
+fn Run.expire_cohorts(edit self, suites: [Rates]) {
+  for i in 0..@cohorts[@month].size {
+    cohort = @cohorts[@month][i]
+    rates = suites[cohort.suite]
+    decision = rates.renewal_in(@month, :signed_in(cohort.signed_in))
+    members = @decide(decision, cohort.suite, rates, cohort.book, cohort.members)
+    @schedule(Cohort { ..cohort, members, signed_in: @month }, rates.term)
+  }
+
+  @cohorts[@month].clear()
+}
+
+fn Run.schedule(edit self, cohort: Cohort, term: Term) {
+  if cohort.members != no_lanes and edit @cohorts.get(@month + term) is some(due) {
+    due.push(cohort)
+  }
+}
+
+// Has the suite's tenant decide in each lane of `members`, and returns those in which they stay.
+fn Run.decide(
+  edit self,
+  decision: Decision,
+  suite: u16,
+  rates: Rates,
+  book: Book,
+  members: Mask,
+) -> Mask {
+  wins = winners(decision.staying, rates.key, @keys, @moods[@month % @moods.size])
+  var staying = no_lanes, leaving = no_lanes
+  for word in 0..words {
+    staying[word] = members[word] & wins[word]
+    leaving[word] = members[word] & ~wins[word]
+    @vacancies.add(suite, book, word, leaving[word])
+  }
+
+  @books.add_vacant_in(book, leaving, rates.area)
+  before = LaneRents.of(decision.rent, rates, @moods)
+  after = LaneRents.of(decision.new_rent, rates, @moods)
+  empty_cost = rates.empty_cost
+  @books.add_cash_in(book, members, staying, decision.refit, lane => {
+    (after.at(lane) - before.at(lane), -empty_cost - before.at(lane))
+  })
+
+  staying
+}
+
+simd fn winners(chance: Chance, suite_key: u32, keys: Keys, moods: Moods) -> Mask {
+  var wins = no_lanes
+  for word in 0..words {
+    var bits: u64 = 0
+    for row in 0..4 {
+      at = 64 * word + 16 * row
+      var rolls = [i32(0); 16]
+      for k in 0..16 { rolls[k] = dice.roll(keys[at + k], suite_key) }
+      bits |= u64(masks.bitmask_x16(k => rolls[k] < chance.winning_sides(moods[at + k])))
+        << (16 * row)
     }
 
-    return
+    wins[word] = bits
   }
 
-  renewed_until = month + i32(lease.planned_term)
-  for k in 0..lanes {
-    expires = state.last_month[k] == sitting
-    renews = expires & wins(suite.renewal, climate.mood[k], climate.key[k], suite.key)
-    cash[k] = cash[k] -% if renews { suite.renewal_refit } else { 0 }
-    state.rent[k] = if renews { going_rent(suite, climate.mood[k]) } else { state.rent[k] }
-    last_month = if expires { month } else { state.last_month[k] }
-    state.last_month[k] = if renews { renewed_until } else { last_month }
-  }
+  wins
 }
 
-inline fn wins(chance: Chance, mood: Mood, month_key: u32, suite_key: u32) -> Bool {
-  dice.roll(month_key, suite_key) < chance.odds +% ((chance.leeway *% mood) >> mood_bits)
-}
+// A rent in each lane.
+type LaneRents { normal: Cents, moods: read Moods }
 
-inline fn going_rent(suite: Rates, mood: Mood) -> Int {
-  (suite.market_rent *% Int(mood + 4 * boom)) >> (mood_bits + 2)
-}
+const normal_moods: Moods = [0; lanes]
 
-// Returns the sitting tenants' dates in the first `months` months, in order.
-fn key_dates(suites: [Suite], months: Int) -> List<Date> {
-  var dates = List<Date>()
-  for i, suite in suites {
-    lease = suite.lease else continue
-    for month in lease.breaks { dates.push(Date { month, suite: i, lease }) }
-    dates.push(Date { month: lease.last_month, suite: i, lease })
-  }
-
-  dates.retain(date => date.month < months)
-  dates.sort_by_int(date => date.month)
-  dates
-}
-
-fn Chance.new(odds: Int) -> Chance {
-  Chance { odds: i32(odds), leeway: i32(odds * (dice.sides - odds) / dice.sides) }
-}
-
-fn Chance.of_percent(percent: Percent) -> Chance { Chance.new(percent * dice.sides / 100) }
-
-fn Rates.new(suite: Suite, index: Int) -> Rates {
-  Rates {
-    key: dice.suite_key(index),
-    area: i32(suite.area),
-    renewal: Chance.of_percent(suite.renewal_odds),
-    letting: Chance.new(dice.sides / suite.empty_months),
-    term: i32(suite.term),
-    free_months: i32(suite.free_months),
-    market_rent: suite.market_rent,
-    refit: suite.refit,
-    renewal_refit: suite.renewal_refit,
-    empty_cost: suite.empty_cost,
+fn LaneRents.of(rent: Rent, rates: Rates, history: [Moods]) -> LaneRents {
+  match rent {
+    :fixed(normal) => LaneRents { normal, moods: normal_moods }
+    :signed_in(month) => LaneRents {
+      normal: rates.market_rent,
+      moods: history[month % history.size],
+    }
   }
 }
 
-fn Tenancies.new(suite: Suite) -> Tenancies {
-  lease = suite.lease else return Tenancies {
-    last_month: [-1; lanes],
-    first_paid_month: [0; lanes],
-    rent: [0; lanes],
+inline fn LaneRents.at(self, lane: Int) -> Int { model.rent_in_mood(@normal, @moods[lane]) }
+
+fn Run.expire_tenancies(edit self, suites: [Rates]) {
+  var due = replace(edit @tenancies[@month], [])
+  moods = @moods[@month % @moods.size]
+  @renewing.grow_to(due.size, 0)
+  @leaving.grow_to(due.size, 0)
+  renewals =
+    sort_out(suites, due, @keys, moods, edit @renewing[..due.size], edit @leaving[..due.size])
+  renew(suites, due, @renewing[..renewals], moods, edit @books, edit @tenancies[@month..])
+  give_up(suites, due, @leaving[..due.size - renewals], edit @books, edit @vacancies)
+  due.clear()
+  @tenancies[@month] = due
+}
+
+// Lists who renews and who leaves, with no branch on a roll, and returns how many renew.
+simd fn sort_out(
+  suites: [Rates],
+  due: [Tenancy],
+  keys: Keys,
+  moods: Moods,
+  edit renewing: [u32],
+  edit leaving: [u32],
+) -> Size {
+  require renewing.size == due.size, leaving.size == due.size, due.size <= u32.max_value()
+
+  var renewals: Size = 0
+  for i, tenancy in due {
+    invariant renewals <= i
+
+    (rates, lane) = (suites[tenancy.suite], tenancy.account % lanes)
+    renewing[renewals] = u32(i)
+    leaving[i - renewals] = u32(i)
+    renewals += Int(dice.roll(keys[lane], rates.key) < rates.renewal.winning_sides(moods[lane]))
   }
 
-  Tenancies {
-    last_month: [sitting; lanes],
-    first_paid_month: [i32(lease.first_paid_month); lanes],
-    rent: [lease.rent; lanes],
+  renewals
+}
+
+simd fn renew(
+  suites: [Rates],
+  due: [Tenancy],
+  renewing: [u32],
+  moods: Moods,
+  edit books: Books,
+  edit calendar: [List<Tenancy>],
+) {
+  for i in renewing {
+    tenancy = due[i]
+    (rates, mood) = (suites[tenancy.suite], moods[tenancy.account % lanes])
+    rise = rates.going_rent(mood) - rates.going_rent(tenancy.mood)
+    books.pay_and_add_cash(tenancy.account, rates.renewal_refit, rise)
+    if rates.term < calendar.size { calendar[rates.term].push(Tenancy { ..tenancy, mood }) }
+  }
+}
+
+simd fn give_up(
+  suites: [Rates],
+  due: [Tenancy],
+  leaving: [u32],
+  edit books: Books,
+  edit vacancies: Vacancies,
+) {
+  for i in leaving {
+    Tenancy { mood, suite, account } = due[i]
+    (rates, lane) = (suites[suite], Int(account % lanes))
+    books.add_cash(account, -rates.going_rent(mood) - rates.empty_cost)
+    books.add_vacant(account, rates.area)
+    vacancies.add(suite, account / lanes, lane / 64, u64(1) << (lane % 64))
   }
 }

@@ -1,33 +1,41 @@
-import ./samples { any_scenario, harbor_house, tower }
+import sim
+import ./samples { any_scenario, any_terms, harbor_house, longest_terms, tower }
 
 test "every lane matches the plain run, to the cent" (seed: u32, first: u16) {
   scenario = any_scenario(seed)
-  tallies = run(scenario, first)
-  expect tallies == plain_run(scenario, first)
-  for tally in tallies {
-    for k in 0..lanes {
-      expect tally.occupied[k] + tally.vacant[k] == scenario.building.area()
-    }
+  (suggested, count) = (any_terms(scenario.building), 1 + Sim.below(32))
+  tallies = run(scenario, suggested, first, count)
+  expect tallies == plain_run(scenario, suggested, first, count)
+  for tally in tallies.flatten() {
+    expect tally.occupied + tally.vacant == scenario.building.area()
   }
+}
+
+fn matches_plain_run(scenario: Scenario, first: u32, count: LaneCount) -> Bool {
+  suggested = longest_terms(scenario.building)
+  run(scenario, suggested, first, count) == plain_run(scenario, suggested, first, count)
 }
 
 test "a real building matches the plain run in each market" {
   scenario = Scenario {
     building: harbor_house(),
     market: each(market.Market.all),
-    years: 12,
+    years: 30,
     seed: 5,
   }
 
-  expect run(scenario, 32) == plain_run(scenario, 32)
+  expect matches_plain_run(scenario, 32, 16)
 }
 
 test "a tower matches the plain run" {
-  scenario = Scenario { building: tower(), market: :normal, years: 2, seed: 5 }
-  expect run(scenario, 0) == plain_run(scenario, 0)
+  expect matches_plain_run(
+    Scenario { building: tower(), market: :normal, years: 15, seed: 5 },
+    0,
+    16,
+  )
 }
 
-test "the highest futures match too" {
-  scenario = Scenario { building: harbor_house(), market: :rough, years: 3, seed: 5 }
-  expect run(scenario, last_first) == plain_run(scenario, last_first)
+test "a full block of the highest futures matches too" {
+  scenario = Scenario { building: harbor_house(), market: :rough, years: 12, seed: 5 }
+  expect matches_plain_run(scenario, u32.max_value() - (lanes - 1), lanes)
 }

@@ -58,19 +58,19 @@ fn read_building(options: Options) -> Building {
 }
 
 fn report_on(planned: Scenario, options: Options) -> Text {
-  building = terms.applied(planned.building, terms.suggest(planned.building))
-  suggested = Scenario { ..planned, building }
-  text = report.text(forecast(planned, options), forecast(suggested, options))
-  if not options.check { return text }
-  "{text}\nChecked: every month of every future matches a plain run, to the cent.\n"
-}
-
-fn forecast(scenario: Scenario, options: Options) -> Forecast {
-  if options.check and not outlook.matches_plain_run(scenario, options.futures) {
+  new_terms = terms.suggest(planned.building)
+  if options.check and not outlook.matches_plain_run(planned, new_terms, options.futures) {
     fail Failure.mismatch
   }
 
-  Forecast { scenario, outlook: outlook.simulate(scenario, options.futures) }
+  suggested = Scenario { ..planned, building: terms.applied(planned.building, new_terms) }
+  (before, after) = outlook.simulate(planned, new_terms, options.futures)
+  text = report.text(
+    Forecast { scenario: planned, outlook: before },
+    Forecast { scenario: suggested, outlook: after },
+  )
+  if not options.check { return text }
+  "{text}\nChecked: every month of every future matches a plain run, to the cent.\n"
 }
 
 fn run(options: Options) {

@@ -1,6 +1,10 @@
 // Runs many futures on all cores, and sums up what happens in them.
 import parallel
-import ./fast { Tally, lanes }
+import ./block { LaneCount, lanes }
+import ./books { Totals }
+import ./building { Term }
+import ./fast { Run }
+import ./model { Model }
 import ./scenario { Scenario }
 import ./spread { Share, Spread }
 
@@ -31,25 +35,37 @@ pub data Outlook {
 
 // What's kept of the futures that ran side by side.
 type Block {
-  income: List<[Int; lanes]>,  // for each year
-  vacant: List<Int>,           // for each year, summed over its months and futures
-  total_income: [Int; lanes],
-  worst_year: [Int; lanes],
-  peak_vacancy: [Int; lanes],
-  reserve: [Int; lanes],
+  income: List<[Int; lanes]> = [],  // for each year
+  vacant: List<Int> = [],           // for each year, summed over its months and futures
+  total_income: [Int; lanes] = [0; lanes],
+  worst_year: [Int; lanes] = [Int.max_value(); lanes],
+  peak_vacancy: [Int; lanes] = [0; lanes],
+  reserve: [Int; lanes] = [0; lanes],
 }
 
-pub fn simulate(scenario: Scenario, futures: Futures) -> Outlook {
-  blocks = parallel.filled_by(futures.ceil_div(lanes), block => {
+// Returns the outlooks on the planned terms and on the suggested ones. Only the first has `years`.
+pub fn simulate(scenario: Scenario, suggested: [Term], futures: Futures) -> (Outlook, Outlook) {
+  model = Model.new(scenario, suggested)
+  pairs = parallel.filled_by(futures.ceil_div(lanes), block => {
     first = block * lanes
-    summarize(fast.run(scenario, u32(first)), min(futures - first, lanes))
+    run_block(model, u32(first), min(futures - first, lanes))
   })
 
+  var before = List<Block>(), after = List<Block>()
+  for (on_planned, on_suggested) in take pairs {
+    before.push(on_planned)
+    after.push(on_suggested)
+  }
+
+  (summarize(before, futures, scenario.years), summarize(after, futures, 0))
+}
+
+fn summarize(blocks: [Block], futures: Futures, years: Size) -> Outlook {
   reserves = gather(blocks, futures, block => block.reserve)
   reserve = Spread.of(reserves)
   Outlook {
     futures,
-    years: parallel.filled_by(scenario.years, year => summarize_year(blocks, futures, year)),
+    years: parallel.filled_by(years, year => summarize_year(blocks, futures, year)),
     total_income: Spread.of(gather(blocks, futures, block => block.total_income)),
     worst_year: Spread.of(gather(blocks, futures, block => block.worst_year)),
     peak_vacancy: Spread.of(gather(blocks, futures, block => block.peak_vacancy)),
@@ -61,46 +77,41 @@ pub fn simulate(scenario: Scenario, futures: Futures) -> Outlook {
 
 // Whether the plain run gives the same cash and areas as the fast one, in every month of each
 // future.
-pub fn matches_plain_run(scenario: Scenario, futures: Futures) -> Bool {
-  matches = parallel.filled_by(futures.ceil_div(lanes), block => {
-    first = u32(block * lanes)
-    fast.run(scenario, first) == fast.plain_run(scenario, first)
+pub fn matches_plain_run(scenario: Scenario, suggested: [Term], futures: Futures) -> Bool {
+  // A few futures go in smaller blocks, so that the cores can share their plain runs.
+  size = min(futures.ceil_div(16), lanes)
+  matches = parallel.filled_by(futures.ceil_div(size), block => {
+    (first, count) = (u32(block * size), min(futures - block * size, size))
+    fast.run(scenario, suggested, first, count) == fast.plain_run(scenario, suggested, first, count)
   })
 
   not matches.has(false)
 }
 
-// The last block may have more lanes than there are futures left, so only `used` of them count.
-simd fn summarize(tallies: [Tally], used: Int) -> Block {
-  require 1 <= used <= lanes
-
-  var income = List<[Int; lanes]>(), vacant = List<Int>()
-  var total_income = [0; lanes], worst_year = [Int.max_value(); lanes], peak_vacancy = [0; lanes]
-
-  // `drawn` is how much has been taken from the reserve and not yet put back.
-  var drawn = [0; lanes], reserve = [0; lanes]
-  for year in tallies.chunks(12) {
-    var cash = [0; lanes], vacancy = [0; lanes]
-    for tally in year {
-      for k in 0..lanes {
-        cash[k] += tally.cash[k]
-        vacancy[k] += tally.vacant[k]
-        peak_vacancy[k] = max(peak_vacancy[k], tally.vacant[k])
-        drawn[k] = max(drawn[k] - tally.cash[k], 0)
-        reserve[k] = max(reserve[k], drawn[k])
-      }
-    }
-
-    for k in 0..lanes {
-      total_income[k] += cash[k]
-      worst_year[k] = min(worst_year[k], cash[k])
-    }
-
-    income.push(cash)
-    vacant.push(vacancy[..used].sum())
+fn run_block(model: Model, first: u32, count: LaneCount) -> (Block, Block) {
+  var run = Run.new(model), before = Block {}, after = Block {}
+  run.start(model, first, count)
+  for _ in 0..model.months() / 12 {
+    run.run_year(model)
+    before.income.push(before.add_year(run.books.totals[books.planned]))
+    before.vacant.push(run.books.vacancy - before.vacant.sum())
+    _ = after.add_year(run.books.totals[books.suggested])
   }
 
-  Block { income, vacant, total_income, worst_year, peak_vacancy, reserve }
+  (before, after)
+}
+
+// Returns the year's income.
+simd fn Block.add_year(edit self, totals: Totals) -> [Int; lanes] {
+  var income = [0; lanes]
+  for k in 0..lanes {
+    income[k] = totals.income[k] - @total_income[k]
+    @worst_year[k] = min(@worst_year[k], income[k])
+    @peak_vacancy[k] = totals.peak_vacancy[k]
+  }
+
+  (@total_income, @reserve) = (totals.income, totals.reserve)
+  income
 }
 
 fn summarize_year(blocks: [Block], futures: Futures, year: Int) -> Year {

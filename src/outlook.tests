@@ -1,6 +1,7 @@
 import ./market { Market }
 import ./plain { Statement }
-import ./samples { any_scenario, scenario_of }
+import ./samples { any_scenario, any_terms, longest_terms, scenario_of }
+import ./terms
 
 fn cash_in(statements: [Statement]) -> Int { statements.sum(statement => statement.cash()) }
 
@@ -29,17 +30,11 @@ fn plain_runs(scenario: Scenario, futures: Int) -> List<List<Statement>> {
   List.filled_by(futures, future => plain.run(scenario, u32(future)))
 }
 
-// The counts leave the last block with one lane in use, some of them or all.
-table Count | futures: Futures {
-  one       | 1
-  block     | 16
-  more      | 21
+fn on_planned_terms(scenario: Scenario, futures: Futures) -> Outlook {
+  simulate(scenario, longest_terms(scenario.building), futures).0
 }
 
-test "the outlook sums up the plain runs" (seed: u32, count: Count) {
-  scenario = any_scenario(seed)
-  runs = plain_runs(scenario, count.futures)
-  outlook = simulate(scenario, count.futures)
+fn expect_whole_futures(outlook: Outlook, runs: [List<Statement>]) {
   expect outlook.reserve == Spread.of(runs.map(run => deepest_fall(run)))
   expect outlook.total_income == Spread.of(runs.map(run => cash_in(run)))
   expect outlook.worst_year
@@ -47,6 +42,23 @@ test "the outlook sums up the plain runs" (seed: u32, count: Count) {
   expect outlook.peak_vacancy
     == Spread.of(runs.filter_map(run => run.map(month => month.vacant).max()))
   expect deepest_fall(runs[outlook.hard_future]) == outlook.reserve.percentile(95)
+}
+
+// The counts leave the last vector with one lane in use, some of them or all.
+table Count | futures: Futures {
+  one       | 1
+  vector    | 16
+  more      | 21
+}
+
+test "the outlook sums up the plain runs" (seed: u32, count: Count) {
+  scenario = any_scenario(seed)
+  runs = plain_runs(scenario, count.futures)
+  suggested = any_terms(scenario.building)
+  (outlook, other) = simulate(scenario, suggested, count.futures)
+  expect_whole_futures(outlook, runs)
+  building = terms.applied(scenario.building, suggested)
+  expect_whole_futures(other, plain_runs(Scenario { ..scenario, building }, count.futures))
 
   expect outlook.years.size == scenario.years
   for i, year in outlook.years {
@@ -71,7 +83,7 @@ test "the reserve keeps the building solvent as often as it says, with no cent t
 ) {
   scenario = any_scenario(seed)
   runs = plain_runs(scenario, 20)
-  reserve = simulate(scenario, 20).reserve.percentile(percent)
+  reserve = on_planned_terms(scenario, 20).reserve.percentile(percent)
   expect 5 * runs.count(run => stays_solvent(run, reserve)) >= percent
   expect 5 * runs.count(run => stays_solvent(run, reserve - 1)) < percent
 }
@@ -80,7 +92,7 @@ test "a shared market makes tenants leave together" {
   var roll = "suite,tenant,area,rent,expires,renewal_odds,refit\n"
   for suite in 0..60 { roll.add("{suite},Tenant,1,100,2028-11,50,0\n") }
   spreads = [Market.flat, Market.rough].map(kind => {
-    leavers = simulate(scenario_of(roll, 2, kind), 96).peak_vacancy
+    leavers = on_planned_terms(scenario_of(roll, 2, kind), 96).peak_vacancy
     leavers.percentile(95) - leavers.percentile(5)
   })
 

@@ -4,9 +4,10 @@ import ./terms
 fn report_on(roll: Str, years: Int, new_terms: [building.Term]) -> Text {
   planned = scenario_of(roll, years)
   suggested = Scenario { ..planned, building: terms.applied(planned.building, new_terms) }
+  (before, after) = outlook.simulate(planned, new_terms, 16)
   text(
-    Forecast { scenario: planned, outlook: outlook.simulate(planned, 16) },
-    Forecast { scenario: suggested, outlook: outlook.simulate(suggested, 16) },
+    Forecast { scenario: planned, outlook: before },
+    Forecast { scenario: suggested, outlook: after },
   )
 }
 

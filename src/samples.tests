@@ -1,7 +1,7 @@
 // Buildings for the other tests.
 import sim
 import time { YearMonth }
-import ./building { Building, Lease, Month, Suite, TermRange }
+import ./building { Building, Lease, Month, Suite, Term, TermRange }
 import ./market { Market }
 import ./rent_roll
 import ./scenario { Scenario, Years }
@@ -30,6 +30,17 @@ pub fn any_scenario(seed: u32) -> Scenario {
   suites = List.filled_by(1 + Sim.below(5), i => any_suite("{i}"))
   building = Building { start, suites, costs: any_cents() }
   Scenario { building, market: sim.one_of(Market.all), years: 1 + Sim.below(3), seed }
+}
+
+pub fn any_terms(building: Building) -> List<Term> {
+  building.suites.map(suite => {
+    lease = suite.lease else return suite.term
+    sim.one_of([lease.accepted_terms.shortest, lease.planned_term, lease.accepted_terms.longest])
+  })
+}
+
+pub fn longest_terms(building: Building) -> List<Term> {
+  building.suites.map(suite => suite.lease?.accepted_terms.longest else suite.term)
 }
 
 fn any_suite(name: Str) -> Suite {

@@ -57,6 +57,16 @@ pub fn suggest(building: Building) -> List<Term> {
   best.terms
 }
 
+// Whether there's a term for each suite, and each sitting tenant would accept theirs.
+pub fn are_accepted(building: Building, terms: [Term]) -> Bool {
+  if terms.size != building.suites.size { return false }
+  for i, suite in building.suites {
+    if suite.lease is some(lease) and not lease.accepted_terms.has(terms[i]) { return false }
+  }
+
+  true
+}
+
 // Returns the building as it would be if these terms were the planned ones.
 pub fn applied(take building: Building, terms: [Term]) -> Building {
   require terms.size == building.suites.size
