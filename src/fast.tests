@@ -39,3 +39,16 @@ test "a full block of the highest futures matches too" {
   scenario = Scenario { building: harbor_house(), market: :rough, years: 12, seed: 5 }
   expect matches_plain_run(scenario, u32.max_value() - (lanes - 1), lanes)
 }
+
+test "a run that's started again has nothing left over from before" (seed: u32) {
+  scenario = any_scenario(seed)
+  model = Model.new(scenario, any_terms(scenario.building))
+  var state = Run.new(model), results = List<(List<Int>, List<i32>)>()
+  for first in [u32(0), 100, 0] {
+    state.start(model, first, 16)
+    for _ in 0..scenario.years { state.run_year(model) }
+    for totals in state.books.totals { results.push((totals.income[..16], totals.vacant[..16])) }
+  }
+
+  expect results[4..] == results[..2]
+}

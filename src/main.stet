@@ -1,5 +1,6 @@
 // The command: reads its options and a rent roll, and prints the outlook.
 import cli
+import cores
 import io
 import system
 import time { YearMonth }
@@ -64,7 +65,8 @@ fn report_on(planned: Scenario, options: Options) -> Text {
   }
 
   suggested = Scenario { ..planned, building: terms.applied(planned.building, new_terms) }
-  (before, after) = outlook.simulate(planned, new_terms, options.futures)
+  effort = outlook.Effort { cores: cores.count() }
+  (before, after) = outlook.simulate(planned, new_terms, options.futures, effort)
   text = report.text(
     Forecast { scenario: planned, outlook: before },
     Forecast { scenario: suggested, outlook: after },

@@ -1,18 +1,15 @@
 // Runs many futures on all cores, and sums up what happens in them.
 import parallel
-import ./block { LaneCount, lanes }
-import ./books { Totals }
+import ./block { lanes }
+import ./books
 import ./building { Term }
 import ./fast { Run }
 import ./model { Model }
 import ./scenario { Scenario }
-import ./spread { Share, Spread }
+import ./spread { Share }
+import ./survey { Percentiles, Plan, Survey, confidence }
 
-// Every future's yearly income is held in memory, so this many futures of 50 years take 700 MB.
 pub type Futures = Int where 1 <= it <= 1_000_000
-
-// The share of futures that the recommended reserve is enough for.
-pub const confidence = 95
 
 // Net income in a bad year, a typical one and a good one. 1 future in 20 is beyond each end.
 pub data Range { low: Int, typical: Int, high: Int }
@@ -25,53 +22,49 @@ pub data Year {
 
 pub data Outlook {
   futures: Futures,
-  years: List<Year>,
-  total_income: Spread,
-  worst_year: Spread,    // each future's lowest yearly income
-  peak_vacancy: Spread,  // each future's largest vacant area
-  reserve: Spread,
+  years: List<Year> = [],  // on the planned terms only
+  total_income: Percentiles,
+  worst_year: Percentiles,    // each future's lowest yearly income
+  peak_vacancy: Percentiles,  // each future's largest vacant area
+  reserve: Percentiles,
   hard_future: Int,  // the first one that needs exactly the recommended reserve
 }
 
-// What's kept of the futures that ran side by side.
-type Block {
-  income: List<[Int; lanes]> = [],  // for each year
-  vacant: List<Int> = [],           // for each year, summed over its months and futures
-  total_income: [Int; lanes] = [0; lanes],
-  worst_year: [Int; lanes] = [Int.max_value(); lanes],
-  peak_vacancy: [Int; lanes] = [0; lanes],
-  reserve: [Int; lanes] = [0; lanes],
+// These change the time and the memory that a simulation takes, and never its result.
+pub data Effort {
+  cores: Size where it > 0,
+
+  // The sieves' margin, in standard deviations. With 5, fewer than 1 run in 1,000 has to be redone.
+  margin: Size = 5,
 }
 
-// Returns the outlooks on the planned terms and on the suggested ones. Only the first has `years`.
-pub fn simulate(scenario: Scenario, suggested: [Term], futures: Futures) -> (Outlook, Outlook) {
+// Some futures for one core to run.
+type Batch { first: Size, end: Size, survey: Survey, run: Box<Run>? }
+
+type Agenda { survey: Survey, handed_out: Size = 0, idle_runs: List<Box<Run>> = [] }
+
+// Returns the outlooks on the planned terms and on the suggested ones. They have the percentiles
+// that the report uses, and `more_percents`.
+pub fn simulate(
+  scenario: Scenario,
+  suggested: [Term],
+  futures: Futures,
+  effort: Effort,
+  more_percents: List<Share> = [],
+) -> (Outlook, Outlook) {
   model = Model.new(scenario, suggested)
-  pairs = parallel.filled_by(futures.ceil_div(lanes), block => {
-    first = block * lanes
-    run_block(model, u32(first), min(futures - first, lanes))
-  })
 
-  var before = List<Block>(), after = List<Block>()
-  for (on_planned, on_suggested) in take pairs {
-    before.push(on_planned)
-    after.push(on_suggested)
-  }
-
-  (summarize(before, futures, scenario.years), summarize(after, futures, 0))
-}
-
-fn summarize(blocks: [Block], futures: Futures, years: Size) -> Outlook {
-  reserves = gather(blocks, futures, block => block.reserve)
-  reserve = Spread.of(reserves)
-  Outlook {
-    futures,
-    years: parallel.filled_by(years, year => summarize_year(blocks, futures, year)),
-    total_income: Spread.of(gather(blocks, futures, block => block.total_income)),
-    worst_year: Spread.of(gather(blocks, futures, block => block.worst_year)),
-    peak_vacancy: Spread.of(gather(blocks, futures, block => block.peak_vacancy)),
-    hard_future: reserves.find(reserve.percentile(confidence))
-      else panic("a percentile is one of the amounts"),
-    reserve,
+  // This ends, since a margin as large as the number of futures drops nothing.
+  var margin = effort.margin
+  loop {
+    var survey = run_all(
+      model,
+      futures,
+      Effort { ..effort, margin },
+      Survey.new(scenario.years, more_percents),
+    )
+    if outlooks(edit survey, futures) is some(both) { return both }
+    margin = 4 * margin + 1
   }
 }
 
@@ -88,50 +81,74 @@ pub fn matches_plain_run(scenario: Scenario, suggested: [Term], futures: Futures
   not matches.has(false)
 }
 
-fn run_block(model: Model, first: u32, count: LaneCount) -> (Block, Block) {
-  var run = Run.new(model), before = Block {}, after = Block {}
-  run.start(model, first, count)
-  for _ in 0..model.months() / 12 {
-    run.run_year(model)
-    before.income.push(before.add_year(run.books.totals[books.planned]))
-    before.vacant.push(run.books.vacancy - before.vacant.sum())
-    _ = after.add_year(run.books.totals[books.suggested])
-  }
+fn run_all(model: Model, futures: Futures, effort: Effort, take survey: Survey) -> Survey {
+  sieves = survey.sieve_count()
+  finished = parallel.work_through(
+    Agenda { survey },
+    at_once: min(effort.cores, futures.ceil_div(lanes)),
+    next: (edit agenda) => agenda.next_batch(futures),
+    run: (take batch) => run_batch(model, batch),
+    finish: (edit agenda, take batch) => {
+      agenda.survey.merge(batch.survey)
 
-  (before, after)
-}
-
-// Returns the year's income.
-simd fn Block.add_year(edit self, totals: Totals) -> [Int; lanes] {
-  var income = [0; lanes]
-  for k in 0..lanes {
-    income[k] = totals.income[k] - @total_income[k]
-    @worst_year[k] = min(@worst_year[k], income[k])
-    @peak_vacancy[k] = totals.peak_vacancy[k]
-  }
-
-  (@total_income, @reserve) = (totals.income, totals.reserve)
-  income
-}
-
-fn summarize_year(blocks: [Block], futures: Futures, year: Int) -> Year {
-  income = Spread.of(gather(blocks, futures, block => block.income[year]))
-  Year {
-    income: Range {
-      low: income.percentile(100 - confidence),
-      typical: income.percentile(50),
-      high: income.percentile(confidence),
+      // At this rate, every sieve gets a turn while the futures grow by a quarter.
+      turns = (4 * sieves * (batch.end - batch.first)).ceil_div(batch.end)
+      agenda.survey.narrow(futures, effort.margin, turns)
+      if take batch.run is some(run) { agenda.idle_runs.push(run) }
     },
-    losses: income.count_below(0),
-    vacant: blocks.sum(block => block.vacant[year]) / (12 * futures),
-  }
+  )
+
+  finished.survey
 }
 
-// Returns an amount for each future, in order.
-fn gather(blocks: [Block], futures: Futures, row: fn(Block) -> [Int; lanes]) -> List<Int> {
-  var amounts = List<Int>()
-  amounts.reserve(blocks.size * lanes)
-  for block in blocks { amounts.extend(row(block)) }
-  amounts.truncate(futures)
-  amounts
+// Batches are small at first, while the sieves keep most amounts, and again at the end, so that the
+// cores finish together.
+fn Agenda.next_batch(edit self, futures: Futures) -> Batch? {
+  first = @handed_out
+  if first == futures { return none }
+
+  blocks = (min(first, futures - first) / (32 * lanes)).clamp(1, 16)
+  @handed_out = min(first + blocks * lanes, futures)
+  Batch { first, end: @handed_out, survey: @survey.fork(), run: @idle_runs.pop() }
+}
+
+fn run_batch(model: Model, take batch: Batch) -> Batch {
+  var run = batch.run.take() else Box.of(Run.new(model))
+  for first in batch.first..batch.end by lanes {
+    batch.survey.run_block(model, edit run, u32(first), min(batch.end - first, lanes))
+  }
+
+  batch.run = run
+  batch
+}
+
+// Returns none if the survey has dropped one of the percentiles.
+fn outlooks(edit survey: Survey, futures: Futures) -> (Outlook, Outlook)? {
+  var planned = try whole_futures(edit survey, books.planned, futures)
+  for year in 0..survey.years.size {
+    income = try survey.percentiles(:income(year))
+    planned.years.push(Year {
+      income: Range {
+        low: income.percentile(100 - confidence),
+        typical: income.percentile(50),
+        high: income.percentile(confidence),
+      },
+      losses: survey.years[year].losses,
+      vacant: survey.years[year].vacancy / (12 * futures),
+    })
+  }
+
+  (planned, try whole_futures(edit survey, books.suggested, futures))
+}
+
+fn whole_futures(edit survey: Survey, plan: Plan, futures: Futures) -> Outlook? {
+  reserve = try survey.percentiles(:reserve(plan))
+  Outlook {
+    futures,
+    total_income: try survey.percentiles(:total_income(plan)),
+    worst_year: try survey.percentiles(:worst_year(plan)),
+    peak_vacancy: try survey.percentiles(:peak_vacancy(plan)),
+    hard_future: survey.first_future_needing(plan, reserve.percentile(confidence)),
+    reserve,
+  }
 }

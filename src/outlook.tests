@@ -1,7 +1,10 @@
 import ./market { Market }
 import ./plain { Statement }
-import ./samples { any_scenario, any_terms, longest_terms, scenario_of }
+import ./samples { any_scenario, any_terms, harbor_house, longest_terms, scenario_of }
+import ./spread { Spread }
 import ./terms
+
+const every_level: List<Share> = List.filled_by(100, i => Share(i + 1))
 
 fn cash_in(statements: [Statement]) -> Int { statements.sum(statement => statement.cash()) }
 
@@ -31,36 +34,28 @@ fn plain_runs(scenario: Scenario, futures: Int) -> List<List<Statement>> {
 }
 
 fn on_planned_terms(scenario: Scenario, futures: Futures) -> Outlook {
-  simulate(scenario, longest_terms(scenario.building), futures).0
+  simulate(scenario, longest_terms(scenario.building), futures, Effort { cores: 2 }, every_level).0
+}
+
+fn expect_percentiles(found: Percentiles, take amounts: List<Int>) {
+  spread = Spread.of(amounts)
+  for percent in every_level {
+    expect found.percentile(percent) == spread.percentile(percent)
+  }
 }
 
 fn expect_whole_futures(outlook: Outlook, runs: [List<Statement>]) {
-  expect outlook.reserve == Spread.of(runs.map(run => deepest_fall(run)))
-  expect outlook.total_income == Spread.of(runs.map(run => cash_in(run)))
-  expect outlook.worst_year
-    == Spread.of(runs.filter_map(run => run.chunks(12).map(year => cash_in(year)).min()))
-  expect outlook.peak_vacancy
-    == Spread.of(runs.filter_map(run => run.map(month => month.vacant).max()))
-  expect deepest_fall(runs[outlook.hard_future]) == outlook.reserve.percentile(95)
+  falls = runs.map(run => deepest_fall(run))
+  worst_years = runs.filter_map(run => run.chunks(12).map(year => cash_in(year)).min())
+  peaks = runs.filter_map(run => run.map(month => month.vacant).max())
+  expect_percentiles(outlook.reserve, falls)
+  expect_percentiles(outlook.total_income, runs.map(run => cash_in(run)))
+  expect_percentiles(outlook.worst_year, worst_years)
+  expect_percentiles(outlook.peak_vacancy, peaks)
+  expect outlook.hard_future == falls.find(outlook.reserve.percentile(95))
 }
 
-// The counts leave the last vector with one lane in use, some of them or all.
-table Count | futures: Futures {
-  one       | 1
-  vector    | 16
-  more      | 21
-}
-
-test "the outlook sums up the plain runs" (seed: u32, count: Count) {
-  scenario = any_scenario(seed)
-  runs = plain_runs(scenario, count.futures)
-  suggested = any_terms(scenario.building)
-  (outlook, other) = simulate(scenario, suggested, count.futures)
-  expect_whole_futures(outlook, runs)
-  building = terms.applied(scenario.building, suggested)
-  expect_whole_futures(other, plain_runs(Scenario { ..scenario, building }, count.futures))
-
-  expect outlook.years.size == scenario.years
+fn expect_years(outlook: Outlook, runs: [List<Statement>]) {
   for i, year in outlook.years {
     incomes = runs.map(run => cash_in(run[12 * i..12 * i + 12]))
     spread = Spread.of(incomes)
@@ -75,6 +70,42 @@ test "the outlook sums up the plain runs" (seed: u32, count: Count) {
       vacant: vacancy / (12 * runs.size),
     }
   }
+}
+
+// The counts leave the last vector with one lane in use, some of them or all.
+table Count | futures: Futures {
+  one       | 1
+  vector    | 16
+  more      | 21
+}
+
+test "the outlook sums up the plain runs" (seed: u32, count: Count) {
+  scenario = any_scenario(seed)
+  runs = plain_runs(scenario, count.futures)
+  suggested = any_terms(scenario.building)
+  (outlook, other) = simulate(scenario, suggested, count.futures, Effort { cores: 2 }, every_level)
+  expect_whole_futures(outlook, runs)
+  building = terms.applied(scenario.building, suggested)
+  expect_whole_futures(other, plain_runs(Scenario { ..scenario, building }, count.futures))
+
+  expect outlook.years.size == scenario.years
+  expect_years(outlook, runs)
+}
+
+// With no margin, the first try is all but sure to drop a percentile.
+test "several blocks are summed up alike, even if they have to be run again" {
+  scenario = Scenario { building: harbor_house(), market: :rough, years: 3, seed: 9 }
+  (suggested, futures) = (longest_terms(scenario.building), 2 * lanes + 1)
+  hasty = Effort { cores: 2, margin: 0 }
+  var first_try =
+    run_all(Model.new(scenario, suggested), futures, hasty, Survey.new(3, every_level))
+  expect outlooks(edit first_try, futures) is none
+
+  both = simulate(scenario, suggested, futures, Effort { cores: 2 }, every_level)
+  expect simulate(scenario, suggested, futures, hasty, every_level) == both
+  runs = plain_runs(scenario, futures)
+  expect_whole_futures(both.0, runs)
+  expect_years(both.0, runs)
 }
 
 test "the reserve keeps the building solvent as often as it says, with no cent to spare" (

@@ -2,11 +2,10 @@
 import unicode
 import ./building { Building }
 import ./chart { Scale }
-import ./outlook { Outlook, confidence }
+import ./outlook { Outlook }
 import ./risk
 import ./scenario { Scenario }
-
-const reserve_levels = [50, 90, 95, 99]
+import ./survey { confidence, reserve_levels }
 
 pub data Forecast { scenario: Scenario, outlook: Outlook }
 

@@ -4,7 +4,7 @@ import ./terms
 fn report_on(roll: Str, years: Int, new_terms: [building.Term]) -> Text {
   planned = scenario_of(roll, years)
   suggested = Scenario { ..planned, building: terms.applied(planned.building, new_terms) }
-  (before, after) = outlook.simulate(planned, new_terms, 16)
+  (before, after) = outlook.simulate(planned, new_terms, 16, outlook.Effort { cores: 1 })
   text(
     Forecast { scenario: planned, outlook: before },
     Forecast { scenario: suggested, outlook: after },
