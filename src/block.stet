@@ -5,6 +5,7 @@ import ./market { Mood }
 pub const lanes = 256
 pub const words = lanes / 64
 
+pub type Lane = Int where 0 <= it < lanes
 pub type LaneCount = Int where 1 <= it <= lanes
 
 // One month's key for the dice in each lane, and the market's mood.

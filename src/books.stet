@@ -3,7 +3,7 @@
 // Most months are like the one before, so only changes are entered. Most changes are the same under
 // both plans, so there's a book for those, as well as one for each plan. The entries are added up
 // when the books are closed, after each period.
-import ./block { LaneCount, Mask, lanes, words }
+import ./block { Lane, LaneCount, Mask, lanes, words }
 import ./building { Cents }
 
 // The months from one closing to the next. A longer period pushes the pages out of the cache.
@@ -126,21 +126,33 @@ pub inline fn Books.add_vacant(edit self, account: Account, change: i32) {
 
 // Does what `pay_and_add_cash` does, in each lane of `changing`. Only those of `paying` pay the
 // refit, and `change` gives a lane's change if it pays and if it doesn't.
-pub simd fn Books.add_cash_in(
+pub inline fn Books.add_cash_in(
   edit self,
   book: Book,
   changing: Mask,
   paying: Mask,
   refit: Cents,
-  change: fn(Int) -> (Flow, Flow),
+  change: fn(Lane) -> (Flow, Flow),
 ) {
   if refit > 0 {
     charge(edit @cash_pages[@this_page].chunk(book, lanes), paying, refit)
   }
 
-  edit entries = @cash_pages[@next_page].chunk(book, lanes)
-  for word in 0..words {
-    (changers, payers) = (changing[word], paying[word])
+  add_changes(edit @cash_pages[@next_page].chunk(book, lanes), changing, paying, refit, change)
+}
+
+// These three take a mask as a slice, so that its loop isn't unrolled and spilled to the stack.
+simd fn add_changes(
+  edit entries: [Int],
+  changing: [u64],
+  paying: Mask,
+  refit: Cents,
+  change: fn(Lane) -> (Flow, Flow),
+) {
+  require entries.size == lanes, changing.size <= words
+
+  for word, changers in changing {
+    payers = paying[word]
     for row in 0..8 {
       at = 64 * word + 8 * row
       var sums = [0; 8]
@@ -155,11 +167,10 @@ pub simd fn Books.add_cash_in(
   }
 }
 
-simd fn charge(edit entries: [Int], paying: Mask, amount: Cents) {
-  require entries.size == lanes
+simd fn charge(edit entries: [Int], paying: [u64], amount: Cents) {
+  require entries.size == lanes, paying.size <= words
 
-  for word in 0..words {
-    payers = paying[word]
+  for word, payers in paying {
     for row in 0..8 {
       at = 64 * word + 8 * row
       var sums = [0; 8]
@@ -172,18 +183,23 @@ simd fn charge(edit entries: [Int], paying: Mask, amount: Cents) {
   }
 }
 
-pub simd fn Books.add_vacant_in(edit self, book: Book, changing: Mask, change: i32) {
-  edit page = @area_pages[@area_page]
-  for word in 0..words {
+pub fn Books.add_vacant_in(edit self, book: Book, changing: Mask, change: i32) {
+  add_area(edit @area_pages[@area_page].chunk(book, lanes), changing, change)
+}
+
+simd fn add_area(edit entries: [i32], changing: [u64], change: i32) {
+  require entries.size == lanes, changing.size <= words
+
+  for word, changers in changing {
     for row in 0..4 {
-      at = book * lanes + 64 * word + 16 * row
-      bits = u32((changing[word] >> (16 * row)) & 0xffff)
-      var entries = [i32(0); 16]
+      at = 64 * word + 16 * row
+      bits = u32((changers >> (16 * row)) & 0xffff)
+      var sums = [i32(0); 16]
       for k in 0..16 {
-        entries[k] = page[at + k] + if bits & (u32(1) << k) != 0 { change } else { 0 }
+        sums[k] = entries[at + k] + if bits & (u32(1) << k) != 0 { change } else { 0 }
       }
 
-      for k in 0..16 { page[at + k] = entries[k] }
+      for k in 0..16 { entries[at + k] = sums[k] }
     }
   }
 }

@@ -15,13 +15,10 @@ import ./model { Decision, Model, Rates, Rent }
 import ./plain
 import ./scenario { Scenario }
 import ./terms
-import ./vacancies { Vacancies }
+import ./vacancies { Tenancy, Vacancies }
 
 // One month of one future.
 pub data Tally { cash: Int, occupied: Int, vacant: Int }
-
-// A lease in one lane, and the mood in which it was signed.
-type Tenancy { mood: Mood, suite: u16, account: Account }
 
 // The lanes in which a suite's lease was signed in the same month.
 type Cohort { members: Mask, suite: u16, book: Book, signed_in: Size }
@@ -131,14 +128,11 @@ pub fn Run.run_year(edit self, model: Model) {
 // Suites are let first, since one that's given up this month stays empty for the next.
 fn Run.enter_month(edit self, model: Model) {
   @roll_market(model.step)
-  now = @month % @moods.size
-  let_suites(
-    model.suites,
+  moods = @moods[@month % @moods.size]
+  @vacancies.fill(
     @keys,
-    @moods[now],
-    edit @vacancies,
-    edit @books,
-    edit @tenancies[@month..],
+    moods,
+    new => sign(model.suites, new, edit @books, edit @tenancies[@month..]),
   )
   @reach_dates(model)
   @expire_cohorts(model.suites)
@@ -167,21 +161,14 @@ simd fn Run.roll_market(edit self, step: Step) {
 }
 
 // `calendar` has the tenancies that expire in each month, from this one on.
-fn let_suites(
-  suites: [Rates],
-  keys: Keys,
-  moods: Moods,
-  edit vacancies: Vacancies,
-  edit books: Books,
-  edit calendar: [List<Tenancy>],
-) {
-  vacancies.fill(keys, moods, (suite, account) => {
-    (rates, mood) = (suites[suite], moods[account % lanes])
-    books.add_cash_after(account, rates.unpaid_months(mood), rates.going_rent(mood))
+simd fn sign(suites: [Rates], new: [Tenancy], edit books: Books, edit calendar: [List<Tenancy>]) {
+  for tenancy in new {
+    (rates, mood, account) = (suites[tenancy.suite], tenancy.mood, tenancy.account)
     books.pay_and_add_cash(account, rates.refit, rates.empty_cost)
     books.add_vacant(account, -rates.area)
-    if rates.term < calendar.size { calendar[rates.term].push(Tenancy { mood, suite, account }) }
-  })
+    books.add_cash_after(account, rates.unpaid_months(mood), rates.going_rent(mood))
+    if rates.term < calendar.size { calendar[rates.term].push(tenancy) }
+  }
 }
 
 fn Run.reach_dates(edit self, model: Model) {
@@ -290,8 +277,12 @@ fn Run.expire_tenancies(edit self, suites: [Rates]) {
     sort_out(suites, due, @keys, moods, edit @renewing[..due.size], edit @leaving[..due.size])
   renew(suites, due, @renewing[..renewals], moods, edit @books, edit @tenancies[@month..])
   give_up(suites, due, @leaving[..due.size - renewals], edit @books, edit @vacancies)
-  due.clear()
-  @tenancies[@month] = due
+
+  // A short list's memory is kept for the next block. Keeping long ones would take far too much.
+  if due.size <= 1024 {
+    due.clear()
+    @tenancies[@month] = due
+  }
 }
 
 // Lists who renews and who leaves, with no branch on a roll, and returns how many renew.

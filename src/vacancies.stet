@@ -6,6 +6,7 @@ import ./block { Keys, Moods, lanes, words }
 import ./books { Account, Book }
 import ./chance { Chance, Cutoff }
 import ./dice
+import ./market { Mood }
 
 // Suites are kept in groups, in which a byte can number each word of each suite's masks.
 const group_size = 64
@@ -13,6 +14,9 @@ const group_words = group_size * words
 
 // How a suite rolls for a new tenant.
 pub data Listing { key: u32, letting: Chance }
+
+// A lease in one lane, and the mood in which it was signed.
+pub data Tenancy { mood: Mood = 0, suite: u16 = 0, account: Account = 0 }
 
 type Group {
   vacant: [[u64; group_size]; words] = [[0; group_size]; words],  // under either plan
@@ -30,8 +34,9 @@ type Group {
 pub type Vacancies {
   suites: Size,
   groups: List<Group>,
-  cutoffs: List<Cutoff>,    // Suites that take as long to let share one.
-  limits: List<[u32; 64]>,  // the cutoffs in this month's markets, for each word in turn
+  found: List<Tenancy> = [],  // scratch space
+  cutoffs: List<Cutoff>,      // Suites that take as long to let share one.
+  limits: List<[u32; 64]>,    // the cutoffs in this month's markets, for each word in turn
 }
 
 pub fn Vacancies.new(listings: [Listing]) -> Vacancies {
@@ -64,16 +69,20 @@ pub inline fn Vacancies.add(edit self, suite: u16, book: Book, word: Int, bits: 
   group.vacant[word][suite % group_size] = vacant | bits
 }
 
-// Rolls for each empty suite, and calls `sign` for each lane in which one is let. If it was empty
-// there under both plans, that's a single call, for the book of both.
-pub inline fn Vacancies.fill(edit self, keys: Keys, moods: Moods, sign: fn(u16, Account)) {
+// Rolls for each empty suite, and passes the new tenancies to `sign`, a group at a time. A suite
+// that was empty under both plans gets just one, in the book of both.
+pub inline fn Vacancies.fill(edit self, keys: Keys, moods: Moods, sign: fn([Tenancy])) {
   set_limits(@cutoffs, moods, edit @limits)
   for i, edit group in @groups {
-    first = u16(i * group_size)
-    queued = group.roll(min(@suites - first, group_size), keys, @limits)
-    group.sign_queued(queued, first, sign)
+    queued = group.roll(min(@suites - i * group_size, group_size), keys, @limits)
+    count = count_lanes(group.let_lanes[..queued])
+    @found.grow_to(count, Tenancy {})
+    group.list_queued(u16(queued), u8(i), moods, edit @found[..count])
+    sign(@found[..count])
   }
 }
+
+simd fn count_lanes(all_bits: [u64]) -> Int { all_bits.sum(bits => bits.count_ones()) }
 
 simd fn set_limits(cutoffs: [Cutoff], moods: Moods, edit limits: [[u32; 64]]) {
   for word in 0..words {
@@ -143,19 +152,25 @@ inline fn nonzero(row_of_words: [u64; group_size], count: Int) -> u64 {
 
 // Takes one lane from the word at the front, and sends any others to the back. That saves a loop
 // over each word's bits, whose end the processor couldn't predict.
-simd fn Group.sign_queued(edit self, queued: Size, first_suite: u16, sign: fn(u16, Account)) {
-  var front: Size = 0, back = queued
-  while front < back {
+simd fn Group.list_queued(edit self, queued: u16, group: u8, moods: Moods, edit found: [Tenancy]) {
+  var back = Int(queued)
+  for front, edit tenancy in found {
+    invariant 0 <= back <= queued + front
+
     bits = @let_lanes[front % group_words]
     at = @let_words[front % group_words]
     others = masks.clear_first_set_bit(bits)
     @let_lanes[back % group_words] = others
     @let_words[back % group_words] = at
-    front += 1
     back += Int(others != 0)
 
     bit = masks.first_set_bit(bits)
     book = Int((@vacant_under[1][at] >> bit) & 1) << Int((@vacant_under[0][at] >> bit) & 1)
-    sign(first_suite + at / words, Account(book * lanes + 64 * Int(at % words) + bit))
+    lane = 64 * Int(at % words) + bit
+    tenancy = Tenancy {
+      mood: moods[lane],
+      suite: u16(Int(group) * group_size + Int(at) / words),
+      account: Account(book * lanes + lane),
+    }
   }
 }

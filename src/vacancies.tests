@@ -24,7 +24,13 @@ test "each empty suite is let once, when its roll first wins, in the books that 
       moods[lane] = Mood((lane % 3 - 1) * market.boom)
     }
 
-    vacancies.fill(keys, moods, (suite, account) => signed.push((suite, account)))
+    vacancies.fill(keys, moods, tenancies => {
+      for tenancy in tenancies {
+        expect tenancy.mood == moods[tenancy.account % lanes]
+        signed.push((tenancy.suite, tenancy.account))
+      }
+    })
+
     winners = waiting.filter(((suite, account)) => {
       (listing, lane) = (listings[suite], account % lanes)
       dice.roll(keys[lane], listing.key) < listing.letting.winning_sides(moods[lane])
@@ -44,6 +50,9 @@ test "a whole group can be let at once" {
   }
 
   var signings = [0; group_size]
-  vacancies.fill([0; lanes], [0; lanes], (suite, _) => { signings[suite] += 1 })
+  vacancies.fill([0; lanes], [0; lanes], tenancies => {
+    for tenancy in tenancies { signings[tenancy.suite] += 1 }
+  })
+
   expect signings == [lanes; group_size]
 }
