@@ -109,6 +109,11 @@ pub inline fn Books.pay_and_add_cash(edit self, account: Account, refit: Cents, 
   @cash_pages[@next_page][account] += refit + change
 }
 
+// Changes the monthly cash from this month on.
+pub inline fn Books.add_cash_now(edit self, account: Account, change: Flow) {
+  @cash_pages[@this_page][account] += change
+}
+
 // Changes the monthly cash from next month on.
 pub inline fn Books.add_cash(edit self, account: Account, change: Flow) {
   @cash_pages[@next_page][account] += change

@@ -14,6 +14,7 @@ import ./market { Mood, Step }
 import ./model { Decision, Model, Rates, Rent }
 import ./plain
 import ./scenario { Scenario }
+import ./short_lets { ShortLets }
 import ./terms
 import ./vacancies { Tenancy, Vacancies }
 
@@ -31,6 +32,7 @@ pub type Run {
   month: Size = 0,
   moods: List<Moods>,  // reused in turn, once the longest lease has run out
   vacancies: Vacancies,
+  short_lets: ShortLets,
   sitting: List<Mask>,  // for each suite, the lanes in which today's tenant hasn't left
 
   // The leases that expire in each month.
@@ -92,6 +94,7 @@ pub fn Run.new(model: Model) -> Run {
     books: Books.new(model.months(), model.most_free_months),
     moods: List.filled(min(model.longest_term, model.months()) + 2, [Mood(0); lanes]),
     vacancies: Vacancies.new(model.listings),
+    short_lets: ShortLets.new(),
     sitting: List.filled(model.suites.size, no_lanes),
     cohorts: List.filled(model.months(), List<Cohort>()),
     tenancies: List.filled(model.months(), List<Tenancy>()),
@@ -109,6 +112,7 @@ pub fn Run.start(edit self, model: Model, first: u32, count: LaneCount) {
   @month = 0
   @moods[0].fill(0)
   @books.open(count, model.first_cash, model.first_vacant_area)
+  @short_lets.start(model.short_lets, count)
 
   used = block.first_lanes(count)
   @sitting.fill(used)
@@ -137,6 +141,7 @@ fn Run.enter_month(edit self, model: Model) {
   @reach_dates(model)
   @expire_cohorts(model.suites)
   @expire_tenancies(model.suites)
+  @short_lets.enter_month(model, @month, @keys, @moods[@month % @moods.size], edit @books)
 }
 
 fn Run.end_month(edit self) {

@@ -1,5 +1,5 @@
 import sim
-import ./samples { any_scenario, any_terms, harbor_house, longest_terms, tower }
+import ./samples { any_scenario, any_terms, harbor_house, longest_terms, scenario_of, tower }
 
 test "every lane matches the plain run, to the cent" (seed: u32, first: u16) {
   scenario = any_scenario(seed)
@@ -51,4 +51,17 @@ test "a run that's started again has nothing left over from before" (seed: u32) 
   }
 
   expect results[4..] == results[..2]
+}
+
+// In a slump, the free months outlast a new lease. Acme's first break comes before it has paid.
+test "a suite matches whether or not it's run as a short let" {
+  term = each(5, 11)
+  roll = """
+    suite,tenant,area,rent,market_rent,free_until,expires,breaks,break_odds,renewal_odds,refit,renewal_refit,empty_months,empty_cost,free_months,term,min_term,max_term
+    1,Acme,10,100,133.33,2027-03,2027-06,2027-01 2027-03 2027-04,20,50,70,9,2,3,{term - 1},{term},2,14
+    2,,20,,177.77,,,,,50,80,11,3,5,{term - 1},{term},,
+    """
+  scenario = scenario_of(roll, 4, :rough)
+  expect Model.new(scenario, [14, term]).short_lets.size == if term == 5 { 2 } else { 0 }
+  expect matches_plain_run(scenario, 0, 70)
 }

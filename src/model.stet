@@ -41,12 +41,22 @@ pub data Date {
   renewal_terms: [Term; 2]? = none,  // at its expiry, the planned one and the suggested one
 }
 
+// A suite that's left to short_lets.stet, and isn't one of the model's `suites`.
+pub data ShortLet {
+  rates: Rates,
+  letting: Chance,
+  lease: Lease?,
+  terms: [Term; 2],  // the planned one and the suggested one
+}
+
 pub data Model {
   step: Step,
   seed: u32,
   suites: List<Rates> = [],
   listings: List<Listing> = [],
-  dates: List<List<Date>>,  // for each month
+  short_lets: List<ShortLet> = [],
+  short_let_dates: List<List<u16>>,  // for each month, those whose sitting tenant may leave
+  dates: List<List<Date>>,           // for each month
   first_cash: Int,
   first_vacant_area: Area = 0,
   first_vacant_suites: List<u16> = [],
@@ -60,13 +70,20 @@ pub fn Model.new(scenario: Scenario, suggested_terms: [Term]) -> Model {
   var model = Model {
     step: scenario.market.step,
     seed: scenario.seed,
+    short_let_dates: List.filled(scenario.months(), List<u16>()),
     dates: List.filled(scenario.months(), List<Date>()),
     first_cash: -scenario.building.costs,
   }
 
   // In this order, the processor can predict which new leases will outlast the outlook.
   for row in suites.sorted_indexes((a, b) => a.term < b.term) {
-    model.add_suite(suites[row], dice.suite_key(row), suggested_terms[row])
+    (suite, rates) = (suites[row], Rates.new(suites[row], dice.suite_key(row)))
+    if suite.lease is none { model.first_vacant_area += rates.area }
+    if is_short_let(suite) {
+      model.add_short_let(suite, rates, suggested_terms[row])
+    } else {
+      model.add_suite(suite, rates, suggested_terms[row])
+    }
   }
 
   model
@@ -80,19 +97,21 @@ pub inline fn rent_in_mood(normal: Cents, mood: Mood) -> Int {
   (normal * (Int(mood) + 4 * boom)) >> (mood_bits + 2)
 }
 
+pub inline fn Rates.free_months_in(self, mood: Mood) -> i32 {
+  (i32(@free_months) * (boom - mood) + boom / 2) >> mood_bits
+}
+
 // In a slump, a lease may end before its tenant has paid anything.
 pub inline fn Rates.unpaid_months(self, mood: Mood) -> Size {
-  min((Int(@free_months) * (boom - Int(mood)) + boom / 2) >> mood_bits, @term)
+  min(Int(@free_months_in(mood)), @term)
 }
 
 pub fn Rates.renewal_in(self, month: Size, rent: Rent) -> Decision {
   Decision { staying: @renewal, rent, new_rent: :signed_in(month), refit: @renewal_refit }
 }
 
-fn Model.add_suite(edit self, suite: Suite, key: u32, suggested_term: Term) {
-  index = u16(@suites.size)
-  @listings.push(Listing { key, letting: Chance.new(dice.sides / suite.empty_months) })
-  @suites.push(Rates {
+fn Rates.new(suite: Suite, key: u32) -> Rates {
+  Rates {
     market_rent: suite.market_rent,
     refit: suite.refit,
     renewal_refit: suite.renewal_refit,
@@ -102,15 +121,39 @@ fn Model.add_suite(edit self, suite: Suite, key: u32, suggested_term: Term) {
     key,
     area: Area(suite.area),
     free_months: Months(suite.free_months),
-  })
+  }
+}
+
+fn letting_chance(suite: Suite) -> Chance { Chance.new(dice.sides / suite.empty_months) }
+
+// Entering a renewal takes about as long as working out 6 months, and a change of tenant 15.
+fn is_short_let(suite: Suite) -> Bool {
+  leaving = 100 - suite.renewal_odds
+  6 * suite.renewal_odds + 15 * leaving > 100 * suite.term + leaving * suite.empty_months
+}
+
+fn Model.add_short_let(edit self, suite: Suite, rates: Rates, suggested_term: Term) {
+  if suite.lease is some(lease) {
+    for month in lease.breaks + [lease.last_month] {
+      if month < @months() { @short_let_dates[month].push(u16(@short_lets.size)) }
+    }
+  }
+
+  terms: [Term; 2] = [suite.lease?.planned_term else suite.term, suggested_term]
+  @short_lets.push(ShortLet { rates, letting: letting_chance(suite), lease: suite.lease, terms })
+}
+
+fn Model.add_suite(edit self, suite: Suite, rates: Rates, suggested_term: Term) {
+  index = u16(@suites.size)
+  @listings.push(Listing { key: rates.key, letting: letting_chance(suite) })
+  @suites.push(rates)
 
   @longest_term = max(@longest_term, suite.term)
-  @most_free_months = max(@most_free_months, @suites[index].unpaid_months(-boom))
+  @most_free_months = max(@most_free_months, rates.unpaid_months(-boom))
   if suite.lease is some(lease) {
     @add_lease(index, lease, suggested_term)
   } else {
     @first_cash -= suite.empty_cost
-    @first_vacant_area += Area(suite.area)
     @first_vacant_suites.push(index)
   }
 }
