@@ -4,13 +4,21 @@
 // twelve-month windows that hold both. The search lowers the total overlap, and never lets a window
 // have more at risk than the worst one does on the planned terms.
 import random
-import ./building { Building, Lease, Suite, Term, TermRange }
+import ./building { Building, Cents, Lease, Suite, Term, TermRange }
 import ./risk { Exposure, Risks, window }
 
 // To escape a local best, the search restarts this many times for each term that it can choose. In
 // a large building it stops sooner, when the restarts times the choices reach the budget.
 const restarts_per_choice = 5
 const restart_budget = 2_000_000
+
+// How many windows two months share, for each distance from `-max_term` to `max_term`.
+type Shared = Int where 0 <= it <= window
+
+const shared_windows: List<Shared> = List.filled_by(
+  2 * building.max_term + 1,
+  i => Shared(max(window - (i - building.max_term).abs(), 0)),
+)
 
 // One suite's choice. A vacant suite has only one term to choose from, and nothing at risk on it.
 data Renewal {
@@ -137,9 +145,12 @@ fn Plan.improve(edit self, renewals: [Renewal], ceiling: Int, first: Size) {
   while settled < renewals.size {
     i = turn % renewals.size
     before = @terms[i]
-    @lift(renewals[i], before)
-    @terms[i] = @best_term(renewals[i], before, ceiling)
-    @place(renewals[i], @terms[i])
+    if @may_improve(renewals[i], before) {
+      @lift(renewals[i], before)
+      @terms[i] = @best_term(renewals[i], before, ceiling)
+      @place(renewals[i], @terms[i])
+    }
+
     settled = if @terms[i] == before { settled + 1 } else { 1 }
     turn += 1
   }
@@ -161,6 +172,49 @@ fn Plan.shake(edit self, renewals: [Renewal], ceiling: Int, edit rng: random.Rng
   }
 
   i
+}
+
+// A quick test, with the renewal still in the plan. If it's false, `best_term` would keep the term.
+fn Plan.may_improve(self, renewal: Renewal, current: Term) -> Bool {
+  if renewal.rent == 0 { return current != renewal.planned }
+
+  (shortest, count) = (renewal.accepted.shortest, renewal.own_overlap.size)
+  overlaps = @overlaps[renewal.after + shortest..][..count]
+  shared = shared_windows[building.max_term + shortest - current..][..count]
+  now = @overlap(renewal, current) - renewal.rent * window
+  count_as_low(overlaps, renewal.own_overlap, shared, Cents(renewal.rent), now) > 1
+}
+
+// Counts the terms whose overlap would be at most `limit`, if the renewal were lifted out.
+simd fn count_as_low(
+  overlaps: [Int],
+  own: [Int],
+  shared: [Shared],
+  rent: Cents,
+  limit: Int,
+) -> Int {
+  require own.size == overlaps.size, shared.size == overlaps.size
+
+  var count = 0
+  whole = overlaps.size / 8
+  for row in 0..whole {
+    var lifted = [0; 8], bits: u8 = 0
+    for k in 0..8 {
+      lifted[k] = overlaps[8 * row + k] - own[8 * row + k] - rent * shared[8 * row + k]
+    }
+
+    for k in 0..8 {
+      bits |= if lifted[k] <= limit { u8(1) << k } else { 0 }
+    }
+
+    count += bits.count_ones()
+  }
+
+  for i in 8 * whole..overlaps.size {
+    count += Int(overlaps[i] - own[i] - rent * shared[i] <= limit)
+  }
+
+  count
 }
 
 // The renewal has to have been lifted out of the plan.

@@ -81,6 +81,21 @@ test "suggested terms are in range, and never worse than the planned ones" (seed
   expect worst_twelve_months(suggested) <= worst_twelve_months(building)
 }
 
+test "the quick test passes over a suite only if no term is better" (seed: u32) {
+  building = any_scenario(seed).building
+  risks = building.suites.map(suite => risk.of(suite))
+  renewals = List.filled_by(risks.size, i => Renewal.new(building.suites[i], risks[i]))
+  var plan = Plan.new(renewals, risks), rng = random.new(seed)
+  _ = plan.shake(renewals, Int.max_value(), edit rng)
+  for i, renewal in renewals {
+    term = plan.terms[i]
+    may_improve = plan.may_improve(renewal, term)
+    plan.lift(renewal, term)
+    expect may_improve or plan.best_term(renewal, term, Int.max_value()) == term
+    plan.place(renewal, term)
+  }
+}
+
 // The search isn't certain to find the best plan, so these buildings are fixed.
 test "it finds the best plan for these small buildings, as trying every one shows" {
   var rng = random.new(u64(each(0..12)))
