@@ -91,8 +91,8 @@ fn run_all(model: Model, futures: Futures, effort: Effort, take survey: Survey) 
     finish: (edit agenda, take batch) => {
       agenda.survey.merge(batch.survey)
 
-      // At this rate, every sieve gets a turn while the futures grow by a quarter.
-      turns = (4 * sieves * (batch.end - batch.first)).ceil_div(batch.end)
+      // At this rate, every sieve gets a turn while the futures grow by an eighth.
+      turns = (8 * sieves * (batch.end - batch.first)).ceil_div(batch.end)
       agenda.survey.narrow(futures, effort.margin, turns)
       if take batch.run is some(run) { agenda.idle_runs.push(run) }
     },

@@ -72,8 +72,10 @@ pub fn Sieve.merge(edit self, other: Sieve) {
   @put(other.high, other.at_high)
 }
 
+inline fn Sieve.is_inside(self, amount: Int) -> Bool { @low < amount < @high }
+
 inline fn Sieve.put(edit self, amount: Int, times: Size) {
-  if @low < amount < @high {
+  if @is_inside(amount) {
     for _ in 0..times { @inside.push(amount) }
   } else if amount < @low {
     @below += times
@@ -84,7 +86,7 @@ inline fn Sieve.put(edit self, amount: Int, times: Size) {
   }
 }
 
-pub fn Sieve.is_worth_narrowing(self) -> Bool { 2 * @seen > 3 * @narrowed_at }
+pub fn Sieve.is_worth_narrowing(self) -> Bool { 4 * @seen > 5 * @narrowed_at }
 
 // Shrinks the window to `margin` standard deviations on each side of where the percentile of all
 // `total` amounts is expected.
@@ -101,7 +103,15 @@ pub fn Sieve.narrow(edit self, total: Int, margin: Size) {
     high: @at_rank(@rank() + reach) else @high,
   }
 
+  // The amounts that are still inside stay in their list, so that nothing is allocated.
+  var inside = replace(edit @inside, [])
   narrower.merge(self)
+  for amount in inside {
+    if not narrower.is_inside(amount) { narrower.put(amount, 1) }
+  }
+
+  inside.retain(amount => narrower.is_inside(amount))
+  narrower.inside = inside
   self = narrower
 }
 
