@@ -1,6 +1,5 @@
 // What's kept of the futures that have been run. Surveys of different futures can be merged in any
 // order, and any answer that they then give is the same.
-import arrays
 import ./block { LaneCount, lanes }
 import ./books { Totals }
 import ./fast { Run }
@@ -131,9 +130,11 @@ pub fn Survey.run_block(edit self, model: Model, edit run: Run, first: u32, coun
   }
 
   for plan, totals in run.books.totals {
+    var peaks = [0; lanes]
+    for lane in 0..lanes { peaks[lane] = totals.peak_vacancy[lane] }
     @add(:total_income(plan), totals.income, count)
     @add(:worst_year(plan), incomes[plan].worst_year, count)
-    @add(:peak_vacancy(plan), arrays.map(totals.peak_vacancy, area => Int(area)), count)
+    @add(:peak_vacancy(plan), peaks, count)
     @add_reserves(plan, totals.reserve, first, count)
   }
 }
