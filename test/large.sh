@@ -19,13 +19,13 @@ varied_roll() {
   }'
 }
 
-# Prints the most suites that there can be, with the largest amounts, and leases of one month.
+# Prints the most suites that there can be, with the largest amounts, and leases of $2 months.
 extreme_roll() {
   echo "$header"
-  awk -v odds="$1" 'BEGIN {
+  awk -v odds="$1" -v term="$2" 'BEGIN {
     most = "1000000000"
     for (i = 1; i <= 10000; i++) {
-      print i ",T,200000," most ",2027-01,,," odds "," most "," most ",1," most ",0,1,1,2"
+      print i ",T,200000," most ",2027-01,,," odds "," most "," most ",1," most ",0," term ",1,2"
     }
   }'
 }
@@ -37,14 +37,25 @@ checked() {
 
 varied_roll 200 | checked --futures 2001 --market rough --costs 5000000
 varied_roll 10000 | checked --futures 16 --years 50
-extreme_roll 50 | checked --futures 16 --years 50 --market rough
+extreme_roll 50 1 | checked --futures 16 --years 50 --market rough
+
+# These aren't short lets, so each change is entered in the books.
+extreme_roll 50 24 | checked --futures 4 --years 50 --market rough
+extreme_roll 0 24 | checked --futures 4 --years 50 --market rough
 
 # Each suite pays a billion in one month, and costs two billion in the next.
-extreme_roll 0 | checked --futures 16 --years 50 --market flat --costs 1000000000
+extreme_roll 0 1 | checked --futures 16 --years 50 --market flat --costs 1000000000
 grep -q '^2076-01  *-60,012,000,000,000 ' out
 
 varied_roll 3 | "$PROGRAM" - --start 2027-01 --futures 1000000 --years 50 > out
 grep -q '^1,000,000 futures of 50 years' out
+
+# Cores finish their batches in any order, and still give the same report as a single core.
+varied_roll 20 > roll.csv
+STET_CORES=1 "$PROGRAM" roll.csv --start 2027-01 --futures 50001 > first
+for cores in 3 8; do
+  STET_CORES=$cores "$PROGRAM" roll.csv --start 2027-01 --futures 50001 | cmp - first
+done
 
 if varied_roll 10001 | "$PROGRAM" - --start 2027-01 2> err; then exit 1; fi
 grep -q 'over the limit of 10,000 suites' err
