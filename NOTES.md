@@ -44,4 +44,4 @@ SPEC.md is a brief, so these were decided here. Each is the owner's to overrule.
   changes the figures as another seed would.
 - The report rounds a reserve up to a whole unit, and other amounts to the nearest.
 - The limits on suites, areas, amounts and terms keep the lanes' sums from overflowing, and those on
-  futures and years bound the memory. SPEC.md gives none.
+  futures and years bound the time. SPEC.md gives none.

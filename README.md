@@ -64,9 +64,24 @@ Each future has one rental market, which all the suites share. When it's weak, t
 to leave, suites stay empty longer, and new leases have lower rents and more free months. NOTES.md
 has the details, and src/plain.stet is the whole model of the leases, written to be read.
 
-src/fast.stet runs 16 futures at once in vector lanes, on every core. On four cores with AVX-512,
-the example takes 0.02 s, or 0.7 s with a million futures (1.4 s with AVX2). That's about ten times
-the plain run's speed. 10,000 suites for 50 years take 35 s with 20,000 futures.
+src/fast.stet follows 256 futures month by month, one in each vector lane, on every core. It runs
+the planned and the suggested terms together, and only works on a suite when it's empty or its lease
+changes. Suites with leases of a few months are instead worked out every month, in
+src/short_lets.stet.
+
+The percentiles are exact, though src/sieve.stet keeps only the amounts near where it expects each
+one. If one ends up elsewhere, as it should in fewer than 1 run in 1,000, the futures are run again.
+
+These are whole reports, on four cores with AVX-512. With AVX2, the second takes 0.5 s and the
+third 1 s.
+
+| Building | Futures | Years | Time | Memory |
+|-|-|-|-|-|
+| examples/harbor-house.csv, 12 suites | 10,000 | 15 | 0.01 s | 5 MB |
+| the same | 1,000,000 | 30 | 0.32 s | 9 MB |
+| examples/tower.csv, 300 suites | 500,000 | 15 | 0.69 s | 10 MB |
+| the same, with terms of one month | 50,000 | 15 | 0.9 s | 17 MB |
+| 10,000 suites | 20,000 | 50 | 7 s | 210 MB |
 
 The terms come from a search in src/terms.stet, which lowers the rent that's at risk in the same
 twelve months. It may miss the very best plan. The planned and suggested terms are then simulated
@@ -79,13 +94,14 @@ with the same luck, and the report warns you if the suggested ones need a larger
   today's tenants who haven't yet reached a break or an expiry. The dates that a new lease is given
   are only tested.
 - The search's terms are within each tenant's range. That's checked again on every run.
-- Given each future's reserve, the one that's picked for 95% (or any other share) covers that share
-  of them, and no smaller one does. Working out each future's reserve is only tested.
+- A percentile that's picked from all the amounts, sorted, covers its share of them, and no smaller
+  one does. The report picks its own another way, and that the two agree is only tested.
 
 ## What's only tested
 - The fast run, which the report uses, matches the plain run's cash to the cent and its areas, in
   every month. So the first two rules above are only tested for it. `--check` makes that comparison
   for your own building and processor.
+- The report's percentiles, including the reserve, are those of the plain runs' sorted amounts.
 - An account that starts with the reserve stays solvent as often as the report says.
 - The suggested terms never put more rent at risk in the worst twelve months than the planned ones,
   and are the best that there are for a dozen small buildings.
