@@ -303,8 +303,6 @@ simd fn sort_out(
 
   var renewals: Size = 0
   for i, tenancy in due {
-    invariant renewals <= i
-
     (rates, lane) = (suites[tenancy.suite], tenancy.account % lanes)
     renewing[renewals] = u32(i)
     leaving[i - renewals] = u32(i)

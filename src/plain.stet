@@ -45,6 +45,7 @@ pub fn run(scenario: Scenario, future: u32) -> List<Statement> {
   var tenancies = suites.map(suite => first_tenancy(suite))
   var statements = List<Statement>(), mood: Mood = 0
   for month in 0..scenario.months() {
+    // This is why no month is short of its committed tenants.
     invariant keeps_commitments(suites, tenancies, month)
 
     key = dice.month_key(future_key, u32(month))

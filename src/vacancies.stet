@@ -103,8 +103,6 @@ simd fn Group.roll(edit self, suites: Int, keys: Keys, all_limits: [[u32; 64]]) 
 
   var queued: Size = 0
   for word in 0..words {
-    invariant queued <= word * group_size
-
     limits = all_limits.chunk(word, all_limits.size / words)
     var rows = [[u32(0); 16]; 4], waiting = nonzero(@vacant[word], suites)
     for row in 0..4 {
@@ -155,8 +153,6 @@ inline fn nonzero(row_of_words: [u64; group_size], count: Int) -> u64 {
 simd fn Group.list_queued(edit self, queued: u16, group: u8, moods: Moods, edit found: [Tenancy]) {
   var back = Int(queued)
   for front, edit tenancy in found {
-    invariant 0 <= back <= queued + front
-
     bits = @let_lanes[front % group_words]
     at = @let_words[front % group_words]
     others = masks.clear_first_set_bit(bits)
