@@ -1,5 +1,5 @@
 import sim
-import ./samples { any_scenario, any_terms, harbor_house, longest_terms, scenario_of, tower }
+import ./samples { Shape, any_scenario, any_terms, harbor_house, longest_terms, scenario_of, tower }
 
 test "every lane matches the plain run, to the cent" (seed: u32, first: u16) {
   scenario = any_scenario(seed)
@@ -9,6 +9,12 @@ test "every lane matches the plain run, to the cent" (seed: u32, first: u16) {
   for tally in tallies.flatten() {
     expect tally.occupied + tally.vacant == scenario.building.area()
   }
+}
+
+test "so does each lane of a larger scenario" (seed: u32, first: u16, shape: Shape) {
+  scenario = shape.any_scenario(seed)
+  (suggested, count) = (any_terms(scenario.building), shape.any_lane_count())
+  expect run(scenario, suggested, first, count) == plain_run(scenario, suggested, first, count)
 }
 
 fn matches_plain_run(scenario: Scenario, first: u32, count: LaneCount) -> Bool {

@@ -27,15 +27,49 @@ pub fn scenario_of(roll: Str, years: Years, market: Market = :flat) -> Scenario 
 // This is for a test with parameters. It favors short leases, so that much happens in a few years,
 // and the ends of each range.
 pub fn any_scenario(seed: u32) -> Scenario {
-  suites = List.filled_by(1 + Sim.below(5), i => any_suite("{i}"))
-  building = Building { start, suites, costs: any_cents() }
-  Scenario { building, market: sim.one_of(Market.all), years: 1 + Sim.below(3), seed }
+  scenario_of_size(1 + Sim.below(5), 1 + Sim.below(3), seed)
+}
+
+// The most that's drawn of each. To be large in every way at once would take too long here, so
+// that's left to test/drawn.sh. More than 64 suites take a second group of vacancies.
+pub table Shape | suites: Int | years: Int | lanes: Int {
+  tall          | 150         | 4          | 4
+  long          | 8           | 50         | 6
+  wide          | 4           | 3          | 256
+  middling      | 12          | 12         | 20
+}
+
+pub fn Shape.any_scenario(self, seed: u32) -> Scenario {
+  scenario_of_size(up_to(@suites), up_to(@years), seed)
+}
+
+pub fn Shape.any_lane_count(self) -> Int { up_to(@lanes) }
+
+fn up_to(most: Int) -> Int {
+  sim.one_of([1 + Sim.below(most), most - Sim.below(most), most])
+}
+
+fn scenario_of_size(suite_count: Int, years: Years, seed: u32) -> Scenario {
+  largest_area = building.max_area / suite_count
+  suites = List.filled_by(suite_count, i => any_suite("{i}", largest_area, 12 * years))
+  Scenario {
+    building: Building { start, suites, costs: any_cents() },
+    market: sim.one_of(Market.all),
+    years,
+    seed,
+  }
 }
 
 pub fn any_terms(building: Building) -> List<Term> {
   building.suites.map(suite => {
     lease = suite.lease else return suite.term
-    sim.one_of([lease.accepted_terms.shortest, lease.planned_term, lease.accepted_terms.longest])
+    TermRange { shortest, longest } = lease.accepted_terms
+    sim.one_of([
+      shortest,
+      lease.planned_term,
+      longest,
+      shortest + Sim.below(longest - shortest + 1),
+    ])
   })
 }
 
@@ -43,12 +77,12 @@ pub fn longest_terms(building: Building) -> List<Term> {
   building.suites.map(suite => suite.lease?.accepted_terms.longest else suite.term)
 }
 
-fn any_suite(name: Str) -> Suite {
+fn any_suite(name: Str, largest_area: Int, months: Int) -> Suite {
   term = any_term()
   Suite {
     name,
-    area: sim.one_of([1, 1 + Sim.below(50_000), building.max_area / 5]),
-    lease: if Sim.below(4) == 3 { none } else { any_lease() },
+    area: sim.one_of([1, 1 + Sim.below(50_000), largest_area]),
+    lease: if Sim.below(4) == 3 { none } else { any_lease(months) },
     market_rent: any_cents(),
     renewal_odds: any_percent(),
     refit: any_cents(),
@@ -60,11 +94,20 @@ fn any_suite(name: Str) -> Suite {
   }
 }
 
-fn any_lease() -> Lease {
-  last_month = if Sim.below(10) == 9 { building.latest_month } else { Sim.below(20) }
+fn any_lease(months: Int) -> Lease {
+  last_month = match Sim.below(10) {
+    0..=5 => Sim.below(20)
+    6..=8 => Sim.below(months + 2)
+    else => building.latest_month
+  }
+
   var breaks = List<Month>()
   for month in 0..min(last_month, 20) {
     if Sim.below(4) == 3 { breaks.push(month) }
+  }
+
+  if last_month > 20 and Sim.below(2) == 1 {
+    breaks.push(20 + Sim.below(min(last_month - 20, months)))
   }
 
   terms = [any_term(), any_term(), any_term()].sorted()
@@ -87,5 +130,12 @@ fn any_cents() -> Int {
 fn any_percent() -> Int { sim.one_of([50, Sim.below(101), 0, 100]) }
 
 fn any_term() -> Int {
-  if Sim.below(10) == 9 { building.max_term } else { 1 + Sim.below(12) }
+  match Sim.below(12) {
+    0..=6 => 1 + Sim.below(12)
+    7 => 13 + Sim.below(24)
+    8 => 13 + Sim.below(168)
+    9 => sim.one_of([24, 36, 60, 120])
+    10 => 1 + Sim.below(building.max_term)
+    else => building.max_term
+  }
 }
