@@ -3,87 +3,57 @@
 // The futures so far are a fair sample of all of them, so they show roughly where the percentile
 // will be. Amounts in a window around that are kept, and the rest are only counted. If the
 // percentile ends up outside the window, the counts show it, and there's no answer.
-import sorted/numbers
-import ./block { LaneCount, lanes, words }
-import ./spread { Share }
+import ./block { LaneCount, lanes }
+import ./spread { Share, is_percentile }
+import ./window { Window, up_to }
 
 pub type Sieve {
   pub readonly percent: Share,
+  pub readonly amounts: ProofOnly<List<Int>> = proof_only([]),  // all that it has been given
   seen: Size = 0,
   narrowed_at: Size = 0,
-
-  // The window. Amounts at its ends are counted too, so that many equal ones take no room.
-  low: Int = Int.min_value(),
-  high: Int = Int.max_value(),
-  below: Size = 0,
-  at_low: Size = 0,
-  inside: List<Int> = [],
-  at_high: Size = 0,
+  window: Window,
 }
-  claim @low <= @high and (@low < @high or @at_high == 0)
-  claim every amount in @inside { @low < amount < @high }
+  // However it was filled and narrowed, its counts are those of the amounts that it was given.
+  claim @seen == @amounts.size
+  claim every limit in @window.low - 1..@window.high + 1 {
+    @window.up_to(limit) == up_to(@amounts, limit)
+  }
+  claim every method { @percent == old @percent }
 
-pub fn Sieve.new(percent: Share) -> Sieve { Sieve { percent } }
+pub fn Sieve.new(percent: Share) -> Sieve {
+  claim result.percent == percent and result.amounts == []
+
+  Sieve { percent, window: Window.new() }
+}
 
 // Returns an empty sieve with the same window, to be filled elsewhere and merged into this one.
-pub fn Sieve.fork(self) -> Sieve { Sieve { percent: @percent, low: @low, high: @high } }
+pub fn Sieve.fork(self) -> Sieve {
+  claim result.percent == @percent and result.amounts == []
 
-pub inline fn Sieve.may_be(self, amount: Int) -> Bool { (@low <= amount) & (amount <= @high) }
+  Sieve { percent: @percent, window: @window.emptied() }
+}
+
+pub inline fn Sieve.may_be(self, amount: Int) -> Bool {
+  (@window.low <= amount) & (amount <= @window.high)
+}
 
 // Adds the first `count` amounts.
-pub simd fn Sieve.add(edit self, amounts: [Int; lanes], count: LaneCount) {
-  (low, high) = (@low, @high)
+pub fn Sieve.add(edit self, amounts: [Int; lanes], count: LaneCount) {
+  claim @amounts == old @amounts + amounts[..count]
+
+  @window.add(amounts, count)
   @seen += count
-  for word in 0..min(count.ceil_div(64), words) {
-    var under: u64 = 0, over: u64 = 0
-    for row in 0..8 {
-      var under_bits: u8 = 0, over_bits: u8 = 0, eight = [0; 8]
-      for k in 0..8 { eight[k] = amounts[64 * word + 8 * row + k] }
-      for k in 0..8 {
-        under_bits |= if eight[k] < low { u8(1) << k } else { 0 }
-      }
-
-      for k in 0..8 {
-        over_bits |= if eight[k] > high { u8(1) << k } else { 0 }
-      }
-
-      under |= u64(under_bits) << (8 * row)
-      over |= u64(over_bits) << (8 * row)
-    }
-
-    used = u64.max_value() >> max(64 * (word + 1) - count, 0)
-    @below += (under & used).count_ones()
-    var kept = used & ~(under | over)
-    for _ in 0..kept.count_ones() {
-      @put(amounts[64 * word + kept.trailing_zeros()], 1)
-      kept &= kept - 1
-    }
-  }
+  @amounts = proof_only(@amounts + amounts[..count])
 }
 
 // `other` has to have been forked from this sieve, whose window can only have narrowed since.
 pub fn Sieve.merge(edit self, other: Sieve) {
-  require other.low <= @low, @high <= other.high
+  claim @amounts == old @amounts + other.amounts
 
+  @window.merge(other.window)
   @seen += other.seen
-  @below += other.below
-  @put(other.low, other.at_low)
-  for amount in other.inside { @put(amount, 1) }
-  @put(other.high, other.at_high)
-}
-
-inline fn Sieve.is_inside(self, amount: Int) -> Bool { @low < amount < @high }
-
-inline fn Sieve.put(edit self, amount: Int, times: Size) {
-  if @is_inside(amount) {
-    for _ in 0..times { @inside.push(amount) }
-  } else if amount < @low {
-    @below += times
-  } else if amount == @low {
-    @at_low += times
-  } else if amount == @high {
-    @at_high += times
-  }
+  @amounts = proof_only(@amounts + other.amounts)
 }
 
 pub fn Sieve.is_worth_narrowing(self) -> Bool { 4 * @seen > 5 * @narrowed_at }
@@ -92,55 +62,31 @@ pub fn Sieve.is_worth_narrowing(self) -> Bool { 4 * @seen > 5 * @narrowed_at }
 // `total` amounts is expected.
 pub fn Sieve.narrow(edit self, total: Int, margin: Size) {
   require 0 < @seen <= total
+  claim @amounts == old @amounts
 
   variance = @seen * @percent * (100 - @percent) * (total - @seen) / (10_000 * total)
   reach = margin * (variance.isqrt() + 1)
-  numbers.sort_ints(edit @inside)
-  var narrower = Sieve {
-    percent: @percent,
-    narrowed_at: @seen,
-    low: @at_rank(@rank() - reach) else @low,
-    high: @at_rank(@rank() + reach) else @high,
-  }
-
-  // The amounts that are still inside stay in their list, so that nothing is allocated.
-  var inside = replace(edit @inside, [])
-  narrower.merge(self)
-  for amount in inside {
-    if not narrower.is_inside(amount) { narrower.put(amount, 1) }
-  }
-
-  inside.retain(amount => narrower.is_inside(amount))
-  narrower.inside = inside
-  self = narrower
+  @window.sort()
+  low = @window.at_rank(@rank() - reach) else @window.low
+  high = @window.at_rank(@rank() + reach) else @window.high
+  @window.narrow(low, high)
+  @narrowed_at = @seen
 }
 
-// Returns the least amount that at least `percent` of them don't exceed, or none if that's outside
-// the window.
 pub fn Sieve.percentile(edit self) -> Int? {
-  tested claim if result is some(limit) {
-    100 * @count(amount => amount <= limit) >= @percent * @seen
-      and 100 * @count(amount => amount < limit) < @percent * @seen
+  claim @amounts == old @amounts
+
+  // An answer is the exact percentile of all the amounts, including those that were dropped.
+  claim if result is some(limit) { is_percentile(@amounts, @percent, limit) }
+
+  // There is one unless the percentile is outside the window.
+  claim if result is none {
+    every limit in @window.low..@window.high + 1 { not is_percentile(@amounts, @percent, limit) }
   }
 
-  numbers.sort_ints(edit @inside)
-  @at_rank(@rank())
-}
-
-// Counts the amounts that are below the window, and those in it that pass.
-spec fn Sieve.count(self, passes: fn(Int) -> Bool) -> Int {
-  @below + @at_low * Int(passes(@low)) + @inside.count(passes) + @at_high * Int(passes(@high))
+  @window.sort()
+  @window.at_rank(@rank())
 }
 
 // The lowest amount has rank 1.
 fn Sieve.rank(self) -> Int { (@seen * @percent).ceil_div(100) }
-
-// `inside` has to be sorted.
-fn Sieve.at_rank(self, rank: Int) -> Int? {
-  if rank <= @below { return none }
-
-  index = rank - 1 - @below - @at_low
-  if index < 0 { return @low }
-  if index < @inside.size { return @inside[index] }
-  if index < @inside.size + @at_high { @high } else { none }
-}

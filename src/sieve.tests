@@ -36,7 +36,7 @@ test "few of many amounts are kept, whether they differ or are tied" {
   amounts = List.filled_by(20_001, _ => rng.below(kinds))
   var sieve = sift(amounts, lanes, percent, 5)
   expect sieve.percentile() == Spread.of(amounts).percentile(percent)
-  expect sieve.inside.size < 600
+  expect sieve.window.inside.size < 600
 }
 
 test "amounts that come in order get no answer, and not a wrong one" {

@@ -14,10 +14,14 @@ pub fn Spread.of(take amounts: List<Int>) -> Spread {
   Spread { amounts }
 }
 
-// Returns the least amount that at least `percent` of the futures don't exceed.
+// `limit` is the least amount that at least `percent` of them don't exceed.
+pub spec fn is_percentile(amounts: [Int], percent: Int, limit: Int) -> Bool {
+  100 * amounts.count(amount => amount <= limit) >= percent * amounts.size
+    and 100 * amounts.count(amount => amount < limit) < percent * amounts.size
+}
+
 pub fn Spread.percentile(self, percent: Share) -> Int {
-  claim 100 * @amounts.count(amount => amount <= result) >= percent * @amounts.size
-  claim 100 * @amounts.count(amount => amount < result) < percent * @amounts.size
+  claim is_percentile(@amounts, percent, result)
 
   @amounts[(@amounts.size * percent).ceil_div(100) - 1]
 }

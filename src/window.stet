@@ -1,0 +1,274 @@
+// Counts amounts, and keeps those that are in a range. That's enough to tell how many of them are
+// at most any limit in the range.
+import masks
+import sorted/numbers
+import ./bits { ones_below }
+import ./block { LaneCount, lanes, words }
+
+// Amounts at the two ends are only counted too, so that many equal ones take no room.
+pub type Window {
+  pub readonly low: Int = Int.min_value(),
+  pub readonly high: Int = Int.max_value(),
+  below: Size = 0,
+  at_low: Size = 0,
+  pub readonly inside: List<Int> = [],
+  at_high: Size = 0,
+}
+  claim @low <= @high and (@low < @high or @at_high == 0)
+  claim every amount in @inside { @low < amount < @high }
+
+// How many amounts are at most `limit`, if that's from `low - 1` to `high`.
+pub spec fn Window.up_to(self, limit: Int) -> Int {
+  @below
+    + (if @low <= limit { @at_low } else { 0 })
+    + up_to(@inside, limit)
+    + (if @high <= limit { @at_high } else { 0 })
+}
+
+pub spec fn up_to(amounts: [Int], limit: Int) -> Int { amounts.count(amount => amount <= limit) }
+
+// It has the same range as before, and has counted these amounts as well.
+pub spec fn Window.has_added(self, before: Window, amounts: [Int]) -> Bool {
+  @low == before.low and @high == before.high and every limit in @low - 1..@high + 1 {
+    @up_to(limit) == before.up_to(limit) + up_to(amounts, limit)
+  }
+}
+
+pub fn Window.new() -> Window { Window {} }
+
+pub fn Window.emptied(self) -> Window { Window { low: @low, high: @high } }
+
+// Adds the first `count` amounts.
+pub simd fn Window.add(edit self, amounts: [Int; lanes], count: LaneCount) {
+  claim @has_added(old self, amounts[..count])
+
+  (low, high) = (@low, @high)
+  for word in 0..min(count.ceil_div(64), words) {
+    invariant @has_added(old self, amounts[..min(64 * word, count)])
+
+    (under, over) = outside(amounts, word, low, high)
+    spec end = min(64 * word + 64, count)
+    prove amounts[..end] == amounts[..64 * word] + amounts[64 * word..end]
+    @add_word(amounts[64 * word..min(64 * word + 64, count)], under, over)
+  }
+}
+
+// Returns a bit for each of one word's amounts that's under the range, and for each that's over it.
+inline fn outside(amounts: [Int; lanes], word: Int, low: Int, high: Int) -> (u64, u64) {
+  require 0 <= word < words
+  claim every k in 0..64 { has_bit(result.0, k) == (amounts[64 * word + k] < low) }
+  claim every k in 0..64 { has_bit(result.1, k) == (amounts[64 * word + k] > high) }
+
+  var under: u64 = 0, over: u64 = 0
+  for row in 0..8 {
+    invariant every k in 0..64 {
+      has_bit(under, k) == (k < 8 * row and amounts[64 * word + k] < low)
+    }
+
+    invariant every k in 0..64 {
+      has_bit(over, k) == (k < 8 * row and amounts[64 * word + k] > high)
+    }
+
+    var eight = [0; 8]
+    for k in 0..8 { eight[k] = amounts[64 * word + 8 * row + k] }
+    under = with_byte(under, row, bitmask_x8(k => eight[k] < low))
+    over = with_byte(over, row, bitmask_x8(k => eight[k] > high))
+  }
+
+  (under, over)
+}
+
+type Lane8 = Int where 0 <= it < 8
+
+inline fn bitmask_x8(is_set: fn(Lane8) -> Bool) -> u8 {
+  claim every k in 0..8 { has_bit(result, k) == is_set(k) }
+
+  var mask: u8 = 0
+  for k in 0..8 {
+    mask |= if is_set(k) { u8(1) << k } else { 0 }
+  }
+
+  mask
+}
+
+inline fn with_byte(word: u64, row: Lane8, byte: u8) -> u64 {
+  claim every k in 0..64 {
+    has_bit(result, k)
+      == (has_bit(word, k) or 8 * row <= k < 8 * row + 8 and has_bit(byte, k - 8 * row))
+  }
+
+  word | (u64(byte) << (8 * row))
+}
+
+inline fn Window.add_word(edit self, amounts: [Int], under: u64, over: u64) {
+  require 1 <= amounts.size <= 64
+  proved require every k, amount in amounts {
+    has_bit(under, k) == (amount < @low) and has_bit(over, k) == (amount > @high)
+  }
+
+  claim @has_added(old self, amounts)
+
+  used = u64.max_value() >> (64 - amounts.size)
+  prove every k in 0..64 { has_bit(used, k) == (k < amounts.size) }
+  lower = under & used
+  @below += lower.count_ones()
+  proof bits.counts_every_bit(lower)
+  var kept = used & ~(under | over)
+  spec inner = kept
+  prove is_split(amounts, @low, @high, lower, inner)
+  spec var from = 0
+  while kept != 0 {
+    invariant 0 <= from <= amounts.size and @low == old @low and @high == old @high
+    invariant every k in 0..64 { has_bit(kept, k) == (k >= from and has_bit(inner, k)) }
+    invariant every limit in @low - 1..@high + 1 {
+      @up_to(limit)
+        == (old self).up_to(limit)
+          + up_to(amounts[..from], limit)
+          + ones_below(lower, 64)
+          - ones_below(lower, from)
+    }
+
+    next = masks.first_set_bit(kept)
+    proof passes_over(amounts, @low, @high, lower, inner, from, next)
+    prove amounts[..next + 1] == amounts[..next] + [amounts[next]]
+    @put(amounts[next], 1)
+    kept = masks.clear_first_set_bit(kept)
+    spec from = next + 1
+  }
+
+  proof passes_over(amounts, @low, @high, lower, inner, from, amounts.size)
+  prove every k in amounts.size..65 { ones_below(lower, k) == ones_below(lower, amounts.size) }
+}
+
+// `lower` has a bit for each amount that's under the range, and `inner` for each that's in it.
+spec fn is_split(amounts: [Int], low: Int, high: Int, lower: u64, inner: u64) -> Bool {
+  every k in 0..64 {
+    has_bit(lower, k) == (k < amounts.size and amounts[k] < low)
+      and has_bit(inner, k) == (k < amounts.size and low <= amounts[k] <= high)
+  }
+}
+
+// Where no amount is in the range, only those under it count.
+proof fn passes_over(
+  amounts: [Int],
+  low: Int,
+  high: Int,
+  lower: u64,
+  inner: u64,
+  from: Int,
+  to: Int,
+) {
+  require 0 <= from <= to <= amounts.size <= 64, is_split(amounts, low, high, lower, inner)
+  require every k in from..to { not has_bit(inner, k) }
+  claim every limit in low - 1..high + 1 {
+    up_to(amounts[..to], limit) - up_to(amounts[..from], limit)
+      == ones_below(lower, to) - ones_below(lower, from)
+  }
+
+  if from < to {
+    passes_over(amounts, low, high, lower, inner, from, to - 1)
+    prove amounts[..to] == amounts[..to - 1] + [amounts[to - 1]]
+  }
+}
+
+pub fn Window.merge(edit self, wider: Window) {
+  require wider.low <= @low, @high <= wider.high
+  claim @low == old @low and @high == old @high
+  claim every limit in @low - 1..@high + 1 {
+    @up_to(limit) == (old self).up_to(limit) + wider.up_to(limit)
+  }
+
+  claim if wider.inside.is_empty() { @inside == old @inside }
+
+  @below += wider.below
+  @put(wider.low, wider.at_low)
+  spec before = self
+  for i, amount in wider.inside {
+    invariant @has_added(before, wider.inside[..i])
+    invariant if i == 0 { @inside == old @inside }
+
+    @put(amount, 1)
+  }
+
+  @put(wider.high, wider.at_high)
+}
+
+inline fn Window.is_inside(self, amount: Int) -> Bool { @low < amount < @high }
+
+inline fn Window.put(edit self, amount: Int, times: Size) {
+  claim @low == old @low and @high == old @high
+  claim every limit in @low - 1..@high + 1 {
+    @up_to(limit) == (old self).up_to(limit) + if amount <= limit { times } else { 0 }
+  }
+
+  claim @is_inside(amount) or @inside == old @inside
+
+  if @is_inside(amount) {
+    for done in 0..times {
+      invariant every limit in @low - 1..@high + 1 {
+        up_to(@inside, limit) == up_to(old @inside, limit) + if amount <= limit { done } else { 0 }
+      }
+
+      @inside.push(amount)
+    }
+  } else if amount < @low {
+    @below += times
+  } else if amount == @low {
+    @at_low += times
+  } else if amount == @high {
+    @at_high += times
+  }
+}
+
+pub fn Window.narrow(edit self, low: Int, high: Int) {
+  require @low <= low <= high <= @high
+  claim @low == low and @high == high
+  claim every limit in low - 1..high + 1 { @up_to(limit) == (old self).up_to(limit) }
+
+  // The amounts that are still inside stay in their list, so that nothing is allocated.
+  var narrower = Window { low, high }, inside = replace(edit @inside, [])
+  narrower.merge(self)
+  for i, amount in inside {
+    invariant narrower.low == low and narrower.high == high and narrower.inside.is_empty()
+    invariant every limit in low - 1..high + 1 {
+      narrower.up_to(limit) + up_to(between(inside[..i], low, high), limit)
+        == @up_to(limit) + up_to(inside[..i], limit)
+    }
+
+    prove inside[..i + 1] == inside[..i] + [amount]
+    prove between(inside[..i + 1], low, high)
+      == between(inside[..i], low, high) + between([amount], low, high)
+    if not narrower.is_inside(amount) { narrower.put(amount, 1) }
+  }
+
+  inside.retain(amount => low < amount < high)
+  narrower.inside = inside
+  self = narrower
+}
+
+spec fn between(amounts: [Int], low: Int, high: Int) -> [Int] {
+  amounts.filter(amount => low < amount < high)
+}
+
+pub fn Window.sort(edit self) {
+  claim @inside.is_sorted() and @has_added(old self, [])
+
+  numbers.sort_ints(edit @inside)
+}
+
+// Returns the amount that has this rank, or none if it's outside the range. The lowest has rank 1.
+pub fn Window.at_rank(self, rank: Int) -> Int? {
+  proved require @inside.is_sorted()
+  claim if result is some(amount) {
+    @low <= amount <= @high and @up_to(amount - 1) < rank <= @up_to(amount)
+  } else {
+    rank <= @up_to(@low - 1) or rank > @up_to(@high)
+  }
+
+  if rank <= @below { return none }
+
+  index = rank - 1 - @below - @at_low
+  if index < 0 { return @low }
+  if index < @inside.size { return @inside[index] }
+  if index < @inside.size + @at_high { @high } else { none }
+}
