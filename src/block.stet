@@ -8,6 +8,22 @@ pub const words = lanes / 64
 pub type Lane = Int where 0 <= it < lanes
 pub type LaneCount = Int where 1 <= it <= lanes
 
+// Future `first + k` is in lane k.
+pub data Block { first: u32, count: LaneCount } where first + count - 1 <= u32.max_value()
+
+// Splits the futures from `first` up to `end` into blocks.
+pub fn split(first: Size, end: Size) -> List<Block> {
+  List.filled_by((end - first).ceil_div(lanes), i => {
+    at = first + i * lanes
+    Block { first: u32(at), count: min(end - at, lanes) }
+  })
+}
+
+expect split(256, 513) == [Block { first: 256, count: 256 }, Block { first: 512, count: 1 }]
+
+// An amount in each lane.
+pub type Row = [Int; lanes]
+
 // One month's key for the dice in each lane, and the market's mood.
 pub type Keys = [u32; lanes]
 pub type Moods = [Mood; lanes]

@@ -3,13 +3,14 @@
 // Most months are like the one before, so only changes are entered. Most changes are the same under
 // both plans, so there's a book for those, as well as one for each plan. The entries are added up
 // when the books are closed, after each period.
-import ./block { Lane, LaneCount, Mask, lanes, words }
+import ./block { Lane, LaneCount, Mask, Row, lanes, words }
 import ./building { Cents }
 
 // The months from one closing to the next. A longer period pushes the pages out of the cache.
 pub const period = 6
 
 pub type Book = Int where 0 <= it <= 2
+pub type Plan = Int where 0 <= it < 2
 pub const planned = 0
 pub const suggested = 1
 pub const both = 2
@@ -24,7 +25,6 @@ pub type Flow = Int where -most_flow <= it < most_flow
 
 type CashPage = [Int; accounts]
 type AreaPage = [i32; accounts]
-type Row = [Int; lanes]
 
 // One plan's figures in each lane, up to the last closing.
 pub data Totals {

@@ -72,6 +72,11 @@ pub fn total_area(suites: [Suite]) -> Int { suites.sum(suite => suite.area) }
 
 pub fn Building.area(self) -> Int { total_area(@suites) }
 
+// The area of the sitting tenants' suites.
+pub fn Building.occupied_area(self) -> Int {
+  @suites.sum(suite => if suite.lease is none { 0 } else { suite.area })
+}
+
 pub fn Building.date_of(self, month: Int) -> YearMonth {
   require 0 <= month <= latest_month + max_term
 

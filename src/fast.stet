@@ -5,11 +5,13 @@
 // settle the dates that many lanes share and close the books. A new tenant's lease has dates of its
 // own in each lane, so those are entered one at a time.
 import masks
-import ./block { Keys, LaneCount, Mask, Moods, lanes, no_lanes, words }
-import ./books { Account, Book, Books }
+import parallel
+import ./block { Block, Keys, Lane, LaneCount, Mask, Moods, Row, lanes, no_lanes, words }
+import ./books { Account, Book, Books, Plan, Totals }
 import ./building { Cents, Term }
 import ./chance { Chance }
 import ./dice
+import ./figures { Figures, PlanFigures, YearFigures }
 import ./market { Mood, Step }
 import ./model { Decision, Model, Rates, Rent }
 import ./plain
@@ -21,6 +23,10 @@ import ./vacancies { Tenancy, Vacancies }
 // One month of one future.
 pub data Tally { cash: Int, occupied: Int, vacant: Int }
 
+// All that can be seen of a block. It has each lane's months on the planned terms, and then on the
+// suggested ones.
+pub data Trace { tallies: List<List<Tally>>, figures: Figures }
+
 // The lanes in which a suite's lease was signed in the same month.
 type Cohort { members: Mask, suite: u16, book: Book, signed_in: Size }
 
@@ -28,7 +34,7 @@ type Cohort { members: Mask, suite: u16, book: Book, signed_in: Size }
 pub type Run {
   future_keys: Keys = [0; lanes],
   keys: Keys = [0; lanes],
-  pub readonly books: Books,
+  books: Books,
   month: Size = 0,
   moods: List<Moods>,  // reused in turn, once the longest lease has run out
   vacancies: Vacancies,
@@ -44,49 +50,57 @@ pub type Run {
   leaving: List<u32> = [],
 }
 
-// Returns each month's tally in `count` futures on the planned terms, and then in the same futures
-// on the suggested ones.
-pub fn run(
-  scenario: Scenario,
-  suggested: [Term],
-  first: u32,
-  count: LaneCount,
-) -> List<List<Tally>> {
-  require terms.are_accepted(scenario.building, suggested), first + count - 1 <= u32.max_value()
+// Runs the blocks in turn as the report does, reusing one run.
+pub fn run(scenario: Scenario, suggested: [Term], blocks: [Block]) -> List<Trace> {
+  require terms.are_accepted(scenario.building, suggested)
   tested claim same as plain_run
 
   model = Model.new(scenario, suggested)
-  area = scenario.building.area()
-  var state = Run.new(model), tallies = List.filled(2 * count, List<Tally>())
-  state.start(model, first, count)
-  for _ in 0..model.months() {
-    state.enter_month(model)
-    for i, edit months in tallies {
-      (cash, vacant) = state.books.this_month(i / count, i % count)
-      months.push(Tally { cash, occupied: area - vacant, vacant })
-    }
+  var state = Run.new(model)
+  blocks.map(block => {
+    var tallies = List.filled(2 * block.count, List<Tally>())
+    var occupied = List.filled(tallies.size, scenario.building.occupied_area())
+    figures = state.run_block(model, block, now => {
+      for i, edit months in tallies {
+        (plan, lane) = (i / block.count, i % block.count)
+        (cash, vacant) = now.books.this_month(plan, lane)
+        months.push(Tally { cash, occupied: occupied[i], vacant })
+        occupied[i] = now.occupied_next_month(model, plan, lane)
+      }
+    })
 
-    state.end_month()
-  }
-
-  tallies
+    Trace { tallies, figures }
+  })
 }
 
 // Gives what `run` has to, from a plain run of each future.
-pub fn plain_run(
-  scenario: Scenario,
-  suggested: [Term],
-  first: u32,
-  count: LaneCount,
-) -> List<List<Tally>> {
-  require terms.are_accepted(scenario.building, suggested), first + count - 1 <= u32.max_value()
+pub fn plain_run(scenario: Scenario, suggested: [Term], blocks: [Block]) -> List<Trace> {
+  require terms.are_accepted(scenario.building, suggested)
 
   plans = [scenario, Scenario { ..scenario, building: terms.applied(scenario.building, suggested) }]
-  List.filled_by(2 * count, i => {
-    plain.run(plans[i / count], first + u32(i % count)).map(statement => {
-      Tally { cash: statement.cash(), occupied: statement.occupied, vacant: statement.vacant }
-    })
+  blocks.map(block => {
+    runs = plans.map(
+      plan => parallel.filled_by(block.count, lane => plain.run(plan, block.first + u32(lane)))
+    )
+    Trace {
+      tallies: runs.flat_map(futures => futures.map(statements => statements.map(Tally.of))),
+      figures: Figures.of_plain_runs(block, runs),
+    }
   })
+}
+
+fn Tally.of(statement: plain.Statement) -> Tally {
+  Tally { cash: statement.cash(), occupied: statement.occupied, vacant: statement.vacant }
+}
+
+// This counts the suites that have a tenant, and doesn't look at the books' vacant area.
+fn Run.occupied_next_month(self, model: Model, plan: Plan, lane: Lane) -> Int {
+  var area = @short_lets.occupied_after(model.short_lets, @month, plan, lane)
+  for suite, rates in model.suites {
+    if not @vacancies.has(suite, plan, lane) { area += rates.area }
+  }
+
+  area
 }
 
 pub fn Run.new(model: Model) -> Run {
@@ -102,7 +116,7 @@ pub fn Run.new(model: Model) -> Run {
 }
 
 // Puts future `first + k` in lane k. Any earlier block has to have been run to its end.
-pub fn Run.start(edit self, model: Model, first: u32, count: LaneCount) {
+fn Run.start(edit self, model: Model, first: u32, count: LaneCount) {
   require @month == 0 or @month == model.months()
 
   for lane in 0..count {
@@ -122,10 +136,54 @@ pub fn Run.start(edit self, model: Model, first: u32, count: LaneCount) {
   }
 }
 
-pub fn Run.run_year(edit self, model: Model) {
-  for _ in 0..12 {
-    @enter_month(model)
-    @end_month()
+// Follows a block's futures to their end. `watch` sees each month, once its entries have been made.
+pub fn Run.run_block(edit self, model: Model, block: Block, watch: fn(Run)) -> Figures {
+  var figures = Figures { block, years: [], plans: [PlanFigures {}; 2] }
+  var incomes = [Incomes {}; 2], vacancy = 0
+  figures.years.reserve(model.months() / 12)
+  @start(model, block.first, block.count)
+  for _ in 0..model.months() / 12 {
+    for _ in 0..12 {
+      @enter_month(model)
+      watch(self)
+      @end_month()
+    }
+
+    for plan in 0..2 { incomes[plan].end_year(@books.totals[plan], block.count) }
+    figures.years.push(YearFigures {
+      income: incomes[books.planned].last_year,
+      vacancy: @books.vacancy - vacancy,
+    })
+
+    vacancy = @books.vacancy
+  }
+
+  for plan, edit whole in figures.plans {
+    totals = @books.totals[plan]
+    for lane in 0..block.count {
+      whole.total_income[lane] = totals.income[lane]
+      whole.worst_year[lane] = incomes[plan].worst_year[lane]
+      whole.peak_vacancy[lane] = totals.peak_vacancy[lane]
+      whole.reserve[lane] = totals.reserve[lane]
+    }
+  }
+
+  figures
+}
+
+// One plan's yearly income in each lane.
+type Incomes {
+  so_far: Row = [0; lanes],
+  last_year: Row = [0; lanes],
+  worst_year: Row = [Int.max_value(); lanes],
+}
+
+simd fn Incomes.end_year(edit self, totals: Totals, count: LaneCount) {
+  for lane in 0..count {
+    income = totals.income[lane] - @so_far[lane]
+    @so_far[lane] = totals.income[lane]
+    @last_year[lane] = income
+    @worst_year[lane] = min(@worst_year[lane], income)
   }
 }
 

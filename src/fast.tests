@@ -1,25 +1,29 @@
 import sim
 import ./samples { Shape, any_scenario, any_terms, harbor_house, longest_terms, scenario_of, tower }
 
-test "every lane matches the plain run, to the cent" (seed: u32, first: u16) {
-  scenario = any_scenario(seed)
-  (suggested, count) = (any_terms(scenario.building), 1 + Sim.below(32))
-  tallies = run(scenario, suggested, first, count)
-  expect tallies == plain_run(scenario, suggested, first, count)
-  for tally in tallies.flatten() {
-    expect tally.occupied + tally.vacant == scenario.building.area()
+// Compares each month and the report's figures with the plain run's, and adds up the areas.
+fn expect_match(scenario: Scenario, blocks: [Block]) {
+  suggested = any_terms(scenario.building)
+  traces = run(scenario, suggested, blocks)
+  area = scenario.building.area()
+  for traced in traces {
+    expect traced.tallies.all(months => months.all(tally => tally.occupied + tally.vacant == area))
   }
+
+  expect traces == plain_run(scenario, suggested, blocks)
+}
+
+test "every lane matches the plain run, to the cent" (seed: u32, first: u16) {
+  expect_match(any_scenario(seed), [Block { first, count: 1 + Sim.below(32) }])
 }
 
 test "so does each lane of a larger scenario" (seed: u32, first: u16, shape: Shape) {
-  scenario = shape.any_scenario(seed)
-  (suggested, count) = (any_terms(scenario.building), shape.any_lane_count())
-  expect run(scenario, suggested, first, count) == plain_run(scenario, suggested, first, count)
+  expect_match(shape.any_scenario(seed), [Block { first, count: shape.any_lane_count() }])
 }
 
 fn matches_plain_run(scenario: Scenario, first: u32, count: LaneCount) -> Bool {
-  suggested = longest_terms(scenario.building)
-  run(scenario, suggested, first, count) == plain_run(scenario, suggested, first, count)
+  (suggested, blocks) = (longest_terms(scenario.building), [Block { first, count }])
+  run(scenario, suggested, blocks) == plain_run(scenario, suggested, blocks)
 }
 
 test "a real building matches the plain run in each market" {
@@ -46,17 +50,9 @@ test "a full block of the highest futures matches too" {
   expect matches_plain_run(scenario, u32.max_value() - (lanes - 1), lanes)
 }
 
-test "a run that's started again has nothing left over from before" (seed: u32) {
-  scenario = any_scenario(seed)
-  model = Model.new(scenario, any_terms(scenario.building))
-  var state = Run.new(model), results = List<(List<Int>, List<i32>)>()
-  for first in [u32(0), 100, 0] {
-    state.start(model, first, 16)
-    for _ in 0..scenario.years { state.run_year(model) }
-    for totals in state.books.totals { results.push((totals.income[..16], totals.vacant[..16])) }
-  }
-
-  expect results[4..] == results[..2]
+test "a run that's started again has nothing left over from before" (seed: u32, shape: Shape) {
+  blocks = [u32(0), 100, 0].map(first => Block { first, count: shape.any_lane_count() })
+  expect_match(shape.any_scenario(seed), blocks)
 }
 
 // In a slump, the free months outlast a new lease. Acme's first break comes before it has paid.

@@ -1,13 +1,13 @@
 // Runs many futures on all cores, and sums up what happens in them.
 import parallel
 import ./block { lanes }
-import ./books
+import ./books { Plan }
 import ./building { Term }
 import ./fast { Run }
 import ./model { Model }
 import ./scenario { Scenario }
 import ./spread { Share }
-import ./survey { Percentiles, Plan, Survey, confidence }
+import ./survey { Percentiles, Survey, confidence }
 
 pub type Futures = Int where 1 <= it <= 1_000_000
 
@@ -71,11 +71,10 @@ pub fn simulate(
 // Whether the plain run gives the same cash and areas as the fast one, in every month of each
 // future.
 pub fn matches_plain_run(scenario: Scenario, suggested: [Term], futures: Futures) -> Bool {
-  // A few futures go in smaller blocks, so that the cores can share their plain runs.
-  size = min(futures.ceil_div(16), lanes)
-  matches = parallel.filled_by(futures.ceil_div(size), block => {
-    (first, count) = (u32(block * size), min(futures - block * size, size))
-    fast.run(scenario, suggested, first, count) == fast.plain_run(scenario, suggested, first, count)
+  blocks = block.split(0, futures)
+  matches = parallel.filled_by(blocks.size.ceil_div(4), i => {
+    batch = blocks[4 * i..].first_items(4)
+    fast.run(scenario, suggested, batch) == fast.plain_run(scenario, suggested, batch)
   })
 
   not matches.has(false)
@@ -114,8 +113,8 @@ fn Agenda.next_batch(edit self, futures: Futures) -> Batch? {
 
 fn run_batch(model: Model, take batch: Batch) -> Batch {
   var run = batch.run.take() else Box.of(Run.new(model))
-  for first in batch.first..batch.end by lanes {
-    batch.survey.run_block(model, edit run, u32(first), min(batch.end - first, lanes))
+  for futures in block.split(batch.first, batch.end) {
+    batch.survey.add(run.run_block(model, futures, _ => {}))
   }
 
   batch.run = run

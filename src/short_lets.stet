@@ -1,7 +1,7 @@
 // Suites whose leases end so often that it's quicker to work out every month, in every lane, than
 // to enter each change.
-import ./block { Keys, LaneCount, Moods, lanes }
-import ./books { Account, Books }
+import ./block { Keys, Lane, LaneCount, Moods, lanes }
+import ./books { Account, Books, Plan }
 import ./building { Lease, Term }
 import ./chance { Chance }
 import ./dice
@@ -78,6 +78,22 @@ pub fn ShortLets.enter_month(
 
     before = sums
   }
+}
+
+// The area that's let at the end of `month`, which has to be the last one that was entered.
+pub fn ShortLets.occupied_after(
+  self,
+  suites: [ShortLet],
+  month: Int,
+  plan: Plan,
+  lane: Lane,
+) -> Int {
+  var area = 0
+  for i, states in @states.chunk(lane / 16, suites.size) {
+    if states[plan].last_month[lane % 16] > month { area += suites[i].rates.area }
+  }
+
+  area
 }
 
 fn State.new(lease: Lease?) -> State {

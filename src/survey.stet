@@ -1,9 +1,8 @@
 // What's kept of the futures that have been run. Surveys of different futures can be merged in any
 // order, and any answer that they then give is the same.
-import ./block { LaneCount, lanes }
-import ./books { Totals }
-import ./fast { Run }
-import ./model { Model }
+import ./block { Block, Row }
+import ./books { Plan }
+import ./figures { Figures }
 import ./sieve { Sieve }
 import ./spread { Share }
 
@@ -12,8 +11,6 @@ pub const confidence = 95
 
 // The shares of futures that the report gives a reserve for.
 pub const reserve_levels: List<Share> = [50, 90, 95, 99]
-
-pub type Plan = Int where 0 <= it < 2
 
 // An amount that each future has. A year's income is on the planned terms.
 pub type Measure =
@@ -116,26 +113,29 @@ pub fn Survey.first_future_needing(self, plan: Plan, recommended_reserve: Int) -
   @first_needing[plan].get(recommended_reserve) else panic("a percentile is one of the amounts")
 }
 
-// Runs `count` futures, from number `first` on, and adds them.
-pub fn Survey.run_block(edit self, model: Model, edit run: Run, first: u32, count: LaneCount) {
-  var incomes = [Incomes {}; 2], vacancy = 0
-  run.start(model, first, count)
-  for year in 0..@years.size {
-    run.run_year(model)
-    for plan in 0..2 { incomes[plan].end_year(run.books.totals[plan]) }
-    @add(:income(year), incomes[books.planned].last_year, count)
-    @years[year].losses += count_losses(incomes[books.planned].last_year[..count])
-    @years[year].vacancy += run.books.vacancy - vacancy
-    vacancy = run.books.vacancy
+pub fn Survey.add(edit self, figures: Figures) {
+  Block { first, count } = figures.block
+  for measure, edit sieves in @sieves {
+    for edit sieve in sieves { sieve.add(measure.row_in(figures), count) }
   }
 
-  for plan, totals in run.books.totals {
-    var peaks = [0; lanes]
-    for lane in 0..lanes { peaks[lane] = totals.peak_vacancy[lane] }
-    @add(:total_income(plan), totals.income, count)
-    @add(:worst_year(plan), incomes[plan].worst_year, count)
-    @add(:peak_vacancy(plan), peaks, count)
-    @add_reserves(plan, totals.reserve, first, count)
+  for i, edit year in @years {
+    year.losses += count_losses(figures.years[i].income[..count])
+    year.vacancy += figures.years[i].vacancy
+  }
+
+  for plan in 0..2 {
+    @note_reserves(plan, figures.plans[plan].reserve[..count], first)
+  }
+}
+
+fn Measure.row_in(self, figures: Figures) -> read Row {
+  match self {
+    :income(year) => figures.years[year].income
+    :total_income(plan) => figures.plans[plan].total_income
+    :worst_year(plan) => figures.plans[plan].worst_year
+    :peak_vacancy(plan) => figures.plans[plan].peak_vacancy
+    :reserve(plan) => figures.plans[plan].reserve
   }
 }
 
@@ -143,22 +143,11 @@ fn Survey.sieves_of(self, measure: Measure) -> edit List<Sieve> {
   @sieves.get(measure) else panic("a survey has every measure")
 }
 
-fn Survey.add(edit self, measure: Measure, amounts: [Int; lanes], count: LaneCount) {
-  for edit sieve in @sieves_of(measure) { sieve.add(amounts, count) }
-}
-
-fn Survey.add_reserves(
-  edit self,
-  plan: Plan,
-  reserves: [Int; lanes],
-  first: Int,
-  count: LaneCount,
-) {
-  @add(:reserve(plan), reserves, count)
+fn Survey.note_reserves(edit self, plan: Plan, reserves: [Int], first: Int) {
   recommended = @sieves_of(:reserve(plan)).first_where(sieve => sieve.percent == confidence)
     else panic("it's one of the levels")
   window = recommended.fork()
-  for lane, reserve in reserves[..count] {
+  for lane, reserve in reserves {
     if window.may_be(reserve) { note_first(edit @first_needing[plan], reserve, first + lane) }
   }
 }
@@ -166,22 +155,6 @@ fn Survey.add_reserves(
 fn note_first(edit first_needing: Map<Int, Int>, reserve: Int, future: Int) {
   edit first = first_needing.get_or_insert(reserve, future)
   first = min(first, future)
-}
-
-// One plan's yearly income in each lane.
-type Incomes {
-  so_far: [Int; lanes] = [0; lanes],
-  last_year: [Int; lanes] = [0; lanes],
-  worst_year: [Int; lanes] = [Int.max_value(); lanes],
-}
-
-simd fn Incomes.end_year(edit self, totals: Totals) {
-  for lane in 0..lanes {
-    income = totals.income[lane] - @so_far[lane]
-    @so_far[lane] = totals.income[lane]
-    @last_year[lane] = income
-    @worst_year[lane] = min(@worst_year[lane], income)
-  }
 }
 
 simd fn count_losses(incomes: [Int]) -> Int { incomes.count(income => income < 0) }

@@ -2,8 +2,8 @@
 //
 // A suite has the same luck under both plans, so one roll serves both.
 import masks
-import ./block { Keys, Moods, lanes, words }
-import ./books { Account, Book }
+import ./block { Keys, Lane, Moods, lanes, words }
+import ./books { Account, Book, Plan }
 import ./chance { Chance, Cutoff }
 import ./dice
 import ./market { Mood }
@@ -55,6 +55,13 @@ pub fn Vacancies.new(listings: [Listing]) -> Vacancies {
 
 pub fn Vacancies.clear(edit self) {
   for edit group in @groups { group.vacant = [[0; group_size]; words] }
+}
+
+pub fn Vacancies.has(self, suite: Size, plan: Plan, lane: Lane) -> Bool {
+  group = @groups[suite / group_size]
+  (slot, word) = (suite % group_size, lane / 64)
+  bits = group.vacant[word][slot] & group.vacant_under[plan][slot * words + word]
+  (bits >> (lane % 64)) & 1 == 1
 }
 
 // Empties a suite in the lanes whose bits are set in one word of a mask.

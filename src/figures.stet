@@ -1,0 +1,64 @@
+// What the report needs from a block of futures. The lanes that the block doesn't use hold 0.
+import ./block { Block, Row, lanes }
+import ./books
+import ./plain { Statement }
+
+pub data Figures { block: Block, years: List<YearFigures>, plans: [PlanFigures; 2] }
+
+// One year on the planned terms.
+pub data YearFigures {
+  income: Row = [0; lanes],
+  vacancy: Int = 0,  // the vacant area, summed over the months and the lanes
+}
+
+pub data PlanFigures {
+  total_income: Row = [0; lanes],
+  worst_year: Row = [0; lanes],    // the lowest yearly income
+  peak_vacancy: Row = [0; lanes],  // the largest vacant area
+  reserve: Row = [0; lanes],
+}
+
+// Works the figures out the plain way, from each plan's plain run of each future.
+pub fn Figures.of_plain_runs(block: Block, runs: [List<List<Statement>>]) -> Figures {
+  var plans = [PlanFigures {}; 2], years = List<YearFigures>()
+  for plan, edit figures in plans {
+    for lane, statements in runs[plan] {
+      cash = statements.map(statement => statement.cash())
+      figures.total_income[lane] = cash.sum()
+      figures.worst_year[lane] =
+        cash.chunks(12).map(year => year.sum()).min() else panic("a run has a year")
+      figures.peak_vacancy[lane] =
+        statements.map(month => month.vacant).max() else panic("a run has a month")
+      figures.reserve[lane] = deepest_fall(cash)
+    }
+  }
+
+  for lane, statements in runs[books.planned] {
+    years.grow_to(statements.size / 12, YearFigures {})
+    for i, edit year in years {
+      year.income[lane] = statements.chunk(i, 12).sum(month => month.cash())
+      year.vacancy += statements.chunk(i, 12).sum(month => month.vacant)
+    }
+  }
+
+  Figures { block, years, plans }
+}
+
+// The furthest that the running cash falls below an earlier high.
+fn deepest_fall(cash: [Int]) -> Int {
+  var running = 0, high = 0, deepest = 0
+  for amount in cash {
+    running += amount
+    high = max(high, running)
+    deepest = max(deepest, high - running)
+  }
+
+  deepest
+}
+
+test deepest_fall {
+  []                     => 0
+  [5, 1]                 => 0
+  [-3, 9]                => 3
+  [9, -4, 1, -5, 20, -7] => 8
+}
