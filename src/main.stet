@@ -5,6 +5,7 @@ import io
 import system
 import time { YearMonth }
 import ./building { Amount, Building, Start }
+import ./check
 import ./ledger
 import ./market { Market }
 import ./outlook { Futures }
@@ -60,10 +61,6 @@ fn read_building(options: Options) -> Building {
 
 fn report_on(planned: Scenario, options: Options) -> Text {
   new_terms = terms.suggest(planned.building)
-  if options.check and not outlook.matches_plain_run(planned, new_terms, options.futures) {
-    fail Failure.mismatch
-  }
-
   suggested = Scenario { ..planned, building: terms.applied(planned.building, new_terms) }
   effort = outlook.Effort { cores: cores.count() }
   (before, after) = outlook.simulate(planned, new_terms, options.futures, effort)
@@ -72,6 +69,10 @@ fn report_on(planned: Scenario, options: Options) -> Text {
     Forecast { scenario: suggested, outlook: after },
   )
   if not options.check { return text }
+  if not check.matches_plain_runs(planned, new_terms, options.futures, [before, after]) {
+    fail Failure.mismatch
+  }
+
   "{text}\nChecked: every month of every future matches a plain run, to the cent.\n"
 }
 

@@ -68,18 +68,6 @@ pub fn simulate(
   }
 }
 
-// Whether the plain run gives the same cash and areas as the fast one, in every month of each
-// future.
-pub fn matches_plain_run(scenario: Scenario, suggested: [Term], futures: Futures) -> Bool {
-  blocks = block.split(0, futures)
-  matches = parallel.filled_by(blocks.size.ceil_div(4), i => {
-    batch = blocks[4 * i..].first_items(4)
-    fast.run(scenario, suggested, batch) == fast.plain_run(scenario, suggested, batch)
-  })
-
-  not matches.has(false)
-}
-
 fn run_all(model: Model, futures: Futures, effort: Effort, take survey: Survey) -> Survey {
   sieves = survey.sieve_count()
   finished = parallel.work_through(

@@ -31,7 +31,7 @@ pub type Survey {
 }
 
 // Some percentiles of a measure.
-pub type Percentiles { amounts: Map<Share, Int> }
+pub type Percentiles { pub readonly amounts: Map<Share, Int> }
 
 pub fn Percentiles.percentile(self, percent: Share) -> Int {
   @amounts.get(percent) else panic("the survey has to ask for every percentile that's used")

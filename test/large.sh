@@ -57,5 +57,8 @@ for cores in 3 8; do
   STET_CORES=$cores "$PROGRAM" roll.csv --start 2027-01 --futures 50001 | cmp - first
 done
 
+# This many futures go in batches of several blocks, through sieves that have been narrowed.
+varied_roll 8 | checked --futures 50001 --costs 200000
+
 if varied_roll 10001 | "$PROGRAM" - --start 2027-01 2> err; then exit 1; fi
 grep -q 'over the limit of 10,000 suites' err

@@ -1,0 +1,55 @@
+import ./samples { harbor_house, longest_terms }
+
+type Slip = bad_year | typical_year | good_year | losses | vacant | hard_future | futures
+
+const futures = 21
+
+fn rough_years() -> Scenario {
+  Scenario { building: harbor_house(), market: :rough, years: 9, seed: 3 }
+}
+
+fn simulated(scenario: Scenario) -> [Outlook; 2] {
+  (planned, suggested) = outlook.simulate(
+    scenario,
+    longest_terms(scenario.building),
+    futures,
+    outlook.Effort { cores: 1 },
+  )
+  [planned, suggested]
+}
+
+fn passes(outlooks: [Outlook; 2]) -> Bool {
+  matches_plain_runs(rough_years(), longest_terms(harbor_house()), futures, outlooks)
+}
+
+test "a true report passes" { expect passes(simulated(rough_years())) }
+
+test "a figure that's out by one is caught" {
+  var outlooks = simulated(rough_years())
+  error = each(-1, 1)
+  match each(Slip.all) {
+    :bad_year => outlooks[0].years[3].income.low += error
+    :typical_year => outlooks[0].years[0].income.typical += error
+    :good_year => outlooks[0].years[8].income.high += error
+    :losses => outlooks[0].years[3].losses += error
+    :vacant => outlooks[0].years[8].vacant += error
+    :hard_future => outlooks[0].hard_future += error
+    :futures => outlooks[0].futures += error
+  }
+
+  expect not passes(outlooks)
+}
+
+test "percentiles of other futures are caught, on either plan" {
+  var outlooks = simulated(rough_years())
+  plan = each(0, 1)
+  other = simulated(Scenario { ..rough_years(), seed: 4 })[plan]
+  match each(0..4) {
+    0 => outlooks[plan].total_income = other.total_income
+    1 => outlooks[plan].worst_year = other.worst_year
+    2 => outlooks[plan].peak_vacancy = other.peak_vacancy
+    else => outlooks[plan].reserve = other.reserve
+  }
+
+  expect not passes(outlooks)
+}
