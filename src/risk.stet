@@ -19,6 +19,21 @@ pub data Risks {
   renewal: Int,           // the rent that's at risk when the renewal ends
 }
 
+// The exposure's part in the twelve months that end with `end`.
+pub spec fn in_window(month: Int, rent: Int, end: Int) -> Int {
+  if end - 12 < month <= end { rent } else { 0 }
+}
+
+pub spec fn total_in_window(exposures: [Exposure], end: Int) -> Int {
+  exposures.sum(exposure => in_window(exposure.month, exposure.rent, end))
+}
+
+pub fn of_each(suites: [Suite]) -> List<Risks> {
+  claim result.size == suites.size
+
+  suites.map(suite => of(suite))
+}
+
 pub fn of(suite: Suite) -> Risks {
   lease = suite.lease else return Risks { fixed: [next_tenant(suite, -1, certain)], renewal: 0 }
 

@@ -3,6 +3,8 @@
 // Two exposures in different suites overlap by the product of their rents, times the number of
 // twelve-month windows that hold both. The search lowers the total overlap, and never lets a window
 // have more at risk than the worst one does on the planned terms.
+part proofs/terms
+
 import random
 import ./building { Building, Cents, Lease, Suite, Term, TermRange }
 import ./risk { Exposure, Risks, window }
@@ -25,7 +27,7 @@ data Renewal {
   after: Int,  // the last month of the current lease
   accepted: TermRange,
   planned: Term,
-  rent: Int,               // what's at risk when it ends
+  rent: Cents,             // what's at risk when it ends
   own_overlap: List<Int>,  // for each accepted term, the part of its overlap that's with this suite
 } where accepted.has(planned)
 
@@ -46,23 +48,71 @@ pub fn suggest(building: Building) -> List<Term> {
     }
   }
 
-  risks = building.suites.map(suite => risk.of(suite))
+  // Any limit that the planned terms keep to in every twelve months, these keep to as well.
+  claim every limit: Int {
+    if stays_under(
+      limit,
+      building.suites,
+      risk.of_each(building.suites),
+      planned_terms(building.suites),
+    ) {
+      stays_under(limit, building.suites, risk.of_each(building.suites), result)
+    }
+  }
+
+  risks = risk.of_each(building.suites)
   renewals = List.filled_by(risks.size, i => Renewal.new(building.suites[i], risks[i]))
   var best = Plan.new(renewals, risks)
   ceiling = best.windows.max() else panic("there's at least one suite")
+  spec planned = best
   best.improve(renewals, ceiling, 0)
 
   // A fixed seed makes the terms depend on the building alone.
   var rng = random.new(1)
   choices = renewals.sum(renewal => renewal.own_overlap.size)
   for _ in 0..min(restart_budget / choices, restarts_per_choice * choices) {
+    invariant all_accepted(renewals, best.terms) and best.is_under(ceiling)
+    invariant every end: Int {
+      best.fixed_risk(renewals, end) == planned.fixed_risk(renewals, end)
+    }
+
     var trial = copy best
     moved = trial.shake(renewals, ceiling, edit rng)
     trial.improve(renewals, ceiling, moved + 1)
     if trial.score(renewals) < best.score(renewals) { best = trial }
   }
 
+  prove planned.terms == planned_terms(building.suites)
+  proof shows_risk(planned, building.suites, risks, renewals)
+  proof shows_risk(best, building.suites, risks, renewals)
+  spec worst = planned.windows.find(ceiling) else 0
+  prove at_risk(building.suites, risks, planned.terms, worst) == ceiling
+  prove at_risk(building.suites, risks, planned.terms, -1) == 0
+  prove stays_under(max(ceiling, 0), building.suites, risks, best.terms)
   best.terms
+}
+
+spec fn planned_terms(suites: [Suite]) -> [Term] {
+  suites.map(suite => suite.lease?.planned_term else suite.term)
+}
+
+spec fn stays_under(limit: Int, suites: [Suite], risks: [Risks], terms: [Term]) -> Bool {
+  risks.size == suites.size
+    and terms.size == suites.size
+    and every end: Int { at_risk(suites, risks, terms, end) <= limit }
+}
+
+// The rent that's at risk in the twelve months that end with `end`.
+spec fn at_risk(suites: [Suite], risks: [Risks], terms: [Term], end: Int) -> Int {
+  require risks.size == suites.size, terms.size == suites.size
+
+  fixed_at_risk(risks, end) + range_list(0, suites.size).sum(i => {
+    risk.in_window((suites[i].lease?.last_month else 0) + terms[i], risks[i].renewal, end)
+  })
+}
+
+spec fn fixed_at_risk(risks: [Risks], end: Int) -> Int {
+  risks.sum(suite => risk.total_in_window(suite.fixed, end))
 }
 
 // Whether there's a term for each suite, and each sitting tenant would accept theirs.
@@ -93,6 +143,8 @@ spec fn all_accepted(renewals: [Renewal], terms: [Term]) -> Bool {
 
 fn Renewal.new(suite: Suite, risks: Risks) -> Renewal {
   claim if suite.lease is some(lease) { result.accepted == lease.accepted_terms }
+  claim result.after == (suite.lease?.last_month else 0) and result.rent == risks.renewal
+  claim result.planned == (suite.lease?.planned_term else suite.term)
 
   after = suite.lease?.last_month else 0
   planned = suite.lease?.planned_term else suite.term
@@ -108,6 +160,10 @@ fn Renewal.new(suite: Suite, risks: Risks) -> Renewal {
 
 fn Plan.new(renewals: [Renewal], risks: [Risks]) -> Plan {
   claim all_accepted(renewals, result.terms)
+  claim result.terms == renewals.map(renewal => renewal.planned)
+  claim every end: Int {
+    result.fixed_risk(renewals, end) == fixed_at_risk(risks, end)
+  }
 
   var last_month = 0
   for renewal in renewals {
@@ -123,8 +179,29 @@ fn Plan.new(renewals: [Renewal], risks: [Risks]) -> Plan {
     overlaps: List.filled(last_month + 1, 0),
   }
 
-  for exposure in fixed { plan.expose(exposure.month, exposure.rent) }
-  for renewal in renewals { plan.expose(renewal.after + renewal.planned, renewal.rent) }
+  for i, suite in risks {
+    invariant every end: Int { plan.at_risk(end) == fixed_at_risk(risks[..i], end) }
+
+    for k, exposure in suite.fixed {
+      invariant every end: Int {
+        plan.at_risk(end)
+          == fixed_at_risk(risks[..i], end) + risk.total_in_window(suite.fixed[..k], end)
+      }
+
+      plan.expose(exposure.month, exposure.rent)
+    }
+  }
+
+  for i, renewal in renewals {
+    invariant every end: Int {
+      plan.at_risk(end)
+        == fixed_at_risk(risks, end)
+          + range_list(0, i).sum(k => renewals[k].at_risk(renewals[k].planned, end))
+    }
+
+    plan.expose(renewal.after + renewal.planned, renewal.rent)
+  }
+
   plan
 }
 
@@ -139,16 +216,20 @@ fn Plan.score(self, renewals: [Renewal]) -> (i128, Int) {
 // ends, because each change lowers the score.
 fn Plan.improve(edit self, renewals: [Renewal], ceiling: Int, first: Size) {
   proved require all_accepted(renewals, @terms)
-  claim all_accepted(renewals, @terms)
+  claim @is_rearranged(old self, renewals, ceiling)
 
   var turn = first, settled = 0
   while settled < renewals.size {
+    invariant @is_rearranged(old self, renewals, ceiling)
+
     i = turn % renewals.size
     before = @terms[i]
     if @may_improve(renewals[i], before) {
+      spec earlier = @terms
       @lift(renewals[i], before)
       @terms[i] = @best_term(renewals[i], before, ceiling)
       @place(renewals[i], @terms[i])
+      proof moves_one_renewal(renewals, earlier, @terms, i)
     }
 
     settled = if @terms[i] == before { settled + 1 } else { 1 }
@@ -159,16 +240,20 @@ fn Plan.improve(edit self, renewals: [Renewal], ceiling: Int, first: Size) {
 // Gives up to three suites a random term, and returns the index of the last.
 fn Plan.shake(edit self, renewals: [Renewal], ceiling: Int, edit rng: random.Rng) -> Size {
   proved require all_accepted(renewals, @terms)
-  claim all_accepted(renewals, @terms)
+  claim @is_rearranged(old self, renewals, ceiling)
 
   var i: Size = 0
   for _ in 0..rng.between(1, 3) {
+    invariant @is_rearranged(old self, renewals, ceiling)
+
+    spec earlier = @terms
     i = rng.below(renewals.size)
     renewal = renewals[i]
     term = rng.between(renewal.accepted.shortest, renewal.accepted.longest)
     @lift(renewal, @terms[i])
     if @has_room(renewal, term, ceiling) { @terms[i] = term }
     @place(renewal, @terms[i])
+    proof moves_one_renewal(renewals, earlier, @terms, i)
   }
 
   i
@@ -220,11 +305,14 @@ simd fn count_as_low(
 // The renewal has to have been lifted out of the plan.
 fn Plan.best_term(self, renewal: Renewal, current: Term, ceiling: Int) -> Term {
   claim result == current or renewal.accepted.has(result)
+  claim result == current or renewal.rent == 0 or @fits(renewal, result, ceiling)
 
   if renewal.rent == 0 { return renewal.planned }
 
   var best = current, lowest = (@overlap(renewal, current), (current - renewal.planned).abs())
   for term in renewal.accepted.shortest..=renewal.accepted.longest {
+    invariant best == current or @fits(renewal, best, ceiling)
+
     cost = (@overlap(renewal, term), (term - renewal.planned).abs())
     if cost < lowest and @has_room(renewal, term, ceiling) { (best, lowest) = (term, cost) }
   }
@@ -237,7 +325,14 @@ fn Plan.overlap(self, renewal: Renewal, term: Term) -> Int {
   @overlaps[renewal.after + term] - renewal.own_overlap[term - renewal.accepted.shortest]
 }
 
+spec fn Plan.fits(self, renewal: Renewal, term: Int, ceiling: Int) -> Bool {
+  month = renewal.after + term
+  every end in month..month + 12 { @at_risk(end) + renewal.rent <= ceiling }
+}
+
 fn Plan.has_room(self, renewal: Renewal, term: Term, ceiling: Int) -> Bool {
+  claim if result { @fits(renewal, term, ceiling) }
+
   month = renewal.after + term
   @windows[month..month + window].all(rent => rent + renewal.rent <= ceiling)
 }
@@ -253,6 +348,10 @@ fn Plan.place(edit self, renewal: Renewal, term: Term) {
 }
 
 fn Plan.expose(edit self, month: Int, rent: Int) {
+  claim every end: Int {
+    @at_risk(end) == (old self).at_risk(end) + risk.in_window(month, rent, end)
+  }
+
   for edit total in @windows[month..month + window] { total += rent }
   add_overlap(edit @overlaps, month, rent)
 }
