@@ -2,6 +2,7 @@
 import ./block { Block, Row, lanes }
 import ./books
 import ./plain { Statement }
+import ./reserve
 
 pub data Figures { block: Block, years: List<YearFigures>, plans: [PlanFigures; 2] }
 
@@ -29,7 +30,7 @@ pub fn Figures.of_plain_runs(block: Block, runs: [List<List<Statement>>]) -> Fig
         cash.chunks(12).map(year => year.sum()).min() else panic("a run has a year")
       figures.peak_vacancy[lane] =
         statements.map(month => month.vacant).max() else panic("a run has a month")
-      figures.reserve[lane] = deepest_fall(cash)
+      figures.reserve[lane] = reserve.deepest_fall(cash)
     }
   }
 
@@ -42,23 +43,4 @@ pub fn Figures.of_plain_runs(block: Block, runs: [List<List<Statement>>]) -> Fig
   }
 
   Figures { block, years, plans }
-}
-
-// The furthest that the running cash falls below an earlier high.
-fn deepest_fall(cash: [Int]) -> Int {
-  var running = 0, high = 0, deepest = 0
-  for amount in cash {
-    running += amount
-    high = max(high, running)
-    deepest = max(deepest, high - running)
-  }
-
-  deepest
-}
-
-test deepest_fall {
-  []                     => 0
-  [5, 1]                 => 0
-  [-3, 9]                => 3
-  [9, -4, 1, -5, 20, -7] => 8
 }
