@@ -70,6 +70,10 @@ pub data Building {
 
 pub fn total_area(suites: [Suite]) -> Int { suites.sum(suite => suite.area) }
 
+pub spec fn planned_terms(suites: [Suite]) -> [Term] {
+  suites.map(suite => suite.lease?.planned_term else suite.term)
+}
+
 pub fn Building.area(self) -> Int { total_area(@suites) }
 
 // The area of the sitting tenants' suites.

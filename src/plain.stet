@@ -2,9 +2,10 @@
 // model, so keep it obvious, and share no arithmetic on leases or money with a faster run.
 //
 // Each month, rent and costs are counted first. Leases are then signed and given up at its end.
-import ./building { Month, Percent, Suite, Term }
+import ./building { Month, Percent, Suite, Term, planned_terms }
 import ./dice { Roll }
 import ./market { Mood }
+import ./rules { Future, Luck, Site, Tenure }
 import ./scenario { Scenario }
 
 pub type Event = renewed | left_at_expiry | left_at_break | let
@@ -40,17 +41,28 @@ pub fn run(scenario: Scenario, future: u32) -> List<Statement> {
     statement.occupied >= committed_area(scenario.building.suites, month)
   }
 
+  // Its cash and its vacant area are those that the rules give.
+  claim every month, statement in result {
+    ruled = Future.of(scenario, planned_terms(scenario.building.suites), future)
+    statement.net() == ruled.cash(month) and statement.vacant == ruled.vacant(month)
+  }
+
   suites = scenario.building.suites
+  spec planned = Future.of(scenario, planned_terms(suites), future)
   future_key = dice.future_key(scenario.seed, future)
   var tenancies = suites.map(suite => first_tenancy(suite))
   var statements = List<Statement>(), mood: Mood = 0
   for month in 0..scenario.months() {
     // This is why no month is short of its committed tenants.
     invariant keeps_commitments(suites, tenancies, month)
+    invariant mood == planned.luck.mood(month) and follows(planned, suites, tenancies, month)
+    invariant every earlier, done in statements {
+      done.net() == planned.cash(earlier) and done.vacant == planned.vacant(earlier)
+    }
 
     key = dice.month_key(future_key, u32(month))
     var statement = Statement { mood, costs: scenario.building.costs }
-    run_month(suites, edit tenancies, month, key, edit statement)
+    run_month(suites, edit tenancies, month, key, edit statement, proof_only(planned))
     statements.push(statement)
     mood = market.next_mood(mood, scenario.market.step, dice.roll(key, dice.market_key))
   }
@@ -74,6 +86,26 @@ spec fn keeps_commitments(suites: [Suite], tenancies: [Tenancy?], month: Int) ->
   }
 }
 
+pub spec fn Statement.net(self) -> Int { @rent - @refits - @costs }
+
+spec fn tenure_of(tenancy: Tenancy?) -> Tenure? {
+  Tenancy { is_first, rent, first_paid_month, last_month } = try tenancy
+  Tenure { is_first, rent, first_paid_month, last_month }
+}
+
+spec fn site_of(suite: Suite, key: u32) -> Site {
+  Site.of(suite, key, suite.lease?.planned_term else suite.term)
+}
+
+spec fn follows(future: Future, suites: [Suite], tenancies: [Tenancy?], month: Int) -> Bool {
+  future.sites.size == suites.size
+    and tenancies.size == suites.size
+    and every i, site in future.sites {
+      site == site_of(suites[i], rules.suite_key(i))
+        and tenure_of(tenancies[i]) == site.tenure(future.luck, month)
+    }
+}
+
 fn first_tenancy(suite: Suite) -> Tenancy? {
   lease = try suite.lease
   Tenancy {
@@ -90,23 +122,66 @@ fn run_month(
   month: Month,
   key: u32,
   edit statement: Statement,
+  future: ProofOnly<Future>,
 ) {
   proved require keeps_commitments(suites, tenancies, month)
+  proved require follows(future, suites, tenancies, month)
+  proved require key == future.luck.month_key(month), statement.mood == future.luck.mood(month)
+  claim follows(future, suites, tenancies, month + 1)
+  claim statement.net() == (old statement).net() + future.costs + future.cash(month)
+  claim statement.vacant == old statement.vacant + future.vacant(month)
   claim keeps_commitments(suites, tenancies, month + 1)
   claim statement.occupied + statement.vacant
     == old statement.occupied + old statement.vacant + suites.sum(suite => suite.area)
   claim statement.occupied >= old statement.occupied + committed_area(suites, month)
 
+  spec (sites, luck) = (future.sites, future.luck)
   for i, suite in suites {
-    statement.count(suite, tenancies[i], month)
-    roll = dice.roll(key, dice.suite_key(i))
-    event = end_month(suite, edit tenancies[i], month, statement.mood, roll) else continue
-    statement.happenings.push(Happening { suite: i, event })
-    statement.refits += match event {
-      :let => suite.refit
-      :renewed => suite.renewal_refit
-      :left_at_expiry | :left_at_break => 0
+    invariant statement.mood == luck.mood(month)
+    invariant every k in 0..i { tenure_of(tenancies[k]) == sites[k].tenure(luck, month + 1) }
+    invariant every k in 0..i {
+      if is_committed(suites[k], month + 1) { tenancies[k] == first_tenancy(suites[k]) }
     }
+
+    invariant every k in i..suites.size { tenancies[k] == (old tenancies)[k] }
+    invariant statement.net()
+      == (old statement).net() + sites[..i].sum(site => site.cash(luck, month))
+    invariant statement.vacant
+      == old statement.vacant + sites[..i].sum(site => site.vacant(luck, month))
+    invariant statement.occupied + statement.vacant
+      == old statement.occupied + old statement.vacant + suites[..i].sum(it => it.area)
+    invariant statement.occupied >= old statement.occupied + committed_area(suites[..i], month)
+
+    roll = dice.roll(key, dice.suite_key(i))
+    statement.run_suite(i, suite, edit tenancies[i], month, roll, proof_only((sites[i], luck)))
+  }
+}
+
+fn Statement.run_suite(
+  edit self,
+  i: Size,
+  suite: Suite,
+  edit tenancy: Tenancy?,
+  month: Month,
+  roll: Roll,
+  ruled: ProofOnly<(Site, Luck)>,
+) {
+  spec site = ruled.0
+  spec luck = ruled.1
+  proved require site == site_of(suite, site.key), @mood == luck.mood(month)
+  proved require roll == rules.roll(luck.month_key(month), site.key)
+  claim tenure_of(tenancy) == site.next(tenure_of(old tenancy), luck, month)
+  claim @net() == (old self).net() + site.cash_under(tenure_of(old tenancy), luck, month)
+  claim @vacant == old @vacant + if old tenancy is none { suite.area } else { 0 }
+  claim @occupied == old @occupied + if old tenancy is none { 0 } else { suite.area }
+
+  @count(suite, tenancy, month)
+  event = end_month(suite, edit tenancy, month, @mood, roll) else return
+  @happenings.push(Happening { suite: i, event })
+  @refits += match event {
+    :let => suite.refit
+    :renewed => suite.renewal_refit
+    :left_at_expiry | :left_at_break => 0
   }
 }
 
@@ -170,12 +245,16 @@ fn new_tenancy(suite: Suite, month: Int, term: Term, free: Int, mood: Mood) -> T
 }
 
 // Rents are up to a quarter above or below normal. This rounds down to a cent.
-fn going_rent(suite: Suite, mood: Int) -> Int {
+fn going_rent(suite: Suite, mood: Mood) -> Int {
+  claim result == rules.rent_in(suite.market_rent, mood)
+
   suite.market_rent * (4 * market.boom + mood) / (4 * market.boom)
 }
 
 // A boom has no free months, and the deepest slump has twice the usual. This rounds to the nearest.
-fn free_months(suite: Suite, mood: Int) -> Int {
+fn free_months(suite: Suite, mood: Mood) -> Int {
+  claim result == rules.free_months_in(suite.free_months, mood)
+
   (suite.free_months * (market.boom - mood) + market.boom / 2) / market.boom
 }
 
@@ -186,6 +265,7 @@ fn odds_of(percent: Percent) -> Odds { percent * dice.sides / 100 }
 
 // Moves odds of p by p * (1 - p) times the mood, so what's certain or impossible stays so.
 fn nudged(odds: Odds, mood: Mood) -> Int {
+  claim result == rules.odds_in(odds, mood)
   claim 0 <= result <= dice.sides
   claim if odds == 0 or odds == dice.sides or mood == 0 { result == odds }
   claim if mood >= 0 { result >= odds } else { result <= odds }

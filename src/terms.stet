@@ -6,7 +6,7 @@
 part proofs/terms
 
 import random
-import ./building { Building, Cents, Lease, Suite, Term, TermRange }
+import ./building { Building, Cents, Lease, Suite, Term, TermRange, planned_terms }
 import ./risk { Exposure, Risks, window }
 
 // To escape a local best, the search restarts this many times for each term that it can choose. In
@@ -90,10 +90,6 @@ pub fn suggest(building: Building) -> List<Term> {
   prove at_risk(building.suites, risks, planned.terms, -1) == 0
   prove stays_under(max(ceiling, 0), building.suites, risks, best.terms)
   best.terms
-}
-
-spec fn planned_terms(suites: [Suite]) -> [Term] {
-  suites.map(suite => suite.lease?.planned_term else suite.term)
 }
 
 spec fn stays_under(limit: Int, suites: [Suite], risks: [Risks], terms: [Term]) -> Bool {
