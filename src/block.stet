@@ -33,6 +33,10 @@ pub type Mask = [u64; words]
 
 pub const no_lanes: Mask = [0; words]
 
+pub spec fn has(mask: [u64], lane: Int) -> Bool {
+  0 <= lane < 64 * mask.size and has_bit(mask[lane / 64], lane % 64)
+}
+
 pub fn first_lanes(count: LaneCount) -> Mask {
   var mask = no_lanes
   for lane in 0..count { mask[lane / 64] |= u64(1) << (lane % 64) }
