@@ -2,12 +2,14 @@
 import ./building { Percent }
 import ./dice { sides }
 import ./market { Mood, boom, mood_bits }
+import ./rules { odds_in }
 
 type Odds = i32 where 0 <= it <= sides
 type Leeway = i32 where 0 <= it <= sides / 4
 
 // Odds in a normal market, and how far a boom would raise them.
-pub data Chance { odds: Odds, leeway: Leeway }
+pub type Chance { pub readonly odds: Odds, leeway: Leeway }
+  claim @leeway == @odds * (sides - @odds) / sides
 
 pub fn Chance.new(odds: Int) -> Chance {
   Chance { odds: Odds(odds), leeway: Leeway(odds * (sides - odds) / sides) }
@@ -17,6 +19,8 @@ pub fn Chance.of_percent(percent: Percent) -> Chance { Chance.new(percent * side
 
 // A roll wins if it's less than this.
 pub inline fn Chance.winning_sides(self, mood: Mood) -> i32 {
+  claim result == odds_in(@odds, mood)
+
   @odds + ((@leeway * mood) >> mood_bits)
 }
 
@@ -26,11 +30,22 @@ pub type Cutoff { weakest: u32, slope: u16 }
 
 pub fn Chance.cutoff(self) -> Cutoff {
   require @odds > 0
+  claim result.stands_for(@odds)
 
   Cutoff { weakest: u32(@odds - @leeway - 1) << 16, slope: u16(2 * @leeway) }
 }
 
+pub spec fn Cutoff.stands_for(self, odds: Int) -> Bool {
+  every mood: Mood { @winning_sides(mood) == odds_in(odds, mood) }
+}
+
+pub spec fn Cutoff.winning_sides(self, mood: Mood) -> Int {
+  (Int(@weakest) + Int(@slope) * (Int(mood) + boom)) / sides + 1
+}
+
 pub inline fn Cutoff.at(self, mood: Mood) -> u32 {
+  claim Int(result) + 1 == @winning_sides(mood) * sides
+
   (@weakest + u32(@slope) * u32(mood + boom)) | 0xffff
 }
 

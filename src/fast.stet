@@ -45,7 +45,8 @@ pub type Run {
   cohorts: List<List<Cohort>>,
   tenancies: List<List<Tenancy>>,
 
-  // Scratch space, for positions in this month's tenancies.
+  // Scratch space, for new tenancies and for positions in the list of those that expire.
+  found: List<Tenancy> = [],
   renewing: List<u32> = [],
   leaving: List<u32> = [],
 }
@@ -191,11 +192,12 @@ simd fn Incomes.end_year(edit self, totals: Totals, count: LaneCount) {
 fn Run.enter_month(edit self, model: Model) {
   @roll_market(model.step)
   moods = @moods[@month % @moods.size]
-  @vacancies.fill(
-    @keys,
-    moods,
-    new => sign(model.suites, new, edit @books, edit @tenancies[@month..]),
-  )
+  @vacancies.set_market(moods)
+  for group in 0..@vacancies.group_count() {
+    count = @vacancies.fill(group, @keys, moods, edit @found)
+    sign(model.suites, @found[..count], edit @books, edit @tenancies[@month..])
+  }
+
   @reach_dates(model)
   @expire_cohorts(model.suites)
   @expire_tenancies(model.suites)

@@ -1,5 +1,16 @@
 import ./market { Mood }
 
+fn fill_all(edit vacancies: Vacancies, keys: Keys, moods: Moods) -> List<Tenancy> {
+  var tenancies = List<Tenancy>(), found = List<Tenancy>()
+  vacancies.set_market(moods)
+  for group in 0..vacancies.group_count() {
+    count = vacancies.fill(group, keys, moods, edit found)
+    tenancies.extend(found[..count])
+  }
+
+  tenancies
+}
+
 test "each empty suite is let once, when its roll first wins, in the books that it's empty in" {
   listings = List.filled_by(70, i => {
     Listing { key: dice.suite_key(i), letting: Chance.new(dice.sides / (1 + i % 3)) }
@@ -24,12 +35,10 @@ test "each empty suite is let once, when its roll first wins, in the books that 
       moods[lane] = Mood((lane % 3 - 1) * market.boom)
     }
 
-    vacancies.fill(keys, moods, tenancies => {
-      for tenancy in tenancies {
-        expect tenancy.mood == moods[tenancy.account % lanes]
-        signed.push((tenancy.suite, tenancy.account))
-      }
-    })
+    for tenancy in fill_all(edit vacancies, keys, moods) {
+      expect tenancy.mood == moods[tenancy.account % lanes]
+      signed.push((tenancy.suite, tenancy.account))
+    }
 
     winners = waiting.filter(((suite, account)) => {
       (listing, lane) = (listings[suite], account % lanes)
@@ -50,9 +59,7 @@ test "a whole group can be let at once" {
   }
 
   var signings = [0; group_size]
-  vacancies.fill([0; lanes], [0; lanes], tenancies => {
-    for tenancy in tenancies { signings[tenancy.suite] += 1 }
-  })
+  for tenancy in fill_all(edit vacancies, [0; lanes], [0; lanes]) { signings[tenancy.suite] += 1 }
 
   expect signings == [lanes; group_size]
 }

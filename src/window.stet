@@ -2,7 +2,7 @@
 // at most any limit in the range.
 import masks
 import sorted/numbers
-import ./bits { ones_below }
+import ./bits { bitmask_x8, ones_below, with_byte }
 import ./block { LaneCount, lanes, words }
 
 // Amounts at the two ends are only counted too, so that many equal ones take no room.
@@ -76,28 +76,6 @@ inline fn outside(amounts: [Int; lanes], word: Int, low: Int, high: Int) -> (u64
   }
 
   (under, over)
-}
-
-type Lane8 = Int where 0 <= it < 8
-
-inline fn bitmask_x8(is_set: fn(Lane8) -> Bool) -> u8 {
-  claim every k in 0..8 { has_bit(result, k) == is_set(k) }
-
-  var mask: u8 = 0
-  for k in 0..8 {
-    mask |= if is_set(k) { u8(1) << k } else { 0 }
-  }
-
-  mask
-}
-
-inline fn with_byte(word: u64, row: Lane8, byte: u8) -> u64 {
-  claim every k in 0..64 {
-    has_bit(result, k)
-      == (has_bit(word, k) or 8 * row <= k < 8 * row + 8 and has_bit(byte, k - 8 * row))
-  }
-
-  word | (u64(byte) << (8 * row))
 }
 
 inline fn Window.add_word(edit self, amounts: [Int], under: u64, over: u64) {
