@@ -33,6 +33,9 @@ pub spec data Site {
   odds_at_break: Int,  // of staying
   renewal_term: Term,
 }
+  where if first is some(lease) {
+    lease.is_first and lease.last_month >= 0 and 0 <= lease.first_paid_month <= lease.last_month + 1
+  }
 
 // `terms` has each sitting tenant's renewal term.
 pub spec fn Future.of(scenario: Scenario, terms: [Term], number: Int) -> Future {
@@ -116,6 +119,12 @@ pub spec fn Site.has_break(self, month: Int) -> Bool {
   any at in @breaks { at == month }
 }
 
+// Whether the sitting tenant stays at the end of `month`, if they're still there.
+pub spec fn Site.keeps_tenant(self, luck: Luck, month: Int) -> Bool {
+  if @first?.last_month == month { return luck.wins(@key, @renewal_odds, month) }
+  not @has_break(month) or luck.wins(@key, @odds_at_break, month)
+}
+
 pub spec fn Site.new_lease(self, month: Int, term: Int, free: Int, mood: Mood) -> Tenure {
   Tenure {
     is_first: false,
@@ -195,6 +204,13 @@ pub proof fn leases_end_only_when_they_may(site: Site, luck: Luck, month: Size) 
   }
 
   keeps_first_lease(site, luck, month)
+}
+
+// Nobody stays on past the end of their lease.
+pub proof fn nobody_overstays(site: Site, luck: Luck, month: Int) {
+  claim if site.tenure(luck, month) is some(lease) { month <= lease.last_month }
+
+  if month > 0 { nobody_overstays(site, luck, month - 1) }
 }
 
 pub proof fn keeps_first_lease(site: Site, luck: Luck, month: Int) {
