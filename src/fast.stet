@@ -201,7 +201,7 @@ fn Run.enter_month(edit self, model: Model) {
   @reach_dates(model)
   @expire_cohorts(model.suites)
   @expire_tenancies(model.suites)
-  @short_lets.enter_month(model, @month, @keys, @moods[@month % @moods.size], edit @books)
+  @short_lets.enter_month(model, @keys, @moods[@month % @moods.size], edit @books)
 }
 
 fn Run.end_month(edit self) {

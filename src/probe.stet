@@ -1,6 +1,6 @@
 // The fast run's proofs are each about one figure: one lane's cash or vacant area in one month,
 // under one plan. They hold for every such probe.
-import ./block { Lane, Mask, lanes }
+import ./block { Keys, Lane, Mask, Moods, lanes }
 import ./books { Plan }
 import ./rules { Luck }
 
@@ -14,6 +14,11 @@ pub spec fn Probe.reads(self, account: Int) -> Bool {
 }
 
 pub spec fn Probe.is_in(self, mask: Mask) -> Bool { block.has(mask, @lane) }
+
+// Its lane has the key and the mood that its future has in `month`.
+pub spec fn Probe.is_dealt(self, keys: Keys, moods: Moods, month: Int) -> Bool {
+  keys[@lane] == @luck.month_key(month) and moods[@lane] == @luck.mood(month)
+}
 
 // What the figure gains if the monthly cash changes from `month` on.
 pub spec fn Probe.cash_from(self, month: Int, change: Int) -> Int {
