@@ -98,6 +98,7 @@ pub spec fn peak_of(areas: [Int]) -> Int {
 // `longest_wait` is the most that `add_cash_after` will be asked to wait.
 pub fn Books.new(months: Int, longest_wait: Size) -> Books {
   require months > 0, months % period == 0
+  claim result.months == months and result.month == 0
 
   // The pages are reused in turn. One more takes whatever is entered for after the last month.
   in_turn = min((period + 1 + longest_wait).round_up(period), months)

@@ -4,8 +4,11 @@
 // A lease that's just running takes no work. Vectors move the market, roll for the empty suites,
 // settle the dates that many lanes share and close the books. A new tenant's lease has dates of its
 // own in each lane, so those are entered one at a time.
+part proofs/fast
+
 import masks
 import parallel
+import ./bits { with_quarter }
 import ./block { Block, Keys, Lane, LaneCount, Mask, Moods, Row, lanes, no_lanes, words }
 import ./books { Account, Book, Books, Plan, Totals }
 import ./building { Cents, Term }
@@ -13,12 +16,15 @@ import ./chance { Chance }
 import ./dice
 import ./figures { Figures, PlanFigures, YearFigures }
 import ./market { Mood, Step }
-import ./model { Decision, Model, Rates, Rent }
+import ./model { Date, Decision, Model, Rates, Rent, Visit }
 import ./plain
+import ./probe { Probe, only_if }
+import ./prospects { at_expiry, while_empty, while_sitting }
+import ./rules { Luck }
 import ./scenario { Scenario }
 import ./short_lets { ShortLets }
 import ./terms
-import ./vacancies { Tenancy, Vacancies }
+import ./vacancies { Spot, Tenancy, Vacancies, group_size, have_moods }
 
 // One month of one future.
 pub data Tally { cash: Int, occupied: Int, vacant: Int }
@@ -50,6 +56,10 @@ pub type Run {
   renewing: List<u32> = [],
   leaving: List<u32> = [],
 }
+  claim @month == @books.month
+    and @cohorts.size == @books.months
+    and @tenancies.size == @books.months
+  claim @moods.size >= 2 and remembers_signings(@cohorts, @moods.size)
 
 // Runs the blocks in turn as the report does, reusing one run.
 pub fn run(scenario: Scenario, suggested: [Term], blocks: [Block]) -> List<Trace> {
@@ -116,40 +126,108 @@ pub fn Run.new(model: Model) -> Run {
   }
 }
 
-// Puts future `first + k` in lane k. Any earlier block has to have been run to its end.
-fn Run.start(edit self, model: Model, first: u32, count: LaneCount) {
-  require @month == 0 or @month == model.months()
+fn Run.was_made_for(self, model: Model) -> Bool {
+  claim result == @fits(model)
 
-  for lane in 0..count {
-    @future_keys[lane] = dice.future_key(model.seed, first + u32(lane))
+  @books.months == model.months()
+    and @sitting.size == model.suites.size
+    and @vacancies.listings == model.listings
+    and @moods.size == min(model.longest_term, model.months()) + 2
+}
+
+// The probe is about one of the block's futures.
+spec fn is_in_block(p: Probe, model: Model, futures: Block) -> Bool {
+  p.lane < futures.count
+    and p.month < model.dates.size
+    and p.luck == model.luck(futures.first + p.lane)
+}
+
+fn Run.start(edit self, model: Model, futures: Block) {
+  require @was_made_for(model)
+  claim @fits(model) and @month == 0 and @books.used == futures.count
+
+  // This holds whatever an earlier block has left in the run.
+  claim every p: Probe {
+    if is_in_block(p, model, futures) { @follows(model, p) }
+  } by {
+    starts_in_balance(model, @vacancies, @sitting, p)
+    empty_calendars_gain_nothing(model.suites, @cohorts, @tenancies, 0, p)
+  }
+
+  for lane in 0..futures.count {
+    invariant every k in 0..lane {
+      @future_keys[k] == rules.future_key(model.seed, futures.first + k)
+    }
+
+    @future_keys[lane] = dice.future_key(model.seed, futures.first + u32(lane))
   }
 
   @month = 0
   @moods[0].fill(0)
-  @books.open(count, model.first_cash, model.first_vacant_area)
-  @short_lets.start(model.short_lets, count)
+  @books.open(futures.count, model.first_cash, model.first_vacant_area)
+  @short_lets.start(model.short_lets, futures.count)
+  clear_each(edit @cohorts)
+  clear_each(edit @tenancies)
 
-  used = block.first_lanes(count)
+  used = block.first_lanes(futures.count)
   @sitting.fill(used)
-  @vacancies.clear()
-  for suite in model.first_vacant_suites {
-    for word, bits in used { @vacancies.add(suite, books.both, word, bits) }
+  start_vacancies(edit @vacancies, model.first_vacant_suites, used)
+}
+
+fn clear_each<T>(edit calendar: [List<T>]) {
+  claim every due in calendar { due.is_empty() }
+
+  for edit due in calendar { due.clear() }
+}
+
+fn start_vacancies(edit vacancies: Vacancies, suites: [u16], used: Mask) {
+  claim every spot: Spot {
+    vacancies.is_vacant(spot)
+      == (model.lists(suites, spot.suite)
+        and spot.suite < vacancies.listings.size
+        and block.has(used, spot.lane))
+  }
+
+  vacancies.clear()
+  for done, suite in suites {
+    invariant every spot: Spot {
+      vacancies.is_vacant(spot)
+        == (model.lists(suites[..done], spot.suite)
+          and spot.suite < vacancies.listings.size
+          and block.has(used, spot.lane))
+    }
+
+    vacate(edit vacancies, suite, books.both, used)
+  }
+}
+
+inline fn vacate(edit vacancies: Vacancies, suite: u16, book: Book, mask: Mask) {
+  claim has_vacated(vacancies, old vacancies, suite, book, mask)
+
+  for word, bits in mask {
+    invariant has_vacated(vacancies, old vacancies, suite, book, mask[..word])
+
+    vacancies.add(suite, book, word, bits)
   }
 }
 
 // Follows a block's futures to their end. `watch` sees each month, once its entries have been made.
 pub fn Run.run_block(edit self, model: Model, block: Block, watch: fn(Run)) -> Figures {
+  // Every month's cash and vacant area are the model's, which model.stet shows to be a plain run's.
+  claim every p: Probe {
+    if is_in_block(p, model, block) { @books.shows(p) == model.figure(p) }
+  } by {
+    past_months_are_ruled(self, model, p)
+  }
+
   var figures = Figures { block, years: [], plans: [PlanFigures {}; 2] }
   var incomes = [Incomes {}; 2], vacancy = 0
   figures.years.reserve(model.months() / 12)
-  @start(model, block.first, block.count)
-  for _ in 0..model.months() / 12 {
-    for _ in 0..12 {
-      @enter_month(model)
-      watch(self)
-      @end_month()
-    }
+  @start(model, block)
+  for year in 0..model.months() / 12 {
+    invariant @month == 12 * year and @is_running(model, block)
 
+    @run_year(model, block, watch)
     for plan in 0..2 { incomes[plan].end_year(@books.totals[plan], block.count) }
     figures.years.push(YearFigures {
       income: incomes[books.planned].last_year,
@@ -188,83 +266,341 @@ simd fn Incomes.end_year(edit self, totals: Totals, count: LaneCount) {
   }
 }
 
-// Suites are let first, since one that's given up this month stays empty for the next.
-fn Run.enter_month(edit self, model: Model) {
-  @roll_market(model.step)
-  moods = @moods[@month % @moods.size]
-  @vacancies.set_market(moods)
-  for group in 0..@vacancies.group_count() {
-    count = @vacancies.fill(group, @keys, moods, edit @found)
-    sign(model.suites, @found[..count], edit @books, edit @tenancies[@month..])
-  }
+fn Run.run_year(edit self, model: Model, _block: Block, watch: fn(Run)) {
+  proved require @is_running(model, _block), @month + 12 <= @books.months
+  claim @is_running(model, _block) and @month == old @month + 12
 
-  @reach_dates(model)
-  @expire_cohorts(model.suites)
-  @expire_tenancies(model.suites)
-  @short_lets.enter_month(model, @keys, @moods[@month % @moods.size], edit @books)
+  for done in 0..12 {
+    invariant @is_running(model, _block) and @month == old @month + done
+
+    @run_month(model, watch)
+  }
 }
 
-fn Run.end_month(edit self) {
+fn Run.run_month(edit self, model: Model, watch: fn(Run)) {
+  proved require @fits(model), @month < @books.months
+  claim @fits(model) and @month == old @month + 1
+  claim every p: Probe {
+    if (old self).follows(model, p) { @follows(model, p) }
+  }
+
+  @roll_market(model.step)
+  @enter_changes(model)
+  @short_lets.enter_month(model, @keys, @moods[@month % @moods.size], edit @books)
+  watch(self)
   @books.end_month()
   @month += 1
 }
 
+// Suites are let first, since one that's given up this month stays empty for the next.
+fn Run.enter_changes(edit self, model: Model) {
+  proved require @fits(model), @month < @books.months
+  claim @fits(model)
+  claim every p: Probe {
+    if @deals(p) {
+      @foreseen(model.suites, @month + 1, p) == (old self).foreseen(model.suites, @month, p)
+    }
+  }
+
+  @find_tenants(model.suites)
+  @reach_dates(model)
+  @expire_cohorts(model)
+  @expire_tenancies(model.suites)
+}
+
 // Sets this month's keys, and next month's moods.
 simd fn Run.roll_market(edit self, step: Step) {
+  claim every p: Probe {
+    if @books.has(p)
+        and p.luck == Luck { key: @future_keys[p.lane], step }
+        and remembers(old @moods, @month, p) {
+      @deals(p)
+    }
+  } by {
+    remembers_one_more(old @moods, @moods, @month, p)
+  }
+
   month = u32(@month)
   (now, next) = (@month % @moods.size, (@month + 1) % @moods.size)
-  for at in 0..lanes by 16 {
-    var keys = [u32(0); 16], moods = [Mood(0); 16]
-    for k in 0..16 { keys[k] = dice.month_key(@future_keys[at + k], month) }
-    for k in 0..16 {
-      moods[k] = market.next_mood(@moods[now][at + k], step, dice.roll(keys[k], dice.market_key))
+  proof books.turns_differ(@month, @month + 1, @moods.size)
+  for row in 0..lanes / 16 {
+    invariant every i, past in @moods { i == next or past == (old @moods)[i] }
+    invariant every lane in 0..16 * row {
+      @keys[lane] == Luck { key: @future_keys[lane], step }.month_key(@month)
+        and @moods[next][lane] == rules.next_mood(@moods[now][lane], step, @keys[lane])
     }
 
-    for k in 0..16 { @keys[at + k] = keys[k] }
-    for k in 0..16 { @moods[next][at + k] = moods[k] }
+    at = 16 * row
+    (keys, moods) = roll_row(@future_keys, @moods[now], at, month, step)
+    put_row(edit @keys, at, keys)
+    put_row(edit @moods[next], at, moods)
   }
 }
 
-// `calendar` has the tenancies that expire in each month, from this one on.
-simd fn sign(suites: [Rates], new: [Tenancy], edit books: Books, edit calendar: [List<Tenancy>]) {
-  for tenancy in new {
-    (rates, mood, account) = (suites[tenancy.suite], tenancy.mood, tenancy.account)
-    books.pay_and_add_cash(account, rates.refit, rates.empty_cost)
-    books.add_vacant(account, -rates.area)
-    books.add_cash_after(account, rates.unpaid_months(mood), rates.going_rent(mood))
-    if rates.term < calendar.size { calendar[rates.term].push(tenancy) }
+inline fn roll_row(
+  future_keys: Keys,
+  now: Moods,
+  at: Size,
+  month: u32,
+  step: Step,
+) -> ([u32; 16], [Mood; 16]) {
+  require at + 16 <= lanes
+  claim every lane in at..at + 16 {
+    result.0[lane - at] == Luck { key: future_keys[lane], step }.month_key(month)
+      and result.1[lane - at] == rules.next_mood(now[lane], step, result.0[lane - at])
   }
+
+  var keys = [u32(0); 16], moods = [Mood(0); 16]
+  for k in 0..16 {
+    invariant every j in 0..k {
+      keys[j] == Luck { key: future_keys[at + j], step }.month_key(month)
+    }
+
+    keys[k] = dice.month_key(future_keys[at + k], month)
+  }
+
+  for k in 0..16 {
+    invariant every j in 0..k { moods[j] == rules.next_mood(now[at + j], step, keys[j]) }
+
+    moods[k] = market.next_mood(now[at + k], step, dice.roll(keys[k], dice.market_key))
+  }
+
+  (keys, moods)
+}
+
+inline fn put_row<T: Plain + Copy>(edit all: [T; lanes], at: Size, row: [T; 16]) {
+  require at + 16 <= lanes
+  claim every lane in 0..lanes {
+    identical(all[lane], if at <= lane < at + 16 { row[lane - at] } else { (old all)[lane] })
+  }
+
+  for k in 0..16 { all[at + k] = row[k] }
+}
+
+fn Run.find_tenants(edit self, suites: [Rates]) {
+  proved require model.are_listings(@vacancies.listings, suites)
+  claim every p: Probe {
+    if @deals(p) {
+      @books.shows(p)
+          + vacant_gain(suites, @vacancies, @month + 1, p)
+          + tenancy_gain(suites, @tenancies, @month, p)
+        == (old @books).shows(p)
+          + vacant_gain(suites, old @vacancies, @month, p)
+          + tenancy_gain(suites, old @tenancies, @month, p)
+    }
+  }
+
+  moods = @moods[@month % @moods.size]
+  @vacancies.set_market(moods)
+  groups = @vacancies.group_count()
+  prove every p: Probe {
+    rolled_gain(suites, @vacancies, 0, @month, p) == vacant_gain(suites, old @vacancies, @month, p)
+  }
+
+  for group in 0..groups {
+    invariant @vacancies.is_in_market(moods)
+    invariant every p: Probe {
+      if @books.has(p) and p.is_dealt(@keys, moods, @month) {
+        @books.shows(p)
+            + rolled_gain(suites, @vacancies, group, @month, p)
+            + tenancy_gain(suites, @tenancies, @month, p)
+          == (old @books).shows(p)
+            + vacant_gain(suites, old @vacancies, @month, p)
+            + tenancy_gain(suites, old @tenancies, @month, p)
+      }
+    }
+
+    spec before = @vacancies
+    count = @vacancies.fill(group, @keys, moods, edit @found)
+    proof group_is_rolled(suites, before, @vacancies, group, @found[..count], @keys, moods, @month)
+    sign(suites, @found[..count], @month, edit @books, edit @tenancies)
+  }
+
+  prove every p: Probe {
+    rolled_gain(suites, @vacancies, groups, @month, p)
+      == vacant_gain(suites, @vacancies, @month + 1, p)
+  }
+}
+
+// `calendar` has the tenancies that expire in each month.
+simd fn sign(
+  suites: [Rates],
+  new: [Tenancy],
+  month: Size,
+  edit books: Books,
+  edit calendar: [List<Tenancy>],
+) {
+  proved require books.month == month, books.months == calendar.size
+  claim every p: Probe {
+    if books.has(p) {
+      books.shows(p) + tenancy_gain(suites, calendar, month, p)
+        == (old books).shows(p)
+          + tenancy_gain(suites, old calendar, month, p)
+          + signing_gain(suites, new, month, p)
+    }
+  }
+
+  for done, tenancy in new {
+    invariant every p: Probe {
+      if books.has(p) {
+        books.shows(p) + tenancy_gain(suites, calendar, month, p)
+          == (old books).shows(p)
+            + tenancy_gain(suites, old calendar, month, p)
+            + signing_gain(suites, new[..done], month, p)
+      }
+    }
+
+    rates = suites[tenancy.suite]
+    enter_letting(rates, tenancy.mood, tenancy.account, edit books)
+    note_expiry(edit calendar, month + rates.term, tenancy, proof_only(suites))
+  }
+}
+
+inline fn enter_letting(rates: Rates, mood: Mood, account: Account, edit books: Books) {
+  claim every p: Probe {
+    if books.has(p) {
+      books.shows(p)
+        == (old books).shows(p)
+          + only_if(p.reads(account), prospects.letting(rates.site(p.plan), books.month, mood, p))
+    }
+  }
+
+  books.pay_and_add_cash(account, rates.refit, rates.empty_cost)
+  books.add_vacant(account, -rates.area)
+  books.add_cash_after(account, rates.unpaid_months(mood), rates.going_rent(mood))
+}
+
+inline fn note_expiry(
+  edit calendar: [List<Tenancy>],
+  month: Int,
+  tenancy: Tenancy,
+  suites: ProofOnly<List<Rates>>,
+) {
+  claim every from in 0..month {
+    every p: Probe {
+      if p.month < calendar.size {
+        tenancy_gain(suites, calendar, from, p)
+          == tenancy_gain(suites, old calendar, from, p) + expiry_gain(suites, tenancy, month, p)
+      }
+    }
+  } by {
+    one_more_tenancy(suites, old calendar, calendar, from, month, tenancy, p)
+  }
+
+  if month < calendar.size { calendar[month].push(tenancy) }
 }
 
 fn Run.reach_dates(edit self, model: Model) {
-  for date in model.dates[@month] {
-    suite = date.suite
-    members = @decide(date.decision, suite, model.suites[suite], books.both, @sitting[suite])
-    @sitting[suite] = members
-    terms = date.renewal_terms else continue
-    if terms[books.planned] == terms[books.suggested] {
-      @schedule(Cohort { members, suite, book: books.both, signed_in: @month }, terms[0])
-    } else {
-      for book, term in terms {
-        @schedule(Cohort { members, suite, book, signed_in: @month }, term)
+  spec suites = model.suites
+  proved require @fits(model), @month < @books.months
+  claim every p: Probe {
+    if @deals(p) {
+      @decided(suites, @month, p) + sitting_gain(suites, @sitting, @month + 1, p)
+        == (old self).decided(suites, @month, p) + sitting_gain(suites, old @sitting, @month, p)
+    }
+  } by {
+    dates_are_reached(model, old @sitting, @sitting, @month, p)
+  }
+
+  dates = model.dates[@month]
+  prove every p: Probe { dates_gain(suites, @sitting, dates[..0], @month, p) == 0 }
+  for done, date in dates {
+    invariant every p: Probe {
+      if @deals(p) {
+        have_stayed(suites, old @sitting, @sitting, dates[..done], @month, p)
+          and @decided(suites, @month, p)
+            == (old self).decided(suites, @month, p)
+              + dates_gain(suites, old @sitting, dates[..done], @month, p)
       }
     }
+
+    spec before = @sitting
+    @reach_date(model, date)
+    proof one_more_date(suites, old @sitting, before, @sitting, dates, done, @month)
   }
 }
 
-fn Run.expire_cohorts(edit self, suites: [Rates]) {
+fn Run.reach_date(edit self, model: Model, date: Date) {
+  proved require @fits(model), date.is_in_range(@month, model.suites.size, model.longest_term)
+  claim every i, mask in @sitting { i == date.suite or mask == (old @sitting)[i] }
+  claim every p: Probe {
+    if @deals(p) {
+      visit = Visit.of(date.suite, model.suites[date.suite], @month, p)
+      was_sitting = p.is_in((old @sitting)[date.suite])
+      p.is_in(@sitting[date.suite]) == (was_sitting and visit.stays_at(date))
+        and @decided(model.suites, @month, p)
+          == (old self).decided(model.suites, @month, p) + only_if(was_sitting, visit.gain_at(date))
+    }
+  }
+
+  suite = date.suite
+  members = @decide(date.decision, model.suites, suite, books.both, @sitting[suite])
+  @sitting[suite] = members
+  terms = date.renewal_terms else return
+  if terms[books.planned] == terms[books.suggested] {
+    @schedule(model, Cohort { members, suite, book: books.both, signed_in: @month }, terms[0])
+  } else {
+    @schedule(model, Cohort { members, suite, book: books.planned, signed_in: @month }, terms[0])
+    @schedule(model, Cohort { members, suite, book: books.suggested, signed_in: @month }, terms[1])
+  }
+}
+
+fn Run.expire_cohorts(edit self, model: Model) {
+  spec suites = model.suites
+  proved require @fits(model), @month < @books.months
+  claim every p: Probe {
+    if @deals(p) {
+      @decided(suites, @month + 1, p) == (old self).decided(suites, @month, p)
+    }
+  }
+
+  spec due = @cohorts[@month]
+  proof this_months_cohorts_come_first(suites, @cohorts, @month)
   for i in 0..@cohorts[@month].size {
-    cohort = @cohorts[@month][i]
-    rates = suites[cohort.suite]
-    decision = rates.renewal_in(@month, :signed_in(cohort.signed_in))
-    members = @decide(decision, cohort.suite, rates, cohort.book, cohort.members)
-    @schedule(Cohort { ..cohort, members, signed_in: @month }, rates.term)
-  }
+    invariant @cohorts[@month] == due
+    invariant every p: Probe {
+      if @deals(p) {
+        @decided(suites, @month + 1, p)
+          == (old self).decided(suites, @month + 1, p)
+            + cohorts_due_gain(suites, due[..i], @month, p)
+      }
+    }
 
-  @cohorts[@month].clear()
+    @expire_cohort(model, @cohorts[@month][i])
+  }
 }
 
-fn Run.schedule(edit self, cohort: Cohort, term: Term) {
+fn Run.expire_cohort(edit self, model: Model, cohort: Cohort) {
+  proved require @fits(model), @knows(:signed_in(cohort.signed_in)), @month < @books.months
+  claim @cohorts[@month] == (old @cohorts)[@month]
+  claim every p: Probe {
+    if @deals(p) {
+      @decided(model.suites, @month + 1, p)
+        == (old self).decided(model.suites, @month + 1, p) + cohort.gain(model.suites, @month, p)
+    }
+  }
+
+  rates = model.suites[cohort.suite]
+  decision = rates.renewal_in(@month, :signed_in(cohort.signed_in))
+  members = @decide(decision, model.suites, cohort.suite, cohort.book, cohort.members)
+  @schedule(model, Cohort { ..cohort, members, signed_in: @month }, rates.term)
+}
+
+fn Run.schedule(edit self, _model: Model, cohort: Cohort, term: Term) {
+  proved require @fits(_model), cohort.signed_in == @month, term <= _model.longest_term
+  claim @cohorts.get(@month) == (old @cohorts).get(@month)
+  claim every from in 0..@month + 2 {
+    every p: Probe {
+      if @books.has(p) {
+        cohort_gain(_model.suites, @cohorts, from, p)
+          == cohort_gain(_model.suites, old @cohorts, from, p)
+            + cohort.gain(_model.suites, @month + term, p)
+      }
+    }
+  } by {
+    one_more_cohort(_model.suites, old @cohorts, @cohorts, from, @month + term, cohort, p)
+  }
+
   if cohort.members != no_lanes and edit @cohorts.get(@month + term) is some(due) {
     due.push(cohort)
   }
@@ -274,40 +610,125 @@ fn Run.schedule(edit self, cohort: Cohort, term: Term) {
 fn Run.decide(
   edit self,
   decision: Decision,
+  suites: [Rates],
   suite: u16,
-  rates: Rates,
   book: Book,
   members: Mask,
 ) -> Mask {
+  proved require @knows(decision.rent),
+    @knows(decision.new_rent),
+    @vacancies.listings.size == suites.size
+  proved require suite < suites.size
+  claim every p: Probe {
+    if @deals(p) {
+      site = suites[suite].site(p.plan)
+      p.is_in(result) == (p.is_in(members) and p.luck.wins(site.key, decision.staying.odds, @month))
+        and @entered(suites, p)
+          == (old self).entered(suites, p)
+            + only_if(p.reads_book(book) and p.is_in(members), decision.gain(site, @month, p))
+    }
+  }
+
+  rates = suites[suite]
   wins = winners(decision.staying, rates.key, @keys, @moods[@month % @moods.size])
-  var staying = no_lanes, leaving = no_lanes
-  for word in 0..words {
-    staying[word] = members[word] & wins[word]
-    leaving[word] = members[word] & ~wins[word]
-    @vacancies.add(suite, book, word, leaving[word])
+  (staying, leaving) = split(members, wins)
+  vacate(edit @vacancies, suite, book, leaving)
+  prove every p: Probe {
+    vacant_gain(suites, @vacancies, @month + 1, p)
+      == vacant_gain(suites, old @vacancies, @month + 1, p) + only_if(
+        p.reads_book(book) and p.is_in(leaving),
+        while_empty(rates.site(p.plan), @month + 1, p),
+      )
+  } by {
+    one_more_vacancy(
+      suites,
+      old @vacancies,
+      @vacancies,
+      suite,
+      p.reads_book(book) and p.is_in(leaving),
+      @month + 1,
+      p,
+    )
   }
 
   @books.add_vacant_in(book, leaving, rates.area)
   before = LaneRents.of(decision.rent, rates, @moods)
   after = LaneRents.of(decision.new_rent, rates, @moods)
-  empty_cost = rates.empty_cost
-  @books.add_cash_in(book, members, staying, decision.refit, lane => {
-    (after.at(lane) - before.at(lane), -empty_cost - before.at(lane))
-  })
+  prove every p: Probe {
+    if @deals(p) {
+      before.rent(p.lane) == decision.rent.amount(rates.site(p.plan), p)
+        and after.rent(p.lane) == decision.new_rent.amount(rates.site(p.plan), p)
+    }
+  }
 
+  change_rents(edit @books, book, members, staying, decision.refit, rates.empty_cost, before, after)
   staying
 }
 
+// Returns the members that are among the winners, and the others.
+inline fn split(members: Mask, wins: Mask) -> (Mask, Mask) {
+  claim every lane in 0..lanes {
+    block.has(result.0, lane) == (block.has(members, lane) and block.has(wins, lane))
+      and block.has(result.1, lane) == (block.has(members, lane) and not block.has(wins, lane))
+  }
+
+  var staying = no_lanes, leaving = no_lanes
+  for word in 0..words {
+    staying[word] = members[word] & wins[word]
+    leaving[word] = members[word] & ~wins[word]
+  }
+
+  (staying, leaving)
+}
+
+inline fn change_rents(
+  edit books: Books,
+  book: Book,
+  members: Mask,
+  staying: Mask,
+  refit: Cents,
+  empty_cost: Cents,
+  before: LaneRents,
+  after: LaneRents,
+) {
+  proved require every lane in 0..lanes { block.has(members, lane) or not block.has(staying, lane) }
+  claim every p: Probe {
+    if books.has(p) {
+      cash = if p.is_in(staying) { after.rent(p.lane) } else { -empty_cost }
+      entry = only_if(p.is_in(staying), p.payment(books.month, refit))
+        + p.cash_from(books.month + 1, cash - before.rent(p.lane))
+      books.shows(p)
+        == (old books).shows(p) + only_if(p.reads_book(book) and p.is_in(members), entry)
+    }
+  }
+
+  books.add_cash_in(book, members, staying, refit, lane => {
+    (after.at(lane) - before.at(lane), -empty_cost - before.at(lane))
+  })
+}
+
 simd fn winners(chance: Chance, suite_key: u32, keys: Keys, moods: Moods) -> Mask {
+  claim every lane in 0..lanes {
+    block.has(result, lane) == is_win(chance, suite_key, keys, moods, lane)
+  }
+
   var wins = no_lanes
   for word in 0..words {
+    invariant every lane in 0..64 * word {
+      block.has(wins, lane) == is_win(chance, suite_key, keys, moods, lane)
+    }
+
     var bits: u64 = 0
     for row in 0..4 {
-      at = 64 * word + 16 * row
-      var rolls = [i32(0); 16]
-      for k in 0..16 { rolls[k] = dice.roll(keys[at + k], suite_key) }
-      bits |= u64(masks.bitmask_x16(k => rolls[k] < chance.winning_sides(moods[at + k])))
-        << (16 * row)
+      invariant every k in 0..64 {
+        has_bit(bits, k) == (k < 16 * row and is_win(chance, suite_key, keys, moods, 64 * word + k))
+      }
+
+      bits = with_quarter(
+        bits,
+        row,
+        winners_in_row(chance, suite_key, keys, moods, 64 * word + 16 * row),
+      )
     }
 
     wins[word] = bits
@@ -316,12 +737,46 @@ simd fn winners(chance: Chance, suite_key: u32, keys: Keys, moods: Moods) -> Mas
   wins
 }
 
+inline fn winners_in_row(
+  chance: Chance,
+  suite_key: u32,
+  keys: Keys,
+  moods: Moods,
+  at: Size,
+) -> u16 {
+  require at + 16 <= lanes
+  claim every k in 0..16 {
+    has_bit(result, k) == is_win(chance, suite_key, keys, moods, at + k)
+  }
+
+  var wins_by = [i32(0); 16]
+  for k in 0..16 {
+    invariant every j in 0..k {
+      (wins_by[j] > 0) == is_win(chance, suite_key, keys, moods, at + j)
+    }
+
+    wins_by[k] = chance.winning_sides(moods[at + k]) - dice.roll(keys[at + k], suite_key)
+  }
+
+  masks.bitmask_x16(k => wins_by[k] > 0)
+}
+
 // A rent in each lane.
 type LaneRents { normal: Cents, moods: read Moods }
 
 const normal_moods: Moods = [0; lanes]
 
 fn LaneRents.of(rent: Rent, rates: Rates, history: [Moods]) -> LaneRents {
+  claim if rent is :fixed(amount) {
+    every lane: Lane { result.rent(lane) == amount }
+  }
+
+  claim if rent is :signed_in(month) {
+    history.size > 0
+      and result.normal == rates.market_rent
+      and result.moods == history[month % history.size]
+  }
+
   match rent {
     :fixed(normal) => LaneRents { normal, moods: normal_moods }
     :signed_in(month) => LaneRents {
@@ -331,22 +786,38 @@ fn LaneRents.of(rent: Rent, rates: Rates, history: [Moods]) -> LaneRents {
   }
 }
 
-inline fn LaneRents.at(self, lane: Int) -> Int { model.rent_in_mood(@normal, @moods[lane]) }
+inline fn LaneRents.at(self, lane: Lane) -> Int {
+  claim result == @rent(lane) and 0 <= result <= 2 * building.max_cents
+
+  model.rent_in_mood(@normal, @moods[lane])
+}
 
 fn Run.expire_tenancies(edit self, suites: [Rates]) {
+  proved require @vacancies.listings.size == suites.size
+  claim every p: Probe {
+    if @deals(p) {
+      @entered(suites, p) + tenancy_gain(suites, @tenancies, @month + 1, p)
+        == (old self).entered(suites, p) + tenancy_gain(suites, old @tenancies, @month, p)
+    }
+  }
+
   var due = replace(edit @tenancies[@month], [])
+  proof this_months_tenancies_come_first(suites, old @tenancies, @tenancies, @month)
   moods = @moods[@month % @moods.size]
   @renewing.grow_to(due.size, 0)
   @leaving.grow_to(due.size, 0)
   renewals =
     sort_out(suites, due, @keys, moods, edit @renewing[..due.size], edit @leaving[..due.size])
-  renew(suites, due, @renewing[..renewals], moods, edit @books, edit @tenancies[@month..])
-  give_up(suites, due, @leaving[..due.size - renewals], edit @books, edit @vacancies)
+  (renewing, leaving) = (@renewing[..renewals], @leaving[..due.size - renewals])
+  proof each_renews_or_leaves(suites, due, renewing, leaving, @keys, moods, @month)
+  renew(suites, due, renewing, moods, @month, edit @books, edit @tenancies)
+  give_up(suites, due, leaving, edit @books, edit @vacancies)
 
   // A short list's memory is kept for the next block. Keeping long ones would take far too much.
   if due.size <= 1024 {
-    due.clear()
+    spec before = @tenancies
     @tenancies[@month] = due
+    proof this_months_tenancies_come_first(suites, before, @tenancies, @month)
   }
 }
 
@@ -360,13 +831,21 @@ simd fn sort_out(
   edit leaving: [u32],
 ) -> Size {
   require renewing.size == due.size, leaving.size == due.size, due.size <= u32.max_value()
+  claim result <= due.size and renewing[..result] == positions(true, suites, due, keys, moods)
+  claim leaving[..due.size - result] == positions(false, suites, due, keys, moods)
 
   var renewals: Size = 0
   for i, tenancy in due {
+    invariant renewals <= i
+      and renewing[..renewals] == positions(true, suites, due[..i], keys, moods)
+    invariant leaving[..i - renewals] == positions(false, suites, due[..i], keys, moods)
+
     (rates, lane) = (suites[tenancy.suite], tenancy.account % lanes)
     renewing[renewals] = u32(i)
     leaving[i - renewals] = u32(i)
-    renewals += Int(dice.roll(keys[lane], rates.key) < rates.renewal.winning_sides(moods[lane]))
+    stays = dice.roll(keys[lane], rates.key) < rates.renewal.winning_sides(moods[lane])
+    prove stays == renews(suites, tenancy, keys, moods)
+    renewals += Int(stays)
   }
 
   renewals
@@ -377,15 +856,35 @@ simd fn renew(
   due: [Tenancy],
   renewing: [u32],
   moods: Moods,
+  month: Size,
   edit books: Books,
   edit calendar: [List<Tenancy>],
 ) {
-  for i in renewing {
+  proved require books.month == month, books.months == calendar.size
+  claim every p: Probe {
+    if books.has(p) and moods[p.lane] == p.luck.mood(month) {
+      books.shows(p) + tenancy_gain(suites, calendar, month + 1, p)
+        == (old books).shows(p)
+          + tenancy_gain(suites, old calendar, month + 1, p)
+          + outcomes_gain(true, suites, due, renewing, month, p)
+    }
+  }
+
+  for done, i in renewing {
+    invariant every p: Probe {
+      if books.has(p) and moods[p.lane] == p.luck.mood(month) {
+        books.shows(p) + tenancy_gain(suites, calendar, month + 1, p)
+          == (old books).shows(p)
+            + tenancy_gain(suites, old calendar, month + 1, p)
+            + outcomes_gain(true, suites, due, renewing[..done], month, p)
+      }
+    }
+
     tenancy = due[i]
     (rates, mood) = (suites[tenancy.suite], moods[tenancy.account % lanes])
     rise = rates.going_rent(mood) - rates.going_rent(tenancy.mood)
     books.pay_and_add_cash(tenancy.account, rates.renewal_refit, rise)
-    if rates.term < calendar.size { calendar[rates.term].push(Tenancy { ..tenancy, mood }) }
+    note_expiry(edit calendar, month + rates.term, Tenancy { ..tenancy, mood }, proof_only(suites))
   }
 }
 
@@ -396,11 +895,50 @@ simd fn give_up(
   edit books: Books,
   edit vacancies: Vacancies,
 ) {
-  for i in leaving {
+  spec month = Int(old books.month)
+  proved require vacancies.listings.size == suites.size
+  claim every p: Probe {
+    if books.has(p) {
+      books.shows(p) + vacant_gain(suites, vacancies, month + 1, p)
+        == (old books).shows(p)
+          + vacant_gain(suites, old vacancies, month + 1, p)
+          + outcomes_gain(false, suites, due, leaving, month, p)
+    }
+  }
+
+  for done, i in leaving {
+    invariant every p: Probe {
+      if books.has(p) {
+        books.shows(p) + vacant_gain(suites, vacancies, month + 1, p)
+          == (old books).shows(p)
+            + vacant_gain(suites, old vacancies, month + 1, p)
+            + outcomes_gain(false, suites, due, leaving[..done], month, p)
+      }
+    }
+
     Tenancy { mood, suite, account } = due[i]
-    (rates, lane) = (suites[suite], Int(account % lanes))
+    rates = suites[suite]
     books.add_cash(account, -rates.going_rent(mood) - rates.empty_cost)
     books.add_vacant(account, rates.area)
-    vacancies.add(suite, account / lanes, lane / 64, u64(1) << (lane % 64))
+    spec before = vacancies
+    vacate_account(edit vacancies, suite, account)
+    prove every p: Probe {
+      vacant_gain(suites, vacancies, month + 1, p)
+        == vacant_gain(suites, before, month + 1, p)
+          + only_if(p.reads(account), while_empty(rates.site(p.plan), month + 1, p))
+    } by {
+      one_more_vacancy(suites, before, vacancies, suite, p.reads(account), month + 1, p)
+    }
   }
+}
+
+inline fn vacate_account(edit vacancies: Vacancies, suite: u16, account: Account) {
+  proved require suite < vacancies.listings.size
+  claim every spot: Spot {
+    Int(vacancies.is_vacant(spot))
+      == Int((old vacancies).is_vacant(spot)) + Int(spot.is_let_by(Tenancy { suite, account }))
+  }
+
+  lane = Int(account % lanes)
+  vacancies.add(suite, account / lanes, lane / 64, u64(1) << (lane % 64))
 }

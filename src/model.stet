@@ -6,10 +6,12 @@ import ./building { Cents, Lease, Suite, Term, planned_terms }
 import ./chance { Chance }
 import ./dice
 import ./market { Mood, Step, boom, mood_bits }
+import ./plain
 import ./probe { Probe, only_if }
 import ./prospects { at_expiry, leaving, opening, ruled, while_empty, while_sitting }
-import ./rules { Site }
+import ./rules { Luck, Site }
 import ./scenario { Scenario }
+import ./terms as search
 import ./vacancies { Listing }
 
 type Area = i32 where 0 <= it <= building.max_area
@@ -95,7 +97,7 @@ pub type Model {
   pub readonly most_free_months: Size = 0,
 }
   claim are_listings(@listings, @suites) and every rates in @suites { rates.term <= @longest_term }
-  claim are_in_range(@dates, @suites.size, @longest_term)
+  claim @dates.size % 12 == 0 and are_in_range(@dates, @suites.size, @longest_term)
   claim every i, rates in @suites { has_dates_of(@dates, i, rates) }
   claim @short_let_dates.size == @dates.size and are_short_let_dates(@short_let_dates, @short_lets)
   claim @first_cash == @suites.sum(rates => rates.opening(true)) - @costs
@@ -111,10 +113,16 @@ pub spec fn Rates.opening(self, is_cash: Bool) -> Int { opening(@planned, is_cas
 
 pub spec fn Rates.ruled(self, p: Probe) -> Int { ruled(@site(p.plan), p) }
 
+pub spec fn Model.luck(self, future: Int) -> Luck {
+  Luck { key: rules.future_key(@seed, future), step: @step }
+}
+
 // The sum of all the suites' parts of a figure.
 pub spec fn Model.ruled(self, p: Probe) -> Int {
   @suites.sum(rates => rates.ruled(p)) + @short_lets.sum(suite => suite.rates.ruled(p))
 }
+
+pub spec fn Model.figure(self, p: Probe) -> Int { @ruled(p) - only_if(p.is_cash, @costs) }
 
 pub spec fn terms_under(plan: Plan, suites: [Suite], suggested: [Term]) -> [Term] {
   if plan == books.planned { planned_terms(suites) } else { suggested }
@@ -131,6 +139,37 @@ pub spec fn Model.is_of(self, scenario: Scenario, suggested: [Term]) -> Bool {
       @ruled(p) == rules.sites_of(suites, terms_under(p.plan, suites, suggested))
         .sum(site => ruled(site, p))
     }
+}
+
+// Under each plan, the model's cash and vacant area are a plain run's, in every month of every
+// future.
+pub proof fn matches_plain_run(
+  model: Model,
+  scenario: Scenario,
+  suggested: [Term],
+  future: u32,
+  p: Probe,
+) {
+  require suggested.size == scenario.building.suites.size, model.is_of(scenario, suggested)
+  require p.month < 12 * scenario.years, p.luck == model.luck(future)
+  claim if p.plan == books.planned and plain.run(scenario, future) returns months {
+    model.figure(p) == figure_in(months[p.month], p)
+  }
+
+  claim if p.plan == books.suggested
+      and search.applied(scenario.building, suggested) returns changed
+      and plain.run(Scenario { ..scenario, building: changed }, future) returns months {
+    model.figure(p) == figure_in(months[p.month], p)
+  }
+
+  spec ruled_future =
+    rules.Future.of(scenario, terms_under(p.plan, scenario.building.suites, suggested), future)
+  prove model.figure(p)
+    == if p.is_cash { ruled_future.cash(p.month) } else { ruled_future.vacant(p.month) }
+}
+
+spec fn figure_in(statement: plain.Statement, p: Probe) -> Int {
+  if p.is_cash { statement.net() } else { statement.vacant }
 }
 
 // `suggested_terms` has a term for each suite, in the building's order.

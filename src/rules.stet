@@ -1,6 +1,7 @@
 // What happens to each suite in a future, stated for proofs. None of this is compiled.
 //
-// The plain run is proved to follow these rules.
+// The plain run is proved to follow these rules, and so is the fast one. To change the model,
+// change all three.
 import ./building { Area, Cents, Month, Suite, Term }
 import ./dice { Roll, sides }
 import ./market { Mood, Step, boom }

@@ -8,6 +8,7 @@ part proofs/terms
 import random
 import ./building { Building, Cents, Lease, Suite, Term, TermRange, planned_terms }
 import ./risk { Exposure, Risks, window }
+import ./rules
 
 // To escape a local best, the search restarts this many times for each term that it can choose. In
 // a large building it stops sooner, when the restarts times the choices reach the budget.
@@ -124,6 +125,11 @@ pub fn are_accepted(building: Building, terms: [Term]) -> Bool {
 // Returns the building as it would be if these terms were the planned ones.
 pub fn applied(take building: Building, terms: [Term]) -> Building {
   require terms.size == building.suites.size
+
+  // The simulation sees no other change.
+  claim result.costs == building.costs
+  claim rules.sites_of(result.suites, planned_terms(result.suites))
+    == rules.sites_of(building.suites, terms)
 
   suites = List.filled_by(terms.size, i => {
     suite = building.suites[i]

@@ -38,13 +38,12 @@ type Group {
   claim has_a_plan_for_each(@vacant, @vacant_under)
 
 pub type Vacancies {
-  pub readonly listings: ProofOnly<List<Listing>>,
-  suites: Size,
+  pub readonly listings: List<Listing>,
   groups: List<Group>,
   cutoffs: List<Cutoff>,    // Suites that take as long to let share one.
   limits: List<[u32; 64]>,  // the cutoffs in this month's markets, for each word in turn
 }
-  claim @suites == @listings.size and @groups.size == @suites.ceil_div(group_size)
+  claim @groups.size == @listings.size.ceil_div(group_size)
   claim @limits.size == @cutoffs.size * words and are_listed(@listings, @groups, @cutoffs)
 
 // One suite in one lane, under one plan.
@@ -56,7 +55,7 @@ pub spec fn Spot.is_let_by(self, tenancy: Tenancy) -> Bool {
 }
 
 pub spec fn Vacancies.is_vacant(self, spot: Spot) -> Bool {
-  spot.suite < @suites and @groups[spot.suite / group_size].is_vacant(spot)
+  spot.suite < @listings.size and @groups[spot.suite / group_size].is_vacant(spot)
 }
 
 pub spec fn Vacancies.finds_tenant(self, spot: Spot, keys: Keys, moods: Moods) -> Bool {
@@ -86,7 +85,7 @@ pub fn Vacancies.new(listings: [Listing]) -> Vacancies {
   }
 
   limits = List.filled(cutoffs.size * words, [u32(0); 64])
-  Vacancies { listings: proof_only(listings), suites: listings.size, groups, cutoffs, limits }
+  Vacancies { listings, groups, cutoffs, limits }
 }
 
 pub fn Vacancies.clear(edit self) {
@@ -179,7 +178,7 @@ pub inline fn Vacancies.fill(
       and @is_vacant(spot) == ((old self).is_vacant(spot) and not is_let)
   }
 
-  suites = min(@suites - number * group_size, group_size)
+  suites = min(@listings.size - number * group_size, group_size)
   prove every spot: Spot {
     if spot.suite / group_size == number and spot.slot() < suites {
       listing = @listings[spot.suite]

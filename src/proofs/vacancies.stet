@@ -76,7 +76,7 @@ spec fn Group.wins(self, spot: Spot, keys: Keys, limits: [[u32; 64]]) -> Bool {
 }
 
 proof fn limit_gives_the_odds(all: Vacancies, spot: Spot, keys: Keys, moods: Moods) {
-  require all.is_in_market(moods), spot.suite < all.suites
+  require all.is_in_market(moods), spot.suite < all.listings.size
 
   spec listing = all.listings[spot.suite]
   spec group = all.groups[spot.suite / group_size]
