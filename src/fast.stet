@@ -20,6 +20,7 @@ import ./model { Date, Decision, Model, Rates, Rent, Visit }
 import ./plain
 import ./probe { Probe, only_if }
 import ./prospects { at_expiry, while_empty, while_sitting }
+import ./reserve
 import ./rules { Luck }
 import ./scenario { Scenario }
 import ./short_lets { ShortLets }
@@ -220,16 +221,29 @@ pub fn Run.run_block(edit self, model: Model, block: Block, watch: fn(Run)) -> F
     past_months_are_ruled(self, model, p)
   }
 
-  var figures = Figures { block, years: [], plans: [PlanFigures {}; 2] }
-  var incomes = [Incomes {}; 2], vacancy = 0
-  figures.years.reserve(model.months() / 12)
+  // Each future's reserve, incomes and peak vacancy are those of these months.
+  claim result.block == block and 12 * result.years.size == model.dates.size
+  claim every year, sums in result.years {
+    has_incomes(sums.income, model, block, books.planned, year)
+  }
+
+  claim every plan in 0..2 { sums_up(result.plans[plan], model, block, plan) }
+
+  var years = List<YearFigures>(), incomes = [Incomes {}; 2], vacancy = 0
+  years.reserve(model.months() / 12)
   @start(model, block)
   for year in 0..model.months() / 12 {
-    invariant @month == 12 * year and @is_running(model, block)
+    invariant @month == 12 * year and @is_running(model, block) and years.size == year
+    invariant incomes[0].are_after(year, model, block, 0)
+      and incomes[1].are_after(year, model, block, 1)
+    invariant every done, sums in years {
+      has_incomes(sums.income, model, block, books.planned, done)
+    }
 
     @run_year(model, block, watch)
-    for plan in 0..2 { incomes[plan].end_year(@books.totals[plan], block.count) }
-    figures.years.push(YearFigures {
+    @end_year(model, block, books.planned, edit incomes[books.planned])
+    @end_year(model, block, books.suggested, edit incomes[books.suggested])
+    years.push(YearFigures {
       income: incomes[books.planned].last_year,
       vacancy: @books.vacancy - vacancy,
     })
@@ -237,17 +251,48 @@ pub fn Run.run_block(edit self, model: Model, block: Block, watch: fn(Run)) -> F
     vacancy = @books.vacancy
   }
 
-  for plan, edit whole in figures.plans {
-    totals = @books.totals[plan]
-    for lane in 0..block.count {
-      whole.total_income[lane] = totals.income[lane]
-      whole.worst_year[lane] = incomes[plan].worst_year[lane]
-      whole.peak_vacancy[lane] = totals.peak_vacancy[lane]
-      whole.reserve[lane] = totals.reserve[lane]
-    }
-  }
+  planned = @whole_futures(model, block, books.planned, incomes[books.planned])
+  suggested = @whole_futures(model, block, books.suggested, incomes[books.suggested])
+  Figures { block, years, plans: [planned, suggested] }
+}
 
-  figures
+// One lane's cash in each month, or else its vacant area.
+spec fn months_of(model: Model, block: Block, plan: Plan, lane: Lane, is_cash: Bool) -> [Int] {
+  opaque
+
+  claim result.size == model.dates.size
+
+  luck = model.luck(block.first + lane)
+  range_list(0, model.dates.size)
+    .map(month => model.figure(Probe { plan, lane, month, is_cash, luck }))
+}
+
+spec fn income_in(cash: [Int], year: Int) -> Int {
+  if 0 <= year < cash.size / 12 { cash[12 * year..12 * year + 12].sum() } else { 0 }
+}
+
+spec fn lowest_income(cash: [Int], years: Int) -> Int {
+  if years <= 0 {
+    Int.max_value()
+  } else {
+    min(lowest_income(cash, years - 1), income_in(cash, years - 1))
+  }
+}
+
+spec fn has_incomes(incomes: Row, model: Model, block: Block, plan: Plan, year: Int) -> Bool {
+  every lane in 0..block.count {
+    incomes[lane] == income_in(months_of(model, block, plan, lane, true), year)
+  }
+}
+
+spec fn sums_up(whole: PlanFigures, model: Model, block: Block, plan: Plan) -> Bool {
+  every lane in 0..block.count {
+    cash = months_of(model, block, plan, lane, true)
+    whole.reserve[lane] == reserve.needed(cash)
+      and whole.total_income[lane] == cash.sum()
+      and whole.worst_year[lane] == lowest_income(cash, cash.size / 12)
+      and whole.peak_vacancy[lane] == books.peak_of(months_of(model, block, plan, lane, false))
+  }
 }
 
 // One plan's yearly income in each lane.
@@ -257,13 +302,60 @@ type Incomes {
   worst_year: Row = [Int.max_value(); lanes],
 }
 
-simd fn Incomes.end_year(edit self, totals: Totals, count: LaneCount) {
-  for lane in 0..count {
-    income = totals.income[lane] - @so_far[lane]
-    @so_far[lane] = totals.income[lane]
-    @last_year[lane] = income
-    @worst_year[lane] = min(@worst_year[lane], income)
+simd fn Run.end_year(self, _model: Model, block: Block, plan: Plan, edit incomes: Incomes) {
+  spec year = @month / 12 - 1
+  proved require @is_running(_model, block), @month % 12 == 0, year >= 0
+  proved require incomes.are_after(year, _model, block, plan)
+  claim incomes.are_after(year + 1, _model, block, plan)
+  claim has_incomes(incomes.last_year, _model, block, plan, year)
+
+  totals = @books.totals[plan]
+  prove every lane in 0..block.count {
+    cash = months_of(_model, block, plan, lane, true)
+    totals.income[lane] == cash[..12 * year + 12].sum()
+      and totals.income[lane] - incomes.so_far[lane] == income_in(cash, year)
+  } by {
+    totals_are_ruled(self, _model, block, plan, lane)
   }
+
+  for lane in 0..block.count {
+    income = totals.income[lane] - incomes.so_far[lane]
+    incomes.so_far[lane] = totals.income[lane]
+    incomes.last_year[lane] = income
+    incomes.worst_year[lane] = min(incomes.worst_year[lane], income)
+  }
+}
+
+simd fn Run.whole_futures(
+  self,
+  _model: Model,
+  block: Block,
+  plan: Plan,
+  incomes: Incomes,
+) -> PlanFigures {
+  proved require @is_running(_model, block), @month == _model.dates.size
+  proved require incomes.are_after(@month / 12, _model, block, plan)
+  claim sums_up(result, _model, block, plan)
+
+  totals = @books.totals[plan]
+  prove every lane in 0..block.count {
+    cash = months_of(_model, block, plan, lane, true)
+    totals.reserve[lane] == reserve.needed(cash)
+      and totals.income[lane] == cash.sum()
+      and totals.peak_vacancy[lane] == books.peak_of(months_of(_model, block, plan, lane, false))
+  } by {
+    totals_are_ruled(self, _model, block, plan, lane)
+  }
+
+  var whole = PlanFigures {}
+  for lane in 0..block.count {
+    whole.total_income[lane] = totals.income[lane]
+    whole.worst_year[lane] = incomes.worst_year[lane]
+    whole.peak_vacancy[lane] = totals.peak_vacancy[lane]
+    whole.reserve[lane] = totals.reserve[lane]
+  }
+
+  whole
 }
 
 fn Run.run_year(edit self, model: Model, _block: Block, watch: fn(Run)) {

@@ -697,3 +697,35 @@ proof fn past_months_are_ruled(run: Run, model: Model, p: Probe) {
   prove short_lets.booked(model.short_lets, month, p)
     == model.short_lets.sum(suite => suite.rates.ruled(p))
 }
+
+spec fn Incomes.are_after(self, years: Int, model: Model, futures: Block, plan: Plan) -> Bool {
+  0 <= 12 * years <= model.dates.size and every lane in 0..futures.count {
+    cash = months_of(model, futures, plan, lane, true)
+    @so_far[lane] == cash[..12 * years].sum() and @worst_year[lane] == lowest_income(cash, years)
+  }
+}
+
+proof fn totals_are_ruled(run: Run, model: Model, futures: Block, plan: Plan, lane: Lane) {
+  require run.is_running(model, futures), run.month % 12 == 0, lane < futures.count
+
+  spec cash = months_of(model, futures, plan, lane, true)[..run.month]
+  spec vacant = months_of(model, futures, plan, lane, false)[..run.month]
+  claim run.books.totals[plan].income[lane] == cash.sum()
+  claim run.books.totals[plan].reserve[lane] == reserve.needed(cash)
+  claim run.books.totals[plan].peak_vacancy[lane] == books.peak_of(vacant)
+
+  spec luck = model.luck(futures.first + lane)
+  unfold months_of(model, futures, plan, lane, true)
+  unfold months_of(model, futures, plan, lane, false)
+  prove every month, amount in cash { amount == run.books.cash_in(month, plan, lane) } by {
+    past_months_are_ruled(run, model, Probe { plan, lane, month, is_cash: true, luck })
+    unfold run.books.shows(Probe { plan, lane, month, is_cash: true, luck })
+  }
+
+  prove every month, area in vacant { area == run.books.vacant_in(month, plan, lane) } by {
+    past_months_are_ruled(run, model, Probe { plan, lane, month, is_cash: false, luck })
+    unfold run.books.shows(Probe { plan, lane, month, is_cash: false, luck })
+  }
+
+  books.totals_sum_up(run.books, plan, lane, cash, vacant)
+}
