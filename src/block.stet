@@ -11,8 +11,16 @@ pub type LaneCount = Int where 1 <= it <= lanes
 // Future `first + k` is in lane k.
 pub data Block { first: u32, count: LaneCount } where first + count - 1 <= u32.max_value()
 
+spec fn Block.end(self) -> Int { @first + @count }
+
 // Splits the futures from `first` up to `end` into blocks.
 pub fn split(first: Size, end: Size) -> List<Block> {
+  require first < end
+
+  // They follow one another, with no gap and no overlap.
+  claim result.size > 0 and result[0].first == first and result[result.size - 1].end() == end
+  claim every i in 1..result.size { result[i].first == result[i - 1].end() }
+
   List.filled_by((end - first).ceil_div(lanes), i => {
     at = first + i * lanes
     Block { first: u32(at), count: min(end - at, lanes) }

@@ -91,6 +91,16 @@ fn run_all(model: Model, futures: Futures, effort: Effort, take survey: Survey) 
 // Batches are small at first, while the sieves keep most amounts, and again at the end, so that the
 // cores finish together.
 fn Agenda.next_batch(edit self, futures: Futures) -> Batch? {
+  // Each batch begins where the last one ended, until every future has been handed out.
+  claim if result is some(batch) {
+    batch.first == old @handed_out
+      and batch.end == @handed_out
+      and @handed_out <= futures
+      and batch.survey.blocks.is_empty()
+  } else {
+    old @handed_out == futures and @handed_out == futures
+  }
+
   first = @handed_out
   if first == futures { return none }
 

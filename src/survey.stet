@@ -4,7 +4,7 @@ import ./block { Block, Row }
 import ./books { Plan }
 import ./figures { Figures }
 import ./sieve { Sieve }
-import ./spread { Share }
+import ./spread { Share, is_percentile }
 
 // The share of futures that the recommended reserve is enough for.
 pub const confidence = 95
@@ -28,6 +28,33 @@ pub type Survey {
 
   // For each plan, the first future to need each reserve that may be the recommended one.
   first_needing: [Map<Int, Int>; 2] = [Map(), Map()],
+  pub readonly blocks: ProofOnly<List<Figures>> = proof_only([]),  // all that it has been given
+}
+  // No sieve has missed a future, or been given one twice.
+  claim every measure, sieves in @sieves { all_have(sieves, measure.amounts(@blocks)) }
+
+spec fn all_have(sieves: [Sieve], amounts: [Int]) -> Bool {
+  every sieve in sieves { sieve.amounts == amounts }
+}
+
+// The amount of each future in these blocks.
+spec fn Measure.amounts(self, blocks: [Figures]) -> [Int] {
+  blocks.flat_map(figures => @amounts_in(figures))
+}
+
+spec fn Measure.amounts_in(self, figures: Figures) -> [Int] {
+  count = figures.block.count
+  match self {
+    :income(year) => if year < figures.years.size {
+      figures.years[year].income[..count]
+    } else {
+      []
+    }
+    :total_income(plan) => figures.plans[plan].total_income[..count]
+    :worst_year(plan) => figures.plans[plan].worst_year[..count]
+    :peak_vacancy(plan) => figures.plans[plan].peak_vacancy[..count]
+    :reserve(plan) => figures.plans[plan].reserve[..count]
+  }
 }
 
 // Some percentiles of a measure.
@@ -39,6 +66,8 @@ pub fn Percentiles.percentile(self, percent: Share) -> Int {
 
 // It asks for the percentiles that the report uses, and for `more` of each whole future's measures.
 pub fn Survey.new(years: Size, more: List<Share>) -> Survey {
+  claim result.blocks.is_empty()
+
   var sieves = Map<Measure, List<Sieve>>()
   for year in 0..years {
     sieves[:income(year)] = sieves_for([100 - confidence, 50, confidence], [])
@@ -55,20 +84,36 @@ pub fn Survey.new(years: Size, more: List<Share>) -> Survey {
 }
 
 fn sieves_for(percents: [Share], more: [Share]) -> List<Sieve> {
+  claim all_have(result, [])
+
   Set.of(percents).union(Set.of(more)).map(percent => Sieve.new(percent))
 }
 
 // Returns an empty survey, to be filled elsewhere and merged into this one.
 pub fn Survey.fork(self) -> Survey {
+  claim result.blocks.is_empty()
+
   var sieves = Map<Measure, List<Sieve>>()
   for measure, own in @sieves { sieves[measure] = own.map(sieve => sieve.fork()) }
   Survey { sieves, years: List.filled(@years.size, YearSums {}) }
 }
 
 pub fn Survey.merge(edit self, fork: Survey) {
-  for measure, others in fork.sieves {
-    for i, edit sieve in @sieves_of(measure) { sieve.merge(others[i]) }
+  claim @blocks == old @blocks + fork.blocks
+
+  for measure, edit sieves in @sieves {
+    invariant every other, own in @sieves {
+      all_have(own, other.amounts(if _rest.has(other) { @blocks } else { @blocks + fork.blocks }))
+    }
+
+    others = fork.sieves_of(measure)
+    prove all_have(others, measure.amounts(fork.blocks))
+    prove measure.amounts(@blocks + fork.blocks)
+      == measure.amounts(@blocks) + measure.amounts(fork.blocks)
+    merge_each(edit sieves, others)
   }
+
+  @blocks = proof_only(@blocks + fork.blocks)
 
   for i, edit year in @years {
     year.losses += fork.years[i].losses
@@ -80,6 +125,13 @@ pub fn Survey.merge(edit self, fork: Survey) {
       note_first(edit @first_needing[plan], reserve, future)
     }
   }
+}
+
+fn merge_each(edit sieves: [Sieve], others: [Sieve]) {
+  require others.size == sieves.size
+  claim every i, sieve in sieves { sieve.amounts == (old sieves)[i].amounts + others[i].amounts }
+
+  for i, edit sieve in sieves { sieve.merge(others[i]) }
 }
 
 // Drops amounts that are unlikely to be a percentile of all `total` futures. Other cores may be
@@ -104,8 +156,24 @@ pub fn Survey.sieve_count(self) -> Int { @sieves.map((_, sieves) => sieves.size)
 
 // Returns none if one of them was dropped.
 pub fn Survey.percentiles(edit self, measure: Measure) -> Percentiles? {
+  // Each is the exact percentile of all the futures that the survey has been given.
+  claim if result is some(found) { found.are_of(measure.amounts(@blocks)) }
+
+  edit sieves = @sieves.get(measure) else panic("a survey has every measure")
+  percentiles_of(edit sieves, proof_only(measure.amounts(@blocks)))
+}
+
+spec fn Percentiles.are_of(self, all: [Int]) -> Bool {
+  every percent, amount in @amounts { is_percentile(all, percent, amount) }
+}
+
+fn percentiles_of(edit sieves: [Sieve], all: ProofOnly<List<Int>>) -> Percentiles? {
+  proved require all_have(sieves, all)
+  claim all_have(sieves, all)
+  claim if result is some(found) { found.are_of(all) }
+
   var amounts = Map<Share, Int>()
-  for edit sieve in @sieves_of(measure) { amounts[sieve.percent] = try sieve.percentile() }
+  for edit sieve in sieves { amounts[sieve.percent] = try sieve.percentile() }
   Percentiles { amounts }
 }
 
@@ -114,10 +182,12 @@ pub fn Survey.first_future_needing(self, plan: Plan, recommended_reserve: Int) -
 }
 
 pub fn Survey.add(edit self, figures: Figures) {
+  claim @blocks == old @blocks + [figures]
+
   Block { first, count } = figures.block
-  for measure, edit sieves in @sieves {
-    for edit sieve in sieves { sieve.add(measure.row_in(figures), count) }
-  }
+  for measure, edit sieves in @sieves { add_to_each(edit sieves, measure, figures) }
+
+  @blocks = proof_only(@blocks + [figures])
 
   for i, edit year in @years {
     year.losses += count_losses(figures.years[i].income[..count])
@@ -127,6 +197,15 @@ pub fn Survey.add(edit self, figures: Figures) {
   for plan in 0..2 {
     @note_reserves(plan, figures.plans[plan].reserve[..count], first)
   }
+}
+
+fn add_to_each(edit sieves: [Sieve], measure: Measure, figures: Figures) {
+  claim every i, sieve in sieves {
+    sieve.amounts == (old sieves)[i].amounts + measure.amounts_in(figures)
+  }
+
+  row = measure.row_in(figures)
+  for edit sieve in sieves { sieve.add(row, figures.block.count) }
 }
 
 fn Measure.row_in(self, figures: Figures) -> read Row {
@@ -139,7 +218,7 @@ fn Measure.row_in(self, figures: Figures) -> read Row {
   }
 }
 
-fn Survey.sieves_of(self, measure: Measure) -> edit List<Sieve> {
+fn Survey.sieves_of(self, measure: Measure) -> read List<Sieve> {
   @sieves.get(measure) else panic("a survey has every measure")
 }
 
