@@ -88,22 +88,49 @@ twelve months. It may miss the very best plan. The planned and suggested terms a
 with the same luck, and the report warns you if the suggested ones need a larger reserve.
 
 ## What's proved
-- In the plain run, occupied and vacant area add up to the building's total in every month.
-- In the plain run, the decision at a month's end leaves a lease as it is, unless the lease expires
-  then or the tenant leaves at one of its breaks. And the occupied area is never less than that of
-  today's tenants who haven't yet reached a break or an expiry. The dates that a new lease is given
-  are only tested.
-- The search's terms are within each tenant's range. That's checked again on every run.
-- A percentile that's picked from all the amounts, sorted, covers its share of them, and no smaller
-  one does. The report picks its own another way, and that the two agree is only tested.
+These hold for every building, seed and future, in any run that finishes. That a run never panics,
+as it would if a sum overflowed, is only tested.
+
+- **The fast run matches the plain run.** In every month, on the planned terms and the suggested
+  ones, its cash is the same to the cent, and so is its vacant area. That's proved of `run_block` in
+  src/fast.stet, which the report calls, whatever an earlier block has left in the run. The two runs
+  share the dice and the market's steps, so a mistake in those would be in both.
+- **The areas add up.** The plain run counts the occupied and the vacant area separately, and they
+  add up to the building's total in every month. The report uses only the vacant area.
+- **Tenants leave only when they may.** Both runs' figures follow src/rules.stet. There a lease
+  stands until it expires, unless a sitting tenant leaves at one of their breaks, and nobody stays
+  past their lease's end. A new lease starts in the next month and has its whole term. A renewal has
+  no free months, and a new tenant has at most twice the usual.
+- **Each future's reserve is just enough.** An account that starts with it, and pays out anything
+  above that, is never overdrawn. With a cent less, it is. The future's yearly and total income,
+  worst year and peak vacancy are also those of its months.
+- **The percentiles are exact.** Each covers its share of all the futures that were added to the
+  survey, and no smaller amount does, however the sieves were merged and narrowed. So a percentile
+  of the reserves keeps that share of them solvent. The batches and blocks that are handed out have
+  each future once. That every batch is then run and added just once is only tested.
+- **The suggested terms** are within each tenant's range, and never put more rent at risk in the
+  worst twelve months than the planned ones do. How much each suite has at risk, and when, comes
+  from src/risk.stet, which is only tested.
+
+To read the fast run's proof, start with src/prospects.stet. Its lemmas are in src/proofs/.
+
+## What's checked on every run
+The proofs rely on these tests in the code, which panic if they fail.
+- Nobody leaves a suite that's already empty.
+- Nothing is entered further ahead than the books have pages for.
+- A run is only used with the building that it was made for.
+- A sieve's window only narrows, and only takes in one that's at least as wide.
 
 ## What's only tested
-- The fast run, which the report uses, matches the plain run's cash to the cent and its areas, in
-  every month. So the first two rules above are only tested for it. `--check` makes that comparison
-  for your own building and processor.
-- The report's percentiles, including the reserve, are those of the plain runs' sorted amounts.
-- An account that starts with the reserve stays solvent as often as the report says.
-- The suggested terms never put more rent at risk in the worst twelve months than the planned ones,
-  and are the best that there are for a dozen small buildings.
-- Reading the roll, the fairness of the random numbers, the report's figures, and that one core
-  gives the same report as several.
+- How src/outlook.stet puts the cores' batches together, and which percentile goes where.
+- Each year's chance of a loss and average vacancy, and the future that's named for `--ledger`.
+- Reading the roll, the fairness of the random numbers, the wording and rounding of the report and
+  the ledger, and that one core gives the same report as several.
+- That the suggested terms overlap no more than the planned ones, and are the best that there are
+  for a dozen small buildings.
+
+`--check` tests the first two of those for your own building and processor. It runs every future the
+plain way, and compares each simulated figure behind the report with those runs. It also runs the
+blocks again as the report does, and compares every month's cash, vacant area and occupied area, and
+every future's reserve, incomes and peak vacancy. The tests make that comparison on drawn buildings
+of up to 150 suites and 50 years, in all 256 lanes, and at the roll's limits.

@@ -62,7 +62,9 @@ pub type Run {
     and @tenancies.size == @books.months
   claim @moods.size >= 2 and remembers_signings(@cohorts, @moods.size)
 
-// Runs the blocks in turn as the report does, reusing one run.
+// Runs the blocks in turn as the report does, reusing one run. `run_block` has the proved claims.
+// The tested one adds that nothing panics, the occupied area and each year's sum of the vacant
+// area.
 pub fn run(scenario: Scenario, suggested: [Term], blocks: [Block]) -> List<Trace> {
   require terms.are_accepted(scenario.building, suggested)
   tested claim same as plain_run

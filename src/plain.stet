@@ -24,7 +24,11 @@ pub data Statement {
   happenings: List<Happening> = [],
 }
 
-pub fn Statement.cash(self) -> Int { @rent - @refits - @costs }
+pub fn Statement.cash(self) -> Int {
+  claim result == @net()
+
+  @rent - @refits - @costs
+}
 
 // The lease that a suite is under. Only a sitting tenant's first lease has breaks.
 data Tenancy { is_first: Bool, rent: Int, first_paid_month: Int, last_month: Int }
