@@ -49,11 +49,7 @@ pub fn first_lanes(count: LaneCount) -> Mask {
   claim every lane in 0..lanes { has(result, lane) == (lane < count) }
 
   var mask = no_lanes
-  for lane in 0..count {
-    invariant every k in 0..lanes { has(mask, k) == (k < lane) }
-
-    mask[lane / 64] |= u64(1) << (lane % 64)
-  }
+  for lane in 0..count { mask[lane / 64] |= u64(1) << (lane % 64) }
 
   mask
 }

@@ -120,8 +120,6 @@ pub fn Books.open(edit self, used: LaneCount, cash: Flow, vacant: i32) {
   // Nothing is left over from before.
   claim every p: Probe {
     @shows(p) == if p.is_cash { cash } else { vacant }
-  } by {
-    blank_books_show_no_change(self, if p.is_cash { p.month + 1 } else { p.month }, p.plan, p.lane)
   }
 
   for edit totals in @totals {
@@ -180,12 +178,7 @@ fn Books.end_period(edit self) {
   spec closed = @month + 1 - period
   spec in_turn = @cash_pages.size - 1
   proof period_is_together(closed, in_turn)
-  prove every month in closed..closed + period {
-    @page_of_month[month] == first + month - closed
-  } by {
-    prove (closed + (month - closed)) % in_turn == closed % in_turn + (month - closed)
-    prove (closed + 5) % in_turn == closed % in_turn + 5
-  }
+  prove every month in closed..closed + period { @page_of_month[month] == first + month - closed }
 
   spec before = @archive
   spec cash = @cash_pages[first..first + period]
@@ -218,19 +211,6 @@ fn Books.end_period(edit self) {
 
   (@month, @area_page) = (@month + 1, 0)
   (@this_page, @next_page) = (@next_page, @page_of_month[@month + 1])
-  prove every month in closed + period..min(@months, closed + in_turn) {
-    not (first <= @page_of_month[month] < first + period)
-  } by {
-    turns_differ(month, closed + @page_of_month[month] - first, in_turn)
-    prove @page_of_month[closed + @page_of_month[month] - first] == @page_of_month[month]
-  }
-
-  prove every month in closed + in_turn..min(@months, closed + period + in_turn) {
-    first <= @page_of_month[month] < first + period
-  } by {
-    prove month % in_turn == (month - in_turn) % in_turn
-    prove @page_of_month[month] == @page_of_month[month - in_turn]
-  }
 }
 
 // Returns a lane's cash and vacant area under one plan, once this month's entries have been made.
@@ -373,12 +353,6 @@ simd fn add_changes(
   }
 
   for word, changers in changing {
-    invariant every lane in 0..lanes {
-      entries[lane]
-        == (old entries)[lane]
-          + only_if(lane < 64 * word, lane_change(changing, paying, refit, change(lane), lane))
-    }
-
     payers = paying[word]
     for row in 0..8 {
       invariant every lane in 0..lanes {
@@ -409,12 +383,6 @@ simd fn charge(edit entries: [Int], paying: [u64], amount: Cents) {
   }
 
   for word, payers in paying {
-    invariant every lane in 0..lanes {
-      entries[lane]
-        == (old entries)[lane]
-          + only_if(lane < 64 * word, only_if(block.has(paying, lane), -amount))
-    }
-
     for row in 0..8 {
       invariant every lane in 0..lanes {
         entries[lane]
@@ -453,12 +421,6 @@ simd fn add_area(edit entries: [i32], changing: [u64], change: i32) {
   }
 
   for word, changers in changing {
-    invariant every lane in 0..lanes {
-      entries[lane]
-        == (old entries)[lane]
-          + only_if(lane < 64 * word, only_if(block.has(changing, lane), change))
-    }
-
     for row in 0..4 {
       invariant every lane in 0..lanes {
         entries[lane]

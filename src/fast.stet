@@ -192,16 +192,7 @@ fn start_vacancies(edit vacancies: Vacancies, suites: [u16], used: Mask) {
   }
 
   vacancies.clear()
-  for done, suite in suites {
-    invariant every spot: Spot {
-      vacancies.is_vacant(spot)
-        == (model.lists(suites[..done], spot.suite)
-          and spot.suite < vacancies.listings.size
-          and block.has(used, spot.lane))
-    }
-
-    vacate(edit vacancies, suite, books.both, used)
-  }
+  for suite in suites { vacate(edit vacancies, suite, books.both, used) }
 }
 
 inline fn vacate(edit vacancies: Vacancies, suite: u16, book: Book, mask: Mask) {
@@ -236,11 +227,6 @@ pub fn Run.run_block(edit self, model: Model, block: Block, watch: fn(Run)) -> F
   @start(model, block)
   for year in 0..model.months() / 12 {
     invariant @month == 12 * year and @is_running(model, block) and years.size == year
-    invariant incomes[0].are_after(year, model, block, 0)
-      and incomes[1].are_after(year, model, block, 1)
-    invariant every done, sums in years {
-      has_incomes(sums.income, model, block, books.planned, done)
-    }
 
     @run_year(model, block, watch)
     @end_year(model, block, books.planned, edit incomes[books.planned])
@@ -416,9 +402,7 @@ simd fn Run.roll_market(edit self, step: Step) {
 
   month = u32(@month)
   (now, next) = (@month % @moods.size, (@month + 1) % @moods.size)
-  proof books.turns_differ(@month, @month + 1, @moods.size)
   for row in 0..lanes / 16 {
-    invariant every i, past in @moods { i == next or past == (old @moods)[i] }
     invariant every lane in 0..16 * row {
       @keys[lane] == Luck { key: @future_keys[lane], step }.month_key(@month)
         and @moods[next][lane] == rules.next_mood(@moods[now][lane], step, @keys[lane])
@@ -445,17 +429,9 @@ inline fn roll_row(
   }
 
   var keys = [u32(0); 16], moods = [Mood(0); 16]
-  for k in 0..16 {
-    invariant every j in 0..k {
-      keys[j] == Luck { key: future_keys[at + j], step }.month_key(month)
-    }
-
-    keys[k] = dice.month_key(future_keys[at + k], month)
-  }
+  for k in 0..16 { keys[k] = dice.month_key(future_keys[at + k], month) }
 
   for k in 0..16 {
-    invariant every j in 0..k { moods[j] == rules.next_mood(now[at + j], step, keys[j]) }
-
     moods[k] = market.next_mood(now[at + k], step, dice.roll(keys[k], dice.market_key))
   }
 
@@ -492,7 +468,6 @@ fn Run.find_tenants(edit self, suites: [Rates]) {
   }
 
   for group in 0..groups {
-    invariant @vacancies.is_in_market(moods)
     invariant every p: Probe {
       if @books.has(p) and p.is_dealt(@keys, moods, @month) {
         @books.shows(p)
@@ -748,12 +723,6 @@ fn Run.decide(
   @books.add_vacant_in(book, leaving, rates.area)
   before = LaneRents.of(decision.rent, rates, @moods)
   after = LaneRents.of(decision.new_rent, rates, @moods)
-  prove every p: Probe {
-    if @deals(p) {
-      before.rent(p.lane) == decision.rent.amount(rates.site(p.plan), p)
-        and after.rent(p.lane) == decision.new_rent.amount(rates.site(p.plan), p)
-    }
-  }
 
   change_rents(edit @books, book, members, staying, decision.refit, rates.empty_cost, before, after)
   staying
@@ -845,10 +814,6 @@ inline fn winners_in_row(
 
   var wins_by = [i32(0); 16]
   for k in 0..16 {
-    invariant every j in 0..k {
-      (wins_by[j] > 0) == is_win(chance, suite_key, keys, moods, at + j)
-    }
-
     wins_by[k] = chance.winning_sides(moods[at + k]) - dice.roll(keys[at + k], suite_key)
   }
 
@@ -908,11 +873,7 @@ fn Run.expire_tenancies(edit self, suites: [Rates]) {
   give_up(suites, due, leaving, edit @books, edit @vacancies)
 
   // A short list's memory is kept for the next block. Keeping long ones would take far too much.
-  if due.size <= 1024 {
-    spec before = @tenancies
-    @tenancies[@month] = due
-    proof this_months_tenancies_come_first(suites, before, @tenancies, @month)
-  }
+  if due.size <= 1024 { @tenancies[@month] = due }
 }
 
 // Lists who renews and who leaves, with no branch on a roll, and returns how many renew.
@@ -932,7 +893,6 @@ simd fn sort_out(
   for i, tenancy in due {
     invariant renewals <= i
       and renewing[..renewals] == positions(true, suites, due[..i], keys, moods)
-    invariant leaving[..i - renewals] == positions(false, suites, due[..i], keys, moods)
 
     (rates, lane) = (suites[tenancy.suite], tenancy.account % lanes)
     renewing[renewals] = u32(i)

@@ -288,9 +288,7 @@ fn Model.add_short_let(edit self, suite: Suite, rates: Rates, suggested_term: Te
 fn mark_months(edit calendar: [List<u16>], months: [building.Month], suite: u16) {
   claim are_marked(calendar, old calendar, months, suite)
 
-  for done, month in months {
-    invariant are_marked(calendar, old calendar, months[..done], suite)
-
+  for month in months {
     if month < calendar.size { calendar[month].push(suite) }
   }
 }
@@ -305,7 +303,6 @@ fn Model.add_suite(edit self, suite: Suite, rates: Rates, suggested_term: Term) 
 
   @longest_term = max(@longest_term, suite.term)
   @most_free_months = max(@most_free_months, rates.unpaid_months(-boom))
-  proof a_new_suite_has_no_dates(@dates, index, @longest_term)
   if suite.lease is some(lease) {
     @longest_term = max(@longest_term, max(lease.planned_term, suggested_term))
     if lease.first_paid_month == 0 { @first_cash += lease.rent }
@@ -340,7 +337,6 @@ fn add_lease(
       dates == before_breaks[at] + break_dates(suite, lease, lease.breaks[..done], at)
     }
 
-    prove every earlier in 0..done { lease.breaks[earlier] < month }
     add_date(edit calendar, month, Date.at_break(suite, lease, month + 1 >= lease.first_paid_month))
   }
 

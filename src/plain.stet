@@ -60,9 +60,6 @@ pub fn run(scenario: Scenario, future: u32) -> List<Statement> {
     // This is why no month is short of its committed tenants.
     invariant keeps_commitments(suites, tenancies, month)
     invariant mood == planned.luck.mood(month) and follows(planned, suites, tenancies, month)
-    invariant every earlier, done in statements {
-      done.net() == planned.cash(earlier) and done.vacant == planned.vacant(earlier)
-    }
 
     key = dice.month_key(future_key, u32(month))
     var statement = Statement { mood, costs: scenario.building.costs }
@@ -141,19 +138,8 @@ fn run_month(
 
   spec (sites, luck) = (future.sites, future.luck)
   for i, suite in suites {
-    invariant statement.mood == luck.mood(month)
-    invariant every k in 0..i { tenure_of(tenancies[k]) == sites[k].tenure(luck, month + 1) }
-    invariant every k in 0..i {
-      if is_committed(suites[k], month + 1) { tenancies[k] == first_tenancy(suites[k]) }
-    }
-
-    invariant every k in i..suites.size { tenancies[k] == (old tenancies)[k] }
     invariant statement.net()
       == (old statement).net() + sites[..i].sum(site => site.cash(luck, month))
-    invariant statement.vacant
-      == old statement.vacant + sites[..i].sum(site => site.vacant(luck, month))
-    invariant statement.occupied + statement.vacant
-      == old statement.occupied + old statement.vacant + suites[..i].sum(it => it.area)
     invariant statement.occupied >= old statement.occupied + committed_area(suites[..i], month)
 
     roll = dice.roll(key, dice.suite_key(i))

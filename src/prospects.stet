@@ -112,21 +112,9 @@ proof fn add_up_from(site: Site, month: Int, p: Probe) {
   decreases p.month - month
   claim foreseen(site, month, p) == ruled(site, p)
 
-  if month < p.month {
-    add_up_from(site, month + 1, p)
-    a_month_changes_nothing(site, month, p)
-  } else {
-    comes_true(site, p)
-  }
-}
-
-proof fn a_month_changes_nothing(site: Site, month: Int, p: Probe) {
-  require 0 <= month < p.month
-  claim foreseen(site, month, p) == foreseen(site, month + 1, p)
-
-  rules.keeps_first_lease(site, p.luck, month)
-  rules.nobody_overstays(site, p.luck, month)
-  prove site.tenure(p.luck, month + 1) == site.next(site.tenure(p.luck, month), p.luck, month)
+  // What's foreseen stays the same from one month to the next, and in the figure's own month it's
+  // exact.
+  if month < p.month { add_up_from(site, month + 1, p) } else { comes_true(site, p) }
 }
 
 proof fn comes_true(site: Site, p: Probe) {

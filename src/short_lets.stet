@@ -71,7 +71,6 @@ pub fn ShortLets.enter_month(edit self, model: Model, keys: Keys, moods: Moods, 
 
   spec suites = model.short_lets
   for number in 0..@rows.size {
-    invariant every later in number..@rows.size { @rows[later] == (old @rows)[later] }
     invariant every p: Probe {
       if books.has(p) and p.is_dealt(keys, moods, month) and (old self).follows(suites, month, p) {
         is_done = p.lane / 16 < number
@@ -192,13 +191,6 @@ inline fn enter_changes(
 
   for k in 0..count {
     invariant k <= 16
-    invariant every p: Probe {
-      if books.has(p) {
-        is_done = p.plan == plan and p.lane / 16 == row and p.lane % 16 < k
-        books.shows(p)
-          == (old books).shows(p) + only_if(is_done, change(before, now, books.month, p))
-      }
-    }
 
     account = Account(plan * lanes + 16 * row + k)
     books.add_cash_now(account, now.cash[k] - before.cash[k])
@@ -377,15 +369,8 @@ fn reach_dates(
     }
 
     spec before = states
-    prove lists(due, i)
     reach_date(suites[i], edit states[i], climate, edit sums)
     proof one_part_differs(suites, before, states, i, month)
-  }
-
-  prove every p: Probe {
-    if climate.suits(p) and all_are_run(suites, old states, old sums, month, p) {
-      all_follow(suites, states, month + 1, p)
-    }
   }
 }
 

@@ -73,9 +73,6 @@ pub fn suggest(building: Building) -> List<Term> {
   choices = renewals.sum(renewal => renewal.own_overlap.size)
   for _ in 0..min(restart_budget / choices, restarts_per_choice * choices) {
     invariant all_accepted(renewals, best.terms) and best.is_under(ceiling)
-    invariant every end: Int {
-      best.fixed_risk(renewals, end) == planned.fixed_risk(renewals, end)
-    }
 
     var trial = copy best
     moved = trial.shake(renewals, ceiling, edit rng)
@@ -88,8 +85,6 @@ pub fn suggest(building: Building) -> List<Term> {
   proof shows_risk(best, building.suites, risks, renewals)
   spec worst = planned.windows.find(ceiling) else 0
   prove at_risk(building.suites, risks, planned.terms, worst) == ceiling
-  prove at_risk(building.suites, risks, planned.terms, -1) == 0
-  prove stays_under(max(ceiling, 0), building.suites, risks, best.terms)
   best.terms
 }
 
@@ -182,8 +177,6 @@ fn Plan.new(renewals: [Renewal], risks: [Risks]) -> Plan {
   }
 
   for i, suite in risks {
-    invariant every end: Int { plan.at_risk(end) == fixed_at_risk(risks[..i], end) }
-
     for k, exposure in suite.fixed {
       invariant every end: Int {
         plan.at_risk(end)
@@ -313,8 +306,6 @@ fn Plan.best_term(self, renewal: Renewal, current: Term, ceiling: Int) -> Term {
 
   var best = current, lowest = (@overlap(renewal, current), (current - renewal.planned).abs())
   for term in renewal.accepted.shortest..=renewal.accepted.longest {
-    invariant best == current or @fits(renewal, best, ceiling)
-
     cost = (@overlap(renewal, term), (term - renewal.planned).abs())
     if cost < lowest and @has_room(renewal, term, ceiling) { (best, lowest) = (term, cost) }
   }

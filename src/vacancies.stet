@@ -151,10 +151,6 @@ pub fn Vacancies.set_market(edit self, moods: Moods) {
 
   count = @cutoffs.size
   for word in 0..words {
-    invariant every done in 0..word {
-      are_limits(@limits[done * count..(done + 1) * count], @cutoffs, moods, done)
-    }
-
     set_limits(@cutoffs, moods, word, edit @limits[word * count..(word + 1) * count])
   }
 }
@@ -179,16 +175,6 @@ pub inline fn Vacancies.fill(
   }
 
   suites = min(@listings.size - number * group_size, group_size)
-  prove every spot: Spot {
-    if spot.suite / group_size == number and spot.slot() < suites {
-      listing = @listings[spot.suite]
-      @groups[number].wins(spot, keys, @limits)
-        == (rules.roll(keys[spot.lane], listing.key)
-          < odds_in(listing.letting.odds, moods[spot.lane]))
-    }
-  } by {
-    limit_gives_the_odds(self, spot, keys, moods)
-  }
 
   @groups[number].fill(u8(number), suites, keys, moods, @limits, edit found)
 }
@@ -220,7 +206,6 @@ inline fn Group.fill(
 
   queued = @roll(suites, keys, limits)
   count = count_lanes(@let_lanes[..queued])
-  proof counts_the_queue(self, queued)
   found.grow_to(count, Tenancy {})
   @list_queued(u16(queued), number, moods, edit found[..count])
   count
@@ -236,11 +221,7 @@ simd fn set_limits(cutoffs: [Cutoff], moods: Moods, word: Int, edit limits: [[u3
   require 0 <= word < words, limits.size == cutoffs.size
   claim are_limits(limits, cutoffs, moods, word)
 
-  for i, cutoff in cutoffs {
-    invariant are_limits(limits[..i], cutoffs[..i], moods, word)
-
-    set_limit(cutoff, moods, word, edit limits[i])
-  }
+  for i, cutoff in cutoffs { set_limit(cutoff, moods, word, edit limits[i]) }
 }
 
 inline fn set_limit(cutoff: Cutoff, moods: Moods, word: Int, edit limit: [u32; 64]) {
@@ -248,17 +229,8 @@ inline fn set_limit(cutoff: Cutoff, moods: Moods, word: Int, edit limit: [u32; 6
   claim is_limit(limit, cutoff, moods, word, 64)
 
   for row in 0..4 {
-    invariant is_limit(limit, cutoff, moods, word, 16 * row)
-
     var highest = [u32(0); 16]
-    for k in 0..16 {
-      invariant every lane in 16 * row..16 * row + k {
-        Int(highest[lane - 16 * row]) + 1
-          == cutoff.winning_sides(moods[64 * word + lane]) * dice.sides
-      }
-
-      highest[k] = cutoff.at(moods[64 * word + 16 * row + k])
-    }
+    for k in 0..16 { highest[k] = cutoff.at(moods[64 * word + 16 * row + k]) }
 
     for k in 0..16 { limit[16 * row + k] = highest[k] }
   }
@@ -412,10 +384,8 @@ simd fn Group.list_queued(edit self, queued: u16, group: u8, moods: Moods, edit 
     others = masks.clear_first_set_bit(bits)
     bit = masks.first_set_bit(bits)
     proof takes_one_lane(queue, bit, others)
-    spec before = self
     @let_lanes[back % group_words] = others
     @let_words[back % group_words] = at
-    proof goes_round(before, self, queue, front, Entry { bits: others, at })
     back += Int(others != 0)
     spec queue = pushed(queue[1..], Entry { bits: others, at })
 
@@ -435,14 +405,6 @@ inline fn Group.tenancy(self, group: u8, at: u8, bit: Int, moods: Moods) -> Tena
   }
 
   book = Int((@vacant_under[1][at] >> bit) & 1) << Int((@vacant_under[0][at] >> bit) & 1)
-  prove book
-    == if not has_bit(@vacant_under[1][at], bit) {
-      0
-    } else if has_bit(@vacant_under[0][at], bit) {
-      2
-    } else {
-      1
-    }
 
   lane = 64 * Int(at % words) + bit
   Tenancy {

@@ -47,8 +47,6 @@ pub simd fn Window.add(edit self, amounts: [Int; lanes], count: LaneCount) {
     invariant @has_added(old self, amounts[..min(64 * word, count)])
 
     (under, over) = outside(amounts, word, low, high)
-    spec end = min(64 * word + 64, count)
-    prove amounts[..end] == amounts[..64 * word] + amounts[64 * word..end]
     @add_word(amounts[64 * word..min(64 * word + 64, count)], under, over)
   }
 }
@@ -61,14 +59,6 @@ inline fn outside(amounts: [Int; lanes], word: Int, low: Int, high: Int) -> (u64
 
   var under: u64 = 0, over: u64 = 0
   for row in 0..8 {
-    invariant every k in 0..64 {
-      has_bit(under, k) == (k < 8 * row and amounts[64 * word + k] < low)
-    }
-
-    invariant every k in 0..64 {
-      has_bit(over, k) == (k < 8 * row and amounts[64 * word + k] > high)
-    }
-
     var eight = [0; 8]
     for k in 0..8 { eight[k] = amounts[64 * word + 8 * row + k] }
     under = with_byte(under, row, bitmask_x8(k => eight[k] < low))
@@ -87,16 +77,13 @@ inline fn Window.add_word(edit self, amounts: [Int], under: u64, over: u64) {
   claim @has_added(old self, amounts)
 
   used = u64.max_value() >> (64 - amounts.size)
-  prove every k in 0..64 { has_bit(used, k) == (k < amounts.size) }
   lower = under & used
   @below += lower.count_ones()
   proof bits.counts_every_bit(lower)
   var kept = used & ~(under | over)
   spec inner = kept
-  prove is_split(amounts, @low, @high, lower, inner)
   spec var from = 0
   while kept != 0 {
-    invariant 0 <= from <= amounts.size and @low == old @low and @high == old @high
     invariant every k in 0..64 { has_bit(kept, k) == (k >= from and has_bit(inner, k)) }
     invariant every limit in @low - 1..@high + 1 {
       @up_to(limit)
@@ -143,10 +130,7 @@ proof fn passes_over(
       == ones_below(lower, to) - ones_below(lower, from)
   }
 
-  if from < to {
-    passes_over(amounts, low, high, lower, inner, from, to - 1)
-    prove amounts[..to] == amounts[..to - 1] + [amounts[to - 1]]
-  }
+  if from < to { passes_over(amounts, low, high, lower, inner, from, to - 1) }
 }
 
 pub fn Window.merge(edit self, wider: Window) {
@@ -160,13 +144,7 @@ pub fn Window.merge(edit self, wider: Window) {
 
   @below += wider.below
   @put(wider.low, wider.at_low)
-  spec before = self
-  for i, amount in wider.inside {
-    invariant @has_added(before, wider.inside[..i])
-    invariant if i == 0 { @inside == old @inside }
-
-    @put(amount, 1)
-  }
+  for amount in wider.inside { @put(amount, 1) }
 
   @put(wider.high, wider.at_high)
 }
@@ -213,9 +191,6 @@ pub fn Window.narrow(edit self, low: Int, high: Int) {
         == @up_to(limit) + up_to(inside[..i], limit)
     }
 
-    prove inside[..i + 1] == inside[..i] + [amount]
-    prove between(inside[..i + 1], low, high)
-      == between(inside[..i], low, high) + between([amount], low, high)
     if not narrower.is_inside(amount) { narrower.put(amount, 1) }
   }
 

@@ -91,19 +91,12 @@ spec fn Archive.adds_up_to(self, totals: [Totals; 2], used: LaneCount) -> Bool {
 pub proof fn turns_differ(a: Int, b: Int, count: Int) {
   require 0 <= a, 0 <= b, count > 0
   claim if a != b and -count < a - b < count { a % count != b % count }
-
-  scaling_keeps_order(a / count, b / count, count)
 }
 
 proof fn period_is_together(month: Size, in_turn: Int) {
   require in_turn > 0, in_turn % period == 0, month % period == 0
   claim month % in_turn + period <= in_turn
-  claim every k in 0..period { (month + k) % in_turn == month % in_turn + k } by {
-    scaling_keeps_order(month / in_turn, (month + k) / in_turn, in_turn)
-  }
-
-  prove month / in_turn * in_turn == period * (month / in_turn * (in_turn / period))
-  prove month % in_turn % period == 0
+  claim every k in 0..period { (month + k) % in_turn == month % in_turn + k }
 }
 
 // Writing on one month's page changes the cash from that month on, and nothing else.
@@ -140,12 +133,6 @@ proof fn wrote_cash(before: Books, after: Books, month: Int) {
     other == month or after.cash_journal()[other] == before.cash_journal()[other]
   } by {
     turns_differ(month, other, before.cash_pages.size - 1)
-  }
-
-  prove if month < before.months {
-    month < before.cash_journal().size
-      and before.cash_journal()[month] == before.cash_pages[at]
-      and after.cash_journal()[month] == after.cash_pages[at]
   }
 }
 
@@ -192,8 +179,6 @@ proof fn wrote_area(before: Books, after: Books) {
       p.lane,
     )
   }
-
-  prove after.cash_journal() == before.cash_journal()
 }
 
 proof fn blank_pages_add_nothing(pages: [Page], more: [Page], count: Int, plan: Plan, lane: Lane) {
@@ -202,15 +187,6 @@ proof fn blank_pages_add_nothing(pages: [Page], more: [Page], count: Int, plan: 
   claim total_change(more, count, plan, lane) == total_change(pages, count, plan, lane)
 
   if count > 0 { blank_pages_add_nothing(pages, more, count - 1, plan, lane) }
-}
-
-proof fn blank_books_show_no_change(books: Books, count: Int, plan: Plan, lane: Lane) {
-  require every page in books.cash_journal() { change_on(page, plan, lane) == 0 }
-  require every page in books.area_journal() { change_on(page, plan, lane) == 0 }
-  claim total_change(books.cash_journal(), count, plan, lane) == 0
-  claim total_change(books.area_journal(), count, plan, lane) == 0
-
-  if count > 0 { blank_books_show_no_change(books, count - 1, plan, lane) }
 }
 
 proof fn sums_carry_on(
@@ -260,17 +236,6 @@ pub proof fn totals_sum_up(books: Books, plan: Plan, lane: Lane, cash: [Int], va
   claim books.totals[plan].peak_vacancy[lane] == peak_of(vacant)
 
   spec archive = books.archive
-  prove every month, amount in cash {
-    amount == archive.first_cash + total_change(archive.cash_pages, month + 1, plan, lane)
-  } by {
-    blank_pages_add_nothing(archive.cash_pages, books.cash_journal(), month + 1, plan, lane)
-  }
-
-  prove every month, area in vacant {
-    area == archive.first_vacant + total_change(archive.area_pages, month, plan, lane)
-  } by {
-    blank_pages_add_nothing(archive.area_pages, books.area_journal(), month, plan, lane)
-  }
 
   archive_sums_up(archive, plan, lane, cash, vacant)
 }

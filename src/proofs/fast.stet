@@ -82,12 +82,6 @@ proof fn remembers_one_more(before: [Moods], after: [Moods], month: Size, p: Pro
   claim if remembers(before, month, p) and after[next][p.lane] == p.luck.mood(month + 1) {
     remembers(after, month + 1, p)
   }
-
-  prove every past in max(month + 2 - after.size, 0)..month + 1 {
-    after[past % after.size] == before[past % after.size]
-  } by {
-    books.turns_differ(past, month + 1, after.size)
-  }
 }
 
 // Vacancies
@@ -146,7 +140,6 @@ proof fn signings_by_suite(suites: [Rates], new: [Tenancy], month: Int, p: Probe
 
   if new.last() is some(last) {
     spec others = new[..new.size - 1]
-    prove new == others + [last]
     prove every i in 0..suites.size {
       times_let(new, i, p)
         == times_let(others, i, p) + Int(last.suite == i and p.reads(last.account))
@@ -379,8 +372,6 @@ proof fn dates_are_reached(model: Model, before: [Mask], after: [Mask], month: S
     only_if(is_sitting(before, i, p), while_sitting(rates.site(p.plan), month, p))
       == visit_gain(suites, before, model.dates[month], i, month, p)
         + only_if(is_sitting(after, i, p), while_sitting(rates.site(p.plan), month + 1, p))
-  } by {
-    unfold Visit.of(i, rates, month, p).is_served_by(model.dates[month])
   }
 }
 
@@ -482,24 +473,6 @@ proof fn one_more_tenancy(
   }
 }
 
-proof fn earlier_tenancies_are_ignored(
-  suites: [Rates],
-  before: [List<Tenancy>],
-  after: [List<Tenancy>],
-  from: Int,
-  p: Probe,
-) {
-  require from >= 0,
-    after.size == before.size,
-    every i in from..before.size { after[i] == before[i] }
-  decreases max(before.size - from, 0)
-  claim tenancy_gain(suites, after, from, p) == tenancy_gain(suites, before, from, p)
-
-  if from < before.size {
-    earlier_tenancies_are_ignored(suites, before, after, from + 1, p)
-  }
-}
-
 proof fn this_months_tenancies_come_first(
   suites: [Rates],
   before: [List<Tenancy>],
@@ -517,8 +490,6 @@ proof fn this_months_tenancies_come_first(
 
   claim every p: Probe {
     tenancy_gain(suites, after, month + 1, p) == tenancy_gain(suites, before, month + 1, p)
-  } by {
-    earlier_tenancies_are_ignored(suites, before, after, month + 1, p)
   }
 }
 
@@ -715,16 +686,12 @@ proof fn totals_are_ruled(run: Run, model: Model, futures: Block, plan: Plan, la
   claim run.books.totals[plan].peak_vacancy[lane] == books.peak_of(vacant)
 
   spec luck = model.luck(futures.first + lane)
-  unfold months_of(model, futures, plan, lane, true)
-  unfold months_of(model, futures, plan, lane, false)
   prove every month, amount in cash { amount == run.books.cash_in(month, plan, lane) } by {
     past_months_are_ruled(run, model, Probe { plan, lane, month, is_cash: true, luck })
-    unfold run.books.shows(Probe { plan, lane, month, is_cash: true, luck })
   }
 
   prove every month, area in vacant { area == run.books.vacant_in(month, plan, lane) } by {
     past_months_are_ruled(run, model, Probe { plan, lane, month, is_cash: false, luck })
-    unfold run.books.shows(Probe { plan, lane, month, is_cash: false, luck })
   }
 
   books.totals_sum_up(run.books, plan, lane, cash, vacant)

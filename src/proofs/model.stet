@@ -148,22 +148,12 @@ spec fn has_added_lease(
   }
 }
 
-proof fn passes_over_others(visit: Visit, dates: [Date]) {
-  require every date in dates { date.suite != visit.suite }
-  claim visit.stays(dates) and visit.gain(dates) == 0
-
-  if dates.size > 0 { passes_over_others(visit, dates[..dates.size - 1]) }
-}
-
 proof fn visits_in_turn(visit: Visit, first: [Date], then: [Date]) {
   claim visit.stays(first + then) == (visit.stays(first) and visit.stays(then))
   claim visit.gain(first + then)
     == visit.gain(first) + only_if(visit.stays(first), visit.gain(then))
 
-  if then.size > 0 {
-    visits_in_turn(visit, first, then[..then.size - 1])
-    prove (first + then)[..first.size + then.size - 1] == first + then[..then.size - 1]
-  }
+  if then.size > 0 { visits_in_turn(visit, first, then[..then.size - 1]) }
 }
 
 spec fn lacks_dates(calendar: [List<Date>], suite: Int) -> Bool {
@@ -174,23 +164,8 @@ spec fn lacks_dates(calendar: [List<Date>], suite: Int) -> Bool {
   }
 }
 
-proof fn a_new_suite_has_no_dates(calendar: [List<Date>], suite: Int, longest_term: Int) {
-  require are_in_range(calendar, suite, longest_term)
-  claim lacks_dates(calendar, suite)
-
-  prove every dates in calendar {
-    every visit: Visit {
-      if visit.suite == suite { visit.stays(dates) and visit.gain(dates) == 0 }
-    }
-  } by {
-    passes_over_others(visit, dates)
-  }
-}
-
 proof fn certainty_always_wins(p: Probe, key: u32, month: Int) {
   claim p.luck.wins(key, dice.sides, month)
-
-  unfold rules.odds_in(dice.sides, p.luck.mood(month))
 }
 
 proof fn one_month_brings_its_part(suite: u16, rates: Rates, lease: Lease, month: Int, p: Probe) {
@@ -202,14 +177,8 @@ proof fn one_month_brings_its_part(suite: u16, rates: Rates, lease: Lease, month
   claim visit.is_served_by(dates)
 
   certainty_always_wins(p, rates.key, month)
-  prove visit.site.has_break(month) == is_among(month, lease.breaks)
   prove if is_among(month, lease.breaks) { month < lease.last_month }
-  unfold visit.is_served_by(dates)
   unfold visit.gain(dates) 3
-  unfold visit.stays(dates) 3
-  cases month + 1 == lease.first_paid_month,
-    month == lease.last_month,
-    is_among(month, lease.breaks)
 }
 
 proof fn dates_bring_the_prospect(
@@ -252,7 +221,6 @@ proof fn keeps_other_dates(
       every p: Probe { Visit.of(i, other, month, p).is_served_by(dates) }
     }
   } by {
-    passes_over_others(Visit.of(i, other, month, p), lease_dates(suite, rates, lease, month))
     visits_in_turn(
       Visit.of(i, other, month, p),
       before[month],

@@ -179,9 +179,6 @@ proof fn a_month_follows_the_rules(cell: Cell, suite: ShortLet, month: Int, p: P
   rules.keeps_first_lease(site, p.luck, month)
   rules.nobody_overstays(site, p.luck, month)
   prove site.tenure(p.luck, month + 1) == site.next(site.tenure(p.luck, month), p.luck, month)
-  unfold cell.follows(suite, month, p)
-  unfold next.follows(suite, month + 1, p)
-  unfold next.part(suite, month, p)
 }
 
 proof fn a_date_follows_the_rules(cell: Cell, suite: ShortLet, month: Int, p: Probe) {
@@ -192,13 +189,7 @@ proof fn a_date_follows_the_rules(cell: Cell, suite: ShortLet, month: Int, p: Pr
 
   spec site = suite.rates.site(p.plan)
   rules.keeps_first_lease(site, p.luck, month)
-  rules.nobody_overstays(site, p.luck, month)
   prove site.tenure(p.luck, month + 1) == site.next(site.tenure(p.luck, month), p.luck, month)
-  unfold cell.follows(suite, month, p)
-  unfold cell.follows(suite, month + 1, p)
-  unfold next.0.follows(suite, month + 1, p)
-  unfold cell.part(suite, month, p)
-  unfold next.0.part(suite, month, p)
 }
 
 proof fn one_part_differs(
@@ -246,6 +237,4 @@ proof fn a_settled_part_is_ruled(cell: Cell, suite: ShortLet, month: Int, p: Pro
 
   rules.keeps_first_lease(suite.rates.site(p.plan), p.luck, month + 1)
   rules.nobody_overstays(suite.rates.site(p.plan), p.luck, month + 1)
-  unfold cell.follows(suite, month + 1, p)
-  unfold cell.part(suite, month, p)
 }

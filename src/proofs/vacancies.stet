@@ -75,27 +75,6 @@ spec fn Group.wins(self, spot: Spot, keys: Keys, limits: [[u32; 64]]) -> Bool {
   0 <= at < limits.size and fine_roll(keys[spot.lane], @keys[spot.slot()]) <= limits[at][spot.bit()]
 }
 
-proof fn limit_gives_the_odds(all: Vacancies, spot: Spot, keys: Keys, moods: Moods) {
-  require all.is_in_market(moods), spot.suite < all.listings.size
-
-  spec listing = all.listings[spot.suite]
-  spec group = all.groups[spot.suite / group_size]
-  claim group.wins(spot, keys, all.limits)
-    == (rules.roll(keys[spot.lane], listing.key) < odds_in(listing.letting.odds, moods[spot.lane]))
-
-  spec (word, count, position) = (spot.word(), all.cutoffs.size, group.cutoffs[spot.slot()])
-  prove position < count and all.cutoffs[position].stands_for(listing.letting.odds)
-  prove is_limit(
-    all.limits[word * count..(word + 1) * count][position],
-    all.cutoffs[position],
-    moods,
-    word,
-    64,
-  )
-  prove Int(all.limits[word * count + position][spot.bit()]) + 1
-    == odds_in(listing.letting.odds, moods[spot.lane]) * dice.sides
-}
-
 // One word in the queue.
 spec data Entry { bits: u64, at: Int }
 
@@ -136,16 +115,6 @@ spec fn Group.has_rolled(self, before: Group, queue: [Entry], spot: Spot, has_wo
     and @is_offered(spot) == (before.is_offered(spot) and not has_won)
 }
 
-proof fn counts_the_queue(group: Group, size: Size) {
-  require size <= group_words
-  claim lanes_in(group.queue(size)) == ones_in(group.let_lanes[..size])
-
-  if size > 0 {
-    counts_the_queue(group, size - 1)
-    prove group.queue(size) == group.queue(size - 1) + [group.queue(size)[size - 1]]
-  }
-}
-
 proof fn takes_one_lane(queue: [Entry], bit: Int, others: u64) {
   require queue.size > 0, queue[0].bits != 0
   require bit == masks.first_set_bit(queue[0].bits),
@@ -162,28 +131,9 @@ proof fn takes_one_lane(queue: [Entry], bit: Int, others: u64) {
   prove queue == [queue[0]] + queue[1..]
 }
 
-proof fn goes_round(before: Group, after: Group, queue: [Entry], front: Size, entry: Entry) {
-  require 0 < queue.size <= group_words,
-    front < 1 << 50,
-    before.holds(queue, front),
-    0 <= entry.at < group_words
-
-  spec back = (front + queue.size) % group_words
-
-  require after.let_lanes == before.let_lanes.with_item_at(back, entry.bits)
-  require after.let_words == before.let_words.with_item_at(back, u8(entry.at))
-
-  claim after.holds(pushed(queue[1..], entry), front + 1)
-
-  prove every i in 1..queue.size { (front + i) % group_words != back }
-  prove after.holds(queue[1..], front + 1)
-}
-
 proof fn has_a_lane_for_each_word(queue: [Entry]) {
   require every entry in queue { entry.bits != 0 }
   claim lanes_in(queue) >= queue.size
 
-  prove every entry in queue { entry.bits.count_ones() >= 1 } by {
-    clearing_lowest_counts_down(entry.bits)
-  }
+  prove every entry in queue { entry.bits.count_ones() >= 1 }
 }
