@@ -112,22 +112,24 @@ as it would if a sum overflowed, is only tested.
   worst twelve months than the planned ones do. How much each suite has at risk, and when, comes
   from src/risk.stet, which is only tested.
 
-To read the fast run's proof, start with src/prospects.stet. Its lemmas are in src/proofs/.
+To read the fast run's proof, start with src/prospects.stet. Its lemmas are in src/proofs/. A change
+to the model has to be made in src/plain.stet, src/rules.stet and the fast run.
 
 ## What's checked on every run
-The proofs rely on these tests in the code, which panic if they fail.
+These are tests in the code, which panic if they fail. The proofs rely on all but the last.
 - Nobody leaves a suite that's already empty.
 - Nothing is entered further ahead than the books have pages for.
-- A run is only used with the building that it was made for.
+- A reused run has the same suites, letting odds and length as the building that it's given.
 - A sieve's window only narrows, and only takes in one that's at least as wide.
+- The terms in the report are within the tenants' ranges.
 
 ## What's only tested
 - How src/outlook.stet puts the cores' batches together, and which percentile goes where.
 - Each year's chance of a loss and average vacancy, and the future that's named for `--ledger`.
 - Reading the roll, the fairness of the random numbers, the wording and rounding of the report and
   the ledger, and that one core gives the same report as several.
-- That the suggested terms overlap no more than the planned ones, and are the best that there are
-  for a dozen small buildings.
+- That the search finds better terms at all. They overlap no more than the planned ones, and are the
+  best that there are for a dozen small buildings.
 
 `--check` tests the first two of those for your own building and processor. It runs every future the
 plain way, and compares each simulated figure behind the report with those runs. It also runs the
