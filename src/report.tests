@@ -84,3 +84,13 @@ test "the rent at risk moves with the term" {
     2030-01          0                                   0
     """
 }
+
+// The suite is empty for 1 month in 12.
+test "a year's vacancy is shown even if it averages less than one unit of area" {
+  roll = """
+    suite,tenant,area,rent,expires,renewal_odds,refit,empty_months
+    1,Acme,3,1000,2027-06,0,0,1
+    """
+  lines = report_on(roll, 1, [60]).lines().map(line => line.words().list().join(" "))
+  expect lines.has("2027-01 11,000 11,000 11,000 0% 8% │ ●")
+}
