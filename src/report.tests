@@ -1,10 +1,16 @@
-import ./samples { scenario_of }
+import ./plain
+import ./samples { any_scenario, any_terms, scenario_of }
 import ./terms
 
+const futures = 16
+
 fn report_on(roll: Str, years: Int, new_terms: [building.Term]) -> Text {
-  planned = scenario_of(roll, years)
+  report_of(scenario_of(roll, years), new_terms)
+}
+
+fn report_of(planned: Scenario, new_terms: [building.Term]) -> Text {
   suggested = Scenario { ..planned, building: terms.applied(planned.building, new_terms) }
-  (before, after) = outlook.simulate(planned, new_terms, 16, outlook.Effort { cores: 1 })
+  (before, after) = outlook.simulate(planned, new_terms, futures, outlook.Effort { cores: 1 })
   text(
     Forecast { scenario: planned, outlook: before },
     Forecast { scenario: suggested, outlook: after },
@@ -93,4 +99,38 @@ test "a year's vacancy is shown even if it averages less than one unit of area" 
     """
   lines = report_on(roll, 1, [60]).lines().map(line => line.words().list().join(" "))
   expect lines.has("2027-01 11,000 11,000 11,000 0% 8% │ ●")
+}
+
+test "each year's Loss and Vacant are the shares that its plain runs have" (seed: u32) {
+  scenario = any_scenario(seed)
+  runs = List.filled_by(futures, future => plain.run(scenario, u32(future)))
+  lines = report_of(scenario, any_terms(scenario.building)).lines()
+  header = lines.find_where(line => line.starts_with("Year from")) else panic("it's in the report")
+  for year in 0..scenario.years {
+    losses = runs.count(run => run.chunk(year, 12).sum(month => month.cash()) < 0)
+    months = runs.flat_map(run => copy run.chunk(year, 12))
+    vacant = months.sum(month => month.vacant)
+    occupied = months.sum(month => month.occupied)
+    cells = lines[header + 1 + year].words().list()
+    expect cells[4] == percent(losses, futures)
+    expect cells[5] == percent(vacant, vacant + occupied)
+  }
+}
+
+// Gives each suite from 1 to 9 units of area, and measures those in units `scale` times smaller.
+fn with_small_areas(scenario: Scenario, scale: Int) -> Scenario {
+  suites = scenario.building.suites.map(suite => building.Suite {
+    ..suite,
+    area: scale * (1 + suite.area % 9),
+  })
+
+  Scenario { ..scenario, building: Building { ..scenario.building, suites } }
+}
+
+test "only the report's first line depends on the unit of area" (seed: u32) {
+  scenario = any_scenario(seed)
+  new_terms = any_terms(scenario.building)
+  coarse = report_of(with_small_areas(scenario, 1), new_terms)
+  fine = report_of(with_small_areas(scenario, 1_000_000), new_terms)
+  expect coarse.lines()[1..] == fine.lines()[1..]
 }
