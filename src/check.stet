@@ -97,7 +97,7 @@ fn bears_out(blocks: [Evidence], outlooks: [Outlook; 2], futures: Futures) -> Bo
 
   for i, year in outlooks[books.planned].years {
     if year.losses != blocks.sum(it => it.losses[i]) { return false }
-    if year.vacant != blocks.sum(it => it.vacancy[i]) / (12 * futures) { return false }
+    if year.vacancy != blocks.sum(it => it.vacancy[i]) { return false }
   }
 
   every plan, reported in outlooks {

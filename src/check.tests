@@ -1,6 +1,6 @@
 import ./samples { harbor_house, longest_terms }
 
-type Slip = bad_year | typical_year | good_year | losses | vacant | hard_future | futures
+type Slip = bad_year | typical_year | good_year | losses | vacancy | hard_future | futures
 
 const futures = 21
 
@@ -32,7 +32,7 @@ test "a figure that's out by one is caught" {
     :typical_year => outlooks[0].years[0].income.typical += error
     :good_year => outlooks[0].years[8].income.high += error
     :losses => outlooks[0].years[3].losses += error
-    :vacant => outlooks[0].years[8].vacant += error
+    :vacancy => outlooks[0].years[8].vacancy += error
     :hard_future => outlooks[0].hard_future += error
     :futures => outlooks[0].futures += error
   }

@@ -16,8 +16,8 @@ pub data Range { low: Int, typical: Int, high: Int }
 
 pub data Year {
   income: Range,
-  losses: Int,  // how many futures lose money in this year
-  vacant: Int,  // the average area
+  losses: Int,   // how many futures lose money in this year
+  vacancy: Int,  // the vacant area, summed over its months and the futures
 }
 
 pub data Outlook {
@@ -131,7 +131,7 @@ fn outlooks(edit survey: Survey, futures: Futures) -> (Outlook, Outlook)? {
         high: income.percentile(confidence),
       },
       losses: survey.years[year].losses,
-      vacant: survey.years[year].vacancy / (12 * futures),
+      vacancy: survey.years[year].vacancy,
     })
   }
 

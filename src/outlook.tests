@@ -67,7 +67,7 @@ fn expect_years(outlook: Outlook, runs: [List<Statement>]) {
         high: spread.percentile(95),
       },
       losses: incomes.count(income => income < 0),
-      vacant: vacancy / (12 * runs.size),
+      vacancy,
     }
   }
 }

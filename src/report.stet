@@ -53,7 +53,7 @@ fn income(building: Building, planned: Outlook) -> Text {
       money(year.income.typical),
       money(year.income.high),
       percent(year.losses, planned.futures),
-      percent(year.vacant, building.area()),
+      percent(year.vacancy, 12 * planned.futures * building.area()),
       scale.range(year.income.low, year.income.typical, year.income.high),
     ])
   }

@@ -50,6 +50,11 @@ grep -q '^2076-01  *-60,012,000,000,000 ' out
 varied_roll 3 | "$PROGRAM" - --start 2027-01 --futures 1000000 --years 50 > out
 grep -q '^1,000,000 futures of 50 years' out
 
+# The largest area stands empty in nearly all of the most futures.
+printf 'suite,area,market_rent,renewal_odds,refit,empty_months\n1,2000000000,1,0,0,1200\n' \
+  | "$PROGRAM" - --start 2027-01 --futures 1000000 --years 1 > out
+grep -q '^2027-01 .* >99% ' out
+
 # Cores finish their batches in any order, and still give the same report as a single core.
 varied_roll 20 > roll.csv
 STET_CORES=1 "$PROGRAM" roll.csv --start 2027-01 --futures 50001 > first
