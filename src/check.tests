@@ -1,4 +1,5 @@
-import ./samples { harbor_house, longest_terms }
+import tasks
+import ./samples { harbor_house, longest_terms, scenario_of }
 
 type Slip = bad_year | typical_year | good_year | losses | vacancy | hard_future | futures
 
@@ -52,4 +53,22 @@ test "percentiles of other futures are caught, on either plan" {
   }
 
   expect not passes(outlooks)
+}
+
+// A test fails if the check goes over this much memory.
+const room = 2 << 20
+
+fn expect_check_to_fit(scenario: Scenario, count: Futures) {
+  new_terms = longest_terms(scenario.building)
+  (planned, suggested) = outlook.simulate(scenario, new_terms, count, outlook.Effort { cores: 1 })
+  expect tasks.isolated(
+    limits: tasks.Limits { memory: room },
+    () => matches_plain_runs(scenario, new_terms, count, [planned, suggested]),
+  )
+}
+
+test "a building of monthly lets is checked without keeping every future's renewals" {
+  var roll = "suite,tenant,area,rent,expires,renewal_odds,refit,term\n"
+  for suite in 0..130 { roll.add("{suite},Tenant,1,100,2027-01,100,0,1\n") }
+  expect_check_to_fit(scenario_of(roll, 1), 64)
 }
