@@ -55,20 +55,38 @@ test "percentiles of other futures are caught, on either plan" {
   expect not passes(outlooks)
 }
 
-// A test fails if the check goes over this much memory.
+// A test fails if the simulation or its check goes over this much memory.
 const room = 2 << 20
 
 fn expect_check_to_fit(scenario: Scenario, count: Futures) {
   new_terms = longest_terms(scenario.building)
-  (planned, suggested) = outlook.simulate(scenario, new_terms, count, outlook.Effort { cores: 1 })
-  expect tasks.isolated(
-    limits: tasks.Limits { memory: room },
-    () => matches_plain_runs(scenario, new_terms, count, [planned, suggested]),
-  )
+  expect tasks.isolated(limits: tasks.Limits { memory: room }, () => {
+    (planned, suggested) = outlook.simulate(scenario, new_terms, count, outlook.Effort { cores: 1 })
+    matches_plain_runs(scenario, new_terms, count, [planned, suggested])
+  })
 }
 
 test "a building of monthly lets is checked without keeping every future's renewals" {
   var roll = "suite,tenant,area,rent,expires,renewal_odds,refit,term\n"
   for suite in 0..130 { roll.add("{suite},Tenant,1,100,2027-01,100,0,1\n") }
   expect_check_to_fit(scenario_of(roll, 1), 64)
+}
+
+// In each of these, a record of every suite's every month in every future wouldn't fit.
+table Bulk | suites: Int | years: Int | futures: Futures {
+  tall     | 400         | 1          | 40
+  long     | 130         | 8          | 16
+  wide     | 70          | 1          | 256
+}
+
+test "memory doesn't grow with all that happens in all of the futures" {
+  set_time_limit(120s)
+  bulk = each(Bulk.all)
+  renewal_odds = each(0, 50, 100)
+  var roll = "suite,tenant,area,rent,expires,renewal_odds,refit,empty_months,term\n"
+  for suite in 0..bulk.suites {
+    roll.add("{suite},Tenant,1,100,2027-01,{renewal_odds},0,1,1\n")
+  }
+
+  expect_check_to_fit(scenario_of(roll, bulk.years), bulk.futures)
 }
