@@ -14,7 +14,7 @@ import ./books { Account, Book, Books, Plan, Totals }
 import ./building { Cents, Term }
 import ./chance { Chance }
 import ./dice
-import ./figures { Figures, PlanFigures, YearFigures }
+import ./figures { Figures, PlanFigures, Tally, YearFigures }
 import ./market { Mood, Step }
 import ./model { Date, Decision, Model, Rates, Rent, Visit }
 import ./plain
@@ -26,9 +26,6 @@ import ./scenario { Scenario }
 import ./short_lets { ShortLets }
 import ./terms
 import ./vacancies { Spot, Tenancy, Vacancies, group_size, have_moods }
-
-// One month of one future.
-pub data Tally { cash: Int, occupied: Int, vacant: Int }
 
 // All that can be seen of a block. It has each lane's months on the planned terms, and then on the
 // suggested ones.
@@ -94,17 +91,17 @@ pub fn plain_run(scenario: Scenario, suggested: [Term], blocks: [Block]) -> List
   plans = [scenario, Scenario { ..scenario, building: terms.applied(scenario.building, suggested) }]
   blocks.map(block => {
     runs = plans.map(
-      plan => parallel.filled_by(block.count, lane => plain.run(plan, block.first + u32(lane)))
+      plan => parallel.filled_by(block.count, lane => plain_tallies(plan, block.first + u32(lane)))
     )
-    Trace {
-      tallies: runs.flat_map(futures => futures.map(statements => statements.map(Tally.of))),
-      figures: Figures.of_plain_runs(block, runs),
-    }
+    Trace { tallies: runs[0] + runs[1], figures: Figures.of_plain_runs(block, runs) }
   })
 }
 
-fn Tally.of(statement: plain.Statement) -> Tally {
-  Tally { cash: statement.cash(), occupied: statement.occupied, vacant: statement.vacant }
+// The statements are dropped here, since they list every suite's events. A block's worth of those
+// can take gigabytes.
+fn plain_tallies(scenario: Scenario, future: u32) -> List<Tally> {
+  plain.run(scenario, future)
+    .map(month => Tally { cash: month.cash(), occupied: month.occupied, vacant: month.vacant })
 }
 
 // This counts the suites that have a tenant, and doesn't look at the books' vacant area.

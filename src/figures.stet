@@ -1,8 +1,10 @@
 // What the report needs from a block of futures. The lanes that the block doesn't use hold 0.
 import ./block { Block, Row, lanes }
 import ./books
-import ./plain { Statement }
 import ./reserve
+
+// One month of one future.
+pub data Tally { cash: Int, occupied: Int, vacant: Int }
 
 pub data Figures { block: Block, years: List<YearFigures>, plans: [PlanFigures; 2] }
 
@@ -20,25 +22,25 @@ pub data PlanFigures {
 }
 
 // Works the figures out the plain way, from each plan's plain run of each future.
-pub fn Figures.of_plain_runs(block: Block, runs: [List<List<Statement>>]) -> Figures {
+pub fn Figures.of_plain_runs(block: Block, runs: [List<List<Tally>>]) -> Figures {
   var plans = [PlanFigures {}; 2], years = List<YearFigures>()
   for plan, edit figures in plans {
-    for lane, statements in runs[plan] {
-      cash = statements.map(statement => statement.cash())
+    for lane, months in runs[plan] {
+      cash = months.map(month => month.cash)
       figures.total_income[lane] = cash.sum()
       figures.worst_year[lane] =
         cash.chunks(12).map(year => year.sum()).min() else panic("a run has a year")
       figures.peak_vacancy[lane] =
-        statements.map(month => month.vacant).max() else panic("a run has a month")
+        months.map(month => month.vacant).max() else panic("a run has a month")
       figures.reserve[lane] = reserve.deepest_fall(cash)
     }
   }
 
-  for lane, statements in runs[books.planned] {
-    years.grow_to(statements.size / 12, YearFigures {})
+  for lane, months in runs[books.planned] {
+    years.grow_to(months.size / 12, YearFigures {})
     for i, edit year in years {
-      year.income[lane] = statements.chunk(i, 12).sum(month => month.cash())
-      year.vacancy += statements.chunk(i, 12).sum(month => month.vacant)
+      year.income[lane] = months.chunk(i, 12).sum(month => month.cash)
+      year.vacancy += months.chunk(i, 12).sum(month => month.vacant)
     }
   }
 
