@@ -151,3 +151,7 @@ test "a damaged roll is read or refused, and never panics" (position: u16, new_b
     return
   }
 }
+
+test "an unknown column is reported on the header's own line" {
+  expect read("\n\nsuite,floor\na,1\n", start, 0) fails Problem { line: 3, .. }
+}
