@@ -155,3 +155,23 @@ test "a damaged roll is read or refused, and never panics" (position: u16, new_b
 test "an unknown column is reported on the header's own line" {
   expect read("\n\nsuite,floor\na,1\n", start, 0) fails Problem { line: 3, .. }
 }
+
+fn problem_in(roll: Str) -> Problem {
+  _ = read(roll, start, 0) catch problem { return problem }
+  panic("the roll has a mistake")
+}
+
+test "blank lines at the top move each mistake's line down with it" (blank_lines: u8) {
+  roll = each(
+    "suite,floor\na,1",
+    "suite,suite\na,b",
+    "suite,Suite\na,b",
+    "suite,\"area\na,1",
+    "{header}a,1,1",
+    "{header}a,0,1,1,1",
+    "{header}a,1,1,1,1\na,1,1,1,1",
+  )
+  problem = problem_in(roll)
+  expect problem_in("\n".repeat(blank_lines) + roll)
+    == Problem { ..problem, line: problem.line + blank_lines }
+}
