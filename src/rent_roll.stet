@@ -71,7 +71,7 @@ fn read_rows(text: Str, start: Start) -> List<Row> {
   {
     var reader = csv.named_reader(text, ','), rows = List<Row>()
     reader.rename_columns(name => name.trim().lower_ascii())
-    columns = reader.names.map(name => column_named(name))
+    columns = reader.names.map(name => column_named(name, reader.line))
     while reader.next() {
       var cells = Map<Column, Text>()
       for i, cell in reader.row {
@@ -88,10 +88,10 @@ fn read_rows(text: Str, start: Start) -> List<Row> {
 }
 
 // An unknown column is refused, or a misspelled one would silently get its default.
-fn column_named(name: Str) -> Column {
+fn column_named(name: Str, line: Int) -> Column {
   Column.from_name(name) else {
     known = Column.all.map(column => column.name).join(", ")
-    fail Problem { line: 1, message: "\"{name}\" isn't a column. The columns are {known}" }
+    fail Problem { line, message: "\"{name}\" isn't a column. The columns are {known}" }
   }
 }
 
