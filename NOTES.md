@@ -7,11 +7,22 @@ SPEC.md is a brief, so these were decided here. Each is the owner's to overrule.
   than saved for a bad year.
 - **What does "best spread out the risk" mean?** It's taken to mean that as little rent as possible
   is at risk in the same twelve months. It doesn't mean the smallest reserve, which would mostly
-  just ask every tenant for their longest term.
+  just ask every tenant for their longest term. So a suggestion can need a larger reserve, as it did
+  for 52 of 300 drawn three-tenant buildings, by up to 16%. The report warns of that. It shows a
+  worse peak vacancy or worst year too, but with no warning. Should such terms be suggested at all?
 - **Which leases get a suggested term?** Only each sitting tenant's next renewal. Later ones can be
   chosen when they come closer.
 - **How does the rental market behave?** It drifts around a normal level with no long-run trend, so
   all amounts are in today's money. Its sizes are plausible, but aren't fitted to any city's data.
+- **Should an amount like 45.000 be refused?** It's read as 45.00 with no warning, though someone who
+  writes thousands with a point means 45,000. Refusing a third decimal would catch that, but would
+  also refuse a spreadsheet's 1250.500.
+- **Should a column with no name and no cells be ignored?** It's refused as an unknown column, so an
+  export whose lines end in spare commas has to be trimmed.
+- **Must another seed always give other futures?** A rare pair of seeds gives mostly the same ones in
+  another order, so a second run would seem to confirm the first. That's about 1 pair in 4,000 at a
+  million futures, and 1 in 400,000 at the default. Seeds 28 and 72 give the same figures at 131,072
+  futures. Hashing the future's number first would end that, but would change every report.
 
 ## Rules that must always hold
 1. Occupied and vacant floor area add up to the building's total, in every month of every future.
@@ -33,13 +44,15 @@ SPEC.md is a brief, so these were decided here. Each is the owner's to overrule.
 - At those two extremes, new rents are a quarter lower or higher, and free months are doubled or
   gone. Odds of p move by up to p × (1 − p), so 0% and 100% are certain in any market.
 - Rent at risk counts each suite's current lease and the next one, even past the outlook's end. The
-  terms depend on the roll and the start alone, and not on the other options.
+  terms depend on the roll and the start alone, and not on the other options. Its chances are rounded
+  down to a millionth, and each part of it to a cent.
 - Among equally good terms, the search prefers those that are nearest to the planned ones.
 - The income table, the reserve and a ledger use the planned terms. To see them for the suggested
   ones, copy those into `planned_term`.
 - Years are counted from the start, which is the current month in UTC unless `--start` is given.
 - Breaks and free months before the start are ignored. A lease that expired before it is refused,
-  and so is an unknown column.
+  and so are an unknown column, a break in or after a lease's last month, and `free_months` that
+  aren't fewer than the suite's `term`.
 - Futures are numbered from 0. A suite's luck follows its row's position, so reordering the rows
   changes the figures as another seed would.
 - The report rounds a reserve up to a whole unit, and other amounts to the nearest.
