@@ -104,13 +104,13 @@ as it would if a sum overflowed, is only tested.
 - **Each future's reserve is just enough.** An account that starts with it, and pays out anything
   above that, is never overdrawn. With a cent less, it is. The future's yearly and total income,
   worst year and peak vacancy are also those of its months.
-- **The percentiles are exact.** Each covers its share of all the futures that were added to the
-  survey, and no smaller amount does, however the sieves were merged and narrowed. So a percentile
-  of the reserves keeps that share of them solvent. The batches and blocks that are handed out have
-  each future once. That every batch is then run and added just once is only tested.
+- **The percentiles are exact.** Each covers its share of the futures that were counted, and no
+  smaller amount does. So the reserve for 95% of futures keeps that many solvent. Each future is
+  handed to a core just once. That it's then run and counted just once is only tested.
 - **The suggested terms** are within each tenant's range, and never put more rent at risk in the
   worst twelve months than the planned ones do. How much each suite has at risk, and when, comes
-  from src/risk.stet, which is only tested.
+  from src/risk.stet, which is only tested. The worst twelve months are often those in which today's
+  leases expire, which no renewal term can move. Other years may then get worse, up to that level.
 
 To read the fast run's proof, start with src/prospects.stet. Its lemmas are in src/proofs/. A change
 to the model has to be made in src/plain.stet, src/rules.stet and the fast run.
@@ -126,6 +126,7 @@ These are tests in the code, which panic if they fail. The proofs rely on all bu
 ## What's only tested
 - How src/outlook.stet puts the cores' batches together, and which percentile goes where.
 - Each year's chance of a loss and average vacancy, and the future that's named for `--ledger`.
+- A ledger's events and rent-free area, and how its cash divides into rent, refits and costs.
 - Reading the roll, the fairness of the random numbers, the wording and rounding of the report and
   the ledger, and that one core gives the same report as several.
 - That the search finds better terms at all. They overlap no more than the planned ones, and are the
