@@ -14,15 +14,15 @@ SPEC.md is a brief, so these were decided here. Each is the owner's to overrule.
   chosen when they come closer.
 - **How does the rental market behave?** It drifts around a normal level with no long-run trend, so
   all amounts are in today's money. Its sizes are plausible, but aren't fitted to any city's data.
-- **Should an amount like 45.000 be refused?** It's read as 45.00 with no warning, though someone who
-  writes thousands with a point means 45,000. Refusing a third decimal would catch that, but would
-  also refuse a spreadsheet's 1250.500.
+- **Should an amount like 45.000 be refused?** It's read as 45.00 with no warning, though someone
+  who writes thousands with a point means 45,000. Refusing a third decimal would catch that, but
+  would also refuse a spreadsheet's 1250.500.
 - **Should a column with no name and no cells be ignored?** It's refused as an unknown column, so an
   export whose lines end in spare commas has to be trimmed.
-- **Must another seed always give other futures?** A rare pair of seeds gives mostly the same ones in
-  another order, so a second run would seem to confirm the first. That's about 1 pair in 4,000 at a
-  million futures, and 1 in 400,000 at the default. Seeds 28 and 72 give the same figures at 131,072
-  futures. Hashing the future's number first would end that, but would change every report.
+- **Must another seed always give other futures?** A rare pair of seeds gives mostly the same ones
+  in another order, so a second run would seem to confirm the first. That's about 1 pair in 4,000 at
+  a million futures, and 1 in 400,000 at the default. Seeds 28 and 72 give the same figures at
+  131,072 futures. Hashing the future's number first would end that, but would change every report.
 
 ## Rules that must always hold
 1. Occupied and vacant floor area add up to the building's total, in every month of every future.
@@ -44,8 +44,8 @@ SPEC.md is a brief, so these were decided here. Each is the owner's to overrule.
 - At those two extremes, new rents are a quarter lower or higher, and free months are doubled or
   gone. Odds of p move by up to p × (1 − p), so 0% and 100% are certain in any market.
 - Rent at risk counts each suite's current lease and the next one, even past the outlook's end. The
-  terms depend on the roll and the start alone, and not on the other options. Its chances are rounded
-  down to a millionth, and each part of it to a cent.
+  terms depend on the roll and the start alone, and not on the other options. Its chances are
+  rounded down to a millionth, and each part of it to a cent.
 - Among equally good terms, the search prefers those that are nearest to the planned ones.
 - The income table, the reserve and a ledger use the planned terms. To see them for the suggested
   ones, copy those into `planned_term`.
