@@ -72,3 +72,16 @@ test "a reader that goes away ends the tool with 141" with scenarios {
     expect process.wait_for_exit(1m) == 141
   })
 }
+
+const thousands_advice =
+  "has to be written without a thousands separator, and with at most two decimals"
+
+test "a point between thousands is refused, in the roll and in --costs" with scenarios {
+  roll = "suite,tenant,area,rent,expires,renewal_odds,refit\n1,Alder,400,900,2027-06,50"
+  with_tool(() => {
+    expect run_command("- --start 2027-01 --years 1", input: "{roll},45.000\n")
+      == refusal(1, "line 2: refit {thousands_advice}")
+    expect run_command("- --start 2027-01 --years 1 --costs 260.000", input: "{roll},45000\n")
+      == refusal(2, "--costs {thousands_advice} (see --help)")
+  })
+}
