@@ -1,4 +1,5 @@
 // These tests run the real main on a simulated machine.
+import sim
 import server/scenarios { CommandResult, run_command, start_command }
 
 // Nothing here is left to chance: Acme is sure to leave, and the suite to be let a month later.
@@ -83,5 +84,61 @@ test "a point between thousands is refused, in the roll and in --costs" with sce
       == refusal(1, "line 2: refit {thousands_advice}")
     expect run_command("- --start 2027-01 --years 1 --costs 260.000", input: "{roll},45000\n")
       == refusal(2, "--costs {thousands_advice} (see --help)")
+  })
+}
+
+// Every place where an amount can be written, with the exit code for a bad one.
+table Place     | exit_code: u8 {
+  rent          | 1
+  market_rent   | 1
+  refit         | 1
+  renewal_refit | 1
+  empty_cost    | 1
+  costs         | 2
+}
+
+// Each amount shows in this ledger, since one tenant renews and the other is replaced.
+fn ledger_with(place: Place, amount: Str) -> CommandResult {
+  columns = Place.all.filter(column => column != :costs)
+  names = columns.map(column => column.name).join(",")
+  cells = columns.map(column => "\"{if column == place { amount } else { "1" }}\"").join(",")
+  costs = if place == :costs { amount } else { "1" }
+  roll = """
+    suite,tenant,area,expires,renewal_odds,empty_months,{names}
+    1,Acme,1,2027-02,100,1,{cells}
+    2,Bolt,1,2027-02,0,1,{cells}
+    """
+  run_command("- --start 2027-01 --years 1 --ledger 0 \"--costs={costs}\"", input: roll)
+}
+
+type Thousands = Int where 1 <= it <= 999_999
+type Ones = Int where 0 <= it <= 999
+
+test "no thousands separator gets past, wherever the amount is" (thousands: Thousands, ones: Ones)
+    with scenarios {
+  grouped = (1000 * thousands + ones).with_commas()
+  other = grouped.replace(",", sim.one_of([",", " ", "'", "_", "\u{a0}"]))
+  with_points = grouped.replace(",", ".")
+  with_tool(() => {
+    for place in Place.all {
+      for amount in [with_points, other, "{with_points},50", "{other}.50"] {
+        result = ledger_with(place, amount)
+        expect (result.exit_code, result.stdout) == (place.exit_code, "")
+        expect result.stderr.contains("{place.name} {thousands_advice}") == (amount == with_points)
+      }
+    }
+  })
+}
+
+test "only an amount with exactly three decimals is in doubt" (cents: building.Cents)
+    with scenarios {
+  usual = "{cents / 100}.{(cents % 100).zero_pad(2)}"
+  with_tool(() => {
+    for place in Place.all {
+      result = ledger_with(place, usual)
+      expect result.exit_code == 0
+      expect ledger_with(place, "{usual}00") == result
+      expect ledger_with(place, "{usual}0").exit_code == place.exit_code
+    }
   })
 }
