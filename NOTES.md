@@ -14,9 +14,6 @@ SPEC.md is a brief, so these were decided here. Each is the owner's to overrule.
   chosen when they come closer.
 - **How does the rental market behave?** It drifts around a normal level with no long-run trend, so
   all amounts are in today's money. Its sizes are plausible, but aren't fitted to any city's data.
-- **Should an amount like 45.000 be refused?** It's read as 45.00 with no warning, though someone
-  who writes thousands with a point means 45,000. Refusing a third decimal would catch that, but
-  would also refuse a spreadsheet's 1250.500.
 - **Should a column with no name and no cells be ignored?** It's refused as an unknown column, so an
   export whose lines end in spare commas has to be trimmed.
 - **Must another seed always give other futures?** A rare pair of seeds gives mostly the same ones
@@ -32,6 +29,7 @@ SPEC.md is a brief, so these were decided here. Each is the owner's to overrule.
 5. The suggested terms never put more rent at risk in the worst twelve months than my own plan does.
 6. The reserve that I'm told to keep is enough in as many futures as the report says.
 7. The same rent roll and options give the same report, on any machine and any number of cores.
+8. No amount that I wrote with a thousands separator is read as a smaller one.
 
 ## Other rules
 - Leases are signed and given up at a month's end, and a refit is paid in the month of signing. So a

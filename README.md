@@ -59,6 +59,10 @@ months like 2029-06, and odds as whole percentages. Any one currency and unit of
 
 A roll can have 10,000 suites, amounts of up to a billion and terms of up to 1,200 months.
 
+Write every amount, here and in `--costs`, without a thousands separator and with at most two
+decimals. One that ends in a point and exactly three digits is refused, even 1250.500, since 45.000
+could mean 45 or 45,000.
+
 ## How it works
 Each future has one rental market, which all the suites share. When it's weak, tenants are likelier
 to leave, suites stay empty longer, and new leases have lower rents and more free months. NOTES.md

@@ -4,7 +4,8 @@ import cores
 import io
 import system
 import time { YearMonth }
-import ./building { Amount, Building, Start }
+import ./amount
+import ./building { Building, Cents, Start }
 import ./check
 import ./ledger
 import ./market { Market }
@@ -15,20 +16,20 @@ import ./report { Forecast }
 import ./scenario { Scenario, Years }
 import ./terms
 
-type Costs = Amount where 0 <= it <= 1_000_000_000, "has to be from 0 to 1000000000"
-
 // Simulates an office building's renewals, empty months and refits, and suggests lease lengths that
 // keep too many from ending together.
 data Options {
   file: cli.FileOrDash,  // the rent roll, as CSV with a row for each suite
-  costs: Costs = 0,  // what the building pays each month whoever is in it, such as staff and loans
-  start: Start?,  // the first month to simulate, if it isn't this one
-  years: Years = 15,  // how far to look ahead
+
+  // what the building pays each month whoever is in it, such as staff and loans
+  costs: Text = "0.00",
+  start: Start?,              // the first month to simulate, if it isn't this one
+  years: Years = 15,          // how far to look ahead
   futures: Futures = 10_000,  // how many to simulate
-  market: Market = :normal,  // how much the rental market swings
-  seed: u32 = 1,  // chooses the random numbers
-  ledger: u32?,  // print this future's months as CSV, instead of the report
-  check: Bool,  // also run each future the slow and plain way, and compare
+  market: Market = :normal,   // how much the rental market swings
+  seed: u32 = 1,              // chooses the random numbers
+  ledger: u32?,               // print this future's months as CSV, instead of the report
+  check: Bool,                // also run each future the slow and plain way, and compare
 }
   where not (check and ledger is not none),
     "--check is for the report, since a ledger is always a plain run"
@@ -41,20 +42,31 @@ Options is cli.Cli {
   ledger as "--ledger FUTURE"
 }
 
-type Failure = bad_roll(Text) | unreadable(Text) | output_lost(Text) | mismatch
+type Failure = bad_roll(Text) | bad_option(Text) | unreadable(Text) | output_lost(Text) | mismatch
 
 fn this_month() -> YearMonth {
   today = time.date(Clock.now())
   YearMonth { year: today.year, month: today.month }
 }
 
+fn read_costs(text: Str) -> Cents {
+  amount.read(text) catch mistake {
+    fail Failure.bad_option(match mistake {
+      :ambiguous => "--costs {amount.advice}"
+      :malformed => "--costs has to be a number with at most 2 decimal places"
+      :out_of_range => "--costs: has to be from 0 to {building.max_cents / 100}"
+    })
+  }
+}
+
 fn read_building(options: Options) -> Building {
+  costs = read_costs(options.costs)
   bytes = io.reader_or_stdin(options.file.path()).read_all() catch e {
     fail Failure.unreadable("{e}")
   }
 
   text = bytes.utf8() else fail Failure.bad_roll("the rent roll has to be saved as UTF-8")
-  rent_roll.read(text, options.start else this_month(), options.costs.units) catch problem {
+  rent_roll.read(text, options.start else this_month(), costs) catch problem {
     fail Failure.bad_roll("line {problem.line}: {problem.message}")
   }
 }
@@ -104,6 +116,7 @@ fn main() -> u8 {
   run(options) catch failure {
     return match failure {
       :bad_roll(message) => report_error(1, message)
+      :bad_option(message) => report_error(2, "{message} (see --help)")
       :unreadable(message) => report_error(2, message)
       :output_lost(message) => report_error(3, message)
       :mismatch => report_error(4, "the fast run differs from the plain one, which is a bug")

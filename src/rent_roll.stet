@@ -1,7 +1,8 @@
 // Reads a rent roll: a CSV file with a row for each suite. README.md describes its columns.
 import csv
 import time { YearMonth }
-import ./building { Amount, Building, Cents, Lease, Month, Percent, Start, Suite, Term, TermRange }
+import ./amount
+import ./building { Building, Cents, Lease, Month, Percent, Start, Suite, Term, TermRange }
 
 const default_term = 60
 const default_empty_months = 9
@@ -216,8 +217,13 @@ fn Row.percent(self, column: Column) -> Percent? {
 
 fn Row.money(self, column: Column) -> Cents? {
   cell = try @cells.get(column)
-  if Amount.read(cell) is some(amount) and Cents.of(amount.units) is some(cents) { return cents }
-  fail @problem(column, "has to be an amount such as 1250.50, from 0 to {building.max_cents / 100}")
+  amount.read(cell) catch mistake {
+    fail @problem(column, match mistake {
+      :ambiguous => amount.advice
+      :malformed | :out_of_range =>
+        "has to be an amount such as 1250.50, from 0 to {building.max_cents / 100}"
+    })
+  }
 }
 
 // A month before the start is negative.

@@ -95,8 +95,10 @@ test "a bad cell is named" {
   expect complaint("term=1201") == "term has to be a whole number from 1 to 1200"
   expect complaint("renewal_odds={each("0.7", "101", "-1")}")
     == "renewal_odds has to be a whole percentage from 0 to 100"
-  expect complaint("rent={each("-1", "1.005", "$5", "1000000000.01")}")
+  expect complaint("rent={each("-1", "1.0005", "$5", "1000000000.01")}")
     == "rent has to be an amount such as 1250.50, from 0 to 1000000000"
+  expect complaint("rent={each("1.005", " 1250.500 ")}")
+    == "rent has to be written without a thousands separator, and with at most two decimals"
   expect complaint("expires=2029-13") == "expires has to be written like 2029-06"
 }
 
