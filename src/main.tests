@@ -142,3 +142,22 @@ test "only an amount with exactly three decimals is in doubt" (cents: building.C
     }
   })
 }
+
+// Each NAME.csv there is a roll, and NAME.txt is what's printed for it.
+const golden = embed "golden/"
+
+fn golden_file(wanted: Str) -> Text {
+  (_, bytes) = golden.first_where(((name, _)) => name == wanted) else panic("it's in golden/")
+  bytes.utf8_lossy()
+}
+
+fn expect_golden(name: Str, options: Str) {
+  expect run_command("- --start 2027-01 {options}", input: golden_file("{name}.csv"))
+    == CommandResult { stdout: golden_file("{name}.txt") }
+}
+
+test "a report ends with a warning for each way in which the suggested terms are worse"
+    with scenarios {
+  name = each("higher-vacancy", "worse-in-every-way", "same-as-printed")
+  with_tool(() => expect_golden(name, "--years 10 --futures 500 --costs 30000"))
+}

@@ -73,6 +73,18 @@ test "other terms are compared with the planned ones, with a warning if they nee
   expect not report_on(renewing_roll, 2, [36, 36]).contains("Careful")
 }
 
+// Renewing in the same month takes the reserve from 800.10 to 800.30.
+test "a reserve that prints the same gets no warning" {
+  roll = """
+    suite,tenant,area,rent,expires,renewal_odds,refit,renewal_refit,min_term,max_term,planned_term
+    1,Acme,300,100,2027-01,100,0,1000.10,1,36,23
+    2,Bolt,300,100,2028-01,100,0,0.20,1,36,36
+    """
+  lines = report_on(roll, 2, [12, 36]).lines().map(line => line.words().list().join(" "))
+  expect lines.has("Reserve for 95% of futures 801 801")
+  expect not lines.any(line => line.starts_with("Careful"))
+}
+
 // Acme's 1,000 is half at risk at expiry, and a quarter at the end of its renewal or the next
 // lease.
 test "the rent at risk moves with the term" {
