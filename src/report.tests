@@ -1,3 +1,4 @@
+import sim
 import ./plain
 import ./samples { any_scenario, any_terms, scenario_of }
 import ./terms
@@ -145,4 +146,73 @@ test "only the report's first line depends on the unit of area" (seed: u32) {
   coarse = report_of(with_small_areas(scenario, 1), new_terms)
   fine = report_of(with_small_areas(scenario, 1_000_000), new_terms)
   expect coarse.lines()[1..] == fine.lines()[1..]
+}
+
+// A printed figure, as a reader would rank it.
+fn number_in(cell: Str) -> F64 {
+  match cell {
+    "<1%" => 0.5
+    ">99%" => 99.5
+    else => cell.trim_suffix("%").replace(",", "").to_float() else panic("it's a figure")
+  }
+}
+
+// Suggested less Planned, in each row whose label starts with `label`.
+fn changes_in(rows: [Str], label: Str) -> List<F64> {
+  rows.filter(line => line.starts_with(label)).map(line => {
+    cells = line.words().list().reversed()
+    number_in(cells[0]) - number_in(cells[1])
+  })
+}
+
+// This knows only what's printed.
+fn expect_right_warnings(report: Str) {
+  lines = report.lines()
+  last = lines.find_last_where(line => line.starts_with("Total income")) else {
+    expect not report.contains("Careful")
+    return
+  }
+
+  rows = lines[last - 5..last]
+  var warnings = List<Text>()
+  if changes_in(rows, "Reserve").any(change => change > 0.0) {
+    warnings.push("spread out the leases, but need a larger reserve")
+  }
+
+  if changes_in(rows, "Worst year").any(change => change < 0.0) {
+    warnings.push("have a lower income in the worst year")
+  }
+
+  if changes_in(rows, "Peak vacancy").any(change => change > 0.0) {
+    warnings.push("have a higher peak vacancy")
+  }
+
+  ending = warnings.map(warning => "Careful: the suggested terms {warning} than yours.\n").join("")
+  expect report.ends_with("{lines[last]}\n{if warnings.is_empty() { "" } else { "\n" }}{ending}")
+}
+
+test "the warnings are those that the last table calls for" (seed: u32) {
+  scenario = any_scenario(seed)
+  expect_right_warnings(report_of(scenario, any_terms(scenario.building)))
+}
+
+// With amounts of a few cents and lopsided areas, figures often differ by less than is printed, and
+// vacancies are often near 0% or 100%.
+fn any_close_call() -> Text {
+  var roll = "suite,tenant,area,rent,expires,renewal_odds,refit,renewal_refit,min_term,max_term\n"
+  for suite in 0..3 {
+    area = sim.one_of([1, 2, 10, 1000])
+    odds = sim.one_of([50, 80, 100])
+    (rent, refit, renewal) = ("0.0{Sim.below(10)}", "0.{Sim.below(100)}", "0.{Sim.below(100)}")
+    roll.add("{suite},T,{area},{rent},2027-0{1 + Sim.below(9)},{odds},{refit},{renewal},1,12\n")
+  }
+
+  roll
+}
+
+test "the warnings go by the printed figures when those are close" (seed: u32) {
+  for _ in 0..8 {
+    scenario = Scenario { ..scenario_of(any_close_call(), 2), seed }
+    expect_right_warnings(report_of(scenario, any_terms(scenario.building)))
+  }
 }
