@@ -8,8 +8,7 @@ SPEC.md is a brief, so these were decided here. Each is the owner's to overrule.
 - **What does "best spread out the risk" mean?** It's taken to mean that as little rent as possible
   is at risk in the same twelve months. It doesn't mean the smallest reserve, which would mostly
   just ask every tenant for their longest term. So a suggestion can need a larger reserve, as it did
-  for 52 of 300 drawn three-tenant buildings, by up to 16%. The report warns of that. It shows a
-  worse peak vacancy or worst year too, but with no warning. Should such terms be suggested at all?
+  for 52 of 300 drawn three-tenant buildings, by up to 16%. The report warns of that.
 - **Which leases get a suggested term?** Only each sitting tenant's next renewal. Later ones can be
   chosen when they come closer.
 - **How does the rental market behave?** It drifts around a normal level with no long-run trend, so
@@ -30,6 +29,7 @@ SPEC.md is a brief, so these were decided here. Each is the owner's to overrule.
 6. The reserve that I'm told to keep is enough in as many futures as the report says.
 7. The same rent roll and options give the same report, on any machine and any number of cores.
 8. No amount that I wrote with a thousands separator is read as a smaller one.
+9. I'm warned exactly when the last table shows a worse reserve, worst year or peak vacancy.
 
 ## Other rules
 - Leases are signed and given up at a month's end, and a refit is paid in the month of signing. So a
@@ -54,5 +54,7 @@ SPEC.md is a brief, so these were decided here. Each is the owner's to overrule.
 - Futures are numbered from 0. A suite's luck follows its row's position, so reordering the rows
   changes the figures as another seed would.
 - The report rounds a reserve up to a whole unit, and other amounts to the nearest.
+- A warning goes by the figures as they're printed, so two that print the same are equal. <1% lies
+  between 0% and 1%, and >99% between 99% and 100%.
 - The limits on suites, areas, amounts and terms keep the lanes' sums from overflowing, and those on
   futures and years bound the time. SPEC.md gives none.

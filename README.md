@@ -89,7 +89,9 @@ third 1 s.
 
 The terms come from a search in src/terms.stet, which lowers the rent that's at risk in the same
 twelve months. It may miss the very best plan. The planned and suggested terms are then simulated
-with the same luck, and the report warns you if the suggested ones need a larger reserve.
+with the same luck. The report ends with a warning for each way in which its last table shows the
+suggested ones to be riskier: a larger reserve, a lower income in the worst year, or a higher peak
+vacancy, whether typical or bad. Total income gets no warning.
 
 ## What's proved
 These hold for every building, seed and future, in any run that finishes. That a run never panics,

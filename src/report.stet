@@ -5,7 +5,8 @@ import ./chart { Scale }
 import ./outlook { Outlook }
 import ./risk
 import ./scenario { Scenario }
-import ./survey { confidence, reserve_levels }
+import ./spread { Share }
+import ./survey { Percentiles, confidence, reserve_levels }
 
 pub data Forecast { scenario: Scenario, outlook: Outlook }
 
@@ -141,45 +142,67 @@ fn rent_at_risk(planned: Scenario, suggested: Scenario) -> Text {
 }
 
 fn comparison(building: Building, planned: Outlook, suggested: Outlook) -> Text {
-  both = [planned, suggested]
+  area = building.area()
+  needed = change(planned.reserve, suggested.reserve, confidence, money_up)
+  worst_year = [50, 100 - confidence].map(
+    share => change(planned.worst_year, suggested.worst_year, share, money)
+  )
+  vacancy = [50, confidence].map(share => {
+    change(planned.peak_vacancy, suggested.peak_vacancy, share, vacant => percent(vacant, area))
+  })
+
+  total = change(planned.total_income, suggested.total_income, 50, money)
   rows: List<List<Text>> = [
     ["", "Planned", "Suggested"],
-    row(
-      "Reserve for {confidence}% of futures",
-      both,
-      it => money_up(it.reserve.percentile(confidence)),
-    ),
-    row("Worst year's income, typical", both, it => money(it.worst_year.percentile(50))),
-    row("Worst year's income, bad", both, it => money(it.worst_year.percentile(100 - confidence))),
-    row(
-      "Peak vacancy, typical",
-      both,
-      it => percent(it.peak_vacancy.percentile(50), building.area()),
-    ),
-    row(
-      "Peak vacancy, bad",
-      both,
-      it => percent(it.peak_vacancy.percentile(confidence), building.area()),
-    ),
-    row("Total income, typical", both, it => money(it.total_income.percentile(50))),
+    needed.row("Reserve for {confidence}% of futures"),
+    worst_year[0].row("Worst year's income, typical"),
+    worst_year[1].row("Worst year's income, bad"),
+    vacancy[0].row("Peak vacancy, typical"),
+    vacancy[1].row("Peak vacancy, bad"),
+    total.row("Total income, typical"),
   ]
 
-  needs_more = suggested.reserve.percentile(confidence) > planned.reserve.percentile(confidence)
-  warning =
-    "\nCareful: the suggested terms spread out the leases, but need a larger reserve than yours.\n"
+  var warnings = ""
+  if needed.rises {
+    warnings.add(warning("spread out the leases, but need a larger reserve"))
+  }
+
+  if worst_year.any(it => it.falls) {
+    warnings.add(warning("have a lower income in the worst year"))
+  }
+
+  if vacancy.any(it => it.rises) { warnings.add(warning("have a higher peak vacancy")) }
+  gap = if warnings.is_empty() { "" } else { "\n" }
   """
     WHAT THE SUGGESTED TERMS WOULD CHANGE, in the same futures
     Longer terms put off refits and empty months, some of them until after the outlook ends.
 
-    {unicode.format_table(rows, [:left, :right, :right])}{if needs_more { warning } else { "" }}
+    {unicode.format_table(rows, [:left, :right, :right])}{gap}{warnings}
     """
 }
 
-fn row(label: Str, outlooks: [Outlook], cell: fn(Outlook) -> Text) -> List<Text> {
-  var cells: List<Text> = [label]
-  for each_outlook in outlooks { cells.push(cell(each_outlook)) }
-  cells
+fn warning(drawback: Str) -> Text { "Careful: the suggested terms {drawback} than yours.\n" }
+
+// A figure under each plan, as it's printed. If the two print the same, it neither rises nor falls.
+type Change { planned: Text, suggested: Text, rises: Bool, falls: Bool }
+
+fn change(
+  planned: Percentiles,
+  suggested: Percentiles,
+  share: Share,
+  show: fn(Int) -> Text,
+) -> Change {
+  (before, after) = (planned.percentile(share), suggested.percentile(share))
+  is_visible = show(before) != show(after)
+  Change {
+    planned: show(before),
+    suggested: show(after),
+    rises: is_visible and after > before,
+    falls: is_visible and after < before,
+  }
 }
+
+fn Change.row(self, label: Str) -> List<Text> { [label, @planned, @suggested] }
 
 fn counted(count: Int, noun: Str) -> Text {
   "{count.with_commas()} {noun}{if count == 1 { "" } else { "s" }}"
