@@ -161,3 +161,16 @@ test "a report ends with a warning for each way in which the suggested terms are
   name = each("higher-vacancy", "worse-in-every-way", "same-as-printed")
   with_tool(() => expect_golden(name, "--years 10 --futures 500 --costs 30000"))
 }
+
+test "an export with spare commas is read, unless something is written there" with scenarios {
+  stray = """
+    suite,tenant,area,rent,expires,renewal_odds,refit,,
+    1,Alder,400,900,2027-06,50,45000,,
+    2,Birch,400,900,2027-06,50,45,000,
+    """
+  with_tool(() => {
+    expect_golden("spare-commas", "--years 1 --market flat --costs 260.00 --ledger 0")
+    expect run_command("- --start 2027-01 --years 1", input: stray)
+      == refusal(1, "line 3: column 8 has no name, so it has to be blank")
+  })
+}
