@@ -1,3 +1,5 @@
+import sim
+
 const start = YearMonth { year: 2027, month: 1 }
 
 const usual_cells: List<(Text, Text)> = [
@@ -176,4 +178,58 @@ test "blank lines at the top move each mistake's line down with it" (blank_lines
   problem = problem_in(roll)
   expect problem_in("\n".repeat(blank_lines) + roll)
     == Problem { ..problem, line: problem.line + blank_lines }
+}
+
+// The sample's cells, with some nameless columns among them. Their names may be the same spaces.
+fn with_any_spare_columns() -> List<List<Text>> {
+  var rows = csv.rows(sample.utf8_lossy(), ',')
+  for _ in 0..=Sim.below(8) {
+    at = Sim.below(rows[0].size + 1)
+    for edit cells in rows {
+      cells.insert(at, sim.one_of(["", " ", "  ", "\t", "\u{a0}"]))
+    }
+  }
+
+  rows
+}
+
+fn as_text(rows: [List<Text>]) -> Text {
+  var out = csv.Writer.for_programs(',', line_ending: sim.one_of(csv.LineEnding.all))
+  for cells in rows { out.write_row(cells) }
+  out.take_text()
+}
+
+test "blank columns change nothing, wherever they are" (costs: Cents) {
+  expect read(as_text(with_any_spare_columns()), start, costs)
+    == read(sample.utf8_lossy(), start, costs)
+}
+
+test "anything under a nameless column is refused on its line" (stray: Text) {
+  if stray.is_blank() { return }
+  var rows = with_any_spare_columns()
+  row = 1 + Sim.below(rows.size - 1)
+  column = sim.one_of(List.filled_by(rows[0].size, i => i).filter(i => rows[0][i].is_blank()))
+  if Sim.below(2) == 1 { rows[row] = List.filled(rows[0].size, "") }
+  rows[row][column] = stray
+  expect problem_in(as_text(rows))
+    == Problem { line: row + 1, message: "column {column + 1} has no name, so it has to be blank" }
+}
+
+test "a nameless cell's line counts the line breaks before it in its row" {
+  expect problem_in("suite,notes,,tenant\na,\"b\nc\r\nd\",x,\"e\nf\"").line == 4
+}
+
+test "a row needs as many cells as the header, even if they're nameless" (is_long: Bool) {
+  var rows = with_any_spare_columns()
+  for edit cells in rows { cells.push("") }
+  row = 1 + Sim.below(rows.size - 1)
+  if is_long { rows[row].push("") } else { _ = rows[row].pop() }
+  expect problem_in(as_text(rows))
+    == Problem { line: row + 1, message: "a row has a different number of cells than the header" }
+}
+
+test "only nameless columns may be repeated" {
+  expect problem_in("suite, , , Suite\na,,,b")
+    == Problem { line: 1, message: "two columns have the same name" }
+  expect problem_in(" , \n,") == Problem { line: 1, message: "there are no suites" }
 }
