@@ -13,8 +13,6 @@ SPEC.md is a brief, so these were decided here. Each is the owner's to overrule.
   chosen when they come closer.
 - **How does the rental market behave?** It drifts around a normal level with no long-run trend, so
   all amounts are in today's money. Its sizes are plausible, but aren't fitted to any city's data.
-- **Should a column with no name and no cells be ignored?** It's refused as an unknown column, so an
-  export whose lines end in spare commas has to be trimmed.
 - **Must another seed always give other futures?** A rare pair of seeds gives mostly the same ones
   in another order, so a second run would seem to confirm the first. That's about 1 pair in 4,000 at
   a million futures, and 1 in 400,000 at the default. Seeds 28 and 72 give the same figures at
@@ -51,6 +49,8 @@ SPEC.md is a brief, so these were decided here. Each is the owner's to overrule.
 - Breaks and free months before the start are ignored. A lease that expired before it is refused,
   and so are an unknown column, a break in or after a lease's last month, and `free_months` that
   aren't fewer than the suite's `term`.
+- If a quoted cell spreads a row over several lines, a bad value is reported on the first of them.
+  A cell under a nameless column is reported on its own line, with its position counted from 1.
 - Futures are numbered from 0. A suite's luck follows its row's position, so reordering the rows
   changes the figures as another seed would.
 - The report rounds a reserve up to a whole unit, and other amounts to the nearest.

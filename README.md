@@ -34,6 +34,8 @@ can't be read, 3 if output was lost, and 4 if `--check` finds a difference.
 ## The rent roll
 It's a CSV file with a row for each suite, and its columns in any order. Write amounts like 1250.50,
 months like 2029-06, and odds as whole percentages. Any one currency and unit of area will do.
+Columns with no name are ignored if all their cells are blank, and refused otherwise. Each row needs
+as many cells as the header.
 
 | Column | Meaning | If it's blank or left out |
 |-|-|-|

@@ -68,17 +68,14 @@ pub fn read(text: Str, start: Start, costs: Cents) -> Building {
   Building { start, suites, costs }
 }
 
+// csv.named_reader won't do here, since it refuses two nameless columns that have the same spaces.
 fn read_rows(text: Str, start: Start) -> List<Row> {
   {
-    var reader = csv.named_reader(text, ','), rows = List<Row>()
-    reader.rename_columns(name => name.trim().lower_ascii())
-    columns = reader.names.map(name => column_named(name, reader.line))
+    var reader = csv.reader(text, ','), rows = List<Row>()
+    if not reader.next() { return rows }
+    columns = read_header(reader.row, reader.line)
     while reader.next() {
-      var cells = Map<Column, Text>()
-      for i, cell in reader.row {
-        if not cell.is_blank() { cells[columns[i]] = cell.trim() }
-      }
-
+      cells = read_cells(reader.row, columns, reader.line)
       if not cells.is_empty() { rows.push(Row { line: reader.line, start, cells }) }
     }
 
@@ -86,6 +83,32 @@ fn read_rows(text: Str, start: Start) -> List<Row> {
   } catch csv.ParseError(error) {
     fail Problem { line: error.line, message: "{error.kind.message()}" }
   }
+}
+
+// A column with no name is none.
+fn read_header(header: [Text], line: Size) -> List<Column?> {
+  names = header.map(name => name.trim().lower_ascii())
+  written = names.filter(name => not name.is_blank())
+  if Set.of(written).size < written.size { fail csv.ParseError { line, kind: :duplicate_column } }
+  names.map(name => if name.is_blank() { none } else { column_named(name, line) })
+}
+
+fn read_cells(row: [Text], columns: [Column?], line: Size) -> Map<Column, Text> {
+  if row.size != columns.size { fail csv.ParseError { line, kind: :wrong_cell_count } }
+  var cells = Map<Column, Text>()
+  for i, cell in row {
+    if cell.is_blank() { continue }
+
+    // This may be the end of an amount such as 45,000, so it can't be ignored.
+    column = columns[i] else fail Problem {
+      line: line + row[..i].sum(earlier => earlier.count("\n")),
+      message: "column {i + 1} has no name, so it has to be blank",
+    }
+
+    cells[column] = cell.trim()
+  }
+
+  cells
 }
 
 // An unknown column is refused, or a misspelled one would silently get its default.
