@@ -53,3 +53,6 @@ expect_text err 'no such file or folder'
 
 expect_exit 0 "$PROGRAM" --help
 expect_text out usage
+
+to_full_disk() { "$PROGRAM" "$@" > /dev/full; }
+if [ -c /dev/full ]; then expect_exit 3 to_full_disk --help; fi
