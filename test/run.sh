@@ -54,5 +54,15 @@ expect_text err 'no such file or folder'
 expect_exit 0 "$PROGRAM" --help
 expect_text out usage
 
+# Whatever the output is, and however it's lost, the exit code is 3.
 to_full_disk() { "$PROGRAM" "$@" > /dev/full; }
-if [ -c /dev/full ]; then expect_exit 3 to_full_disk --help; fi
+to_closed_output() { "$PROGRAM" "$@" >&-; }
+losses=to_closed_output
+if [ -c /dev/full ]; then losses="$losses to_full_disk"; fi
+report='roll.csv --start 2027-01 --futures 9'
+for lose in $losses; do
+  for arguments in "$report" "$report --check" "$report --ledger 0" --help -h "$report --help"; do
+    expect_exit 3 $lose $arguments
+    expect_text err 'the output is incomplete'
+  done
+done
