@@ -88,7 +88,7 @@ fn report_on(planned: Scenario, options: Options) -> Text {
   "{text}\nChecked: every month of every future matches a plain run, to the cent.\n"
 }
 
-fn run(options: Options) {
+fn output_for(options: Options) -> Text {
   scenario = Scenario {
     building: read_building(options),
     market: options.market,
@@ -96,12 +96,15 @@ fn run(options: Options) {
     seed: options.seed,
   }
 
-  output = if options.ledger is some(future) {
+  if options.ledger is some(future) {
     ledger.as_csv(scenario.building, plain.run(scenario, future))
   } else {
     report_on(scenario, options)
   }
+}
 
+// All output goes through here, even the help, so that losing any of it has the same exit code.
+fn print(output: Str) {
   io.with_stdout(add => add(output)) catch e {
     fail Failure.output_lost("the output is incomplete: {e.text()}")
   }
@@ -111,10 +114,20 @@ fn report_error(exit_code: u8, message: Str) -> u8 {
   io.report(exit_code, "outlook: {system.unquoted_line(message)}")
 }
 
+fn run() -> u8 {
+  options = cli.read<Options>("outlook", prints_help: false) catch e {
+    if e.reason is not :help { return cli.report(e) }
+    print(e.help.map(line => "{line}\n").join(""))
+    return 0
+  }
+
+  print(output_for(options))
+  0
+}
+
 fn main() -> u8 {
-  options = cli.read<Options>("outlook") catch e { return cli.report(e) }
-  run(options) catch failure {
-    return match failure {
+  run() catch failure {
+    match failure {
       :bad_roll(message) => report_error(1, message)
       :bad_option(message) => report_error(2, "{message} (see --help)")
       :unreadable(message) => report_error(2, message)
@@ -122,6 +135,4 @@ fn main() -> u8 {
       :mismatch => report_error(4, "the fast run differs from the plain one, which is a bug")
     }
   }
-
-  0
 }
