@@ -174,3 +174,7 @@ test "an export with spare commas is read, unless something is written there" wi
       == refusal(1, "line 3: column 8 has no name, so it has to be blank")
   })
 }
+
+test "a ledger says who left and why, in a market that rises and falls" with scenarios {
+  with_tool(() => expect_golden("every-event", "--years 1 --market rough --costs 1000 --ledger 0"))
+}
