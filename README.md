@@ -119,6 +119,10 @@ as it would if a sum overflowed, is only tested.
   worst twelve months than the planned ones do. How much each suite has at risk, and when, comes
   from src/risk.stet, which is only tested. The worst twelve months are often those in which today's
   leases expire, which no renewal term can move. Other years may then get worse, up to that level.
+- **A ledger's market and events are the plain run's.** Each row's market is that month's, from -100
+  to 100 and rounded toward 0. The row lists each of that month's events, with the suite that it
+  happened to and the right words for it. That the plain run records the right events is only
+  tested, and so is writing the cells out as CSV, under the right headings.
 
 To read the fast run's proof, start with src/prospects.stet. Its lemmas are in src/proofs/. A change
 to the model has to be made in src/plain.stet, src/rules.stet and the fast run.
@@ -134,7 +138,10 @@ These are tests in the code, which panic if they fail. The proofs rely on all bu
 ## What's only tested
 - How src/outlook.stet puts the cores' batches together, and which percentile goes where.
 - Each year's chance of a loss and average vacancy, and the future that's named for `--ledger`.
-- A ledger's events and rent-free area, and how its cash divides into rent, refits and costs.
+- Which events the plain run records, a ledger's rent-free area, and how its cash divides into rent,
+  refits and costs.
+- That an amount with a thousands separator is refused, in each column and in `--costs`.
+- That the warnings are just those that the printed table calls for.
 - Reading the roll, the fairness of the random numbers, the wording and rounding of the report and
   the ledger, and that one core gives the same report as several.
 - That the search finds better terms at all. They overlap no more than the planned ones, and are the

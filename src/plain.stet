@@ -45,10 +45,12 @@ pub fn run(scenario: Scenario, future: u32) -> List<Statement> {
     statement.occupied >= committed_area(scenario.building.suites, month)
   }
 
-  // Its cash and its vacant area are those that the rules give.
+  // Its cash, its vacant area and its market are those that the rules give.
   claim every month, statement in result {
     ruled = Future.of(scenario, planned_terms(scenario.building.suites), future)
-    statement.net() == ruled.cash(month) and statement.vacant == ruled.vacant(month)
+    statement.net() == ruled.cash(month)
+      and statement.vacant == ruled.vacant(month)
+      and statement.mood == ruled.luck.mood(month)
   }
 
   suites = scenario.building.suites
