@@ -1,22 +1,11 @@
 # Notes
 
 ## Open questions about the spec
-SPEC.md is a brief, so these were decided here. Each is the owner's to overrule.
-- **What is "the cash reserve needed"?** It's taken to be the deepest fall in the building's running
-  cash, from any earlier high. So a surplus refills the reserve, and beyond that is paid out rather
-  than saved for a bad year.
-- **What does "best spread out the risk" mean?** It's taken to mean that as little rent as possible
-  is at risk in the same twelve months. It doesn't mean the smallest reserve, which would mostly
-  just ask every tenant for their longest term. So a suggestion can need a larger reserve, as it did
-  for 52 of 300 drawn three-tenant buildings, by up to 16%. The report warns of that.
-- **Which leases get a suggested term?** Only each sitting tenant's next renewal. Later ones can be
-  chosen when they come closer.
-- **How does the rental market behave?** It drifts around a normal level with no long-run trend, so
-  all amounts are in today's money. Its sizes are plausible, but aren't fitted to any city's data.
-- **Must another seed always give other futures?** A rare pair of seeds gives mostly the same ones
-  in another order, so a second run would seem to confirm the first. That's about 1 pair in 4,000 at
-  a million futures, and 1 in 400,000 at the default. Seeds 28 and 72 give the same figures at
-  131,072 futures. Hashing the future's number first would end that, but would change every report.
+- **Can rule 8 leave out a row that's valid by accident?** An unquoted 45,000 is two cells, so its
+  row is refused as too long, or for the 000 under a nameless column. But if that row also lacks a
+  cell, and the 000 lands in a column such as `notes`, the amount is read as 45. That's the same
+  text as a right row with two numbers side by side, such as 400,900, so it's accepted. It takes
+  editing by hand, since a spreadsheet quotes such a cell.
 
 ## Rules that must always hold
 1. Occupied and vacant floor area add up to the building's total, in every month of every future.
@@ -30,6 +19,13 @@ SPEC.md is a brief, so these were decided here. Each is the owner's to overrule.
 9. I'm warned exactly when the last table shows a worse reserve, worst year or peak vacancy.
 
 ## Other rules
+- The cash reserve needed is the deepest fall in the building's running cash, from any earlier high.
+  So a surplus refills the reserve, and beyond that is paid out rather than saved for a bad year.
+- To spread out the risk is to have as little rent as possible at risk in the same twelve months.
+  Terms that do so are suggested even if they need a warning.
+- Only each sitting tenant's next renewal gets a suggested term.
+- The rental market drifts around a normal level with no long-run trend, so all amounts are in
+  today's money. Its sizes are plausible, but aren't fitted to any city's data.
 - Leases are signed and given up at a month's end, and a refit is paid in the month of signing. So a
   suite that's given up, or is vacant at the start, is empty for at least a month.
 - A renewal is at the market's rent, with no free months. Rent is fixed for the length of a lease.

@@ -70,6 +70,10 @@ Each future has one rental market, which all the suites share. When it's weak, t
 to leave, suites stay empty longer, and new leases have lower rents and more free months. NOTES.md
 has the details, and src/plain.stet is the whole model of the leases, written to be read.
 
+`--seed` chooses the random numbers. A rare pair of seeds gives the same futures, or mostly the
+same, in another order, so a second run would only seem to confirm the first. That's about 1 pair in
+400,000 at the default number of futures, and 1 in 4,000 at a million.
+
 src/fast.stet follows 256 futures month by month, one in each vector lane, on every core. It runs
 the planned and the suggested terms together, and only works on a suite when it's empty or its lease
 changes. Suites with leases of a few months are instead worked out every month, in
