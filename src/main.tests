@@ -143,6 +143,14 @@ test "only an amount with exactly three decimals is in doubt" (cents: building.C
   })
 }
 
+test "every amount can be up to a billion, and no more" with scenarios {
+  place = each(Place.all)
+  with_tool(() => {
+    expect ledger_with(place, "1000000000").exit_code == 0
+    expect ledger_with(place, "1000000000.01").exit_code == place.exit_code
+  })
+}
+
 // Each NAME.csv there is a roll, and NAME.txt is what's printed for it.
 const golden = embed "golden/"
 
