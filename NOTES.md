@@ -1,22 +1,24 @@
 # Notes
 
 ## Open questions about the spec
-- **Can rule 8 leave out a row that's valid by accident?** An unquoted 45,000 is two cells, so its
-  row is refused as too long, or for the 000 under a nameless column. But if that row also lacks a
-  cell, and the 000 lands in a column such as `notes`, the amount is read as 45. That's the same
-  text as a right row with two numbers side by side, such as 400,900, so it's accepted. It takes
-  editing by hand, since a spreadsheet quotes such a cell.
+None.
 
 ## Rules that must always hold
 1. Occupied and vacant floor area add up to the building's total, in every month of every future.
 2. Every month's cash in the fast run matches a plain run's, to the cent.
 3. A tenant leaves only when the lease expires, or at a break that it permits.
 4. A suggested term is within the tenant's stated range.
-5. The suggested terms never put more rent at risk in the worst twelve months than my own plan does.
+5. The suggested extensions and terms never put more rent at risk in the worst twelve months than my
+   own plan does.
 6. The reserve that I'm told to keep is enough in as many futures as the report says.
 7. The same rent roll and options give the same report, on any machine and any number of cores.
-8. No amount that I wrote with a thousands separator is read as a smaller one.
+8. No amount that I wrote with a thousands separator is read as a smaller one, unless its row is
+   also short and so is valid by accident, as README.md describes.
 9. I'm warned exactly when the last table shows a worse reserve, worst year or peak vacancy.
+10. Suggested extensions never cost more than my budget, or go beyond what a tenant would accept.
+11. If I copy the suggested extensions and terms into my plan, I get exactly the figures that were
+    shown as Suggested.
+12. Without extensions or a budget, every report and ledger is as it was before those, and as fast.
 
 ## Other rules
 - The cash reserve needed is the deepest fall in the building's running cash, from any earlier high.
@@ -36,11 +38,25 @@
 - At those two extremes, new rents are a quarter lower or higher, and free months are doubled or
   gone. Odds of p move by up to p × (1 − p), so 0% and 100% are certain in any market.
 - Rent at risk counts each suite's current lease and the next one, even past the outlook's end. The
-  terms depend on the roll and the start alone, and not on the other options. Its chances are
-  rounded down to a millionth, and each part of it to a cent.
+  suggestions depend on the roll, the start and the budget alone, and not on the other options. Its
+  chances are rounded down to a millionth, and each part of it to a cent.
 - Among equally good terms, the search prefers those that are nearest to the planned ones.
-- The income table, the reserve and a ledger use the planned terms. To see them for the suggested
-  ones, copy those into `planned_term`.
+- The income table, the reserve and a ledger use the planned extensions and terms. To see them for
+  the suggested ones, copy those into `planned_extension` and `planned_term`.
+- An extension happens in every future, at the same rent, and the renewal follows the new expiry.
+  Its whole cost is paid in the first month, even if the tenant later breaks. A ledger has that
+  under `refits`, and lists the extensions in row order before that month's other events.
+- Breaks and free months don't move with an extension, and have to fit the lease without it.
+  `expires` can't be before the start, even if an extension would take it past.
+- `--budget` covers all extensions, so a suggestion may shorten or drop a planned one. Planned ones
+  that cost more exit with 2, even with `--ledger`.
+- Extensions are ruled out if, on the planned terms, they have more rent at risk in the worst twelve
+  months than the plan has, counting next leases too. Of the rest, the best has the least at risk in
+  the worst twelve months of today's leases, then the lowest cost, then the fewest months, and then
+  the shorter extension in the first row that differs.
+- The very best extensions are found if there are at most 10,000 combinations, affordable or not.
+  Otherwise they're at least as good as the plan, and no change to one tenant's is better.
+- Renewal terms are suggested as if the suggested extensions were the plan.
 - Years are counted from the start, which is the current month in UTC unless `--start` is given.
 - Breaks and free months before the start are ignored. A lease that expired before it is refused,
   and so are an unknown column, a break in or after a lease's last month, and `free_months` that
