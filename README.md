@@ -65,6 +65,11 @@ Write every amount, here and in `--costs`, without a thousands separator and wit
 decimals. One that ends in a point and exactly three digits is refused, even 1250.500, since 45.000
 could mean 45 or 45,000.
 
+There's one separator that can't be caught. An unquoted 45,000 is two cells, which normally makes
+its row too long. But if that row is also a cell short, and the 000 lands in a column that takes it,
+such as `notes`, the row is valid and the amount is read as 45. That takes editing by hand, since a
+spreadsheet quotes such a cell.
+
 ## How it works
 Each future has one rental market, which all the suites share. When it's weak, tenants are likelier
 to leave, suites stay empty longer, and new leases have lower rents and more free months. NOTES.md
