@@ -21,6 +21,9 @@ pub type Amount = Decimal(2)
 // A length of time, in months.
 pub type Term = Int where 1 <= it <= max_term
 
+// The months that are added to a sitting tenant's lease.
+pub type Extension = Int where 0 <= it <= max_term
+
 // A month, counted from the first one that's simulated, which is 0.
 pub type Month = Int where 0 <= it <= latest_month
 
@@ -41,9 +44,14 @@ pub data Lease {
   break_odds: Percent,
   accepted_terms: TermRange,  // for the next renewal
   planned_term: Term,
+  max_extension: Extension = 0,
+  extension_cost: Cents = 0,  // for each added month
+  planned_extension: Extension = 0,
 }
   where 0 <= first_paid_month <= last_month + 1,
     accepted_terms.has(planned_term),
+    planned_extension <= max_extension,
+    last_month + max_extension <= latest_month,
     breaks.all(month => month < last_month),
     every i in 1..breaks.size { breaks[i - 1] < breaks[i] }
 
@@ -62,19 +70,33 @@ pub data Suite {
   term: Term,          // of every lease that's signed, apart from a sitting tenant's next renewal
 } where 0 <= free_months < term
 
+// What the suite's planned extension costs in all.
+pub fn Suite.extension_bill(self) -> Int {
+  lease = @lease else return 0
+  lease.planned_extension * lease.extension_cost
+}
+
 pub data Building {
   start: Start,
   suites: List<Suite>,
   costs: Cents,  // a month, whoever is in the building
-} where 1 <= suites.size <= max_suites, total_area(suites) <= max_area
+}
+  where 1 <= suites.size <= max_suites,
+    total_area(suites) <= max_area,
+    total_bill(suites) <= max_cents
 
 pub fn total_area(suites: [Suite]) -> Int { suites.sum(suite => suite.area) }
+
+pub fn total_bill(suites: [Suite]) -> Int { suites.sum(suite => suite.extension_bill()) }
 
 pub spec fn planned_terms(suites: [Suite]) -> [Term] {
   suites.map(suite => suite.lease?.planned_term else suite.term)
 }
 
 pub fn Building.area(self) -> Int { total_area(@suites) }
+
+// What the planned extensions cost together.
+pub fn Building.extension_bill(self) -> Cents { total_bill(@suites) }
 
 // The area of the sitting tenants' suites.
 pub fn Building.occupied_area(self) -> Int {

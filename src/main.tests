@@ -88,25 +88,26 @@ test "a point between thousands is refused, in the roll and in --costs" with sce
 }
 
 // Every place where an amount can be written, with the exit code for a bad one.
-table Place     | exit_code: u8 {
-  rent          | 1
-  market_rent   | 1
-  refit         | 1
-  renewal_refit | 1
-  empty_cost    | 1
-  costs         | 2
+table Place      | exit_code: u8 {
+  rent           | 1
+  market_rent    | 1
+  refit          | 1
+  renewal_refit  | 1
+  empty_cost     | 1
+  extension_cost | 1
+  costs          | 2
 }
 
-// Each amount shows in this ledger, since one tenant renews and the other is replaced.
+// Each amount shows in this ledger, since one tenant extends and renews, and the other is replaced.
 fn ledger_with(place: Place, amount: Str) -> CommandResult {
   columns = Place.all.filter(column => column != :costs)
   names = columns.map(column => column.name).join(",")
   cells = columns.map(column => "\"{if column == place { amount } else { "1" }}\"").join(",")
   costs = if place == :costs { amount } else { "1" }
   roll = """
-    suite,tenant,area,expires,renewal_odds,empty_months,{names}
-    1,Acme,1,2027-02,100,1,{cells}
-    2,Bolt,1,2027-02,0,1,{cells}
+    suite,tenant,area,expires,renewal_odds,empty_months,max_extension,planned_extension,{names}
+    1,Acme,1,2027-02,100,1,1,1,{cells}
+    2,Bolt,1,2027-02,0,1,,,{cells}
     """
   run_command("- --start 2027-01 --years 1 --ledger 0 \"--costs={costs}\"", input: roll)
 }
@@ -185,4 +186,22 @@ test "an export with spare commas is read, unless something is written there" wi
 
 test "a ledger says who left and why, in a market that rises and falls" with scenarios {
   with_tool(() => expect_golden("every-event", "--years 1 --market rough --costs 1000 --ledger 0"))
+}
+
+const extension_header =
+  "suite,tenant,area,rent,expires,renewal_odds,refit,max_extension,extension_cost,planned_extension"
+
+test "a mistake in an extension is refused by line and column" with scenarios {
+  too_long = """
+    {extension_header}
+    1,Alder,400,900,2027-06,50,45000,12,100,12
+    2,Birch,400,900,2027-06,50,45000,12,100,13
+    """
+  ambiguous = "{extension_header}\n1,Alder,8000,24000,2027-06,50,360000,12,2.000,\n"
+  with_tool(() => {
+    expect run_command("- --start 2027-01 --years 1", input: too_long)
+      == refusal(1, "line 3: planned_extension has to be from 0 to max_extension")
+    expect run_command("- --start 2027-01 --years 1", input: ambiguous)
+      == refusal(1, "line 2: extension_cost {thousands_advice}")
+  })
 }

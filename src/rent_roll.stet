@@ -2,7 +2,9 @@
 import csv
 import time { YearMonth }
 import ./amount
-import ./building { Building, Cents, Lease, Month, Percent, Start, Suite, Term, TermRange }
+import ./building {
+  Building, Cents, Extension, Lease, Month, Percent, Start, Suite, Term, TermRange,
+}
 
 const default_term = 60
 const default_empty_months = 9
@@ -21,6 +23,9 @@ type Column =
   | min_term
   | max_term
   | planned_term
+  | max_extension
+  | extension_cost
+  | planned_extension
   | market_rent
   | renewal_odds
   | refit
@@ -41,13 +46,16 @@ const lease_columns: List<Column> = [
   :min_term,
   :max_term,
   :planned_term,
+  :max_extension,
+  :extension_cost,
+  :planned_extension,
 ]
 
 // One suite's cells, without the blank ones.
 type Row { line: Int, start: Start, cells: Map<Column, Text> }
 
 pub fn read(text: Str, start: Start, costs: Cents) -> Building {
-  var suites = List<Suite>(), names = Set<Text>(), area = 0
+  var suites = List<Suite>(), names = Set<Text>(), area = 0, bill = 0
   for row in read_rows(text, start) {
     suite = row.suite()
     if names.has(suite.name) { fail row.problem(:suite, "repeats an earlier suite's name") }
@@ -58,6 +66,12 @@ pub fn read(text: Str, start: Start, costs: Cents) -> Building {
     area += suite.area
     if area > building.max_area {
       fail row.problem(:area, "takes the building over {building.max_area.with_commas()}")
+    }
+
+    bill += suite.extension_bill()
+    if bill > building.max_cents {
+      most = (building.max_cents / 100).with_commas()
+      fail row.problem(:planned_extension, "takes the planned extensions' cost over {most}")
     }
 
     names.add(suite.name)
@@ -162,6 +176,7 @@ fn Row.lease(self, usual_term: Term) -> Lease? {
   if break_odds is none and not breaks.is_empty() { fail @missing(:break_odds) }
 
   (accepted_terms, planned_term) = @renewal_terms(usual_term)
+  (max_extension, extension_cost, planned_extension) = @extension(last_month)
   Lease {
     tenant,
     rent: @money(:rent) else fail @missing(:rent),
@@ -171,6 +186,9 @@ fn Row.lease(self, usual_term: Term) -> Lease? {
     break_odds: break_odds else 0,
     accepted_terms,
     planned_term,
+    max_extension,
+    extension_cost,
+    planned_extension,
   }
 }
 
@@ -220,6 +238,24 @@ fn Row.renewal_terms(self, usual_term: Term) -> (TermRange, Term) {
   }
 
   (accepted, term)
+}
+
+// Returns the most months that the tenant would add, the cost of each, and how many are planned.
+fn Row.extension(self, expires: Month) -> (Extension, Cents, Extension) {
+  most = @number(:max_extension, 0, building.max_term) else 0
+  if expires + most > building.latest_month {
+    fail @problem(:max_extension, "takes expires over {building.latest_month / 12} years away")
+  }
+
+  cost = @money(:extension_cost)
+  if cost is none and most > 0 { fail @missing(:extension_cost) }
+
+  planned = @number(:planned_extension, 0, building.max_term) else 0
+  if planned > most {
+    fail @problem(:planned_extension, "has to be from 0 to max_extension")
+  }
+
+  (most, cost else 0, planned)
 }
 
 // This and the readers below it return none for a blank cell, and fail for a bad one.

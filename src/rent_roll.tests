@@ -120,6 +120,57 @@ test "cells that contradict each other are refused" {
   expect complaint("brakes=2028-01").starts_with("\"brakes\" isn't a column")
 }
 
+test "an extension's columns are read, and blank ones are 0" {
+  lease = lease_with("max_extension=1200,extension_cost=100.50,planned_extension=4")
+  expect (lease.max_extension, lease.extension_cost, lease.planned_extension) == (1200, 10_050, 4)
+  expect lease_with("max_extension=3,extension_cost=0").planned_extension == 0
+  expect lease_with("max_extension=0,planned_extension=0") == lease_with("")
+}
+
+test "a mistake in an extension is named" {
+  for column in ["max_extension", "planned_extension"] {
+    expect complaint("{column}={each("-1", "1201", "1.5")}")
+      == "{column} has to be a whole number from 0 to 1200"
+  }
+
+  expect complaint("max_extension=1") == "extension_cost is needed"
+  expect complaint("extension_cost=x").starts_with("extension_cost has to be an amount")
+  expect complaint(
+    each("planned_extension=1", "max_extension=2,extension_cost=1,planned_extension=3")
+  ) == "planned_extension has to be from 0 to max_extension"
+  for column in ["max_extension", "extension_cost", "planned_extension"] {
+    expect complaint("tenant=,rent=,expires=,market_rent=1,{column}=0")
+      == "{column} has to be blank, since the suite has no tenant"
+  }
+}
+
+test "the longest extension has to keep within the limit on expires" {
+  expect complaint("expires=3026-01,extension_cost=1,max_extension=12") == "accepted"
+  expect complaint("expires=3026-01,extension_cost=1,max_extension=13")
+    == "max_extension takes expires over 1000 years away"
+}
+
+test "a lease's other dates have to fit it without its extension" {
+  extended = "max_extension=12,extension_cost=1,planned_extension=12"
+  expect complaint("{extended},breaks=2029-06") == "breaks have to be before the lease expires"
+  expect complaint("{extended},free_until=2029-07") == "free_until is after the lease expires"
+  expect complaint("{extended},expires=2026-12").starts_with("expires is before")
+}
+
+test "planned extensions may cost a billion together, and no more" {
+  roll = """
+    suite,tenant,area,rent,expires,renewal_odds,refit,max_extension,extension_cost,planned_extension
+    1,Acme,1,1,2029-06,50,0,1200,250000000,3
+    2,Bolt,1,1,2029-06,50,0,1200,250000000,1
+    """
+  expect read(roll, start, 0).extension_bill() == building.max_cents
+  expect problem_in("{roll}\n3,Cork,1,1,2029-06,50,0,1200,{each("0.01,1", "1000000000,1200")}")
+    == Problem {
+      line: 4,
+      message: "planned_extension takes the planned extensions' cost over 1,000,000,000",
+    }
+}
+
 const header = "suite,area,market_rent,renewal_odds,refit\n"
 
 test "a problem with the whole file has its line" {
