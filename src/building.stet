@@ -39,8 +39,8 @@ pub data Lease {
   tenant: Text,
   rent: Cents,            // a month
   first_paid_month: Int,  // Any months before this one are rent-free.
-  last_month: Month,
-  breaks: List<Month>,  // The tenant may leave at the end of each of these.
+  expires: Month,         // its last month, without an extension
+  breaks: List<Month>,    // The tenant may leave at the end of each of these.
   break_odds: Percent,
   accepted_terms: TermRange,  // for the next renewal
   planned_term: Term,
@@ -48,12 +48,14 @@ pub data Lease {
   extension_cost: Cents = 0,  // for each added month
   planned_extension: Extension = 0,
 }
-  where 0 <= first_paid_month <= last_month + 1,
+  where 0 <= first_paid_month <= expires + 1,
     accepted_terms.has(planned_term),
     planned_extension <= max_extension,
-    last_month + max_extension <= latest_month,
-    breaks.all(month => month < last_month),
+    expires + max_extension <= latest_month,
+    breaks.all(month => month < expires),
     every i in 1..breaks.size { breaks[i - 1] < breaks[i] }
+
+pub fn Lease.last_month(self) -> Month { @expires + @planned_extension }
 
 // The rent, the odds and the empty and free months are those of a normal market.
 pub data Suite {

@@ -74,6 +74,10 @@ fn describe(building: Building, happening: Happening) -> Text {
 
   name = printf.replace_control_chars(building.suites[happening.suite].name)
   match happening.event {
+    :extended => {
+      lease = building.suites[happening.suite].lease else panic("only a lease can be extended")
+      "suite {name} extends to {building.date_of(lease.last_month())}"
+    }
     :renewed => "suite {name} renews"
     :left_at_expiry => "suite {name} leaves at expiry"
     :left_at_break => "suite {name} leaves at a break"

@@ -30,7 +30,15 @@ const wordings: List<(Text, plain.Event)> = [
 ]
 
 // What a reader would take an event to mean.
-fn meaning_of(text: Str, suites: [Suite]) -> Happening? {
+fn meaning_of(text: Str, building: Building) -> Happening? {
+  suites = building.suites
+  if text.cut_text(" extends to ") is (subject, some(date)) {
+    suite = try suites.find_where(suite => "suite {suite.name}" == subject)
+    lease = try suites[suite].lease
+    expect date == "{building.date_of(lease.expires + lease.planned_extension)}"
+    return Happening { suite, event: :extended }
+  }
+
   (words, event) = try wordings.first_where(((ending, _)) => text.ends_with(ending))
   name = try text.trim_suffix(words).strip_prefix("suite ")
   Happening { suite: try suites.find_where(suite => suite.name == name), event }
@@ -47,7 +55,7 @@ test "a month's events read back as just what happened, and to which suites" (
     events = cells[month].split_text("; ").filter(text => not text.is_empty())
     expect events.size == statement.happenings.size
     for i, text in events {
-      expect meaning_of(text, scenario.building.suites) == statement.happenings[i]
+      expect meaning_of(text, scenario.building) == statement.happenings[i]
     }
   }
 }

@@ -205,3 +205,9 @@ test "a mistake in an extension is refused by line and column" with scenarios {
       == refusal(1, "line 2: extension_cost {thousands_advice}")
   })
 }
+
+test "a ledger follows the planned extensions" with scenarios {
+  with_tool(
+    () => expect_golden("planned-extensions", "--years 1 --market flat --costs 1000 --ledger 0")
+  )
+}

@@ -76,7 +76,7 @@ pub spec fn Rates.has_lease(self, sitting: Lease?) -> Bool {
   lease = sitting else return @planned.first is none
   @planned.first is some(first)
     and (first.rent, first.first_paid_month, first.last_month)
-      == (lease.rent, lease.first_paid_month, lease.last_month)
+      == (lease.rent, lease.first_paid_month, lease.last_month())
     and @planned.breaks == lease.breaks
     and @planned.odds_at_break == (100 - lease.break_odds) * dice.sides / 100
 }
@@ -85,6 +85,7 @@ pub type Model {
   pub readonly step: Step,
   pub readonly seed: u32,
   pub readonly costs: ProofOnly<Cents>,
+  pub readonly extension_bill: Cents,
   pub readonly suites: List<Rates> = [],
   pub readonly listings: List<Listing> = [],
   pub readonly short_lets: List<ShortLet> = [],
@@ -122,7 +123,12 @@ pub spec fn Model.ruled(self, p: Probe) -> Int {
   @suites.sum(rates => rates.ruled(p)) + @short_lets.sum(suite => suite.rates.ruled(p))
 }
 
-pub spec fn Model.figure(self, p: Probe) -> Int { @ruled(p) - only_if(p.is_cash, @costs) }
+pub spec fn Model.figure(self, p: Probe) -> Int { @ruled(p) + @own_part(p) }
+
+// The part of a figure that's the building's own, and no suite's.
+pub spec fn Model.own_part(self, p: Probe) -> Int {
+  p.payment(0, @extension_bill) - only_if(p.is_cash, @costs)
+}
 
 pub spec fn terms_under(plan: Plan, suites: [Suite], suggested: [Term]) -> [Term] {
   if plan == books.planned { planned_terms(suites) } else { suggested }
@@ -134,6 +140,7 @@ pub spec fn Model.is_of(self, scenario: Scenario, suggested: [Term]) -> Bool {
   @step == scenario.market.step
     and @seed == scenario.seed
     and @costs == scenario.building.costs
+    and @extension_bill == rules.bill_of(suites)
     and @dates.size == 12 * scenario.years
     and every p: Probe {
       @ruled(p) == rules.sites_of(suites, terms_under(p.plan, suites, suggested))
@@ -182,6 +189,7 @@ pub fn Model.new(scenario: Scenario, suggested_terms: [Term]) -> Model {
     step: scenario.market.step,
     seed: scenario.seed,
     costs: proof_only(scenario.building.costs),
+    extension_bill: scenario.building.extension_bill(),
     short_let_dates: List.filled(scenario.months(), List<u16>()),
     dates: List.filled(scenario.months(), List<Date>()),
     first_cash: -scenario.building.costs,
@@ -276,7 +284,7 @@ fn Model.add_short_let(edit self, suite: Suite, rates: Rates, suggested_term: Te
   claim every p: Probe { @ruled(p) == (old self).ruled(p) + rates.ruled(p) }
 
   if suite.lease is some(lease) {
-    mark_months(edit @short_let_dates, lease.breaks + [lease.last_month], u16(@short_lets.size))
+    mark_months(edit @short_let_dates, lease.breaks + [lease.last_month()], u16(@short_lets.size))
   } else {
     @first_vacant_area += rates.area
   }
@@ -340,7 +348,7 @@ fn add_lease(
     add_date(edit calendar, month, Date.at_break(suite, lease, month + 1 >= lease.first_paid_month))
   }
 
-  add_date(edit calendar, lease.last_month, Date.expiry(suite, rates, lease, suggested_term))
+  add_date(edit calendar, lease.last_month(), Date.expiry(suite, rates, lease, suggested_term))
 }
 
 fn add_date(edit calendar: [List<Date>], month: Size, date: Date) {
@@ -361,7 +369,7 @@ fn Date.at_break(suite: u16, lease: Lease, is_paying: Bool) -> Date {
 fn Date.expiry(suite: u16, rates: Rates, lease: Lease, suggested_term: Term) -> Date {
   Date {
     suite,
-    decision: rates.renewal_in(lease.last_month, :fixed(lease.rent)),
+    decision: rates.renewal_in(lease.last_month(), :fixed(lease.rent)),
     renewal_terms: [lease.planned_term, suggested_term],
   }
 }

@@ -8,7 +8,7 @@ import ./market { Mood }
 import ./rules { Future, Luck, Site, Tenure }
 import ./scenario { Scenario }
 
-pub type Event = renewed | left_at_expiry | left_at_break | let
+pub type Event = extended | renewed | left_at_expiry | left_at_break | let
 
 pub data Happening { suite: Size, event: Event }
 
@@ -65,6 +65,7 @@ pub fn run(scenario: Scenario, future: u32) -> List<Statement> {
 
     key = dice.month_key(future_key, u32(month))
     var statement = Statement { mood, costs: scenario.building.costs }
+    if month == 0 { statement.extend_leases(suites) }
     run_month(suites, edit tenancies, month, key, edit statement, proof_only(planned))
     statements.push(statement)
     mood = market.next_mood(mood, scenario.market.step, dice.roll(key, dice.market_key))
@@ -75,7 +76,7 @@ pub fn run(scenario: Scenario, future: u32) -> List<Statement> {
 
 spec fn is_committed(suite: Suite, month: Int) -> Bool {
   suite.lease is some(lease)
-    and month <= lease.last_month
+    and month <= lease.last_month()
     and every at in lease.breaks { month <= at }
 }
 
@@ -115,7 +116,19 @@ fn first_tenancy(suite: Suite) -> Tenancy? {
     is_first: true,
     rent: lease.rent,
     first_paid_month: lease.first_paid_month,
-    last_month: lease.last_month,
+    last_month: lease.last_month(),
+  }
+}
+
+// Extensions are agreed and paid for before anything else happens.
+fn Statement.extend_leases(edit self, suites: [Suite]) {
+  claim @net() == (old self).net() - rules.bill_of(suites)
+
+  for i, suite in suites {
+    if suite.lease is some(lease) and lease.planned_extension > 0 {
+      @happenings.push(Happening { suite: i, event: :extended })
+      @refits += lease.planned_extension * lease.extension_cost
+    }
   }
 }
 
@@ -131,7 +144,7 @@ fn run_month(
   proved require follows(future, suites, tenancies, month)
   proved require key == future.luck.month_key(month), statement.mood == future.luck.mood(month)
   claim follows(future, suites, tenancies, month + 1)
-  claim statement.net() == (old statement).net() + future.costs + future.cash(month)
+  claim statement.net() == (old statement).net() + future.own_costs(month) + future.cash(month)
   claim statement.vacant == old statement.vacant + future.vacant(month)
   claim keeps_commitments(suites, tenancies, month + 1)
   claim statement.occupied + statement.vacant
@@ -173,7 +186,7 @@ fn Statement.run_suite(
   @refits += match event {
     :let => suite.refit
     :renewed => suite.renewal_refit
-    :left_at_expiry | :left_at_break => 0
+    :extended | :left_at_expiry | :left_at_break => 0
   }
 }
 

@@ -75,7 +75,8 @@ test "in a flat market, things happen as often as the roll says" {
 test "a suite is empty only after an expiry or a permitted break" (seed: u32) {
   scenario = any_scenario(seed)
   suites = scenario.building.suites
-  var last_months = suites.map(suite => suite.lease.map(lease => Int(lease.last_month)))
+  var last_months =
+    suites.map(suite => suite.lease.map(lease => lease.expires + lease.planned_extension))
   var first_leases = suites.map(suite => suite.lease)
   for month, statement in run(scenario, 0) {
     var vacant = 0
@@ -89,12 +90,39 @@ test "a suite is empty only after an expiry or a permitted break" (seed: u32) {
       expect match event {
         :left_at_break => first_leases[i] is some(lease) and lease.breaks.has(month)
         :left_at_expiry | :renewed => last_months[i] == month
+        :extended => month == 0 and first_leases[i] is some(lease) and lease.planned_extension > 0
         :let => last_months[i] is none
       }
 
+      if event is :extended { continue }
       term = first_leases[i]?.planned_term else suites[i].term
       last_months[i] = if event is :renewed | :let { month + term } else { none }
       first_leases[i] = none
     }
   }
+}
+
+test "an extension is paid for at the start, and puts off the renewal at the same rent" {
+  roll = """
+    suite,tenant,area,rent,market_rent,free_until,expires,renewal_odds,refit,renewal_refit,planned_term,max_extension,extension_cost,planned_extension
+    1,Acme,300,10,12,2027-01,2027-02,100,50,3,5,6,2,3
+    """
+  statements = run(scenario_of(roll, 1), 0)
+  expect statements.map(statement => statement.cash() / 100)
+    == [-6, 10, 10, 10, 7, 12, 12, 12, 12, 9, 12, 12]
+  expect events_of(statements) == [(0, :extended), (4, :renewed), (9, :renewed)]
+}
+
+test "the first month begins with every planned extension, in row order" (seed: u32) {
+  scenario = any_scenario(seed)
+  var expected = List<Happening>()
+  for i, suite in scenario.building.suites {
+    if (suite.lease?.planned_extension else 0) > 0 {
+      expected.push(Happening { suite: i, event: :extended })
+    }
+  }
+
+  happenings = run(scenario, 0)[0].happenings
+  expect happenings.first_items(expected.size) == expected
+  expect happenings.count(it => it.event == :extended) == expected.size
 }

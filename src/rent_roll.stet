@@ -167,21 +167,21 @@ fn Row.lease(self, usual_term: Term) -> Lease? {
     return none
   }
 
-  last_month = @last_month()
+  expires = @expires()
   last_free_month = @month(:free_until) else -1
-  if last_free_month > last_month { fail @problem(:free_until, "is after the lease expires") }
+  if last_free_month > expires { fail @problem(:free_until, "is after the lease expires") }
 
-  breaks = @breaks(last_month)
+  breaks = @breaks(expires)
   break_odds = @percent(:break_odds)
   if break_odds is none and not breaks.is_empty() { fail @missing(:break_odds) }
 
   (accepted_terms, planned_term) = @renewal_terms(usual_term)
-  (max_extension, extension_cost, planned_extension) = @extension(last_month)
+  (max_extension, extension_cost, planned_extension) = @extension(expires)
   Lease {
     tenant,
     rent: @money(:rent) else fail @missing(:rent),
     first_paid_month: max(last_free_month + 1, 0),
-    last_month,
+    expires,
     breaks,
     break_odds: break_odds else 0,
     accepted_terms,
@@ -192,7 +192,7 @@ fn Row.lease(self, usual_term: Term) -> Lease? {
   }
 }
 
-fn Row.last_month(self) -> Month {
+fn Row.expires(self) -> Month {
   month = @month(:expires) else fail @missing(:expires)
   if month < 0 {
     fail @problem(:expires, "is before the outlook starts, in {@start}")
@@ -202,12 +202,12 @@ fn Row.last_month(self) -> Month {
 }
 
 // Returns the breaks that are still to come, in order.
-fn Row.breaks(self, last_month: Month) -> List<Month> {
+fn Row.breaks(self, expires: Month) -> List<Month> {
   var months = List<Month>()
   cell = @cells.get(:breaks) else return months
   for word in cell.words() {
     month = @parse_month(:breaks, word)
-    if month >= last_month {
+    if month >= expires {
       fail @problem(:breaks, "have to be before the lease expires")
     }
 

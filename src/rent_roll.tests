@@ -37,7 +37,7 @@ test "blank columns get their defaults" {
       tenant: "Acme",
       rent: 125_050,
       first_paid_month: 0,
-      last_month: 29,
+      expires: 29,
       breaks: [],
       break_odds: 0,
       accepted_terms: TermRange { shortest: 60, longest: 60 },
@@ -77,7 +77,7 @@ test "breaks are put in order, and past dates are dropped" {
   lease = lease_with("breaks=2028-01 2026-12 2027-01 2028-01,break_odds=25%,free_until=2027-03")
   expect lease.breaks == [0, 12] and lease.break_odds == 25 and lease.first_paid_month == 3
   expect lease_with("free_until=2020-01").first_paid_month == 0
-  expect lease_with("expires=2027-01").last_month == 0
+  expect lease_with("expires=2027-01").expires == 0
 }
 
 test "the planned term defaults to the accepted one that's nearest the usual term" {

@@ -103,11 +103,11 @@ fn renewal_terms(planned: Building, suggested: Building) -> Text {
     rows.push([
       suite.name,
       lease.tenant,
-      "{planned.date_of(lease.last_month)}",
+      "{planned.date_of(lease.last_month())}",
       "{lease.accepted_terms.shortest}-{lease.accepted_terms.longest}",
       "{lease.planned_term}",
       if term == lease.planned_term { "same" } else { "{term}" },
-      "{planned.date_of(lease.last_month + term)}",
+      "{planned.date_of(lease.last_month() + term)}",
     ])
   }
 

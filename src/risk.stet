@@ -38,8 +38,8 @@ pub fn of(suite: Suite) -> Risks {
   lease = suite.lease else return Risks { fixed: [next_tenant(suite, -1, certain)], renewal: 0 }
 
   var fixed = List<Exposure>(), staying = certain
-  for month in lease.breaks + [lease.last_month] {
-    odds = if month < lease.last_month { lease.break_odds } else { 100 - suite.renewal_odds }
+  for month in lease.breaks + [lease.last_month()] {
+    odds = if month < lease.last_month() { lease.break_odds } else { 100 - suite.renewal_odds }
     leaving = staying * odds / 100
     fixed.push(Exposure { month, rent: lease.rent * leaving / certain })
     fixed.push(next_tenant(suite, month, leaving))
@@ -67,7 +67,7 @@ pub fn by_month(building: Building) -> List<Int> {
     for exposure in risks.fixed { add(edit months, exposure) }
     if suite.lease is some(lease) {
       add(edit months, Exposure {
-        month: lease.last_month + lease.planned_term,
+        month: lease.last_month() + lease.planned_term,
         rent: risks.renewal,
       })
     }

@@ -28,3 +28,11 @@ test "a vacant suite's first lease is at risk, and a tenant who is sure to renew
     """
   expect risks_in(roll) == [(44, 5000)]
 }
+
+test "an extension moves the expiry and what follows it, but not a break" {
+  roll = """
+    suite,tenant,area,rent,market_rent,expires,breaks,break_odds,renewal_odds,refit,empty_months,term,planned_term,max_extension,extension_cost,planned_extension
+    1,Acme,1,100,200,2028-01,2027-03,20,75,0,5,40,30,9,1,2
+    """
+  expect risks_in(roll) == [(2, 2000), (14, 2000), (44, 3000), (47, 1000), (59, 1000)]
+}

@@ -8,7 +8,7 @@ import ./market { Mood, Step, boom }
 import ./scenario { Scenario }
 
 // One future of a building, under one plan.
-pub spec data Future { sites: List<Site>, costs: Cents, luck: Luck }
+pub spec data Future { sites: List<Site>, costs: Cents, extension_bill: Int, luck: Luck }
 
 pub spec data Luck { key: u32, step: Step }
 
@@ -43,8 +43,18 @@ pub spec fn Future.of(scenario: Scenario, terms: [Term], number: Int) -> Future 
   Future {
     sites: sites_of(scenario.building.suites, terms),
     costs: scenario.building.costs,
+    extension_bill: bill_of(scenario.building.suites),
     luck: Luck { key: future_key(scenario.seed, number), step: scenario.market.step },
   }
+}
+
+// Every month that's planned to be added to a lease is paid for.
+pub spec fn bill_of(suites: [Suite]) -> Int {
+  suites.sum(suite => if suite.lease is some(lease) {
+    lease.planned_extension * lease.extension_cost
+  } else {
+    0
+  })
 }
 
 pub spec fn sites_of(suites: [Suite], terms: [Term]) -> [Site] {
@@ -69,7 +79,7 @@ pub spec fn Site.of(suite: Suite, key: u32, renewal_term: Term) -> Site {
         is_first: true,
         rent: lease.rent,
         first_paid_month: lease.first_paid_month,
-        last_month: lease.last_month,
+        last_month: lease.expires + lease.planned_extension,
       }
     } else {
       none
@@ -81,7 +91,12 @@ pub spec fn Site.of(suite: Suite, key: u32, renewal_term: Term) -> Site {
 }
 
 pub spec fn Future.cash(self, month: Int) -> Int {
-  @sites.sum(site => site.cash(@luck, month)) - @costs
+  @sites.sum(site => site.cash(@luck, month)) - @own_costs(month)
+}
+
+// What the building pays whatever happens in its suites.
+pub spec fn Future.own_costs(self, month: Int) -> Int {
+  @costs + if month == 0 { @extension_bill } else { 0 }
 }
 
 pub spec fn Future.vacant(self, month: Int) -> Int { @sites.sum(site => site.vacant(@luck, month)) }

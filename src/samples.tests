@@ -51,7 +51,9 @@ fn up_to(most: Int) -> Int {
 
 fn scenario_of_size(suite_count: Int, years: Years, seed: u32) -> Scenario {
   largest_area = building.max_area / suite_count
-  suites = List.filled_by(suite_count, i => any_suite("{i}", largest_area, 12 * years))
+  largest_bill = building.max_cents / suite_count
+  suites =
+    List.filled_by(suite_count, i => any_suite("{i}", largest_area, largest_bill, 12 * years))
   Scenario {
     building: Building { start, suites, costs: any_cents() },
     market: sim.one_of(Market.all),
@@ -77,12 +79,16 @@ pub fn longest_terms(building: Building) -> List<Term> {
   building.suites.map(suite => suite.lease?.accepted_terms.longest else suite.term)
 }
 
-fn any_suite(name: Str, largest_area: Int, months: Int) -> Suite {
+fn any_suite(name: Str, largest_area: Int, largest_bill: Int, months: Int) -> Suite {
   term = any_term()
   Suite {
     name,
     area: sim.one_of([1, 1 + Sim.below(50_000), largest_area]),
-    lease: if Sim.below(4) == 3 { none } else { any_lease(months) },
+    lease: if Sim.below(4) == 3 {
+      none
+    } else {
+      with_any_extension(any_lease(months), largest_bill)
+    },
     market_rent: any_cents(),
     renewal_odds: any_percent(),
     refit: any_cents(),
@@ -95,31 +101,41 @@ fn any_suite(name: Str, largest_area: Int, months: Int) -> Suite {
 }
 
 fn any_lease(months: Int) -> Lease {
-  last_month = match Sim.below(10) {
+  expires = match Sim.below(10) {
     0..=5 => Sim.below(20)
     6..=8 => Sim.below(months + 2)
     else => building.latest_month
   }
 
   var breaks = List<Month>()
-  for month in 0..min(last_month, 20) {
+  for month in 0..min(expires, 20) {
     if Sim.below(4) == 3 { breaks.push(month) }
   }
 
-  if last_month > 20 and Sim.below(2) == 1 {
-    breaks.push(20 + Sim.below(min(last_month - 20, months)))
-  }
+  if expires > 20 and Sim.below(2) == 1 { breaks.push(20 + Sim.below(min(expires - 20, months))) }
 
   terms = [any_term(), any_term(), any_term()].sorted()
   Lease {
     tenant: "Tenant",
     rent: any_cents(),
-    first_paid_month: sim.one_of([0, Sim.below(last_month + 2)]),
-    last_month,
+    first_paid_month: sim.one_of([0, Sim.below(expires + 2)]),
+    expires,
     breaks,
     break_odds: any_percent(),
     accepted_terms: TermRange { shortest: terms[0], longest: terms[2] },
     planned_term: terms[1],
+  }
+}
+
+fn with_any_extension(lease: Lease, largest_bill: Int) -> Lease {
+  if Sim.below(3) == 0 { return lease }
+  most = min(any_term(), building.latest_month - lease.expires)
+  planned = sim.one_of([0, Sim.below(most + 1), most])
+  Lease {
+    ..lease,
+    max_extension: most,
+    extension_cost: min(any_cents(), largest_bill / max(planned, 1)),
+    planned_extension: planned,
   }
 }
 

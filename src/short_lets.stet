@@ -411,7 +411,7 @@ fn State.decide(edit self, suite: ShortLet, plan: Plan, climate: Climate, edit s
 
   (rates, month) = (suite.rates, climate.month)
   lease = suite.lease else panic("only a lease has dates")
-  is_expiry = month == lease.last_month
+  is_expiry = month == lease.last_month()
   staying = if is_expiry { rates.renewal } else { Chance.of_percent(100 - lease.break_odds) }
   for k, mood in climate.moods {
     invariant every p: Probe {

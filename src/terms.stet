@@ -99,7 +99,7 @@ spec fn at_risk(suites: [Suite], risks: [Risks], terms: [Term], end: Int) -> Int
   require risks.size == suites.size, terms.size == suites.size
 
   fixed_at_risk(risks, end) + range_list(0, suites.size).sum(i => {
-    risk.in_window((suites[i].lease?.last_month else 0) + terms[i], risks[i].renewal, end)
+    risk.in_window((suites[i].lease?.last_month() else 0) + terms[i], risks[i].renewal, end)
   })
 }
 
@@ -123,6 +123,7 @@ pub fn applied(take building: Building, terms: [Term]) -> Building {
 
   // The simulation sees no other change.
   claim result.costs == building.costs
+  claim rules.bill_of(result.suites) == rules.bill_of(building.suites)
   claim rules.sites_of(result.suites, planned_terms(result.suites))
     == rules.sites_of(building.suites, terms)
 
@@ -140,10 +141,10 @@ spec fn all_accepted(renewals: [Renewal], terms: [Term]) -> Bool {
 
 fn Renewal.new(suite: Suite, risks: Risks) -> Renewal {
   claim if suite.lease is some(lease) { result.accepted == lease.accepted_terms }
-  claim result.after == (suite.lease?.last_month else 0) and result.rent == risks.renewal
+  claim result.after == (suite.lease?.last_month() else 0) and result.rent == risks.renewal
   claim result.planned == (suite.lease?.planned_term else suite.term)
 
-  after = suite.lease?.last_month else 0
+  after = suite.lease?.last_month() else 0
   planned = suite.lease?.planned_term else suite.term
   accepted = suite.lease?.accepted_terms else TermRange { shortest: planned, longest: planned }
 

@@ -19,7 +19,7 @@ spec fn Run.follows(self, model: Model, p: Probe) -> Bool {
     and remembers(@moods, @month, p)
     and @short_lets.follows(model.short_lets, @month, p)
     and @foreseen(model.suites, @month, p) - short_lets.booked(model.short_lets, @month, p)
-      == ruled_total(model.suites, p) - only_if(p.is_cash, model.costs)
+      == ruled_total(model.suites, p) + model.own_part(p)
 }
 
 spec fn Run.is_running(self, model: Model, futures: Block) -> Bool {

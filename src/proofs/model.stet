@@ -127,7 +127,7 @@ spec fn lease_dates(suite: u16, rates: Rates, lease: Lease, month: Int) -> [Date
     []
   }
 
-  ends: List<Date> = if month == lease.last_month {
+  ends: List<Date> = if month == lease.last_month() {
     [Date.expiry(suite, rates, lease, rates.suggested_term)]
   } else {
     []
@@ -177,7 +177,7 @@ proof fn one_month_brings_its_part(suite: u16, rates: Rates, lease: Lease, month
   claim visit.is_served_by(dates)
 
   certainty_always_wins(p, rates.key, month)
-  prove if is_among(month, lease.breaks) { month < lease.last_month }
+  prove if is_among(month, lease.breaks) { month < lease.last_month() }
   unfold visit.gain(dates) 3
 }
 

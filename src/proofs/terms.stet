@@ -34,7 +34,7 @@ spec fn Plan.is_rearranged(self, before: Plan, renewals: [Renewal], ceiling: Int
 proof fn shows_risk(plan: Plan, suites: [Suite], risks: [Risks], renewals: [Renewal]) {
   require risks.size == suites.size, renewals.size == suites.size, plan.terms.size == suites.size
   require every i, renewal in renewals {
-    renewal.after == (suites[i].lease?.last_month else 0) and renewal.rent == risks[i].renewal
+    renewal.after == (suites[i].lease?.last_month() else 0) and renewal.rent == risks[i].renewal
   }
 
   require every end: Int { plan.fixed_risk(renewals, end) == fixed_at_risk(risks, end) }
