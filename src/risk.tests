@@ -1,4 +1,4 @@
-import ./samples { scenario_of }
+import ./samples { harbor_house, scenario_of }
 
 // Returns each month that has rent at risk, and how much.
 fn risks_in(roll: Str) -> List<(Int, Int)> {
@@ -35,4 +35,18 @@ test "an extension moves the expiry and what follows it, but not a break" {
     1,Acme,1,100,200,2028-01,2027-03,20,75,0,5,40,30,9,1,2
     """
   expect risks_in(roll) == [(2, 2000), (14, 2000), (44, 3000), (47, 1000), (59, 1000)]
+}
+
+test "the worst twelve months can count today's leases alone" {
+  roll = """
+    suite,tenant,area,rent,market_rent,expires,breaks,break_odds,renewal_odds,refit,empty_months,term
+    1,Acme,1,100,1000,2028-02,2027-03,20,75,0,5,40
+    2,Bolt,1,10,0,2028-03,,,50,0,5,40
+    """
+
+  // Acme's break is 11 months before its expiry, and 12 before Bolt's.
+  building = scenario_of(roll, 1).building
+  expect worst_twelve_months(building, :todays_leases) == 4000
+  expect worst_twelve_months(building, :next_leases_too) == 25_000
+  expect worst_twelve_months(harbor_house(), :todays_leases) == 10_884_500
 }

@@ -4,7 +4,13 @@ import ./samples { any_scenario, scenario_of }
 fn exposures(suite: Suite) -> List<Exposure> {
   risks = risk.of(suite)
   lease = suite.lease else return risks.fixed
-  risks.fixed + [Exposure { month: lease.last_month() + lease.planned_term, rent: risks.renewal }]
+  risks.fixed + [
+    Exposure {
+      month: lease.last_month() + lease.planned_term,
+      rent: risks.renewal,
+      ending: :after_expiry,
+    },
+  ]
 }
 
 fn total_overlap(building: Building) -> i128 {
