@@ -5,11 +5,12 @@ import io
 import system
 import time { YearMonth }
 import ./amount
-import ./building { Building, Cents, Start }
+import ./building { Amount, Building, Cents, Start, Term }
 import ./check
+import ./extensions
 import ./ledger
 import ./market { Market }
-import ./outlook { Futures }
+import ./outlook { Futures, Outlook }
 import ./plain
 import ./rent_roll
 import ./report { Forecast }
@@ -23,13 +24,14 @@ data Options {
 
   // what the building pays each month whoever is in it, such as staff and loans
   costs: Text = "0.00",
-  start: Start?,              // the first month to simulate, if it isn't this one
-  years: Years = 15,          // how far to look ahead
+  budget: Text?,  // suggest extensions to today's leases, which may cost this much in all
+  start: Start?,  // the first month to simulate, if it isn't this one
+  years: Years = 15,  // how far to look ahead
   futures: Futures = 10_000,  // how many to simulate
-  market: Market = :normal,   // how much the rental market swings
-  seed: u32 = 1,              // chooses the random numbers
-  ledger: u32?,               // print this future's months as CSV, instead of the report
-  check: Bool,                // also run each future the slow and plain way, and compare
+  market: Market = :normal,  // how much the rental market swings
+  seed: u32 = 1,  // chooses the random numbers
+  ledger: u32?,  // print this future's months as CSV, instead of the report
+  check: Bool,  // also run each future the slow and plain way, and compare
 }
   where not (check and ledger is not none),
     "--check is for the report, since a ledger is always a plain run"
@@ -37,6 +39,7 @@ data Options {
 Options is cli.Cli {
   file as "FILE",
   costs as "--costs AMOUNT",
+  budget as "--budget AMOUNT",
   start as "--start YYYY-MM",
   market as "--market",
   ledger as "--ledger FUTURE"
@@ -49,18 +52,18 @@ fn this_month() -> YearMonth {
   YearMonth { year: today.year, month: today.month }
 }
 
-fn read_costs(text: Str) -> Cents {
+fn read_amount(option: Str, text: Str) -> Cents {
   amount.read(text) catch mistake {
     fail Failure.bad_option(match mistake {
-      :ambiguous => "--costs {amount.advice}"
-      :malformed => "--costs has to be a number with at most 2 decimal places"
-      :out_of_range => "--costs: has to be from 0 to {building.max_cents / 100}"
+      :ambiguous => "{option} {amount.advice}"
+      :malformed => "{option} has to be a number with at most 2 decimal places"
+      :out_of_range => "{option}: has to be from 0 to {building.max_cents / 100}"
     })
   }
 }
 
 fn read_building(options: Options) -> Building {
-  costs = read_costs(options.costs)
+  costs = read_amount("--costs", options.costs)
   bytes = io.reader_or_stdin(options.file.path()).read_all() catch e {
     fail Failure.unreadable("{e}")
   }
@@ -71,24 +74,42 @@ fn read_building(options: Options) -> Building {
   }
 }
 
-fn report_on(planned: Scenario, options: Options) -> Text {
-  new_terms = terms.suggest(planned.building)
-  suggested = Scenario { ..planned, building: terms.applied(planned.building, new_terms) }
+// Returns the outlooks on the planned terms and on the new ones, and checks them if that's wanted.
+fn simulate(scenario: Scenario, new_terms: [Term], options: Options) -> (Outlook, Outlook) {
   effort = outlook.Effort { cores: cores.count() }
-  (before, after) = outlook.simulate(planned, new_terms, options.futures, effort)
-  text = report.text(
-    Forecast { scenario: planned, outlook: before },
-    Forecast { scenario: suggested, outlook: after },
-  )
-  if not options.check { return text }
-  if not check.matches_plain_runs(planned, new_terms, options.futures, [before, after]) {
+  (before, after) = outlook.simulate(scenario, new_terms, options.futures, effort)
+  if options.check
+      and not check.matches_plain_runs(scenario, new_terms, options.futures, [before, after]) {
     fail Failure.mismatch
   }
 
+  (before, after)
+}
+
+fn report_on(planned: Scenario, budget: Cents?, options: Options) -> Text {
+  var extended = copy planned
+  if budget is some(most) {
+    extended.building = extensions.suggest(planned.building, most)
+  }
+
+  new_terms = terms.suggest(extended.building)
+  suggested = Scenario { ..extended, building: terms.applied(extended.building, new_terms) }
+
+  // A run's two plans share today's leases, so other extensions take a second run, with the same
+  // luck.
+  (before, on_new_terms) = simulate(planned, new_terms, options)
+  after = if extended == planned { on_new_terms } else { simulate(extended, new_terms, options).1 }
+  text = report.text(
+    Forecast { scenario: planned, outlook: before },
+    Forecast { scenario: suggested, outlook: after },
+    has_budget: budget is not none,
+  )
+  if not options.check { return text }
   "{text}\nChecked: every month of every future matches a plain run, to the cent.\n"
 }
 
 fn output_for(options: Options) -> Text {
+  budget = if options.budget is some(text) { read_amount("--budget", text) } else { none }
   scenario = Scenario {
     building: read_building(options),
     market: options.market,
@@ -96,10 +117,17 @@ fn output_for(options: Options) -> Text {
     seed: options.seed,
   }
 
+  bill = scenario.building.extension_bill()
+  if budget is some(most) and bill > most {
+    fail Failure.bad_option(
+      "--budget is less than the planned extensions' cost, {Amount.units(bill)}"
+    )
+  }
+
   if options.ledger is some(future) {
     ledger.as_csv(scenario.building, plain.run(scenario, future))
   } else {
-    report_on(scenario, options)
+    report_on(scenario, budget, options)
   }
 }
 

@@ -96,20 +96,24 @@ table Place      | exit_code: u8 {
   empty_cost     | 1
   extension_cost | 1
   costs          | 2
+  budget         | 2
 }
 
-// Each amount shows in this ledger, since one tenant extends and renews, and the other is replaced.
+// Each amount but the budget shows in this ledger, since one tenant extends and renews, and the
+// other is replaced.
 fn ledger_with(place: Place, amount: Str) -> CommandResult {
-  columns = Place.all.filter(column => column != :costs)
+  columns = Place.all.filter(column => column is not :costs | :budget)
   names = columns.map(column => column.name).join(",")
   cells = columns.map(column => "\"{if column == place { amount } else { "1" }}\"").join(",")
   costs = if place == :costs { amount } else { "1" }
+  budget = if place == :budget { " \"--budget={amount}\"" } else { "" }
+  planned = if place == :budget { 0 } else { 1 }
   roll = """
     suite,tenant,area,expires,renewal_odds,empty_months,max_extension,planned_extension,{names}
-    1,Acme,1,2027-02,100,1,1,1,{cells}
+    1,Acme,1,2027-02,100,1,1,{planned},{cells}
     2,Bolt,1,2027-02,0,1,,,{cells}
     """
-  run_command("- --start 2027-01 --years 1 --ledger 0 \"--costs={costs}\"", input: roll)
+  run_command("- --start 2027-01 --years 1 --ledger 0 \"--costs={costs}\"{budget}", input: roll)
 }
 
 type Thousands = Int where 1 <= it <= 999_999
@@ -210,4 +214,40 @@ test "a ledger follows the planned extensions" with scenarios {
   with_tool(
     () => expect_golden("planned-extensions", "--years 1 --market flat --costs 1000 --ledger 0")
   )
+}
+
+test "a budget brings suggested extensions, or says that none are better" with scenarios {
+  (name, options) = each(
+    ("ample-budget", "--years 10 --budget 100000"),
+    ("cent-short", "--years 10 --budget 56249.99 --check"),
+    ("suggestions-copied", "--years 10 --budget 56250"),
+    ("extension-dropped", "--years 6 --budget 100000"),
+  )
+  with_tool(() => expect_golden(name, "--futures 500 --costs 30000 {options}"))
+}
+
+test "the budget has to cover the planned extensions, which a ledger still follows" with scenarios {
+  roll = "{extension_header}\n1,Alder,400,900,2027-06,50,45000,12,100,6\n"
+  with_tool(() => {
+    expect run_command(
+      "- --start 2027-01 --years 1 --budget 599.99{each("", " --ledger 0")}",
+      input: roll,
+    ) == refusal(2, "--budget is less than the planned extensions' cost, 600.00 (see --help)")
+    ledger = run_command("- --start 2027-01 --years 1 --ledger 0", input: roll)
+    expect ledger.stdout.contains("suite 1 extends to 2027-12")
+    expect run_command("- --start 2027-01 --years 1 --ledger 0 --budget 600", input: roll) == ledger
+  })
+}
+
+test "without a budget, planned extensions stand and have no section" with scenarios {
+  roll = """
+    {extension_header},min_term,max_term
+    1,Alder,400,900,2027-06,50,45000,24,100,6,36,84
+    2,Birch,400,900,2027-12,50,45000,24,100,,,
+    """
+  with_tool(() => {
+    report = run_command("- --start 2027-01 --years 1 --futures 3", input: roll).stdout
+    expect report.contains("1      Alder   2027-12  36-84")
+    expect report.contains("SUGGESTED TERMS WOULD") and not report.contains("EXTENSIONS")
+  })
 }

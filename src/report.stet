@@ -1,6 +1,6 @@
 // Words the results for a terminal. Each section is a function that returns whole lines.
 import unicode
-import ./building { Building }
+import ./building { Building, Lease }
 import ./chart { Scale }
 import ./outlook { Outlook }
 import ./risk
@@ -10,20 +10,21 @@ import ./survey { Percentiles, confidence, reserve_levels }
 
 pub data Forecast { scenario: Scenario, outlook: Outlook }
 
-// The two forecasts differ only in their renewal terms.
-pub fn text(planned: Forecast, suggested: Forecast) -> Text {
-  building = planned.scenario.building
-  sections = [
+// The two forecasts differ only in their extensions and renewal terms.
+pub fn text(planned: Forecast, suggested: Forecast, has_budget: Bool = false) -> Text {
+  (building, changed) = (planned.scenario.building, suggested.scenario.building)
+  var sections: List<Text> = [
     heading(planned.scenario, planned.outlook.futures),
     income(building, planned.outlook),
     reserve(planned.outlook),
-    renewal_terms(building, suggested.scenario.building),
   ]
 
+  if has_budget { sections.push(extensions(building, changed)) }
+  sections.push(renewal_terms(building, changed))
   if suggested.scenario == planned.scenario { return sections.join("\n") }
   more = [
     rent_at_risk(planned.scenario, suggested.scenario),
-    comparison(building, planned.outlook, suggested.outlook),
+    comparison(building, planned.outlook, suggested.outlook, extensions_differ(building, changed)),
   ]
   "{sections.join("\n")}\n{more.join("\n")}"
 }
@@ -89,8 +90,58 @@ fn reserve(planned: Outlook) -> Text {
     """
 }
 
+fn extensions_differ(planned: Building, suggested: Building) -> Bool {
+  leases_differ(planned, suggested, lease => lease.planned_extension)
+}
+
+fn leases_differ(planned: Building, suggested: Building, months: fn(Lease) -> Int) -> Bool {
+  any i, suite in planned.suites {
+    suite.lease is some(lease) and months(lease) != months(lease_in(suggested, i))
+  }
+}
+
+fn lease_in(suggested: Building, suite: Size) -> read Lease {
+  suggested.suites[suite].lease else panic("the suites have the same tenants")
+}
+
+fn extensions(planned: Building, suggested: Building) -> Text {
+  if not extensions_differ(planned, suggested) {
+    return "EXTENSIONS\nNo better extensions were found within the budget.\n"
+  }
+
+  var rows: List<List<Text>> = [
+    ["Suite", "Tenant", "Expires", "Most", "Planned", "Suggested", "Then ends", "Cost"],
+  ]
+  for i, suite in planned.suites {
+    lease = suite.lease else continue
+    if lease.max_extension == 0 { continue }
+
+    extended = lease_in(suggested, i)
+    months = extended.planned_extension
+    rows.push([
+      suite.name,
+      lease.tenant,
+      "{planned.date_of(lease.expires)}",
+      "{lease.max_extension}",
+      "{lease.planned_extension}",
+      if months == lease.planned_extension { "same" } else { "{months}" },
+      "{planned.date_of(extended.last_month())}",
+      money(suggested.suites[i].extension_bill()),
+    ])
+  }
+
+  before = risk.worst_twelve_months(planned, :todays_leases)
+  after = risk.worst_twelve_months(suggested, :todays_leases)
+  """
+    EXTENSIONS, in months, that keep today's leases from ending together
+    They cost {money(suggested.extension_bill())} in all. Today's leases then have {money(after)} at risk in their worst twelve months, against {money(before)}.
+
+    {unicode.format_table(rows, [:left, :left, :left, :right, :right, :right, :left, :right])}
+    """
+}
+
 fn renewal_terms(planned: Building, suggested: Building) -> Text {
-  if suggested == planned {
+  if not leases_differ(planned, suggested, lease => lease.planned_term) {
     return "RENEWAL TERMS\nNo better terms were found within the tenants' ranges, min_term to max_term.\n"
   }
 
@@ -99,15 +150,16 @@ fn renewal_terms(planned: Building, suggested: Building) -> Text {
   ]
   for i, suite in planned.suites {
     lease = suite.lease else continue
-    term = suggested.suites[i].lease?.planned_term else panic("the suites have the same tenants")
+    changed = lease_in(suggested, i)
+    term = changed.planned_term
     rows.push([
       suite.name,
       lease.tenant,
-      "{planned.date_of(lease.last_month())}",
+      "{planned.date_of(changed.last_month())}",
       "{lease.accepted_terms.shortest}-{lease.accepted_terms.longest}",
       "{lease.planned_term}",
       if term == lease.planned_term { "same" } else { "{term}" },
-      "{planned.date_of(lease.last_month() + term)}",
+      "{planned.date_of(changed.last_month() + term)}",
     ])
   }
 
@@ -141,7 +193,12 @@ fn rent_at_risk(planned: Scenario, suggested: Scenario) -> Text {
     """
 }
 
-fn comparison(building: Building, planned: Outlook, suggested: Outlook) -> Text {
+fn comparison(
+  building: Building,
+  planned: Outlook,
+  suggested: Outlook,
+  with_extensions: Bool,
+) -> Text {
   area = building.area()
   needed = change(planned.reserve, suggested.reserve, confidence, money_up)
   worst_year = [50, 100 - confidence].map(
@@ -173,8 +230,9 @@ fn comparison(building: Building, planned: Outlook, suggested: Outlook) -> Text 
 
   if vacancy.any(it => it.rises) { warnings.add(warning("have a higher peak vacancy")) }
   gap = if warnings.is_empty() { "" } else { "\n" }
+  subject = if with_extensions { "EXTENSIONS AND TERMS" } else { "TERMS" }
   """
-    WHAT THE SUGGESTED TERMS WOULD CHANGE, in the same futures
+    WHAT THE SUGGESTED {subject} WOULD CHANGE, in the same futures
     Longer terms put off refits and empty months, some of them until after the outlook ends.
 
     {unicode.format_table(rows, [:left, :right, :right])}{gap}{warnings}
