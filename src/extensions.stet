@@ -1,9 +1,22 @@
 // Searches for extensions that keep today's leases from ending together, within a budget.
+import random
 import ./building { Building, Cents, Extension, Lease, Suite }
 import ./risk { Exposure, window }
 
 // With this many combinations or fewer, every one is tried.
 const few_combinations = 10_000
+
+// With more, the search halves the range of its target this many times. Then it restarts at random,
+// until it has done that often enough or has looked at enough windows.
+const halvings = 10
+const most_restarts = 3000
+const most_work = 50_000_000
+
+// Each half of a squeeze goes round the tenants at most this many times.
+const most_rounds = 50
+
+// A bargain's rate has this many bits after the point.
+const rate_bits = 20
 
 // One suite's choice. A vacant suite has nothing to offer.
 data Offer {
@@ -29,6 +42,7 @@ data Plan {
   bill: Int,
   todays: List<Int>,  // of today's leases
   all: List<Int>,     // of the next ones too, on the planned terms
+  work: Int = 0,      // about how many windows the search has looked at
 }
 
 // Returns the building as it would be if the suggested extensions were the planned ones.
@@ -148,23 +162,139 @@ fn best_of_all(planned: Plan, bounds: Bounds) -> Plan {
   }
 }
 
+// Changing one tenant at a time soon gets stuck, as it does if two different years are equally bad.
+// So this keeps loosening the best plan, and squeezing it under a lower target.
 fn best_found(planned: Plan, bounds: Bounds) -> Plan {
   var best = copy planned
-  best.settle(bounds)
+
+  // A fixed seed makes the extensions depend on the building and the budget alone.
+  var rng = random.new(1), out_of_reach = 0
+  for _ in 0..halvings {
+    target = (out_of_reach + worst(best.todays)) / 2
+    var trial = copy best
+    trial.drop_extensions(bounds, 1, edit rng)
+    trial.squeeze(bounds, target)
+    if worst(trial.todays) > target { out_of_reach = target }
+    best.keep_better(trial)
+  }
+
+  for _ in 0..most_restarts {
+    if best.work > most_work { break }
+
+    peak = worst(best.todays)
+    var trial = copy best
+    trial.drop_extensions(bounds, 1 << rng.below(4), edit rng)
+    for _ in 0..rng.between(0, 3) {
+      i = rng.below(bounds.offers.size)
+      trial.extend_if_allowed(bounds, i, rng.between(0, bounds.offers[i].most))
+    }
+
+    trial.squeeze(bounds, peak - (peak >> rng.between(1, 10)))
+    best.keep_better(trial)
+  }
+
+  // This ends, because each change makes the plan better.
+  while best.improve(bounds) {}
   best
 }
 
-// Gives each tenant in turn their best extension, until none can do better. That ends, because each
-// change makes the plan better.
-fn Plan.settle(edit self, bounds: Bounds) {
-  var turn = 0, settled = 0
-  while settled < bounds.offers.size {
-    i = turn % bounds.offers.size
-    before = @months[i]
-    if bounds.offers[i].most > 0 { @extend(bounds.offers, i, @best_extension(bounds, i)) }
-    settled = if @months[i] == before { settled + 1 } else { 1 }
-    turn += 1
+// The trial's work is counted even if it's thrown away.
+fn Plan.keep_better(edit self, take trial: Plan) {
+  if trial.score() < @score() { self = trial } else { @work = trial.work }
+}
+
+// Each has a chance of 1 in `odds` of being dropped.
+fn Plan.drop_extensions(edit self, bounds: Bounds, odds: Int, edit rng: random.Rng) {
+  for i in 0..bounds.offers.size {
+    if rng.below(odds) == 0 { @extend_if_allowed(bounds, i, 0) }
   }
+}
+
+fn Plan.extend_if_allowed(edit self, bounds: Bounds, i: Size, months: Extension) {
+  (offer, current) = (bounds.offers[i], @months[i])
+  if months == current or months > @longest_affordable(bounds, i) { return }
+
+  @shift(offer, current, -1)
+  is_allowed = @has_room(offer, months, bounds.ceiling)
+  @shift(offer, current, 1)
+  if is_allowed { @extend(bounds.offers, i, months) }
+}
+
+// Another extension for a tenant, and its extra cost for each cent that it takes off the excess.
+data Bargain { months: Extension, rate: Int }
+
+// Lowers the windows' excess over the target, starting with the best bargains. Then it drops
+// the months that turn out not to help, and spends what's left.
+fn Plan.squeeze(edit self, bounds: Bounds, target: Int) {
+  var going_rate = 0
+  for _ in 0..most_rounds {
+    var lowest: Int? = none
+    for i in 0..bounds.offers.size {
+      bargain = @best_bargain(bounds, i, target) else continue
+      if bargain.rate <= going_rate { @extend(bounds.offers, i, bargain.months) }
+      lowest = min(lowest else bargain.rate, bargain.rate)
+    }
+
+    rate = lowest else break
+
+    // No bargain costs more than the budget, or gains less than a cent.
+    going_rate = min(max(rate + rate / 2, going_rate + going_rate / 4), bounds.budget << rate_bits)
+  }
+
+  for _ in 0..most_rounds {
+    if not @improve(bounds) { break }
+  }
+}
+
+fn Plan.best_bargain(edit self, bounds: Bounds, i: Size, target: Int) -> Bargain? {
+  (offer, current) = (bounds.offers[i], @months[i])
+  if offer.most == 0 or worst(@todays[offer.expires + current..][..window]) <= target {
+    return none
+  }
+
+  @shift(offer, current, -1)
+  windows = @todays[offer.expires..]
+  excess = windows[current..][..window].sum(rent => offer.added_excess(rent, target))
+  var best: Bargain? = none, best_gain = 0, looked_at = window
+
+  // This is the excess that an extension would leave, summed over windows that slide along with it.
+  var left = windows[..window - 1].sum(rent => offer.added_excess(rent, target))
+  for months in 0..=@longest_affordable(bounds, i) {
+    looked_at += 1
+    left += offer.added_excess(windows[months + window - 1], target)
+    gain = excess - left
+    left -= offer.added_excess(windows[months], target)
+    if gain <= best_gain { continue }
+
+    rate = ((max(months - current, 0) * offer.price) << rate_bits) / gain
+    if rate <= (best?.rate else rate) and @has_room(offer, months, bounds.ceiling) {
+      (best, best_gain) = (Bargain { months, rate }, gain)
+      if gain == excess { break }
+    }
+  }
+
+  @shift(offer, current, 1)
+  @work += looked_at
+  best
+}
+
+// How much further over the target the offer's expiry takes a window that has `rent` without it.
+fn Offer.added_excess(self, rent: Int, target: Int) -> Int {
+  max(rent + @rent - target, 0) - max(rent - target, 0)
+}
+
+// Gives each tenant in turn their best extension, and returns whether that changed any.
+fn Plan.improve(edit self, bounds: Bounds) -> Bool {
+  var has_changed = false
+  for i, offer in bounds.offers {
+    if offer.most == 0 { continue }
+
+    months = @best_extension(bounds, i)
+    if months != @months[i] { has_changed = true }
+    @extend(bounds.offers, i, months)
+  }
+
+  has_changed
 }
 
 // Between two of one tenant's extensions that leave the same at risk, the shorter is always better.
@@ -172,13 +302,25 @@ fn Plan.best_extension(edit self, bounds: Bounds, i: Size) -> Extension {
   (offer, current) = (bounds.offers[i], @months[i])
   @shift(offer, current, -1)
   others = worst(@todays)
-  var best = current, lowest = max(others, @worst_at_expiry(offer, current))
-  for months in 0..=@longest_affordable(bounds, i) {
-    if lowest == others and months >= best { break }
-    peak = max(others, @worst_at_expiry(offer, months))
-    if (peak, months) < (lowest, best) and @has_room(offer, months, bounds.ceiling) {
-      (best, lowest) = (months, peak)
+  @work += @todays.size / 4
+  var best = current, lowest = max(others, @worst_at_expiry(offer, current)), months = 0
+  longest = @longest_affordable(bounds, i)
+  while months <= longest and (months < best or lowest > others) {
+    @work += 4
+
+    // A window that's too full rules out every extension that would expire in it.
+    room = lowest - offer.rent - Int(months >= best)
+    windows = @todays[offer.expires + months..][..window]
+    if windows.find_last_where(rent => rent > room) is some(full) {
+      months += full + 1
+      continue
     }
+
+    if @has_room(offer, months, bounds.ceiling) {
+      (best, lowest) = (months, max(others, @worst_at_expiry(offer, months)))
+    }
+
+    months += 1
   }
 
   @shift(offer, current, 1)
@@ -219,6 +361,7 @@ fn Plan.extend(edit self, offers: [Offer], i: Size, months: Extension) {
 
 // Puts the offer's exposures into the windows if `sign` is 1, and takes them out if it's -1.
 fn Plan.shift(edit self, offer: Offer, months: Extension, sign: Int) {
+  @work += window
   expose(edit @todays, offer.expires + months, sign * offer.rent)
   for exposure in offer.moving {
     expose(edit @all, exposure.month + months, sign * exposure.rent)

@@ -1,6 +1,6 @@
 import sim
 import ./building { max_cents }
-import ./samples { any_scenario, scenario_of }
+import ./samples { any_scenario, harbor_house, scenario_of }
 
 // These slow versions follow the rules' own words, and keep no tables.
 fn worst_of(exposures: [(Int, Int)]) -> Int {
@@ -154,4 +154,32 @@ test "the very best is found at the limit on combinations" {
     "9,0,2029-06,50,,,", "9,0,2029-06,50,99,1,", "9,0,2039-06,50,,,", "9,0,2039-06,50,99,1,",
   ]
   expect suggestion_for(tenants, 2400) == [0, 12, 0, 12]
+}
+
+test "two years that are equally bad are both spread out, with many combinations too" {
+  tenants = ["2029-06", "2029-06", "2039-06", "2039-06"].map(date => "9,0,{date},50,99,1,")
+  months = suggestion_for(tenants.map(tenant => tenant[..]), 2400)
+  expect months[..2].sorted() == [0, 12] and months[2..].sorted() == [0, 12]
+}
+
+const harbor_house_roll: [u8] = embed "../examples/harbor-house-extensions.csv"
+
+// Each tenant would add 36 months, at a twelfth of their rent, rounded down to a whole unit.
+fn with_offers(suite: Suite) -> Suite {
+  lease = suite.lease else return suite
+  Suite {
+    ..suite,
+    lease: Lease { ..lease, max_extension: 36, extension_cost: lease.rent / 1200 * 100 },
+  }
+}
+
+test "200,000 takes Harbor House to 45,000 at risk or less, in either order of its rows" {
+  var building = scenario_of(harbor_house_roll.utf8_lossy(), 1).building
+  expect building.suites == harbor_house().suites.map(suite => with_offers(suite))
+  if each(false, true) {
+    building = Building { ..building, suites: building.suites.reversed() }
+  }
+
+  rank = rank_of(building, 20_000_000, months_in(suggest(building, 20_000_000)))
+  expect rank is some((at_risk, _, _, _)) and at_risk <= 4_500_000
 }
