@@ -251,3 +251,65 @@ test "without a budget, planned extensions stand and have no section" with scena
     expect report.contains("SUGGESTED TERMS WOULD") and not report.contains("EXTENSIONS")
   })
 }
+
+// The words of each row in the table under a heading, without any bars.
+fn table_under(heading: Str, report: Str) -> List<List<Text>> {
+  blocks = report.split_text("\n\n").list()
+  at = blocks.find_where(block => block.starts_with(heading)) else return []
+  blocks[at + 1].lines()[1..]
+    .map(line => line.words().map(word => copy word).filter(word => word.is_ascii()))
+}
+
+// A tenant's cells up to the longest extension, and the extension and term that are planned.
+data Tenant { cells: Text, extension: Text, term: Text }
+
+fn any_tenant() -> Tenant {
+  (rent, expires) = (1000 * (1 + Sim.below(9)), "2028-0{1 + Sim.below(9)}")
+  breaks = sim.one_of(["", "2027-06"])
+  Tenant {
+    cells: "{rent},{expires},{breaks},20,{40 + Sim.below(50)},9000,{Sim.below(500)}.25,14",
+    extension: "{sim.one_of([0, Sim.below(15)])}",
+    term: "{12 + Sim.below(25)}",
+  }
+}
+
+fn report_for(tenants: [Tenant], range: Str, options: Str) -> Text {
+  var roll = "suite,tenant,area,rent,expires,breaks,break_odds,renewal_odds,refit,extension_cost,"
+  roll.add("max_extension,planned_extension,planned_term,min_term,max_term\n")
+  for i, tenant in tenants {
+    roll.add("{i},T,{100 + i},{tenant.cells},{tenant.extension},{tenant.term},{range}\n")
+  }
+
+  result = run_command("- --start 2027-01 --years 6 --futures 20 {options}", input: roll)
+  expect result.exit_code == 0
+  result.stdout
+}
+
+// The last table and then the rent at risk, in column 0 for Planned or 1 for Suggested.
+fn figures_in(report: Str, column: Int) -> List<Text> {
+  rows = table_under("WHAT THE", report) + table_under("RENT AT RISK", report)
+  rows.map(words => words[words.size - 2 + column])
+}
+
+test "copying the suggestions into the plan gives the figures that were shown" (seed: u32)
+    with scenarios {
+  var tenants = List.filled_by(3, _ => any_tenant())
+  with_tool(() => {
+    first = report_for(tenants, "12,36", "--seed {seed} --budget 22000 --check")
+    for i, words in table_under("EXTENSIONS,", first) {
+      if words[5] != "same" { tenants[i].extension = words[5] }
+    }
+
+    for i, words in table_under("RENEWAL TERMS,", first) {
+      if words[5] != "same" { tenants[i].term = words[5] }
+    }
+
+    // Wider ranges leave the plan alone, and nearly always bring the last two tables back.
+    second = report_for(tenants, "1,120", "--seed {seed}")
+    (shown, planned) = (figures_in(first, 1), figures_in(second, 0))
+    if shown.is_empty() { return }
+    expect second.lines()
+      .any(line => line.starts_with("Enough in 95%") and line.ends_with(" {shown[0]}"))
+    if not planned.is_empty() { expect planned == shown }
+  })
+}
