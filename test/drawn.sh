@@ -22,23 +22,30 @@ draw() {
       most_free = below(3) ? 13 : 1200
       split("flat calm normal rough", markets)
       print "--years", 1 + below(50), "--futures", 257 + below(400), "--seed", seed,
-        "--market", markets[1 + below(4)], "--costs", money(40000 * suites)
+        "--market", markets[1 + below(4)], "--costs", money(40000 * suites),
+        seed % 3 ? "" : "--budget " 120000 * suites
       print "suite,area,market_rent,renewal_odds,refit,renewal_refit,empty_months,empty_cost," \
-        "free_months,term,tenant,rent,expires,free_until,breaks,break_odds,min_term,max_term"
+        "free_months,term,tenant,rent,expires,free_until,breaks,break_odds,min_term,max_term," \
+        "max_extension,extension_cost,planned_extension"
       for (i = 1; i <= suites; i++) {
         usual = term()
         printf "%d,%d,%s,%d,%s,%s,%d,%s,%d,%d,", i, 1 + below(50000), money(90000), odds(),
           money(900000), money(90000), 1 + below(24), money(9000),
           below(usual < most_free ? usual : most_free), usual
-        if (!below(5)) { print ",,,,,,,"; continue }
+        if (!below(5)) { print ",,,,,,,,,,"; continue }
 
         last = below(144)
         breaks = ""
         for (at = below(60); at < last; at += 1 + below(60)) breaks = breaks " " date(at)
         a = term()
         b = term()
-        printf "T,%s,%s,%s,%s,%d,%d,%d\n", money(90000), date(last),
+        printf "T,%s,%s,%s,%s,%d,%d,%d,", money(90000), date(last),
           below(3) ? "" : date(below(last + 1)), breaks, odds(), a < b ? a : b, a < b ? b : a
+
+        # Only every third roll has extensions, and a budget that covers the planned ones.
+        if (seed % 3) { print ",,"; continue }
+        most = below(25)
+        printf "%d,%s,%d\n", most, money(5000), below(2) ? 0 : below(most + 1)
       }
     }'
 }
