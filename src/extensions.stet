@@ -1,7 +1,10 @@
 // Searches for extensions that keep today's leases from ending together, within a budget.
+part proofs/extensions
+
 import random
 import ./building { Building, Cents, Extension, Lease, Suite }
 import ./risk { Exposure, window }
+import ./rules
 
 // With this many combinations or fewer, every one is tried.
 const few_combinations = 10_000
@@ -48,10 +51,20 @@ data Plan {
 // Returns the building as it would be if the suggested extensions were the planned ones.
 pub fn suggest(building: Building, budget: Cents) -> Building {
   require building.extension_bill() <= budget
+  claim rules.bill_of(result.suites) <= budget
+
+  // No extension is longer than its tenant would accept, and nothing else changes.
+  claim result.start == building.start and result.costs == building.costs
+  claim result.suites.size == building.suites.size
+  claim every i, suite in building.suites {
+    months = result.suites[i].lease?.planned_extension else 0
+    months <= (suite.lease?.max_extension else 0) and is_extended(result.suites[i], suite, months)
+  }
 
   ceiling = risk.worst_twelve_months(building, :next_leases_too)
   bounds = Bounds { offers: building.suites.map(suite => Offer.new(suite)), budget, ceiling }
   planned = Plan.new(building, bounds.offers)
+  proof bills_agree(building.suites, bounds.offers, planned.months)
   best = if has_few_combinations(bounds.offers) {
     best_of_all(planned, bounds)
   } else {
@@ -59,11 +72,18 @@ pub fn suggest(building: Building, budget: Cents) -> Building {
   }
 
   suggested = applied(building, best.months)
+  proof bills_agree(suggested.suites, bounds.offers, best.months)
   if risk.worst_twelve_months(suggested, :next_leases_too) > ceiling {
     panic("extensions never worsen the worst twelve months")
   }
 
   suggested
+}
+
+spec fn is_extended(after: Suite, before: Suite, months: Int) -> Bool {
+  lease = before.lease else return after == before
+  0 <= months <= lease.max_extension
+    and after == Suite { ..before, lease: Lease { ..lease, planned_extension: months } }
 }
 
 fn applied(building: Building, months: [Extension]) -> Building {
@@ -81,6 +101,10 @@ fn applied(building: Building, months: [Extension]) -> Building {
 }
 
 fn Offer.new(suite: Suite) -> Offer {
+  claim result.most == (suite.lease?.max_extension else 0)
+  claim result.planned == (suite.lease?.planned_extension else 0)
+  claim result.price == (suite.lease?.extension_cost else 0)
+
   lease = suite.lease else return Offer {}
   moving = risk.exposures(Suite { ..suite, lease: Lease { ..lease, planned_extension: 0 } })
     .filter(exposure => exposure.ending.moves_with_expiry)
@@ -95,6 +119,8 @@ fn Offer.new(suite: Suite) -> Offer {
 }
 
 fn Plan.new(building: Building, offers: [Offer]) -> Plan {
+  claim result.is_priced(offers) and result.months == offers.map(offer => offer.planned)
+
   todays = risk.by_month(building, :todays_leases)
   all = risk.by_month(building, :next_leases_too)
 
@@ -143,6 +169,9 @@ fn has_few_combinations(offers: [Offer]) -> Bool {
 }
 
 fn best_of_all(planned: Plan, bounds: Bounds) -> Plan {
+  proved require planned.is_affordable(bounds)
+  claim result.is_affordable(bounds)
+
   offers = bounds.offers
   flexible = List.filled_by(offers.size, i => i).filter(i => offers[i].most > 0)
   var best = copy planned, trial = copy planned
@@ -165,6 +194,9 @@ fn best_of_all(planned: Plan, bounds: Bounds) -> Plan {
 // Changing one tenant at a time soon gets stuck, as it does if two different years are equally bad.
 // So this keeps loosening the best plan, and squeezing it under a lower target.
 fn best_found(planned: Plan, bounds: Bounds) -> Plan {
+  proved require planned.is_affordable(bounds)
+  claim result.is_affordable(bounds)
+
   var best = copy planned
 
   // A fixed seed makes the extensions depend on the building and the budget alone.
@@ -205,12 +237,18 @@ fn Plan.keep_better(edit self, take trial: Plan) {
 
 // Each has a chance of 1 in `odds` of being dropped.
 fn Plan.drop_extensions(edit self, bounds: Bounds, odds: Int, edit rng: random.Rng) {
+  proved require @is_affordable(bounds)
+  claim @is_affordable(bounds)
+
   for i in 0..bounds.offers.size {
     if rng.below(odds) == 0 { @extend_if_allowed(bounds, i, 0) }
   }
 }
 
 fn Plan.extend_if_allowed(edit self, bounds: Bounds, i: Size, months: Extension) {
+  proved require @is_affordable(bounds)
+  claim @is_affordable(bounds)
+
   (offer, current) = (bounds.offers[i], @months[i])
   if months == current or months > @longest_affordable(bounds, i) { return }
 
@@ -226,6 +264,9 @@ data Bargain { months: Extension, rate: Int }
 // Lowers the windows' excess over the target, starting with the best bargains. Then it drops
 // the months that turn out not to help, and spends what's left.
 fn Plan.squeeze(edit self, bounds: Bounds, target: Int) {
+  proved require @is_affordable(bounds)
+  claim @is_affordable(bounds)
+
   var going_rate = 0
   for _ in 0..most_rounds {
     var lowest: Int? = none
@@ -247,6 +288,9 @@ fn Plan.squeeze(edit self, bounds: Bounds, target: Int) {
 }
 
 fn Plan.best_bargain(edit self, bounds: Bounds, i: Size, target: Int) -> Bargain? {
+  proved require @is_affordable(bounds), i < bounds.offers.size
+  claim if result is some(bargain) { @can_afford(bounds, i, bargain.months) }
+
   (offer, current) = (bounds.offers[i], @months[i])
   if offer.most == 0 or worst(@todays[offer.expires + current..][..window]) <= target {
     return none
@@ -285,6 +329,9 @@ fn Offer.added_excess(self, rent: Int, target: Int) -> Int {
 
 // Gives each tenant in turn their best extension, and returns whether that changed any.
 fn Plan.improve(edit self, bounds: Bounds) -> Bool {
+  proved require @is_affordable(bounds)
+  claim @is_affordable(bounds)
+
   var has_changed = false
   for i, offer in bounds.offers {
     if offer.most == 0 { continue }
@@ -299,6 +346,9 @@ fn Plan.improve(edit self, bounds: Bounds) -> Bool {
 
 // Between two of one tenant's extensions that leave the same at risk, the shorter is always better.
 fn Plan.best_extension(edit self, bounds: Bounds, i: Size) -> Extension {
+  proved require @is_affordable(bounds), i < bounds.offers.size
+  claim @can_afford(bounds, i, result)
+
   (offer, current) = (bounds.offers[i], @months[i])
   @shift(offer, current, -1)
   others = worst(@todays)
@@ -328,6 +378,9 @@ fn Plan.best_extension(edit self, bounds: Bounds, i: Size) -> Extension {
 }
 
 fn Plan.longest_affordable(self, bounds: Bounds, i: Size) -> Extension {
+  proved require @is_affordable(bounds), i < bounds.offers.size
+  claim every months in 0..=result { @can_afford(bounds, i, months) }
+
   offer = bounds.offers[i]
   if offer.price == 0 { return offer.most }
   min(offer.most, @months[i] + (bounds.budget - @bill) / offer.price)
@@ -350,6 +403,9 @@ fn Plan.has_room(self, offer: Offer, months: Extension, ceiling: Int) -> Bool {
 }
 
 fn Plan.extend(edit self, offers: [Offer], i: Size, months: Extension) {
+  proved require @is_priced(offers), i < offers.size, months <= offers[i].most
+  claim @is_priced(offers) and @bill == old @bill + (months - (old @months)[i]) * offers[i].price
+
   (offer, before) = (offers[i], @months[i])
   if months == before { return }
 
@@ -357,6 +413,12 @@ fn Plan.extend(edit self, offers: [Offer], i: Size, months: Extension) {
   @shift(offer, months, 1)
   @bill += (months - before) * offer.price
   @months[i] = months
+  proof sum_differs_at(
+    range_list(0, offers.size),
+    i,
+    k => @months[k] * offers[k].price,
+    k => (old @months)[k] * offers[k].price,
+  )
 }
 
 // Puts the offer's exposures into the windows if `sign` is 1, and takes them out if it's -1.

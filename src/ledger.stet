@@ -71,6 +71,12 @@ fn describe(building: Building, happening: Happening) -> Text {
   claim result.ends_with(" leaves at expiry") == (happening.event == :left_at_expiry)
   claim result.ends_with(" leaves at a break") == (happening.event == :left_at_break)
   claim result.ends_with(" is let") == (happening.event == :let)
+  claim if happening.event == :extended {
+    suite.lease is some(lease)
+      and result.ends_with(
+        " extends to {building.date_of(lease.expires + lease.planned_extension)}"
+      )
+  }
 
   name = printf.replace_control_chars(building.suites[happening.suite].name)
   match happening.event {
