@@ -56,6 +56,8 @@ None.
   the shorter extension in the first row that differs.
 - The very best extensions are found if there are at most 10,000 combinations, affordable or not.
   Otherwise they're at least as good as the plan, and no change to one tenant's is better.
+- With more combinations than that, a plan that has taken the suggestions may be offered better
+  ones.
 - Renewal terms are suggested as if the suggested extensions were the plan.
 - Years are counted from the start, which is the current month in UTC unless `--start` is given.
 - Breaks and free months before the start are ignored. A lease that expired before it is refused,

@@ -3,6 +3,7 @@
 An office building can look healthy until three big tenants leave in the same year. This command
 reads a rent roll and simulates thousands of futures, month by month. It reports each year's range
 of income, the cash reserve that's needed, and renewal terms that keep leases from ending together.
+Given a budget, it also says which of today's tenants to pay to stay longer.
 
     stet build -o tmp/outlook
     tmp/outlook examples/harbor-house.csv --start 2027-01 --costs 260000
@@ -31,6 +32,27 @@ To see that future's months as CSV, with who left and when:
 lists the other options. The exit code is 1 for a bad rent roll, 2 for a bad option or a file that
 can't be read, 3 if output was lost, and 4 if `--check` finds a difference.
 
+## Extending today's leases
+No renewal term can move the three big expiries of 2029, but an extension can. In this roll, each
+tenant would add up to 36 months, each for a twelfth of their monthly rent:
+
+    tmp/outlook examples/harbor-house-extensions.csv --start 2027-01 --costs 260000 --budget 200000
+
+    They cost 191,148 in all. Today's leases then have 43,425 at risk in their worst twelve months, against 108,845.
+
+    Suite  Tenant               Expires  Most  Planned  Suggested  Then ends     Cost
+    200    Marlow & Finch LLP   2029-06    36        0       same  2029-06          0
+    300    Northwind Insurance  2029-09    36        0         21  2031-06    132,993
+    400    Tern Software        2029-12    36        0          6  2030-06     30,750
+
+An extended lease ends that many months later in every future, at the same rent. Its breaks and free
+months don't move. You pay the whole cost in the first month, even if the tenant later breaks.
+
+`--budget` is the most that all extensions may cost, and it's a bad option if your planned ones cost
+more. Without it, those stand. To adopt a suggestion, copy it into `planned_extension`, and the
+terms into `planned_term`. The least rent at risk comes before the lowest cost, so the last of a
+budget may buy very little. Try a smaller one too.
+
 ## The rent roll
 It's a CSV file with a row for each suite, and its columns in any order. Write amounts like 1250.50,
 months like 2029-06, and odds as whole percentages. Any one currency and unit of area will do.
@@ -58,17 +80,22 @@ as many cells as the header.
 | break_odds | the chance that they use each break | needed if a break is still to come |
 | min_term, max_term | the renewal terms that they'd accept | only the planned one |
 | planned_term | the renewal term that you plan to offer | the accepted one nearest to term |
+| max_extension | the most months that they'd add to their lease | 0 |
+| extension_cost | what each added month costs you | needed if max_extension is above 0 |
+| planned_extension | the months that you plan to add | 0 |
 
-A roll can have 10,000 suites, amounts of up to a billion and terms of up to 1,200 months.
+A roll can have 10,000 suites, amounts of up to a billion, and terms and extensions of up to 1,200
+months. A lease has to end within 1,000 years, even with its longest extension. Together, the
+planned extensions can cost a billion.
 
-Write every amount, here and in `--costs`, without a thousands separator and with at most two
-decimals. One that ends in a point and exactly three digits is refused, even 1250.500, since 45.000
-could mean 45 or 45,000.
+Write every amount, here and in `--costs` and `--budget`, without a thousands separator and with at
+most two decimals. One that ends in a point and exactly three digits is refused, even 1250.500,
+since 45.000 could mean 45 or 45,000.
 
 There's one separator that can't be caught. An unquoted 45,000 is two cells, which normally makes
 its row too long. But if that row is also a cell short, and the 000 lands in a column that takes it,
-such as `notes`, the row is valid and the amount is read as 45. That takes editing by hand, since a
-spreadsheet quotes such a cell.
+such as `notes` or `planned_extension`, the row is valid and the amount is read as 45. That takes
+editing by hand, since a spreadsheet quotes such a cell.
 
 ## How it works
 Each future has one rental market, which all the suites share. When it's weak, tenants are likelier
@@ -104,6 +131,13 @@ with the same luck. The report ends with a warning for each way in which its las
 suggested ones to be riskier: a larger reserve, a lower income in the worst year, or a higher peak
 vacancy, whether typical or bad. Total income gets no warning.
 
+With a budget, src/extensions.stet first chooses the extensions, in the order of preference that
+NOTES.md gives, and the terms are then suggested for those. It tries every combination if there are
+at most 10,000. Otherwise it may miss the very best, but does as well as your plan, and as any
+change to one tenant. That takes a second or so for 300 suites, and has taken up to 25 s for 10,000
+that would each add 1,200 months. Extensions that differ from yours take a second run of the
+futures.
+
 ## What's proved
 These hold for every building, seed and future, in any run that finishes. That a run never panics,
 as it would if a sum overflowed, is only tested.
@@ -112,6 +146,8 @@ as it would if a sum overflowed, is only tested.
   ones, its cash is the same to the cent, and so is its vacant area. That's proved of `run_block` in
   src/fast.stet, which the report calls, whatever an earlier block has left in the run. The two runs
   share the dice and the market's steps, so a mistake in those would be in both.
+- **Both runs count extensions.** The lease ends that many months later, and the whole cost comes
+  out of the first month's cash.
 - **The areas add up.** The plain run counts the occupied and the vacant area separately, and they
   add up to the building's total in every month. The report uses only the vacant area.
 - **Tenants leave only when they may.** Both runs' figures follow src/rules.stet. There a lease
@@ -124,37 +160,47 @@ as it would if a sum overflowed, is only tested.
 - **The percentiles are exact.** Each covers its share of the futures that were counted, and no
   smaller amount does. So the reserve for 95% of futures keeps that many solvent. Each future is
   handed to a core just once. That it's then run and counted just once is only tested.
+- **The suggested extensions** cost no more than the budget, go no further than each tenant would
+  accept, and change nothing else in the building. That they're any good is only tested.
 - **The suggested terms** are within each tenant's range, and never put more rent at risk in the
-  worst twelve months than the planned ones do. How much each suite has at risk, and when, comes
-  from src/risk.stet, which is only tested. The worst twelve months are often those in which today's
-  leases expire, which no renewal term can move. Other years may then get worse, up to that level.
+  worst twelve months than the planned ones do, with the same extensions. How much each suite has at
+  risk, and when, comes from src/risk.stet, which is only tested. The worst twelve months are often
+  those in which today's leases expire, which no renewal term can move. Other years may then get
+  worse, up to that level.
 - **A ledger's market and events are the plain run's.** Each row's market is that month's, from -100
   to 100 and rounded toward 0. The row lists each of that month's events, with the suite that it
-  happened to and the right words for it. That the plain run records the right events is only
-  tested, and so is writing the cells out as CSV, under the right headings.
+  happened to, the right words for it and an extension's new last month. That the plain run records
+  the right events is only tested, and so is writing the cells out as CSV, under the right headings.
 
 To read the fast run's proof, start with src/prospects.stet. Its lemmas are in src/proofs/. A change
 to the model has to be made in src/plain.stet, src/rules.stet and the fast run.
 
 ## What's checked on every run
-These are tests in the code, which panic if they fail. The proofs rely on all but the last.
+These are tests in the code, which panic if they fail. The proofs rely on all but the last two.
 - Nobody leaves a suite that's already empty.
 - Nothing is entered further ahead than the books have pages for.
 - A reused run has the same suites, letting odds and length as the building that it's given.
 - A sieve's window only narrows, and only takes in one that's at least as wide.
 - The terms in the report are within the tenants' ranges.
+- On the planned terms, the suggested extensions have no more rent at risk in their worst twelve
+  months than your plan has, counting next leases too.
 
 ## What's only tested
 - How src/outlook.stet puts the cores' batches together, and which percentile goes where.
 - Each year's chance of a loss and average vacancy, and the future that's named for `--ledger`.
 - Which events the plain run records, a ledger's rent-free area, and how its cash divides into rent,
   refits and costs.
-- That an amount with a thousands separator is refused, in each column and in `--costs`.
+- That an amount with a thousands separator is refused, in each column and option.
 - That the warnings are just those that the printed table calls for.
 - Reading the roll, the fairness of the random numbers, the wording and rounding of the report and
   the ledger, and that one core gives the same report as several.
 - That the search finds better terms at all. They overlap no more than the planned ones, and are the
   best that there are for a dozen small buildings.
+- That the extensions are the very best among few combinations, and otherwise as good as the plan
+  and as any change to one tenant. Drawn buildings are compared with a slow search for that.
+- That copying the suggested extensions and terms into the plan gives the Suggested figures.
+- That a roll with no extensions, run with no budget, gives the same report and ledger as it used
+  to.
 
 `--check` tests the first two of those for your own building and processor. It runs every future the
 plain way, and compares each simulated figure behind the report with those runs. It also runs the
