@@ -24,14 +24,14 @@ data Options {
 
   // what the building pays each month whoever is in it, such as staff and loans
   costs: Text = "0.00",
-  budget: Text?,  // suggest extensions to today's leases, which may cost this much in all
-  start: Start?,  // the first month to simulate, if it isn't this one
-  years: Years = 15,  // how far to look ahead
+  budget: Text?,              // suggest lease extensions that cost at most this in all
+  start: Start?,              // the first month to simulate, if it isn't this one
+  years: Years = 15,          // how far to look ahead
   futures: Futures = 10_000,  // how many to simulate
-  market: Market = :normal,  // how much the rental market swings
-  seed: u32 = 1,  // chooses the random numbers
-  ledger: u32?,  // print this future's months as CSV, instead of the report
-  check: Bool,  // also run each future the slow and plain way, and compare
+  market: Market = :normal,   // how much the rental market swings
+  seed: u32 = 1,              // chooses the random numbers
+  ledger: u32?,               // print this future's months as CSV, instead of the report
+  check: Bool,                // also run each future the slow and plain way, and compare
 }
   where not (check and ledger is not none),
     "--check is for the report, since a ledger is always a plain run"
