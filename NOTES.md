@@ -1,7 +1,13 @@
 # Notes
 
 ## Open questions about the spec
-None.
+`--whole-years` asks for whole years for every tenant, which rules 4 and 5 don't always allow. There
+the rules win: the tenant keeps the planned term, which is shown as `same`, with no other notice.
+- What should a tenant be offered whose range has no whole year, such as 50-58? For now, the planned
+  term.
+- May whole years put more rent at risk in the worst twelve months than the plan does? For now they
+  may not, and the search leaves as few tenants on their planned terms as it can. With `--budget`,
+  the limit is that of the planned terms on the suggested extensions, as it is without the option.
 
 ## Rules that must always hold
 1. Occupied and vacant floor area add up to the building's total, in every month of every future.
@@ -19,6 +25,8 @@ None.
 11. If I copy the suggested extensions and terms into my plan, I get exactly the figures that were
     shown as Suggested.
 12. Without extensions or a budget, every report and ledger is as it was before those, and as fast.
+13. With `--whole-years`, every term that I'm told to change becomes a whole number of years.
+14. Without `--whole-years`, every report and ledger is as it was before that, and as fast.
 
 ## Other rules
 - The cash reserve needed is the deepest fall in the building's running cash, from any earlier high.
@@ -38,9 +46,12 @@ None.
 - At those two extremes, new rents are a quarter lower or higher, and free months are doubled or
   gone. Odds of p move by up to p × (1 − p), so 0% and 100% are certain in any market.
 - Rent at risk counts each suite's current lease and the next one, even past the outlook's end. The
-  suggestions depend on the roll, the start and the budget alone, and not on the other options. Its
-  chances are rounded down to a millionth, and each part of it to a cent.
+  suggestions depend on the roll, the start, `--budget` and `--whole-years`, and on no other option.
+  Its chances are rounded down to a millionth, and each part of it to a cent.
 - Among equally good terms, the search prefers those that are nearest to the planned ones.
+- With `--whole-years`, a planned term that isn't whole years is changed even if leases then end
+  closer together. Of two plans that are equally good and equally near, the search prefers the one
+  with the shorter term in the first row that differs.
 - The income table, the reserve and a ledger use the planned extensions and terms. To see them for
   the suggested ones, copy those into `planned_extension` and `planned_term`.
 - An extension happens in every future, at the same rent, and the renewal follows the new expiry.
