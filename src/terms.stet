@@ -3,6 +3,9 @@
 // Two exposures in different suites overlap by the product of their rents, times the number of
 // twelve-month windows that hold both. The search lowers the total overlap, and never lets a window
 // have more at risk than the worst one does on the planned terms.
+//
+// In whole years, a planned term such as 66 months is kept only as a last resort: if its tenant
+// would accept no whole year, or there's no room for one under that ceiling.
 part proofs/terms
 
 import random
@@ -23,11 +26,18 @@ const shared_windows: List<Shared> = List.filled_by(
   i => Shared(max(window - (i - building.max_term).abs(), 0)),
 )
 
+// What the suggested terms are counted in.
+pub table Unit | length: Int {
+  months       | 1
+  whole_years  | 12
+}
+
 // One suite's choice. A vacant suite has only one term to choose from, and nothing at risk on it.
 data Renewal {
   after: Int,  // the last month of the current lease
   accepted: TermRange,
   planned: Term,
+  unit: Unit,
   rent: Cents,             // what's at risk when it ends
   own_overlap: List<Int>,  // for each accepted term, the part of its overlap that's with this suite
 } where accepted.has(planned)
@@ -41,11 +51,18 @@ data Plan {
 }
 
 // Returns a term for each suite. That of a vacant one is its usual term.
-pub fn suggest(building: Building) -> List<Term> {
+pub fn suggest(building: Building, unit: Unit = :months) -> List<Term> {
   claim result.size == building.suites.size
   claim every i, suite in building.suites {
     if suite.lease is some(lease) {
       lease.accepted_terms.shortest <= result[i] <= lease.accepted_terms.longest
+    }
+  }
+
+  // In whole years, so is every term that's changed.
+  claim every i, suite in building.suites {
+    if unit == :whole_years and suite.lease is some(lease) and result[i] != lease.planned_term {
+      result[i] % 12 == 0
     }
   }
 
@@ -62,7 +79,7 @@ pub fn suggest(building: Building) -> List<Term> {
   }
 
   risks = risk.of_each(building.suites)
-  renewals = List.filled_by(risks.size, i => Renewal.new(building.suites[i], risks[i]))
+  renewals = List.filled_by(risks.size, i => Renewal.new(building.suites[i], risks[i], unit))
   var best = Plan.new(renewals, risks)
   ceiling = best.windows.max() else panic("there's at least one suite")
   spec planned = best
@@ -72,12 +89,12 @@ pub fn suggest(building: Building) -> List<Term> {
   var rng = random.new(1)
   choices = renewals.sum(renewal => renewal.own_overlap.size)
   for _ in 0..min(restart_budget / choices, restarts_per_choice * choices) {
-    invariant all_accepted(renewals, best.terms) and best.is_under(ceiling)
+    invariant all_allowed(renewals, best.terms) and best.is_under(ceiling)
 
     var trial = copy best
     moved = trial.shake(renewals, ceiling, edit rng)
     trial.improve(renewals, ceiling, moved + 1)
-    if trial.score(renewals) < best.score(renewals) { best = trial }
+    if trial.beats(best, renewals, unit) { best = trial }
   }
 
   prove planned.terms == planned_terms(building.suites)
@@ -135,14 +152,18 @@ pub fn applied(take building: Building, terms: [Term]) -> Building {
   Building { ..building, suites }
 }
 
-spec fn all_accepted(renewals: [Renewal], terms: [Term]) -> Bool {
-  terms.size == renewals.size and every i, renewal in renewals { renewal.accepted.has(terms[i]) }
+spec fn all_allowed(renewals: [Renewal], terms: [Term]) -> Bool {
+  terms.size == renewals.size and every i, renewal in renewals { renewal.allows(terms[i]) }
 }
 
-fn Renewal.new(suite: Suite, risks: Risks) -> Renewal {
+spec fn Renewal.allows(self, term: Int) -> Bool {
+  @accepted.has(term) and (@unit == :months or term % 12 == 0 or term == @planned)
+}
+
+fn Renewal.new(suite: Suite, risks: Risks, unit: Unit) -> Renewal {
   claim if suite.lease is some(lease) { result.accepted == lease.accepted_terms }
   claim result.after == (suite.lease?.last_month() else 0) and result.rent == risks.renewal
-  claim result.planned == (suite.lease?.planned_term else suite.term)
+  claim result.planned == (suite.lease?.planned_term else suite.term) and result.unit == unit
 
   after = suite.lease?.last_month() else 0
   planned = suite.lease?.planned_term else suite.term
@@ -153,11 +174,19 @@ fn Renewal.new(suite: Suite, risks: Risks) -> Renewal {
     add_overlap(edit own_overlap, exposure.month - (after + accepted.shortest), exposure.rent)
   }
 
-  Renewal { after, accepted, planned, rent: risks.renewal, own_overlap }
+  Renewal { after, accepted, planned, unit, rent: risks.renewal, own_overlap }
+}
+
+// Returns an accepted term in whole units, or the planned one if there's none.
+fn Renewal.random_term(self, edit rng: random.Rng) -> Term {
+  claim @allows(result)
+
+  (fewest, most) = (@accepted.shortest.ceil_div(@unit.length), @accepted.longest / @unit.length)
+  if fewest <= most { @unit.length * rng.between(fewest, most) } else { @planned }
 }
 
 fn Plan.new(renewals: [Renewal], risks: [Risks]) -> Plan {
-  claim all_accepted(renewals, result.terms)
+  claim all_allowed(renewals, result.terms)
   claim result.terms == renewals.map(renewal => renewal.planned)
   claim every end: Int {
     result.fixed_risk(renewals, end) == fixed_at_risk(risks, end)
@@ -201,6 +230,16 @@ fn Plan.new(renewals: [Renewal], risks: [Risks]) -> Plan {
   plan
 }
 
+// In whole years, having more terms in those comes before the score, and shorter ones come after
+// it.
+fn Plan.beats(self, other: Plan, renewals: [Renewal], unit: Unit) -> Bool {
+  if unit == :months { return @score(renewals) < other.score(renewals) }
+  (@terms.count(has_odd_months), @score(renewals), @terms[..])
+    < (other.terms.count(has_odd_months), other.score(renewals), other.terms[..])
+}
+
+fn has_odd_months(term: Term) -> Bool { term % 12 != 0 }
+
 // Lower is better. Among plans that overlap equally, the best is nearest to what was planned.
 fn Plan.score(self, renewals: [Renewal]) -> (i128, Int) {
   var distance = 0
@@ -209,9 +248,9 @@ fn Plan.score(self, renewals: [Renewal]) -> (i128, Int) {
 }
 
 // Gives each suite in turn its best term, starting with `first`, until none can do better. That
-// ends, because each change lowers the score.
+// ends, because each change makes a plan that beats the last.
 fn Plan.improve(edit self, renewals: [Renewal], ceiling: Int, first: Size) {
-  proved require all_accepted(renewals, @terms)
+  proved require all_allowed(renewals, @terms)
   claim @is_rearranged(old self, renewals, ceiling)
 
   var turn = first, settled = 0
@@ -235,7 +274,7 @@ fn Plan.improve(edit self, renewals: [Renewal], ceiling: Int, first: Size) {
 
 // Gives up to three suites a random term, and returns the index of the last.
 fn Plan.shake(edit self, renewals: [Renewal], ceiling: Int, edit rng: random.Rng) -> Size {
-  proved require all_accepted(renewals, @terms)
+  proved require all_allowed(renewals, @terms)
   claim @is_rearranged(old self, renewals, ceiling)
 
   var i: Size = 0
@@ -245,7 +284,7 @@ fn Plan.shake(edit self, renewals: [Renewal], ceiling: Int, edit rng: random.Rng
     spec earlier = @terms
     i = rng.below(renewals.size)
     renewal = renewals[i]
-    term = rng.between(renewal.accepted.shortest, renewal.accepted.longest)
+    term = renewal.random_term(edit rng)
     @lift(renewal, @terms[i])
     if @has_room(renewal, term, ceiling) { @terms[i] = term }
     @place(renewal, @terms[i])
@@ -257,6 +296,7 @@ fn Plan.shake(edit self, renewals: [Renewal], ceiling: Int, edit rng: random.Rng
 
 // A quick test, with the renewal still in the plan. If it's false, `best_term` would keep the term.
 fn Plan.may_improve(self, renewal: Renewal, current: Term) -> Bool {
+  if renewal.unit == :whole_years { return true }  // There are few enough to try them all.
   if renewal.rent == 0 { return current != renewal.planned }
 
   (shortest, count) = (renewal.accepted.shortest, renewal.own_overlap.size)
@@ -300,9 +340,10 @@ simd fn count_as_low(
 
 // The renewal has to have been lifted out of the plan.
 fn Plan.best_term(self, renewal: Renewal, current: Term, ceiling: Int) -> Term {
-  claim result == current or renewal.accepted.has(result)
+  claim result == current or renewal.allows(result)
   claim result == current or renewal.rent == 0 or @fits(renewal, result, ceiling)
 
+  if renewal.unit == :whole_years { return @best_years(renewal, current, ceiling) }
   if renewal.rent == 0 { return renewal.planned }
 
   var best = current, lowest = (@overlap(renewal, current), (current - renewal.planned).abs())
@@ -312,6 +353,25 @@ fn Plan.best_term(self, renewal: Renewal, current: Term, ceiling: Int) -> Term {
   }
 
   best
+}
+
+fn Plan.best_years(self, renewal: Renewal, current: Term, ceiling: Int) -> Term {
+  claim result == current or (renewal.allows(result) and @fits(renewal, result, ceiling))
+
+  var best = current, lowest = @cost_in_years(renewal, current)
+  for years in renewal.accepted.shortest.ceil_div(12)..=renewal.accepted.longest / 12 {
+    term = 12 * years
+    cost = @cost_in_years(renewal, term)
+    if cost < lowest and @has_room(renewal, term, ceiling) { (best, lowest) = (term, cost) }
+  }
+
+  best
+}
+
+// Orders one suite's terms as `beats` orders plans.
+fn Plan.cost_in_years(self, renewal: Renewal, term: Term) -> (Bool, Int, Int, Term) {
+  overlap = if renewal.rent == 0 { 0 } else { @overlap(renewal, term) }
+  (has_odd_months(term), overlap, (term - renewal.planned).abs(), term)
 }
 
 // Returns how much each cent of the renewal would overlap with the other suites.

@@ -90,7 +90,7 @@ test "suggested terms are in range, and never worse than the planned ones" (seed
 test "the quick test passes over a suite only if no term is better" (seed: u32) {
   building = any_scenario(seed).building
   risks = building.suites.map(suite => risk.of(suite))
-  renewals = List.filled_by(risks.size, i => Renewal.new(building.suites[i], risks[i]))
+  renewals = List.filled_by(risks.size, i => Renewal.new(building.suites[i], risks[i], :months))
   var plan = Plan.new(renewals, risks), rng = random.new(seed)
   _ = plan.shake(renewals, Int.max_value(), edit rng)
   for i, renewal in renewals {
@@ -123,4 +123,91 @@ test "it finds the best plan for these small buildings, as trying every one show
   }
 
   expect total_overlap(applied(building, suggest(building))) == lowest
+}
+
+fn in_years(tenants: [Str]) -> List<Term> { suggest(building_of(tenants), :whole_years) }
+
+// At odds of 100, nothing is at risk.
+test "where nothing else decides, a term becomes the nearest whole years, or the shorter of two" {
+  (planned, suggested) = each((1, 12), (18, 12), (60, 60), (66, 60), (67, 72), (1199, 1200))
+  expect in_years(["1000,2029-06,{each(50, 100)},0,1,1200,{planned}"]) == [suggested]
+}
+
+test "whole years are searched for, where rounding would bring leases back together" {
+  tenants = ["1000,2029-06,50,0,60,60,60", "1000,2030-02,50,0,36,84,60"]
+  expect suggest(building_of(tenants)) == [60, 64]
+  expect in_years(tenants) == [60, 72]
+}
+
+test "of equally good and near plans in whole years, the first row gets the shorter term" {
+  (planned, suggested) = each((60, [48, 60]), (66, [60, 72]))
+  tenant = "1000,2029-06,50,0,36,84,{planned}"
+  expect in_years([tenant, tenant]) == suggested
+}
+
+test "a tenant's range comes before whole years" {
+  (range, suggested) = each(("49,59", 55), ("55,55", 55), ("48,59", 48), ("49,60", 60))
+  expect in_years(["1000,2029-06,{each(50, 100)},0,{range},55"]) == [suggested]
+}
+
+// Each tenant is given by their market rent, expiry, range and planned term. They pay nothing today
+// and are likely to renew, so it's the renewals that set the worst twelve months.
+fn crowded_building(tenants: [Str]) -> Building {
+  var roll = "suite,tenant,area,rent,renewal_odds,refit,term,"
+  roll.add("market_rent,expires,min_term,max_term,planned_term\n")
+  for i, tenant in tenants { roll.add("{i},Tenant,1,0,90,0,240,{tenant}\n") }
+  scenario_of(roll, 1).building
+}
+
+// At 60 months, the second renewal would end within a year of the first.
+test "whole years aren't bought with a worse twelve months" {
+  (longest, suggested) = each((71, 66), (72, 72))
+  building = crowded_building([
+    "1000,2029-01,60,60,60",
+    "1000,2029-07,60,{longest},66",
+    "1000,2029-01,20,30,25",
+  ])
+  expect suggest(building, :whole_years) == [60, suggested, 24]
+}
+
+test "whole years come before less overlap" {
+  tenants = ["9,2029-01,50,0,60,60,60", "9,2029-07,50,0,60,71,66"]
+  expect in_years(tenants) == [60, 60]
+}
+
+// The terms that a suite may be given in whole years.
+fn yearly_choices(suite: Suite) -> List<Term> {
+  lease = suite.lease else return [suite.term]
+  var terms = List.filled_by(100, i => Term(12 * (i + 1)))
+  terms.retain(term => lease.accepted_terms.has(term))
+  terms.push_unique(lease.planned_term)
+  terms
+}
+
+// The order of preference in NOTES.md. Lower is better.
+fn yearly_rank(building: Building, terms: [Term]) -> (Bool, Int, i128, Int, List<Term>) {
+  changed = applied(building, terms)
+  var distance = 0
+  for i, suite in building.suites {
+    if suite.lease is some(lease) { distance += (terms[i] - lease.planned_term).abs() }
+  }
+
+  is_worse = worst_twelve_months(changed) > worst_twelve_months(building)
+  (is_worse, terms.count(term => term % 12 > 0), total_overlap(changed), distance, copy terms)
+}
+
+test "whole years keep to the rules, and no change to one tenant's is better" (seed: u32) {
+  building = any_scenario(seed).building
+  terms = suggest(building, :whole_years)
+  expect worst_twelve_months(applied(building, terms)) <= worst_twelve_months(building)
+
+  rank = yearly_rank(building, terms)
+  for i, suite in building.suites {
+    expect yearly_choices(suite).has(terms[i])
+    for term in yearly_choices(suite) {
+      var other = copy terms
+      other[i] = term
+      expect rank <= yearly_rank(building, other)
+    }
+  }
 }

@@ -24,7 +24,7 @@ spec fn Plan.is_under(self, ceiling: Int) -> Bool {
 
 // Only renewals have moved, within their ranges, and they've put no window over the ceiling.
 spec fn Plan.is_rearranged(self, before: Plan, renewals: [Renewal], ceiling: Int) -> Bool {
-  all_accepted(renewals, @terms)
+  all_allowed(renewals, @terms)
     and (every end: Int {
       @fixed_risk(renewals, end) == before.fixed_risk(renewals, end)
     })
