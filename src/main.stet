@@ -25,6 +25,7 @@ data Options {
   // what the building pays each month whoever is in it, such as staff and loans
   costs: Text = "0.00",
   budget: Text?,              // suggest lease extensions that cost at most this in all
+  whole_years: Bool,          // suggest renewal terms of 12 months, or 24, or 36, and so on
   start: Start?,              // the first month to simulate, if it isn't this one
   years: Years = 15,          // how far to look ahead
   futures: Futures = 10_000,  // how many to simulate
@@ -92,7 +93,8 @@ fn report_on(planned: Scenario, budget: Cents?, options: Options) -> Text {
     extended.building = extensions.suggest(planned.building, most)
   }
 
-  new_terms = terms.suggest(extended.building)
+  unit: terms.Unit = if options.whole_years { :whole_years } else { :months }
+  new_terms = terms.suggest(extended.building, unit)
   suggested = Scenario { ..extended, building: terms.applied(extended.building, new_terms) }
 
   // A run's two plans share today's leases, so other extensions take a second run, with the same

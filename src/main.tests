@@ -252,6 +252,28 @@ test "without a budget, planned extensions stand and have no section" with scena
   })
 }
 
+test "--whole-years suggests whole years, and compares them with the plan as it was written"
+    with scenarios {
+  (name, options) = each(
+    ("any-months", ""),
+    ("whole-years", " --whole-years"),
+    ("nearest-years", " --whole-years"),
+    ("no-better-years", " --whole-years"),
+    ("years-after-extensions", " --budget 40000 --check --whole-years"),
+  )
+  with_tool(() => expect_golden(name, "--years 10 --futures 500 --costs 30000{options}"))
+}
+
+test "--whole-years is in the help, and changes nothing in a ledger" with scenarios {
+  with_tool(() => {
+    expect run_command("--help").stdout.contains("--whole-years ")
+    expect_golden(
+      "planned-months",
+      "--years 1 --market flat --ledger 0{each("", " --whole-years")}",
+    )
+  })
+}
+
 // The words of each row in the table under a heading, without any bars.
 fn table_under(heading: Str, report: Str) -> List<List<Text>> {
   blocks = report.split_text("\n\n").list()
@@ -285,6 +307,18 @@ fn report_for(tenants: [Tenant], range: Str, options: Str) -> Text {
   result.stdout
 }
 
+test "--whole-years changes nothing above the renewal terms" (seed: u32) with scenarios {
+  tenants = List.filled_by(3, _ => any_tenant())
+  with_tool(() => {
+    in_months = report_for(tenants, "12,36", "--seed {seed} --budget 22000")
+    in_years = report_for(tenants, "12,36", "--seed {seed} --budget 22000 --whole-years")
+    expect in_years.cut_text("RENEWAL TERMS").0 == in_months.cut_text("RENEWAL TERMS").0
+    for words in table_under("RENEWAL TERMS,", in_years) {
+      expect words[5] is "same" | "12" | "24" | "36"
+    }
+  })
+}
+
 // The last table and then the rent at risk, in column 0 for Planned or 1 for Suggested.
 fn figures_in(report: Str, column: Int) -> List<Text> {
   rows = table_under("WHAT THE", report) + table_under("RENT AT RISK", report)
@@ -294,8 +328,9 @@ fn figures_in(report: Str, column: Int) -> List<Text> {
 test "copying the suggestions into the plan gives the figures that were shown" (seed: u32)
     with scenarios {
   var tenants = List.filled_by(3, _ => any_tenant())
+  unit = each("", " --whole-years")
   with_tool(() => {
-    first = report_for(tenants, "12,36", "--seed {seed} --budget 22000 --check")
+    first = report_for(tenants, "12,36", "--seed {seed} --budget 22000 --check{unit}")
     for i, words in table_under("EXTENSIONS,", first) {
       if words[5] != "same" { tenants[i].extension = words[5] }
     }

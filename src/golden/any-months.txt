@@ -1,0 +1,58 @@
+3 suites with a floor area of 21,600, of which 0% is vacant.
+500 futures of 10 years from 2027-01, in a normal market.
+
+NET INCOME, after refits and costs, on your planned terms
+1 future in 20 is worse than Bad, and 1 in 20 is better than Good. Loss is the chance of a loss.
+
+Year from       Bad  Typical     Good  Loss  Vacant
+2027-01     504,000  504,000  504,000    0%      0%            │          ●
+2028-01     504,000  504,000  504,000    0%      0%            │          ●
+2029-01     -44,143  407,998  534,431   12%     10%           ─┼────────●──
+2030-01    -490,884  192,569  584,581   28%     20%  ──────────┼───●────────
+2031-01     -63,261  484,388  620,759    7%      5%           ─┼─────────●───
+2032-01     182,030  503,241  625,008    1%      2%            │   ──────●───
+2033-01     380,917  504,749  625,008   <1%      1%            │       ───●──
+2034-01     -16,727  436,803  587,893    6%      7%            ┼────────●───
+2035-01    -392,192  245,137  581,779   24%     16%    ────────┼────●───────
+2036-01    -191,213  470,644  615,045   10%      8%        ────┼─────────●───
+
+CASH RESERVE, on your planned terms
+Keep 909,513 to get through 95% of futures. To see one that needs it all, add --ledger 130.
+
+Enough in 50% of futures    354,023
+Enough in 90% of futures    775,424
+Enough in 95% of futures    909,513
+Enough in 99% of futures  1,119,773
+
+RENEWAL TERMS, in months, that keep leases from ending together
+
+Suite  Tenant  Expires  Range  Planned  Suggested  Then ends
+100    Alder   2029-06  48-72       60       same  2034-06
+200    Birch   2029-09  36-72       60         45  2033-06
+300    Cedar   2029-12  60-84       60         78  2036-06
+
+RENT AT RISK: the monthly rent of the leases that may end, times the chance of losing it
+This counts each suite's current lease and its next one.
+
+Year from  Planned                           Suggested
+2027-01          0                                   0
+2028-01          0                                   0
+2029-01     31,800  ███████████████████████     31,800  ███████████████████████
+2030-01          0                                   0
+2031-01          0                                   0
+2032-01          0                                   0
+2033-01          0                               5,940  ████
+2034-01     17,640  █████████████                7,200  █████
+2035-01     14,160  ██████████                  14,160  ██████████
+2036-01          0                               4,500  ███
+
+WHAT THE SUGGESTED TERMS WOULD CHANGE, in the same futures
+Longer terms put off refits and empty months, some of them until after the outlook ends.
+
+                                Planned  Suggested
+Reserve for 95% of futures      909,513    833,563
+Worst year's income, typical    -56,635    -12,743
+Worst year's income, bad       -627,044   -551,160
+Peak vacancy, typical               42%        42%
+Peak vacancy, bad                  100%        75%
+Total income, typical         3,866,518  3,924,648
