@@ -85,6 +85,10 @@ pub fn suggest(building: Building, unit: Unit = :months) -> List<Term> {
   spec planned = best
   best.improve(renewals, ceiling, 0)
 
+  // Whole years leave so little choice that two renewals can each be in the other's way. So there a
+  // restart may go over the ceiling, and only counts if it ends up back under.
+  shake_limit = if unit == :whole_years { Int.max_value() } else { ceiling }
+
   // A fixed seed makes the terms depend on the building alone.
   var rng = random.new(1)
   choices = renewals.sum(renewal => renewal.own_overlap.size)
@@ -92,9 +96,11 @@ pub fn suggest(building: Building, unit: Unit = :months) -> List<Term> {
     invariant all_allowed(renewals, best.terms) and best.is_under(ceiling)
 
     var trial = copy best
-    moved = trial.shake(renewals, ceiling, edit rng)
+    moved = trial.shake(renewals, shake_limit, edit rng)
     trial.improve(renewals, ceiling, moved + 1)
-    if trial.beats(best, renewals, unit) { best = trial }
+    if trial.beats(best, renewals, unit) and trial.windows.all(rent => rent <= ceiling) {
+      best = trial
+    }
   }
 
   prove planned.terms == planned_terms(building.suites)
@@ -248,7 +254,8 @@ fn Plan.score(self, renewals: [Renewal]) -> (i128, Int) {
 }
 
 // Gives each suite in turn its best term, starting with `first`, until none can do better. That
-// ends, because each change makes a plan that beats the last.
+// ends, because each change takes a renewal out of a window that's over the ceiling, or else makes
+// a plan that beats the last.
 fn Plan.improve(edit self, renewals: [Renewal], ceiling: Int, first: Size) {
   proved require all_allowed(renewals, @terms)
   claim @is_rearranged(old self, renewals, ceiling)
@@ -282,7 +289,7 @@ fn Plan.shake(edit self, renewals: [Renewal], ceiling: Int, edit rng: random.Rng
     invariant @is_rearranged(old self, renewals, ceiling)
 
     spec earlier = @terms
-    i = rng.below(renewals.size)
+    i = @random_suite(renewals, edit rng)
     renewal = renewals[i]
     term = renewal.random_term(edit rng)
     @lift(renewal, @terms[i])
@@ -292,6 +299,20 @@ fn Plan.shake(edit self, renewals: [Renewal], ceiling: Int, edit rng: random.Rng
   }
 
   i
+}
+
+// In whole years, half of the picks go to the suites that are still waiting for room, if any are.
+fn Plan.random_suite(self, renewals: [Renewal], edit rng: random.Rng) -> Size {
+  pick = rng.below(renewals.size)
+  if renewals[pick].unit == :months or rng.below(2) == 0 { return pick }
+
+  var waiting = List<Size>()
+  for i, renewal in renewals {
+    accepts_years = renewal.accepted.has(renewal.accepted.shortest.round_up(12))
+    if accepts_years and has_odd_months(@terms[i]) { waiting.push(i) }
+  }
+
+  rng.choice(waiting) else pick
 }
 
 // A quick test, with the renewal still in the plan. If it's false, `best_term` would keep the term.
@@ -355,14 +376,19 @@ fn Plan.best_term(self, renewal: Renewal, current: Term, ceiling: Int) -> Term {
   best
 }
 
+// If a restart has left no room for the current term, any that has room is better.
 fn Plan.best_years(self, renewal: Renewal, current: Term, ceiling: Int) -> Term {
   claim result == current or (renewal.allows(result) and @fits(renewal, result, ceiling))
 
-  var best = current, lowest = @cost_in_years(renewal, current)
+  var best = current, has_room = @has_room(renewal, current, ceiling)
+  if not has_room and @has_room(renewal, renewal.planned, ceiling) {
+    (best, has_room) = (renewal.planned, true)
+  }
+
   for years in renewal.accepted.shortest.ceil_div(12)..=renewal.accepted.longest / 12 {
     term = 12 * years
-    cost = @cost_in_years(renewal, term)
-    if cost < lowest and @has_room(renewal, term, ceiling) { (best, lowest) = (term, cost) }
+    is_better = not has_room or @cost_in_years(renewal, term) < @cost_in_years(renewal, best)
+    if is_better and @has_room(renewal, term, ceiling) { (best, has_room) = (term, true) }
   }
 
   best

@@ -170,6 +170,13 @@ test "whole years aren't bought with a worse twelve months" {
   expect suggest(building, :whole_years) == [60, suggested, 24]
 }
 
+// Neither of the first two has room for a whole year until the other has moved.
+test "two renewals change places to reach whole years, even among many suites" {
+  others = List.filled(each(0, 300), "0,2029-01,1,200,60"[..])
+  building = crowded_building(["1000,2029-01,49,72,59", "1000,2029-11,48,71,61"] + others)
+  expect suggest(building, :whole_years)[..2] == [72, 48]
+}
+
 test "whole years come before less overlap" {
   tenants = ["9,2029-01,50,0,60,60,60", "9,2029-07,50,0,60,71,66"]
   expect in_years(tenants) == [60, 60]
@@ -210,4 +217,22 @@ test "whole years keep to the rules, and no change to one tenant's is better" (s
       expect rank <= yearly_rank(building, other)
     }
   }
+}
+
+test "it finds the best whole years for these crowded buildings, as trying every plan shows" {
+  var rng = random.new(u64(each(0..100)))
+  tenants = List.filled_by(5, _ => {
+    planned = rng.between(40, 80)
+    range = "{planned - rng.below(14)},{planned + rng.below(14)}"
+    "{rng.between(5, 9)}00,{rng.between(2027, 2030)}-0{rng.between(1, 9)},{range},{planned}"
+  })
+
+  building = crowded_building(tenants.map(tenant => tenant[..]))
+  var plans: List<List<Term>> = [[]]
+  for suite in building.suites {
+    choices = yearly_choices(suite)
+    plans = plans.flat_map(plan => choices.map(term => plan + [term]))
+  }
+
+  expect plans.min_by(plan => yearly_rank(building, plan)) == suggest(building, :whole_years)
 }
