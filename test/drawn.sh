@@ -50,10 +50,15 @@ draw() {
     }'
 }
 
+checked() {
+  tail -n +2 drawn | "$PROGRAM" - --start 2027-01 --check "$@" > out \
+    && grep -q '^Checked' out \
+    || { echo "draw $seed wasn't checked with $*:"; cat drawn; exit 1; }
+}
+
 for seed in $(seq 60); do
   draw "$seed" > drawn
   options=$(head -n 1 drawn)
-  tail -n +2 drawn | "$PROGRAM" - --start 2027-01 --check $options > out \
-    && grep -q '^Checked' out \
-    || { echo "draw $seed wasn't checked:"; cat drawn; exit 1; }
+  checked $options
+  if [ $((seed % 4)) = 0 ]; then checked $options --whole-years; fi
 done

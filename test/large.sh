@@ -39,6 +39,10 @@ varied_roll 200 | checked --futures 2001 --market rough --costs 5000000
 varied_roll 10000 | checked --futures 16 --years 50
 extreme_roll 50 1 | checked --futures 16 --years 50 --market rough
 
+# Each of the most tenants is left with whole years, whether their term is changed or not.
+varied_roll 10000 | checked --futures 4 --years 50 --whole-years
+awk '$4 == "1-1200" && ($6 == "same" ? $5 : $6) % 12 == 0 { n++ } END { exit n != 10000 }' out
+
 # These aren't short lets, so each change is entered in the books.
 extreme_roll 50 24 | checked --futures 4 --years 50 --market rough
 extreme_roll 0 24 | checked --futures 4 --years 50 --market rough
