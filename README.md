@@ -32,6 +32,28 @@ To see that future's months as CSV, with who left and when:
 lists the other options. The exit code is 1 for a bad rent roll, 2 for a bad option or a file that
 can't be read, 3 if output was lost, and 4 if `--check` finds a difference.
 
+## Renewing for whole years
+Rounding the suggested terms by hand can bring leases back together. `--whole-years` searches among
+12 months, 24, 36 and so on instead, even where you had planned something in between:
+
+    tmp/outlook examples/harbor-house.csv --start 2027-01 --costs 260000 --whole-years
+
+    Suite  Tenant               Expires   Range  Planned  Suggested  Then ends
+    200    Marlow & Finch LLP   2029-06  48-120       60        120  2039-06
+    300    Northwind Insurance  2029-09   36-96       60         84  2036-09
+    400    Tern Software        2029-12   36-84       60         48  2033-12
+
+Of equally good terms, it takes the nearest to your planned one, and then the shorter. So where
+nothing else decides it, 66 becomes 60, and 67 becomes 72. With `--budget`, extensions are still
+chosen by the month, and the years count from the extended expiry. The income table, the cash
+reserve section and a ledger still follow your plan.
+
+A term that isn't whole years stays as you planned it, shown as `same`, in two cases:
+- The tenant's range has no whole year. Without `min_term` and `max_term`, that range is just the
+  planned term.
+- The search found no way to give them one without putting more rent at risk in the worst twelve
+  months than the planned terms do, with the same extensions.
+
 ## Extending today's leases
 No renewal term can move the three big expiries of 2029, but an extension can. In this roll, each
 tenant would add up to 36 months, each for a twelfth of their monthly rent:
@@ -167,7 +189,9 @@ as it would if a sum overflowed, is only tested.
   risk, and when, comes from src/risk.stet, which is only tested. The worst twelve months are often
   those in which today's leases expire, which no renewal term can move. Other years may then get
   worse, up to that level.
-- **A ledger's market and events are the plain run's.** Each row's market is that month's, from -100
+- **In whole years, every term that's changed is a whole number of years,** and the rules above for
+  suggested terms still hold. That terms do get changed where they can be is only tested.
+ and events are the plain run's.** Each row's market is that month's, from -100
   to 100 and rounded toward 0. The row lists each of that month's events, with the suite that it
   happened to, the right words for it and an extension's new last month. That the plain run records
   the right events is only tested, and so is writing the cells out as CSV, under the right headings.
@@ -196,11 +220,14 @@ These are tests in the code, which panic if they fail. The proofs rely on all bu
   the ledger, and that one core gives the same report as several.
 - That the search finds better terms at all. They overlap no more than the planned ones, and are the
   best that there are for a dozen small buildings.
-- That the extensions are the very best among few combinations, and otherwise as good as the plan
+- That `--whole-years` reaches the search, and changes nothing above the report's renewal terms. No
+  change to one tenant's whole years is better in drawn buildings, and they're the best that there
+  are for a hundred small ones.
+ among few combinations, and otherwise as good as the plan
   and as any change to one tenant. Drawn buildings are compared with a slow search for that.
 - That copying the suggested extensions and terms into the plan gives the Suggested figures.
 - That a roll with no extensions, run with no budget, gives the same report and ledger as it used
-  to.
+  to, and that so does any run without `--whole-years`.
 
 `--check` tests the first two of those for your own building and processor. It runs every future the
 plain way, and compares each simulated figure behind the report with those runs. It also runs the
