@@ -161,43 +161,46 @@ that would each add 1,200 months. Extensions that differ from yours take a secon
 futures.
 
 ## What's proved
-These hold for every building, seed and future, in any run that finishes. That a run never panics,
-as it would if a sum overflowed, is only tested.
+The report comes from the fast run, which follows many futures at once. A ledger comes from the
+plain run, which follows one.
 
-- **The fast run matches the plain run.** In every month, on the planned terms and the suggested
-  ones, its cash is the same to the cent, and so is its vacant area. That's proved of `run_block` in
-  src/fast.stet, which the report calls, whatever an earlier block has left in the run. The two runs
-  share the dice and the market's steps, so a mistake in those would be in both.
+These rules hold for every building, seed and future, in any run that finishes. They're proved of
+the code that works out the figures and suggestions. Handing it your roll and options, and printing
+its answers in the right places, is only tested. It isn't proved that a run can't crash, as it would
+if a sum overflowed.
+
+- **The fast run matches the plain run.** Every month's cash is the same to the cent, and so is its
+  vacant area, on the planned terms and the suggested ones. The two runs share the random numbers
+  and the market's moves, so a mistake in those would be in both.
 - **Both runs count extensions.** The lease ends that many months later, and the whole cost comes
   out of the first month's cash.
 - **The areas add up.** The plain run counts the occupied and the vacant area separately, and they
   add up to the building's total in every month. The report uses only the vacant area.
-- **Tenants leave only when they may.** Both runs' figures follow src/rules.stet. There a lease
-  stands until it expires, unless a sitting tenant leaves at one of their breaks, and nobody stays
-  past their lease's end. A new lease starts in the next month and has its whole term. A renewal has
-  no free months, and a new tenant has at most twice the usual.
+- **Tenants leave only when they may.** In both runs, a lease stands until it expires, unless a
+  sitting tenant leaves at one of their breaks. Nobody stays on without a new lease, which starts in
+  the month after it's signed and runs for its whole term. A renewal has no free months, and a new
+  tenant has at most twice the usual.
 - **Each future's reserve is just enough.** An account that starts with it, and pays out anything
-  above that, is never overdrawn. With a cent less, it is. The future's yearly and total income,
-  worst year and peak vacancy are also those of its months.
-- **The percentiles are exact.** Each covers its share of the futures that were counted, and no
-  smaller amount does. So the reserve for 95% of futures keeps that many solvent. Each future is
-  handed to a core just once. That it's then run and counted just once is only tested.
+  above that, isn't overdrawn at the end of any month in the outlook. With a cent less, it is. The
+  future's yearly and total income, worst year and peak vacancy also agree with its months.
+- **The percentiles are exact for the simulated futures.** So the reserve for 95% of futures is the
+  least that gets 95% of those through. Other futures, or a longer outlook, may need more. That each
+  future is run and counted just once is only tested.
 - **The suggested extensions** cost no more than the budget, go no further than each tenant would
   accept, and change nothing else in the building. That they're any good is only tested.
 - **The suggested terms** are within each tenant's range, and never put more rent at risk in the
-  worst twelve months than the planned ones do, with the same extensions. How much each suite has at
-  risk, and when, comes from src/risk.stet, which is only tested. The worst twelve months are often
-  those in which today's leases expire, which no renewal term can move. Other years may then get
-  worse, up to that level.
-- **In whole years, every term that's changed is a whole number of years,** and the rules above for
-  suggested terms still hold. That terms do get changed where they can be is only tested.
- and events are the plain run's.** Each row's market is that month's, from -100
-  to 100 and rounded toward 0. The row lists each of that month's events, with the suite that it
-  happened to, the right words for it and an extension's new last month. That the plain run records
-  the right events is only tested, and so is writing the cells out as CSV, under the right headings.
+  worst twelve months than the planned ones do, with the same extensions. That means any twelve
+  months in a row, often those in which today's leases expire. Any year in the report's table, even
+  its worst, may rise to that level. How much each suite has at risk, and when, is only tested.
+- **With `--whole-years`, every term that changes becomes a whole number of years.** A planned term
+  such as 66 may stay as it is. That it's changed where it can be is only tested.
+- **A ledger shows each month's market and events.** The market is from -100 to 100, rounded
+  toward 0. Each event names its suite and says what happened, and an extension gives the lease's
+  new last month. That the plain run records the right events is only tested.
 
-To read the fast run's proof, start with src/prospects.stet. Its lemmas are in src/proofs/. A change
-to the model has to be made in src/plain.stet, src/rules.stet and the fast run.
+The fast run's claims are on `run_block` in src/fast.stet. To read their proof, start with
+src/prospects.stet. Its lemmas are in src/proofs/. Both runs are proved to follow src/rules.stet, so
+a change to the model has to be made there, in src/plain.stet and in the fast run.
 
 ## What's checked on every run
 These are tests in the code, which panic if they fail. The proofs rely on all but the last two.
@@ -218,16 +221,17 @@ These are tests in the code, which panic if they fail. The proofs rely on all bu
 - That the warnings are just those that the printed table calls for.
 - Reading the roll, the fairness of the random numbers, the wording and rounding of the report and
   the ledger, and that one core gives the same report as several.
-- That the search finds better terms at all. They overlap no more than the planned ones, and are the
-  best that there are for a dozen small buildings.
+- That the search finds better terms at all. Without `--whole-years`, they overlap no more than the
+  planned ones, and are the best that there are for a dozen small buildings. With it, moving a
+  planned term to whole years can bring leases closer together.
 - That `--whole-years` reaches the search, and changes nothing above the report's renewal terms. No
   change to one tenant's whole years is better in drawn buildings, and they're the best that there
   are for a hundred small ones.
- among few combinations, and otherwise as good as the plan
+- That the extensions are the very best among few combinations, and otherwise as good as the plan
   and as any change to one tenant. Drawn buildings are compared with a slow search for that.
 - That copying the suggested extensions and terms into the plan gives the Suggested figures.
-- That a roll with no extensions, run with no budget, gives the same report and ledger as it used
-  to, and that so does any run without `--whole-years`.
+- That adding extensions, `--budget` and `--whole-years` changed no report or ledger that doesn't
+  use them.
 
 `--check` tests the first two of those for your own building and processor. It runs every future the
 plain way, and compares each simulated figure behind the report with those runs. It also runs the
