@@ -55,3 +55,61 @@ this roll, with `--start 2027-01 --whole-years`:
 
 Two gaps that you've already accepted are as README.md says. A short row reads a refit of 45,000 as
 45, and seeds 298 and 864 share 8,192 of their 10,000 futures.
+
+## 2027-01-08, at e41309f, a second look
+**No bug was found in the program.** The first question below matters most, since an ordinary roll
+can be told to keep a quarter of the reserve that it needs.
+
+### What was tried
+All of it ran through the built program, and is what the review above left out.
+- The model's odds, against exact probabilities that use no random numbers. For 200 drawn suites in
+  a flat market, each year's vacancy over 200,000 futures was within 0.21 points, beyond rounding.
+- Extensions with over 10,000 combinations. They were the very best for all 400 rolls of three
+  tenants. In 1,600 rolls of 4 to 12, they kept rule 5, and no change to one tenant was better.
+- Terms by the month, against trying every plan. They were the best for 1,497 of 1,500 rolls.
+- 400 rolls full of ties and limits, under `--check` with up to 70,001 futures. Each of the 353
+  ledgers that a report named needed exactly its reserve.
+- Speed, against builds from before extensions and before `--whole-years`. Harbor House at a million
+  futures and the tower at 500,000 gave the same reports, at most 2% more slowly.
+- Six awkward shapes of roll with a budget, at up to 10,000 suites, and that many short leases over
+  50 years and 2,048 futures. None took over 12 s or 240 MB.
+- Numbers with other separators, exponents or 100,000 digits; CR alone and semicolons; escape codes
+  and wide characters in names; the years 0 and 8000; a folder, a slow pipe and closed streams.
+
+### For the owner to decide
+Nothing in SPEC.md, README.md or NOTES.md rules these out, but they could hurt a user. All use
+`--start 2027-01`.
+
+1. **Should a tenant with several suites leave them together?** Each row has its own luck, even if
+   the tenant and the expiry are the same. Nothing tells you to put such a lease on one row.
+
+       suite,tenant,area,rent,expires,renewal_odds,refit
+       1,Acme,100000,300000,2029-01,70,4000000
+
+   With `--costs 150000`, this gives "Keep 8,050,000". Write it with a row for each suite, as ten
+   rows like `1,Acme,10000,30000,2029-01,70,400000`, and it gives "Keep 1,939,870". If Acme decides
+   once for all ten, even the typical future needs 4,600,000.
+2. **Should the report say that it has no running costs?** It never shows `--costs`, which is 0 if
+   you forget it. Harbor House is then told to keep 1,742,028, against 5,910,019 with 260000.
+3. **Should a short outlook get a warning?** Take examples/harbor-house-extensions.csv with
+   `--costs 260000 --budget 400000`. With `--years 4`, the suggestions seem to cut the reserve by
+   72%, from 3,280,922 to 931,633. Over 15 years, they cut it by 20%, to 4,698,961. The only hint is
+   the line about longer terms, which is above every such table.
+4. **Should an ignored break be mentioned?** A break that's mistyped as 2018-06 for 2028-06 is
+   dropped with no notice, though it has `break_odds`. With `--costs 15000`, that turns this roll's
+   "Keep 735,000" into "No reserve is needed in 95% of futures":
+
+       suite,tenant,area,rent,expires,breaks,break_odds,renewal_odds,refit
+       1,A,9000,30000,2042-06,2028-06,50,80,360000
+
+5. **May the search miss better terms for just three tenants?** README.md allows a miss, and this is
+   the worst of the three that were seen. The report says "No better terms were found". Yet
+   `--whole-years`, with fewer choices, finds 48, 72 and 60, which overlap a third less.
+
+       suite,tenant,area,rent,expires,renewal_odds,refit,min_term,max_term
+       1,A,1000,50000,2029-11,50,100000,48,60
+       2,B,1000,80000,2028-11,50,100000,60,72
+       3,C,1000,70000,2027-11,80,100000,48,72
+
+Total income gets no warning, as README.md says, and that did little harm. In 2,000 drawn rolls of
+two or three suites, the most that suggestions lost with no warning at all was 3.1%.
