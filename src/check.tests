@@ -68,7 +68,7 @@ fn expect_check_to_fit(scenario: Scenario, count: Futures) {
 
 test "a building of monthly lets is checked without keeping every future's renewals" {
   var roll = "suite,tenant,area,rent,expires,renewal_odds,refit,term\n"
-  for suite in 0..130 { roll.add("{suite},Tenant,1,100,2027-01,100,0,1\n") }
+  for suite in 0..130 { roll.add("{suite},Tenant {suite},1,100,2027-01,100,0,1\n") }
   expect_check_to_fit(scenario_of(roll, 1), 64)
 }
 
@@ -85,7 +85,7 @@ test "memory doesn't grow with all that happens in all of the futures" {
   renewal_odds = each(0, 50, 100)
   var roll = "suite,tenant,area,rent,expires,renewal_odds,refit,empty_months,term\n"
   for suite in 0..bulk.suites {
-    roll.add("{suite},Tenant,1,100,2027-01,{renewal_odds},0,1,1\n")
+    roll.add("{suite},Tenant {suite},1,100,2027-01,{renewal_odds},0,1,1\n")
   }
 
   expect_check_to_fit(scenario_of(roll, bulk.years), bulk.futures)

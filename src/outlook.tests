@@ -121,7 +121,7 @@ test "the reserve keeps the building solvent as often as it says, with no cent t
 
 test "a shared market makes tenants leave together" {
   var roll = "suite,tenant,area,rent,expires,renewal_odds,refit\n"
-  for suite in 0..60 { roll.add("{suite},Tenant,1,100,2028-11,50,0\n") }
+  for suite in 0..60 { roll.add("{suite},Tenant {suite},1,100,2028-11,50,0\n") }
   spreads = [Market.flat, Market.rough].map(kind => {
     leavers = on_planned_terms(scenario_of(roll, 2, kind), 96).peak_vacancy
     leavers.percentile(95) - leavers.percentile(5)

@@ -204,7 +204,9 @@ fn any_close_call() -> Text {
     area = sim.one_of([1, 2, 10, 1000])
     odds = sim.one_of([50, 80, 100])
     (rent, refit, renewal) = ("0.0{Sim.below(10)}", "0.{Sim.below(100)}", "0.{Sim.below(100)}")
-    roll.add("{suite},T,{area},{rent},2027-0{1 + Sim.below(9)},{odds},{refit},{renewal},1,12\n")
+    roll.add(
+      "{suite},T{suite},{area},{rent},2027-0{1 + Sim.below(9)},{odds},{refit},{renewal},1,12\n"
+    )
   }
 
   roll

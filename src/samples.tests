@@ -87,7 +87,7 @@ fn any_suite(name: Str, largest_area: Int, largest_bill: Int, months: Int) -> Su
     lease: if Sim.below(4) == 3 {
       none
     } else {
-      with_any_extension(any_lease(months), largest_bill)
+      with_any_extension(any_lease(sim.one_of(["Tenant {name}", "Acme"]), months), largest_bill)
     },
     market_rent: any_cents(),
     renewal_odds: any_percent(),
@@ -100,7 +100,7 @@ fn any_suite(name: Str, largest_area: Int, largest_bill: Int, months: Int) -> Su
   }
 }
 
-fn any_lease(months: Int) -> Lease {
+fn any_lease(tenant: Str, months: Int) -> Lease {
   expires = match Sim.below(10) {
     0..=5 => Sim.below(20)
     6..=8 => Sim.below(months + 2)
@@ -116,7 +116,7 @@ fn any_lease(months: Int) -> Lease {
 
   terms = [any_term(), any_term(), any_term()].sorted()
   Lease {
-    tenant: "Tenant",
+    tenant,
     rent: any_cents(),
     first_paid_month: sim.one_of([0, Sim.below(expires + 2)]),
     expires,

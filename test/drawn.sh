@@ -39,7 +39,7 @@ draw() {
         for (at = below(60); at < last; at += 1 + below(60)) breaks = breaks " " date(at)
         a = term()
         b = term()
-        printf "T,%s,%s,%s,%s,%d,%d,%d,", money(90000), date(last),
+        printf "T%d,%s,%s,%s,%s,%d,%d,%d,", i % 2 * i, money(90000), date(last),
           below(3) ? "" : date(below(last + 1)), breaks, odds(), a < b ? a : b, a < b ? b : a
 
         # Only every third roll has extensions, and a budget that covers the planned ones.

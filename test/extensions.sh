@@ -8,8 +8,8 @@ crowded_roll() {
   echo suite,tenant,area,rent,expires,renewal_odds,refit,max_extension,extension_cost,planned_extension
   awk -v count="$1" -v extension="$2,$3,$4" 'BEGIN {
     for (i = 1; i <= count; i++) {
-      printf "%d,T,100,%d,%d-%02d,%d,9000,%s\n",
-        i, 1000 + i * 7919 % 60000, 2027 + i % 4, 1 + i * 5 % 11, 30 + i * 31 % 61, extension
+      printf "%d,T%d,100,%d,%d-%02d,%d,9000,%s\n",
+        i, i, 1000 + i * 7919 % 60000, 2027 + i % 4, 1 + i * 5 % 11, 30 + i * 31 % 61, extension
     }
   }'
 }

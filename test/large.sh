@@ -25,7 +25,7 @@ extreme_roll() {
   awk -v odds="$1" -v term="$2" 'BEGIN {
     most = "1000000000"
     for (i = 1; i <= 10000; i++) {
-      print i ",T,200000," most ",2027-01,,," odds "," most "," most ",1," most ",0," term ",1,2"
+      print i ",T" i ",200000," most ",2027-01,,," odds "," most "," most ",1," most ",0," term ",1,2"
     }
   }'
 }
