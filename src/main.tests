@@ -274,6 +274,15 @@ test "--whole-years is in the help, and changes nothing in a ledger" with scenar
   })
 }
 
+test "a tenant's suites that expire together share their luck" with scenarios {
+  (name, options) = each(
+    ("ten-suites", "--costs 150000"),
+    ("shared-luck", "--years 1 --market flat --ledger 3"),
+    ("one-suite-extended", "--years 10 --futures 500 --costs 30000 --budget 30000 --check"),
+  )
+  with_tool(() => expect_golden(name, options))
+}
+
 // The words of each row in the table under a heading, without any bars.
 fn table_under(heading: Str, report: Str) -> List<List<Text>> {
   blocks = report.split_text("\n\n").list()
