@@ -1,3 +1,5 @@
+import sim
+import ./building { Building, Lease, Suite }
 import ./market { Market }
 import ./plain { Statement }
 import ./samples { any_scenario, any_terms, harbor_house, longest_terms, scenario_of }
@@ -128,4 +130,35 @@ test "a shared market makes tenants leave together" {
   })
 
   expect 2 * spreads[1] > 3 * spreads[0]
+}
+
+// Moves half of a suite's area, and all of its costs, to a new row at the end of the roll.
+fn with_row_split(scenario: Scenario, row: Size) -> Scenario {
+  var suites = copy scenario.building.suites
+  whole = suites[row]
+  lease = whole.lease else return scenario
+  if whole.area == 1 { return scenario }
+
+  half = whole.area / 2
+  suites[row] = Suite {
+    ..whole,
+    area: whole.area - half,
+    refit: 0,
+    renewal_refit: 0,
+    empty_cost: 0,
+  }
+
+  unpaid = Lease { ..lease, rent: 0, extension_cost: 0 }
+  suites.push(Suite { ..whole, name: "{whole.name}b", area: half, market_rent: 0, lease: unpaid })
+  Scenario { ..scenario, building: Building { ..scenario.building, suites } }
+}
+
+test "a lease has the same outlook, however many rows it's written on" (seed: u32) {
+  scenario = any_scenario(seed)
+  var split = copy scenario
+  for _ in 0..3 {
+    split = with_row_split(split, Sim.below(split.building.suites.size))
+  }
+
+  expect on_planned_terms(split, 20) == on_planned_terms(scenario, 20)
 }

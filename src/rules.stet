@@ -245,3 +245,53 @@ pub proof fn new_leases_have_their_term(site: Site, luck: Luck, month: Size) {
     lease.last_month == month + term and 0 <= lease.first_paid_month - (month + 1) <= most_free
   }
 }
+
+// A tenant's suites with the same expiry, extension, breaks and odds are all kept or all given up,
+// at each of today's breaks and at that expiry.
+pub proof fn tenants_decide_once(
+  scenario: Scenario,
+  terms: [Term],
+  number: Int,
+  a: Size,
+  b: Size,
+  month: Size,
+) {
+  spec suites = scenario.building.suites
+  spec future = Future.of(scenario, terms, number)
+  require terms.size == suites.size, a < suites.size, b < suites.size
+  require are_let_alike(suites[a], suites[b])
+  claim future.sites[a].fate(future.luck, month) == future.sites[b].fate(future.luck, month)
+
+  fates_agree(future.sites[a], future.sites[b], future.luck, month)
+}
+
+spec fn are_let_alike(a: Suite, b: Suite) -> Bool {
+  a.lease is some(x)
+    and b.lease is some(y)
+    and (x.tenant, x.expires, x.planned_extension) == (y.tenant, y.expires, y.planned_extension)
+    and x.breaks == y.breaks
+    and (x.break_odds, a.renewal_odds) == (y.break_odds, b.renewal_odds)
+}
+
+type Fate = kept | given_up | already_over
+
+// What becomes of a suite that's under today's lease, at the end of `month`.
+spec fn Site.fate(self, luck: Luck, month: Int) -> Fate {
+  if not (@tenure(luck, month)?.is_first else false) { return :already_over }
+  if @tenure(luck, month + 1) is none { :given_up } else { :kept }
+}
+
+proof fn fates_agree(a: Site, b: Site, luck: Luck, month: Size) {
+  require a.key == b.key, a.first?.last_month == b.first?.last_month, a.breaks == b.breaks
+  require a.odds_at_break == b.odds_at_break, a.renewal_odds == b.renewal_odds
+  claim a.fate(luck, month) == b.fate(luck, month)
+
+  if month > 0 {
+    fates_agree(a, b, luck, month - 1)
+    keeps_first_lease(a, luck, month - 1)
+    keeps_first_lease(b, luck, month - 1)
+  }
+
+  keeps_first_lease(a, luck, month)
+  keeps_first_lease(b, luck, month)
+}
