@@ -24,9 +24,11 @@ the rules win: the tenant keeps the planned term, which is shown as `same`, with
 10. Suggested extensions never cost more than my budget, or go beyond what a tenant would accept.
 11. If I copy the suggested extensions and terms into my plan, I get exactly the figures that were
     shown as Suggested.
-12. Without extensions or a budget, every report and ledger is as it was before those, and as fast.
+12. Extensions and `--budget` don't change or slow any report or ledger that doesn't use them.
 13. With `--whole-years`, every term that I'm told to change becomes a whole number of years.
-14. Without `--whole-years`, every report and ledger is as it was before that, and as fast.
+14. `--whole-years` doesn't change or slow any report or ledger that doesn't use it.
+15. A tenant's suites with the same expiry, extension, breaks and odds are all kept or all given up
+    at each of today's breaks and at that expiry, in every future.
 
 ## Other rules
 - The cash reserve needed is the deepest fall in the building's running cash, from any earlier high.
@@ -76,8 +78,8 @@ the rules win: the tenant keeps the planned term, which is shown as `same`, with
   aren't fewer than the suite's `term`.
 - If a quoted cell spreads a row over several lines, a bad value is reported on the first of them.
   A cell under a nameless column is reported on its own line, with its position counted from 1.
-- Futures are numbered from 0. A suite's luck follows its row's position, so reordering the rows
-  changes the figures as another seed would.
+- Futures are numbered from 0. A suite's luck follows the position of its row, or of the first row
+  that it shares its luck with. So reordering the rows changes the figures as another seed would.
 - The report rounds a reserve up to a whole unit, and other amounts to the nearest.
 - A warning goes by the figures as they're printed, so two that print the same are equal. <1% lies
   between 0% and 1%, and >99% between 99% and 100%.

@@ -119,6 +119,24 @@ its row too long. But if that row is also a cell short, and the 000 lands in a c
 such as `notes` or `planned_extension`, the row is valid and the amount is read as 45. That takes
 editing by hand, since a spreadsheet quotes such a cell.
 
+## A tenant with several suites
+Rows with the same `tenant`, letter for letter, and the same `expires` share their luck, wherever
+they stand in the roll and whatever their extensions. Each has the luck of the first of them. So if
+they also have the same extension, breaks and odds, the tenant keeps them all or gives them all up,
+at each break and at the expiry.
+
+To keep leases apart, write the names differently, as in `Acme` and `Acme (annex)`. Capitals count,
+but spaces before and after a name don't. That goes for a stand-in such as `Confidential` too.
+
+The rule has these limits:
+- Rows with different `expires` have their own luck, even for one tenant, and so do vacant suites.
+- Every row keeps its own odds, breaks, extension and terms. With different odds, a tenant may keep
+  one suite and give up another. Decisions that fall in different months are made separately.
+- The luck is shared for the whole outlook, even after the tenant leaves. So such suites also tend
+  to be let together, and their next tenants to leave together.
+- Rent at risk and the suggestions take each row by itself, so such rows may be offered different
+  extensions or terms. The Suggested figures then count on the tenant deciding for each separately.
+
 ## How it works
 Each future has one rental market, which all the suites share. When it's weak, tenants are likelier
 to leave, suites stay empty longer, and new leases have lower rents and more free months. NOTES.md
@@ -180,6 +198,9 @@ if a sum overflowed.
   sitting tenant leaves at one of their breaks. Nobody stays on without a new lease, which starts in
   the month after it's signed and runs for its whole term. A renewal has no free months, and a new
   tenant has at most twice the usual.
+- **A tenant decides once.** In both runs, a suite has the luck of the first row with the same tenant
+  and expiry, or else its own. Those that also have the same extension, breaks and odds are all kept
+  or all given up, at each of today's breaks and at that expiry.
 - **Each future's reserve is just enough.** An account that starts with it, and pays out anything
   above that, isn't overdrawn at the end of any month in the outlook. With a cent less, it is. The
   future's yearly and total income, worst year and peak vacancy also agree with its months.
@@ -229,6 +250,7 @@ These are tests in the code, which panic if they fail. The proofs rely on all bu
   are for a hundred small ones.
 - That the extensions are the very best among few combinations, and otherwise as good as the plan
   and as any change to one tenant. Drawn buildings are compared with a slow search for that.
+- That a lease has the same outlook on several rows as on one.
 - That copying the suggested extensions and terms into the plan gives the Suggested figures.
 - That adding extensions, `--budget` and `--whole-years` changed no report or ledger that doesn't
   use them.

@@ -90,18 +90,19 @@ pub fn plain_run(scenario: Scenario, suggested: [Term], blocks: [Block]) -> List
 
   plans = [scenario, Scenario { ..scenario, building: terms.applied(scenario.building, suggested) }]
   blocks.map(block => {
-    runs = plans.map(
-      plan => parallel.filled_by(block.count, lane => plain_tallies(plan, block.first + u32(lane)))
-    )
+    runs = plans.map(plan => plain_tallies(plan, block))
     Trace { tallies: runs[0] + runs[1], figures: Figures.of_plain_runs(block, runs) }
   })
 }
 
-// The statements are dropped here, since they list every suite's events. A block's worth of those
-// can take gigabytes.
-fn plain_tallies(scenario: Scenario, future: u32) -> List<Tally> {
-  plain.run(scenario, future)
-    .map(month => Tally { cash: month.cash(), occupied: month.occupied, vacant: month.vacant })
+// Each future's statements are dropped at once, since they list every suite's events. A block's
+// worth of those can take gigabytes.
+fn plain_tallies(scenario: Scenario, block: Block) -> List<List<Tally>> {
+  keys = dice.suite_keys(scenario.building.suites)
+  parallel.filled_by(block.count, lane => {
+    plain.run_with_keys(scenario, keys, block.first + u32(lane))
+      .map(month => Tally { cash: month.cash(), occupied: month.occupied, vacant: month.vacant })
+  })
 }
 
 // This counts the suites that have a tenant, and doesn't look at the books' vacant area.

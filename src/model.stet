@@ -134,7 +134,7 @@ pub spec fn terms_under(plan: Plan, suites: [Suite], suggested: [Term]) -> [Term
   if plan == books.planned { planned_terms(suites) } else { suggested }
 }
 
-// It has each of the building's suites once, with its own luck and terms.
+// It has each of the building's suites once, with its luck and terms.
 pub spec fn Model.is_of(self, scenario: Scenario, suggested: [Term]) -> Bool {
   suites = scenario.building.suites
   @step == scenario.market.step
@@ -185,6 +185,7 @@ pub fn Model.new(scenario: Scenario, suggested_terms: [Term]) -> Model {
   claim result.is_of(scenario, suggested_terms)
 
   suites = scenario.building.suites
+  keys = dice.suite_keys(suites)
   var model = Model {
     step: scenario.market.step,
     seed: scenario.seed,
@@ -203,7 +204,7 @@ pub fn Model.new(scenario: Scenario, suggested_terms: [Term]) -> Model {
     }
 
     (suite, term) = (suites[row], suggested_terms[row])
-    rates = Rates.new(suite, dice.suite_key(row), proof_only(term))
+    rates = Rates.new(suite, keys[row], proof_only(term))
     prove every p: Probe {
       rates.ruled(p) == ruled_in_row(row, suites, suggested_terms, p)
     } by {

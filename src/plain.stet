@@ -35,6 +35,12 @@ data Tenancy { is_first: Bool, rent: Int, first_paid_month: Int, last_month: Int
 
 // Returns a statement for each month.
 pub fn run(scenario: Scenario, future: u32) -> List<Statement> {
+  run_with_keys(scenario, dice.suite_keys(scenario.building.suites), future)
+}
+
+// The suites' keys are the same in every future, so a caller that runs many can work them out once.
+pub fn run_with_keys(scenario: Scenario, suite_keys: [u32], future: u32) -> List<Statement> {
+  proved require suite_keys == rules.suite_keys(scenario.building.suites)
   claim result.size == 12 * scenario.years
   claim every statement in result {
     statement.occupied + statement.vacant == scenario.building.suites.sum(suite => suite.area)
@@ -66,7 +72,7 @@ pub fn run(scenario: Scenario, future: u32) -> List<Statement> {
     key = dice.month_key(future_key, u32(month))
     var statement = Statement { mood, costs: scenario.building.costs }
     if month == 0 { statement.extend_leases(suites) }
-    run_month(suites, edit tenancies, month, key, edit statement, proof_only(planned))
+    run_month(suites, suite_keys, edit tenancies, month, key, edit statement, proof_only(planned))
     statements.push(statement)
     mood = market.next_mood(mood, scenario.market.step, dice.roll(key, dice.market_key))
   }
@@ -105,7 +111,7 @@ spec fn follows(future: Future, suites: [Suite], tenancies: [Tenancy?], month: I
   future.sites.size == suites.size
     and tenancies.size == suites.size
     and every i, site in future.sites {
-      site == site_of(suites[i], rules.suite_key(i))
+      site == site_of(suites[i], rules.suite_keys(suites)[i])
         and tenure_of(tenancies[i]) == site.tenure(future.luck, month)
     }
 }
@@ -134,6 +140,7 @@ fn Statement.extend_leases(edit self, suites: [Suite]) {
 
 fn run_month(
   suites: [Suite],
+  suite_keys: [u32],
   edit tenancies: [Tenancy?],
   month: Month,
   key: u32,
@@ -142,6 +149,7 @@ fn run_month(
 ) {
   proved require keeps_commitments(suites, tenancies, month)
   proved require follows(future, suites, tenancies, month)
+  proved require suite_keys == rules.suite_keys(suites)
   proved require key == future.luck.month_key(month), statement.mood == future.luck.mood(month)
   claim follows(future, suites, tenancies, month + 1)
   claim statement.net() == (old statement).net() + future.own_costs(month) + future.cash(month)
@@ -157,7 +165,7 @@ fn run_month(
       == (old statement).net() + sites[..i].sum(site => site.cash(luck, month))
     invariant statement.occupied >= old statement.occupied + committed_area(suites[..i], month)
 
-    roll = dice.roll(key, dice.suite_key(i))
+    roll = dice.roll(key, suite_keys[i])
     statement.run_suite(i, suite, edit tenancies[i], month, roll, proof_only((sites[i], luck)))
   }
 }

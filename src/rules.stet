@@ -59,7 +59,23 @@ pub spec fn bill_of(suites: [Suite]) -> Int {
 
 pub spec fn sites_of(suites: [Suite], terms: [Term]) -> [Site] {
   range_list(0, min(suites.size, terms.size))
-    .map(row => Site.of(suites[row], suite_key(row), terms[row]))
+    .map(row => Site.of(suites[row], suite_keys(suites)[row], terms[row]))
+}
+
+pub spec fn suite_keys(suites: [Suite]) -> [u32] {
+  range_list(0, suites.size).map(row => suite_key(luck_row(suites, row)))
+}
+
+// A suite has the luck of the first row with the same tenant and expiry, or its own if it's vacant.
+spec fn luck_row(suites: [Suite], row: Int) -> Int {
+  lease = suites.get(row)?.lease else return row
+  first_row(suites, lease.tenant, lease.expires) else row
+}
+
+pub spec fn first_row(suites: [Suite], tenant: Str, expires: Month) -> Int? {
+  suites.find_where(
+    suite => suite.lease is some(lease) and lease.tenant == tenant and lease.expires == expires
+  )
 }
 
 pub spec fn Site.of(suite: Suite, key: u32, renewal_term: Term) -> Site {
@@ -258,8 +274,10 @@ pub proof fn tenants_decide_once(
 ) {
   spec suites = scenario.building.suites
   spec future = Future.of(scenario, terms, number)
+
   require terms.size == suites.size, a < suites.size, b < suites.size
   require are_let_alike(suites[a], suites[b])
+
   claim future.sites[a].fate(future.luck, month) == future.sites[b].fate(future.luck, month)
 
   fates_agree(future.sites[a], future.sites[b], future.luck, month)
