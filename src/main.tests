@@ -283,6 +283,10 @@ test "a tenant's suites that expire together share their luck" with scenarios {
   with_tool(() => expect_golden(name, options))
 }
 
+test "a break that's mistyped into the past is mentioned" with scenarios {
+  with_tool(() => expect_golden("past-break", "--futures 500 --costs 15000"))
+}
+
 // The words of each row in the table under a heading, without any bars.
 fn table_under(heading: Str, report: Str) -> List<List<Text>> {
   blocks = report.split_text("\n\n").list()
