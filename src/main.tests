@@ -361,3 +361,43 @@ test "copying the suggestions into the plan gives the figures that were shown" (
     if not planned.is_empty() { expect planned == shown }
   })
 }
+
+fn opening_lines(report: Str) -> List<Text> { report.cut_text("\n\n").0.lines().map(it => copy it) }
+
+// The rows' names run backward, so that row order isn't name order.
+fn run_with_breaks(rows: [List<Text>], options: Str) -> Text {
+  var roll = "suite,tenant,area,rent,expires,breaks,break_odds,renewal_odds,refit\n"
+  for i, breaks in rows {
+    roll.add("{9 - i},T,1,100,2030-01,{breaks.join(" ")},40,50,900\n")
+  }
+
+  result = run_command("- --start 2027-03 --years 2 --futures 9 {options}", input: roll)
+  expect result.exit_code == 0
+  result.stdout
+}
+
+// Most are within a few months of the start, so that they often repeat.
+fn any_break() -> Text {
+  sim.one_of(["2027-0{1 + Sim.below(4)}", "{Sim.below(2030).zero_pad(4)}-1{Sim.below(3)}"])
+}
+
+test "a report names each break before the start, and no ledger does" (seed: u32) with scenarios {
+  written = List.filled_by(1 + Sim.below(4), _ => List.filled_by(Sim.below(6), _ => any_break()))
+  to_come = written.map(breaks => breaks.filter(date => date >= "2027-03"))
+  var notices = List<Text>()
+  for i, breaks in written {
+    for date in Set.of(breaks).keys().sorted().filter(date => date < "2027-03") {
+      notices.push("Suite {9 - i}'s break in {date} is before the start, and is ignored.")
+    }
+  }
+
+  options = "--seed {seed} --costs {sim.one_of([0, 50])}"
+  with_tool(() => {
+    (report, without) = (run_with_breaks(written, options), run_with_breaks(to_come, options))
+    expect not without.contains("ignored")
+    expect opening_lines(report) == opening_lines(without) + notices
+    expect report.cut_text("\n\n").1 == without.cut_text("\n\n").1
+    expect run_with_breaks(written, "{options} --ledger 0")
+      == run_with_breaks(to_come, "{options} --ledger 0")
+  })
+}
