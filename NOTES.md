@@ -29,6 +29,7 @@ the rules win: the tenant keeps the planned term, which is shown as `same`, with
 14. `--whole-years` doesn't change or slow any report or ledger that doesn't use it.
 15. A tenant's suites with the same expiry, extension, breaks and odds are all kept or all given up
     at each of today's breaks and at that expiry, in every future.
+16. A report tells me of every break that it ignored.
 
 ## Other rules
 - The cash reserve needed is the deepest fall in the building's running cash, from any earlier high.
@@ -73,9 +74,10 @@ the rules win: the tenant keeps the planned term, which is shown as `same`, with
   ones.
 - Renewal terms are suggested as if the suggested extensions were the plan.
 - Years are counted from the start, which is the current month in UTC unless `--start` is given.
-- Breaks and free months before the start are ignored. A lease that expired before it is refused,
-  and so are an unknown column, a break in or after a lease's last month, and `free_months` that
-  aren't fewer than the suite's `term`.
+- Breaks and free months before the start are ignored. The report's opening lines end with one for
+  each such break, in row order and then date order, and give a repeated one once.
+- A lease that expired before the start is refused, and so are an unknown column, a break in or
+  after a lease's last month, and `free_months` that aren't fewer than the suite's `term`.
 - If a quoted cell spreads a row over several lines, a bad value is reported on the first of them.
   A cell under a nameless column is reported on its own line, with its position counted from 1.
 - Futures are numbered from 0. A suite's luck follows the position of its row, or of the first row

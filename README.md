@@ -106,6 +106,8 @@ as many cells as the header.
 | extension_cost | what each added month costs you | needed if max_extension is above 0 |
 | planned_extension | the months that you plan to add | 0 |
 
+A break before the start is ignored. The report names each one at its top, in case it's mistyped.
+
 A roll can have 10,000 suites, amounts of up to a billion, and terms and extensions of up to 1,200
 months. A lease has to end within 1,000 years, even with its longest extension. Together, the
 planned extensions can cost a billion.
@@ -239,6 +241,7 @@ These are tests in the code, which panic if they fail. The proofs rely on all bu
 - Which events the plain run records, a ledger's rent-free area, and how its cash divides into rent,
   refits and costs.
 - That an amount with a thousands separator is refused, in each column and option.
+- That the report names every break that it ignored.
 - That the warnings are just those that the printed table calls for.
 - Reading the roll, the fairness of the random numbers, the wording and rounding of the report and
   the ledger, and that one core gives the same report as several.

@@ -42,7 +42,8 @@ pub data Lease {
   expires: Month,         // its last month, without an extension
   breaks: List<Month>,    // The tenant may leave at the end of each of these.
   break_odds: Percent,
-  accepted_terms: TermRange,  // for the next renewal
+  past_breaks: List<YearMonth> = [],  // Those before the start, which are only mentioned.
+  accepted_terms: TermRange,          // for the next renewal
   planned_term: Term,
   max_extension: Extension = 0,
   extension_cost: Cents = 0,  // for each added month

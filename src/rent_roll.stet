@@ -171,7 +171,7 @@ fn Row.lease(self, usual_term: Term) -> Lease? {
   last_free_month = @month(:free_until) else -1
   if last_free_month > expires { fail @problem(:free_until, "is after the lease expires") }
 
-  breaks = @breaks(expires)
+  (past_breaks, breaks) = @breaks(expires)
   break_odds = @percent(:break_odds)
   if break_odds is none and not breaks.is_empty() { fail @missing(:break_odds) }
 
@@ -184,6 +184,7 @@ fn Row.lease(self, usual_term: Term) -> Lease? {
     expires,
     breaks,
     break_odds: break_odds else 0,
+    past_breaks,
     accepted_terms,
     planned_term,
     max_extension,
@@ -201,22 +202,25 @@ fn Row.expires(self) -> Month {
   Month.of(month) else fail @problem(:expires, "is over {building.latest_month / 12} years away")
 }
 
-// Returns the breaks that are still to come, in order.
-fn Row.breaks(self, expires: Month) -> List<Month> {
-  var months = List<Month>()
-  cell = @cells.get(:breaks) else return months
+// Returns the breaks before the start, and those that are still to come. Each is in order.
+fn Row.breaks(self, expires: Month) -> (List<YearMonth>, List<Month>) {
+  var past = List<YearMonth>(), months = List<Month>()
+  cell = @cells.get(:breaks) else return (past, months)
   for word in cell.words() {
-    month = @parse_month(:breaks, word)
+    date = @parse_date(:breaks, word)
+    month = @start.months_until(date)
     if month >= expires {
       fail @problem(:breaks, "have to be before the lease expires")
     }
 
-    if month >= 0 { months.push(month) }
+    if month >= 0 { months.push(month) } else { past.push(date) }
   }
 
+  past.sort()
+  past.dedup()
   months.sort()
   months.dedup()
-  months
+  (past, months)
 }
 
 // Returns the terms that the tenant would accept, and the one that's planned.
@@ -286,11 +290,12 @@ fn Row.money(self, column: Column) -> Cents? {
 }
 
 // A month before the start is negative.
-fn Row.month(self, column: Column) -> Int? { @parse_month(column, try @cells.get(column)) }
+fn Row.month(self, column: Column) -> Int? {
+  @start.months_until(@parse_date(column, try @cells.get(column)))
+}
 
-fn Row.parse_month(self, column: Column, text: Str) -> Int {
-  date = YearMonth.parse(text) else fail @problem(column, "has to be written like 2029-06")
-  @start.months_until(date)
+fn Row.parse_date(self, column: Column, text: Str) -> YearMonth {
+  YearMonth.parse(text) else fail @problem(column, "has to be written like 2029-06")
 }
 
 fn Row.missing(self, column: Column) -> Problem { @problem(column, "is needed") }

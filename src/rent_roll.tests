@@ -73,9 +73,10 @@ test "a vacant suite has no lease" {
     }
 }
 
-test "breaks are put in order, and past dates are dropped" {
+test "breaks are put in order, with past ones set aside, and past free months are dropped" {
   lease = lease_with("breaks=2028-01 2026-12 2027-01 2028-01,break_odds=25%,free_until=2027-03")
   expect lease.breaks == [0, 12] and lease.break_odds == 25 and lease.first_paid_month == 3
+  expect lease.past_breaks == [YearMonth { year: 2026, month: 12 }]
   expect lease_with("free_until=2020-01").first_paid_month == 0
   expect lease_with("expires=2027-01").expires == 0
 }

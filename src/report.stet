@@ -1,6 +1,7 @@
 // Words the results for a terminal. Each section is a function that returns whole lines.
+import printf
 import unicode
-import ./building { Building, Lease }
+import ./building { Building, Lease, Suite }
 import ./chart { Scale }
 import ./outlook { Outlook }
 import ./risk
@@ -35,9 +36,24 @@ fn heading(scenario: Scenario, futures: Int) -> Text {
   """
     {counted(building.suites.size, "suite")} with a floor area of {building.area().with_commas()}, of which {percent(vacant, building.area())} is vacant.
     {counted(futures, "future")} of {counted(scenario.years, "year")} from {building.start}, in a {scenario.market.name} market.
-
+    {ignored_breaks(building)}
     """
 }
+
+fn ignored_breaks(building: Building) -> Text {
+  var lines = ""
+  for suite in building.suites {
+    lease = suite.lease else continue
+    for date in lease.past_breaks {
+      lines.add("Suite {name_of(suite)}'s break in {date} is before the start, and is ignored.\n")
+    }
+  }
+
+  lines
+}
+
+// A name may hold a line break or an escape code. Tables make their own cells safe.
+fn name_of(suite: Suite) -> Text { printf.replace_control_chars(suite.name) }
 
 fn income(building: Building, planned: Outlook) -> Text {
   var low = 0, high = 0

@@ -55,6 +55,16 @@ test "a building that never loses money is told that it needs no reserve" {
   expect report_on(roll, 1, [60]).contains("\nNo reserve is needed in 95% of futures.\n")
 }
 
+test "a suite's name can't break a notice's line" {
+  roll = """
+    suite,tenant,area,rent,expires,breaks,renewal_odds,refit
+    "A\nB\u{1b}",Acme,300,1000,2030-12,2026-12,0,0
+    """
+  expect report_on(roll, 1, [60])
+    .lines()
+    .has("Suite A\u{fffd}B\u{fffd}'s break in 2026-12 is before the start, and is ignored.")
+}
+
 // The tenants are sure to renew. If both do so in the same month, that costs 1,800 more than the
 // rent.
 const renewing_roll = """
