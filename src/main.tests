@@ -287,6 +287,10 @@ test "a break that's mistyped into the past is mentioned" with scenarios {
   with_tool(() => expect_golden("past-break", "--futures 500 --costs 15000"))
 }
 
+test "a report without costs says so, ahead of any breaks" with scenarios {
+  with_tool(() => expect_golden("no-costs", "--years 5 --futures 500{each(" --costs 0", "")}"))
+}
+
 // The words of each row in the table under a heading, without any bars.
 fn table_under(heading: Str, report: Str) -> List<List<Text>> {
   blocks = report.split_text("\n\n").list()
