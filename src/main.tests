@@ -405,3 +405,22 @@ test "a report names each break before the start, and no ledger does" (seed: u32
       == run_with_breaks(to_come, "{options} --ledger 0")
   })
 }
+
+test "the third line says that costs are 0, just when they are" (cents: building.Cents)
+    with scenarios {
+  notice = "--costs is 0, so staff, loans and other running costs aren't counted."
+  rows = List.filled_by(1 + Sim.below(3), _ => List.filled_by(Sim.below(3), _ => any_break()))
+  with_tool(() => {
+    with_costs = opening_lines(run_with_breaks(rows, "--costs 0.01"))
+    expect not with_costs.has(notice)
+    if cents > 0 {
+      expect opening_lines(run_with_breaks(rows, "--costs {Amount.units(cents)}")) == with_costs
+    }
+
+    for option in ["", "--costs 0", "--costs 0.00"] {
+      expect opening_lines(run_with_breaks(rows, option))
+        == with_costs[..2] + [notice] + with_costs[2..]
+      expect not run_with_breaks(rows, "{option} --ledger 0").contains("--costs")
+    }
+  })
+}
