@@ -28,9 +28,10 @@ To see that future's months as CSV, with who left and when:
 
     tmp/outlook examples/harbor-house.csv --start 2027-01 --costs 260000 --ledger 5317
 
-`--costs` is what the building pays each month whoever is in it, such as staff and loans. `--help`
-lists the other options. The exit code is 1 for a bad rent roll, 2 for a bad option or a file that
-can't be read, 3 if output was lost, and 4 if `--check` finds a difference.
+`--costs` is what the building pays each month whoever is in it, such as staff and loans. If it's 0
+or left out, the report's third line says so. `--help` lists the other options. The exit code is 1
+for a bad rent roll, 2 for a bad option or a file that can't be read, 3 if output was lost, and 4 if
+`--check` finds a difference.
 
 ## Renewing for whole years
 Rounding the suggested terms by hand can bring leases back together. `--whole-years` searches among
@@ -241,7 +242,7 @@ These are tests in the code, which panic if they fail. The proofs rely on all bu
 - Which events the plain run records, a ledger's rent-free area, and how its cash divides into rent,
   refits and costs.
 - That an amount with a thousands separator is refused, in each column and option.
-- That the report names every break that it ignored.
+- That the report names every break that it ignored, and says when `--costs` is 0.
 - That the warnings are just those that the printed table calls for.
 - Reading the roll, the fairness of the random numbers, the wording and rounding of the report and
   the ledger, and that one core gives the same report as several.

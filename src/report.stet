@@ -36,8 +36,13 @@ fn heading(scenario: Scenario, futures: Int) -> Text {
   """
     {counted(building.suites.size, "suite")} with a floor area of {building.area().with_commas()}, of which {percent(vacant, building.area())} is vacant.
     {counted(futures, "future")} of {counted(scenario.years, "year")} from {building.start}, in a {scenario.market.name} market.
-    {ignored_breaks(building)}
+    {uncounted_costs(building)}{ignored_breaks(building)}
     """
+}
+
+fn uncounted_costs(building: Building) -> Str {
+  if building.costs > 0 { return "" }
+  "--costs is 0, so staff, loans and other running costs aren't counted.\n"
 }
 
 fn ignored_breaks(building: Building) -> Text {

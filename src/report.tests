@@ -28,6 +28,7 @@ test "a report in which nothing is left to chance" {
   expect report_on(roll, 2, [60]) == """
     1 suite with a floor area of 300, of which 0% is vacant.
     16 futures of 2 years from 2027-01, in a flat market.
+    --costs is 0, so staff, loans and other running costs aren't counted.
 
     NET INCOME, after refits and costs, on your planned terms
     1 future in 20 is worse than Bad, and 1 in 20 is better than Good. Loss is the chance of a loss.
