@@ -291,6 +291,15 @@ test "a report without costs says so, ahead of any breaks" with scenarios {
   with_tool(() => expect_golden("no-costs", "--years 5 --futures 500{each(" --costs 0", "")}"))
 }
 
+test "--whole-years says who is left on odd months, and why" with scenarios {
+  (name, options) = each(
+    ("odd-months", " --costs 30000"),
+    ("odd-months-after-table", ""),
+    ("odd-months-after-extensions", " --costs 30000 --budget 1200"),
+  )
+  with_tool(() => expect_golden(name, "--years 10 --futures 500 --whole-years{options}"))
+}
+
 // The words of each row in the table under a heading, without any bars.
 fn table_under(heading: Str, report: Str) -> List<List<Text>> {
   blocks = report.split_text("\n\n").list()
