@@ -433,3 +433,56 @@ test "the third line says that costs are 0, just when they are" (cents: building
     }
   })
 }
+
+data Renewal { shortest: Int, planned: Int, longest: Int }
+
+fn any_renewal() -> Renewal {
+  planned = 40 + Sim.below(40)
+  Renewal { shortest: planned - Sim.below(12), planned, longest: planned + Sim.below(12) }
+}
+
+// These tenants pay little today, so it's their renewals that crowd the worst twelve months. The
+// vacant suite's term is odd too, but it's no tenant's.
+fn crowded_roll(renewals: [Renewal]) -> Text {
+  var roll = "suite,area,market_rent,renewal_odds,refit,term,tenant,rent,expires,"
+  roll.add("min_term,planned_term,max_term,max_extension,extension_cost\n")
+  roll.add("lobby,1,1,90,0,241,,,,,,,,\n")
+  for i, it in renewals {
+    expires = "{2028 + Sim.below(2)}-0{1 + Sim.below(9)}"
+    roll.add("{9 - i},1,900,90,0,240,T,9,{expires},{it.shortest},{it.planned},{it.longest},3,1\n")
+  }
+
+  roll
+}
+
+test "with --whole-years, each tenant is offered those or is named as keeping odd months" (
+  seed: u32,
+) with scenarios {
+  renewals = List.filled_by(1 + Sim.below(4), _ => any_renewal())
+  roll = crowded_roll(renewals)
+  command = "- --start 2027-01 --years 1 --futures 3 --seed {seed}{sim.one_of(["", " --budget 4"])}"
+  with_tool(() => {
+    expect not run_command(command, input: roll).stdout.contains(" keeps ")
+    report = run_command("{command} --whole-years", input: roll).stdout
+    table = table_under("RENEWAL TERMS,", report)
+    var notices = List<Text>()
+    for i, it in renewals {
+      term = table.get(i)?.get(5)?.to_int() else it.planned
+      if term % 12 == 0 { continue }
+      reason = if (any months in it.shortest..=it.longest { months % 12 == 0 }) {
+        "whole years would raise the risk in the worst twelve months"
+      } else {
+        "its range has no whole year"
+      }
+
+      notices.push("Suite {9 - i} keeps its {term}-month term, since {reason}.")
+    }
+
+    expect report.count(" keeps ") == notices.size
+    if notices.is_empty() { return }
+    blocks = report.split_text("\n\n").list()
+    at = blocks.find_where(block => block.starts_with("RENEWAL TERMS"))
+      else panic("it's always there")
+    expect blocks[at + if table.is_empty() { 1 } else { 2 }].lines() == notices.map(it => it[..])
+  })
+}
