@@ -1,13 +1,7 @@
 # Notes
 
 ## Open questions about the spec
-`--whole-years` asks for whole years for every tenant, which rules 4 and 5 don't always allow. There
-the rules win: the tenant keeps the planned term, which is shown as `same`, with no other notice.
-- What should a tenant be offered whose range has no whole year, such as 50-58? For now, the planned
-  term.
-- May whole years put more rent at risk in the worst twelve months than the plan does? For now they
-  may not, and the search leaves as few tenants on their planned terms as it can. With `--budget`,
-  the limit is that of the planned terms on the suggested extensions, as it is without the option.
+None.
 
 ## Rules that must always hold
 1. Occupied and vacant floor area add up to the building's total, in every month of every future.
@@ -29,7 +23,8 @@ the rules win: the tenant keeps the planned term, which is shown as `same`, with
 14. `--whole-years` doesn't change or slow any report or ledger that doesn't use it.
 15. A tenant's suites with the same expiry, extension, breaks and odds are all kept or all given up
     at each of today's breaks and at that expiry, in every future.
-16. A report tells me of every break that it ignored.
+16. A report tells me of every break that it ignored and, with `--whole-years`, every tenant left on
+    odd months.
 
 ## Other rules
 - The cash reserve needed is the deepest fall in the building's running cash, from any earlier high.

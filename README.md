@@ -53,7 +53,16 @@ A term that isn't whole years stays as you planned it, shown as `same`, in two c
 - The tenant's range has no whole year. Without `min_term` and `max_term`, that range is just the
   planned term.
 - The search found no way to give them one without putting more rent at risk in the worst twelve
-  months than the planned terms do, with the same extensions.
+  months than the planned terms do, with the same extensions. So a budget may leave a tenant on odd
+  months who would get whole years without it.
+
+The report names each such tenant after the renewal terms, in row order:
+
+    Suite 2 keeps its 42-month term, since whole years would raise the risk in the worst twelve months.
+    Suite 4 keeps its 55-month term, since its range has no whole year.
+
+The first means that each of that tenant's whole years would do so, with the others on their
+suggested terms. The search may have missed a way to make room by moving several.
 
 ## Extending today's leases
 No renewal term can move the three big expiries of 2029, but an extension can. In this roll, each
@@ -242,7 +251,8 @@ These are tests in the code, which panic if they fail. The proofs rely on all bu
 - Which events the plain run records, a ledger's rent-free area, and how its cash divides into rent,
   refits and costs.
 - That an amount with a thousands separator is refused, in each column and option.
-- That the report names every break that it ignored, and says when `--costs` is 0.
+- That the report names every break that it ignored and, with `--whole-years`, every tenant left on
+  odd months, and that it says when `--costs` is 0.
 - That the warnings are just those that the printed table calls for.
 - Reading the roll, the fairness of the random numbers, the wording and rounding of the report and
   the ledger, and that one core gives the same report as several.

@@ -34,6 +34,8 @@ pub data TermRange { shortest: Term, longest: Term } where shortest <= longest
 
 pub fn TermRange.has(self, term: Int) -> Bool { @shortest <= term <= @longest }
 
+pub fn TermRange.has_whole_year(self) -> Bool { @has(@shortest.round_up(12)) }
+
 // The lease of a sitting tenant, who is one that's in the building when the simulation starts.
 pub data Lease {
   tenant: Text,

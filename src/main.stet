@@ -105,6 +105,7 @@ fn report_on(planned: Scenario, budget: Cents?, options: Options) -> Text {
     Forecast { scenario: planned, outlook: before },
     Forecast { scenario: suggested, outlook: after },
     has_budget: budget is not none,
+    unit: unit,
   )
   if not options.check { return text }
   "{text}\nChecked: every month of every future matches a plain run, to the cent.\n"

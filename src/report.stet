@@ -8,11 +8,17 @@ import ./risk
 import ./scenario { Scenario }
 import ./spread { Share }
 import ./survey { Percentiles, confidence, reserve_levels }
+import ./terms { Unit, has_odd_months }
 
 pub data Forecast { scenario: Scenario, outlook: Outlook }
 
 // The two forecasts differ only in their extensions and renewal terms.
-pub fn text(planned: Forecast, suggested: Forecast, has_budget: Bool = false) -> Text {
+pub fn text(
+  planned: Forecast,
+  suggested: Forecast,
+  has_budget: Bool = false,
+  unit: Unit = :months,
+) -> Text {
   (building, changed) = (planned.scenario.building, suggested.scenario.building)
   var sections: List<Text> = [
     heading(planned.scenario, planned.outlook.futures),
@@ -22,6 +28,8 @@ pub fn text(planned: Forecast, suggested: Forecast, has_budget: Bool = false) ->
 
   if has_budget { sections.push(extensions(building, changed)) }
   sections.push(renewal_terms(building, changed))
+  notices = if unit == :whole_years { odd_terms(changed) } else { "" }
+  if not notices.is_empty() { sections.push(notices) }
   if suggested.scenario == planned.scenario { return sections.join("\n") }
   more = [
     rent_at_risk(planned.scenario, suggested.scenario),
@@ -189,6 +197,25 @@ fn renewal_terms(planned: Building, suggested: Building) -> Text {
 
     {unicode.format_table(rows, [:left, :left, :left, :right, :right, :right])}
     """
+}
+
+// The search only leaves a tenant on odd months if none of their whole years has room.
+fn odd_terms(suggested: Building) -> Text {
+  var lines = ""
+  for suite in suggested.suites {
+    lease = suite.lease else continue
+    if not has_odd_months(lease.planned_term) { continue }
+
+    reason = if lease.accepted_terms.has_whole_year() {
+      "whole years would raise the risk in the worst twelve months"
+    } else {
+      "its range has no whole year"
+    }
+
+    lines.add("Suite {name_of(suite)} keeps its {lease.planned_term}-month term, since {reason}.\n")
+  }
+
+  lines
 }
 
 fn rent_at_risk(planned: Scenario, suggested: Scenario) -> Text {

@@ -1,20 +1,20 @@
 import sim
 import ./plain
 import ./samples { any_scenario, any_terms, scenario_of }
-import ./terms
 
 const futures = 16
 
-fn report_on(roll: Str, years: Int, new_terms: [building.Term]) -> Text {
-  report_of(scenario_of(roll, years), new_terms)
+fn report_on(roll: Str, years: Int, new_terms: [building.Term], unit: Unit = :months) -> Text {
+  report_of(scenario_of(roll, years), new_terms, unit)
 }
 
-fn report_of(planned: Scenario, new_terms: [building.Term]) -> Text {
+fn report_of(planned: Scenario, new_terms: [building.Term], unit: Unit = :months) -> Text {
   suggested = Scenario { ..planned, building: terms.applied(planned.building, new_terms) }
   (before, after) = outlook.simulate(planned, new_terms, futures, outlook.Effort { cores: 1 })
   text(
     Forecast { scenario: planned, outlook: before },
     Forecast { scenario: suggested, outlook: after },
+    unit: unit,
   )
 }
 
@@ -58,12 +58,16 @@ test "a building that never loses money is told that it needs no reserve" {
 
 test "a suite's name can't break a notice's line" {
   roll = """
-    suite,tenant,area,rent,expires,breaks,renewal_odds,refit
-    "A\nB\u{1b}",Acme,300,1000,2030-12,2026-12,0,0
+    suite,tenant,area,rent,expires,breaks,renewal_odds,refit,term
+    "A\nB\u{1b}",Acme,300,1000,2030-12,2026-12,0,0,66
     """
-  expect report_on(roll, 1, [60])
-    .lines()
-    .has("Suite A\u{fffd}B\u{fffd}'s break in 2026-12 is before the start, and is ignored.")
+  lines = report_on(roll, 1, [66], :whole_years).lines()
+  expect lines.has(
+    "Suite A\u{fffd}B\u{fffd}'s break in 2026-12 is before the start, and is ignored."
+  )
+  expect lines.has(
+    "Suite A\u{fffd}B\u{fffd} keeps its 66-month term, since its range has no whole year."
+  )
 }
 
 // The tenants are sure to renew. If both do so in the same month, that costs 1,800 more than the

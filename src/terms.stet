@@ -244,7 +244,7 @@ fn Plan.beats(self, other: Plan, renewals: [Renewal], unit: Unit) -> Bool {
     < (other.terms.count(has_odd_months), other.score(renewals), other.terms[..])
 }
 
-fn has_odd_months(term: Term) -> Bool { term % 12 != 0 }
+pub fn has_odd_months(term: Term) -> Bool { term % 12 != 0 }
 
 // Lower is better. Among plans that overlap equally, the best is nearest to what was planned.
 fn Plan.score(self, renewals: [Renewal]) -> (i128, Int) {
@@ -308,8 +308,7 @@ fn Plan.random_suite(self, renewals: [Renewal], edit rng: random.Rng) -> Size {
 
   var waiting = List<Size>()
   for i, renewal in renewals {
-    accepts_years = renewal.accepted.has(renewal.accepted.shortest.round_up(12))
-    if accepts_years and has_odd_months(@terms[i]) { waiting.push(i) }
+    if renewal.accepted.has_whole_year() and has_odd_months(@terms[i]) { waiting.push(i) }
   }
 
   rng.choice(waiting) else pick
