@@ -300,6 +300,17 @@ test "--whole-years says who is left on odd months, and why" with scenarios {
   with_tool(() => expect_golden(name, "--years 10 --futures 500 --whole-years{options}"))
 }
 
+// Birch's whole years end nearer to Alder's renewal than its planned term did.
+test "terms that bring leases closer aren't said to spread them out" with scenarios {
+  with_tool(() => {
+    report = run_command(
+      "- --start 2027-01 --whole-years",
+      input: golden_file("odd-months-after-extensions.csv"),
+    ).stdout
+    expect report.lines().has("Careful: the suggested terms need a larger reserve than yours.")
+  })
+}
+
 // The words of each row in the table under a heading, without any bars.
 fn table_under(heading: Str, report: Str) -> List<List<Text>> {
   blocks = report.split_text("\n\n").list()

@@ -57,6 +57,6 @@ Peak vacancy, typical               30%        48%
 Peak vacancy, bad                   78%        70%
 Total income, typical         3,753,214  3,720,900
 
-Careful: the suggested terms spread out the leases, but need a larger reserve than yours.
+Careful: the suggested terms need a larger reserve than yours.
 Careful: the suggested terms have a lower income in the worst year than yours.
 Careful: the suggested terms have a higher peak vacancy than yours.
