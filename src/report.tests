@@ -191,7 +191,7 @@ fn expect_right_warnings(report: Str) {
   rows = lines[last - 5..last]
   var warnings = List<Text>()
   if changes_in(rows, "Reserve").any(change => change > 0.0) {
-    warnings.push("spread out the leases, but need a larger reserve")
+    warnings.push("need a larger reserve")
   }
 
   if changes_in(rows, "Worst year").any(change => change < 0.0) {
