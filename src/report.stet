@@ -268,10 +268,7 @@ fn comparison(
   ]
 
   var warnings = ""
-  if needed.rises {
-    warnings.add(warning("spread out the leases, but need a larger reserve"))
-  }
-
+  if needed.rises { warnings.add(warning("need a larger reserve")) }
   if worst_year.any(it => it.falls) {
     warnings.add(warning("have a lower income in the worst year"))
   }
