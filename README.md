@@ -227,6 +227,10 @@ if a sum overflowed.
   its worst, may rise to that level. How much each suite has at risk, and when, is only tested.
 - **With `--whole-years`, every term that changes becomes a whole number of years.** A planned term
   such as 66 may stay as it is. That it's changed where it can be is only tested.
+- **The report names every break that it ignored and, with `--whole-years`, every tenant left on odd
+  months.** Reading a `breaks` cell loses no date: each is still to come, or is set aside as past.
+  Passing those on to the report is only tested, as are the lines' order and the reason that's given
+  for odd months.
 - **A ledger shows each month's market and events.** The market is from -100 to 100, rounded
   toward 0. Each event names its suite and says what happened, and an extension gives the lease's
   new last month. That the plain run records the right events is only tested.
@@ -251,8 +255,8 @@ These are tests in the code, which panic if they fail. The proofs rely on all bu
 - Which events the plain run records, a ledger's rent-free area, and how its cash divides into rent,
   refits and costs.
 - That an amount with a thousands separator is refused, in each column and option.
-- That the report names every break that it ignored and, with `--whole-years`, every tenant left on
-  odd months, and that it says when `--costs` is 0.
+- That the report says when `--costs` is 0, and has no line about a break or odd months that it
+  shouldn't.
 - That the warnings are just those that the printed table calls for.
 - Reading the roll, the fairness of the random numbers, the wording and rounding of the report and
   the ledger, and that one core gives the same report as several.

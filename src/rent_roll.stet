@@ -204,6 +204,14 @@ fn Row.expires(self) -> Month {
 
 // Returns the breaks before the start, and those that are still to come. Each is in order.
 fn Row.breaks(self, expires: Month) -> (List<YearMonth>, List<Month>) {
+  // None is lost.
+  claim if succeeds and @cells.get(:breaks) is some(written) {
+    every word in written.words().list() {
+      YearMonth.parse(word) is some(date)
+        and (result.0.has(date) or any month in result.1 { month == @start.months_until(date) })
+    }
+  }
+
   var past = List<YearMonth>(), months = List<Month>()
   cell = @cells.get(:breaks) else return (past, months)
   for word in cell.words() {

@@ -19,6 +19,12 @@ pub fn text(
   has_budget: Bool = false,
   unit: Unit = :months,
 ) -> Text {
+  // It tells of every break that it ignored and, in whole years, every tenant left on odd months.
+  claim tells_of_breaks(result, planned.scenario.building.suites)
+  claim if unit == :whole_years {
+    tells_of_odd_terms(result, suggested.scenario.building.suites)
+  }
+
   (building, changed) = (planned.scenario.building, suggested.scenario.building)
   var sections: List<Text> = [
     heading(planned.scenario, planned.outlook.futures),
@@ -38,7 +44,27 @@ pub fn text(
   "{sections.join("\n")}\n{more.join("\n")}"
 }
 
+spec fn tells_of_breaks(lines: Str, suites: [Suite]) -> Bool {
+  every suite in suites {
+    if suite.lease is some(lease) {
+      every date in lease.past_breaks {
+        lines.contains("Suite {name_of(suite)}'s break in {date} is before the start")
+      }
+    }
+  }
+}
+
+spec fn tells_of_odd_terms(lines: Str, suites: [Suite]) -> Bool {
+  every suite in suites {
+    if suite.lease is some(lease) and lease.planned_term % 12 != 0 {
+      lines.contains("Suite {name_of(suite)} keeps its {lease.planned_term}-month term")
+    }
+  }
+}
+
 fn heading(scenario: Scenario, futures: Int) -> Text {
+  claim tells_of_breaks(result, scenario.building.suites)
+
   building = scenario.building
   vacant = building.suites.filter(suite => suite.lease is none).sum(suite => suite.area)
   """
@@ -54,6 +80,8 @@ fn uncounted_costs(building: Building) -> Str {
 }
 
 fn ignored_breaks(building: Building) -> Text {
+  claim tells_of_breaks(result, building.suites)
+
   var lines = ""
   for suite in building.suites {
     lease = suite.lease else continue
@@ -201,6 +229,8 @@ fn renewal_terms(planned: Building, suggested: Building) -> Text {
 
 // The search only leaves a tenant on odd months if none of their whole years has room.
 fn odd_terms(suggested: Building) -> Text {
+  claim tells_of_odd_terms(result, suggested.suites)
+
   var lines = ""
   for suite in suggested.suites {
     lease = suite.lease else continue
