@@ -307,9 +307,5 @@ proof fn fates_agree(a: Site, b: Site, luck: Luck, month: Size) {
   if month > 0 {
     fates_agree(a, b, luck, month - 1)
     keeps_first_lease(a, luck, month - 1)
-    keeps_first_lease(b, luck, month - 1)
   }
-
-  keeps_first_lease(a, luck, month)
-  keeps_first_lease(b, luck, month)
 }
