@@ -48,8 +48,9 @@ None.
   Its chances are rounded down to a millionth, and each part of it to a cent.
 - Among equally good terms, the search prefers those that are nearest to the planned ones.
 - With `--whole-years`, a planned term that isn't whole years is changed even if leases then end
-  closer together. Of two plans that are equally good and equally near, the search prefers the one
-  with the shorter term in the first row that differs.
+  closer together, and the search leaves as few tenants on odd months as it can. Of two plans that
+  are equally good and equally near, it prefers the one with the shorter term in the first row that
+  differs.
 - The income table, the reserve and a ledger use the planned extensions and terms. To see them for
   the suggested ones, copy those into `planned_extension` and `planned_term`.
 - An extension happens in every future, at the same rent, and the renewal follows the new expiry.

@@ -138,7 +138,8 @@ they also have the same extension, breaks and odds, the tenant keeps them all or
 at each break and at the expiry.
 
 To keep leases apart, write the names differently, as in `Acme` and `Acme (annex)`. Capitals count,
-but spaces before and after a name don't. That goes for a stand-in such as `Confidential` too.
+but spaces before and after a name don't. A stand-in such as `Confidential` is a name like any
+other, so give each real tenant its own.
 
 The rule has these limits:
 - Rows with different `expires` have their own luck, even for one tenant, and so do vacant suites.
@@ -210,9 +211,9 @@ if a sum overflowed.
   sitting tenant leaves at one of their breaks. Nobody stays on without a new lease, which starts in
   the month after it's signed and runs for its whole term. A renewal has no free months, and a new
   tenant has at most twice the usual.
-- **A tenant decides once.** In both runs, a suite has the luck of the first row with the same tenant
-  and expiry, or else its own. Those that also have the same extension, breaks and odds are all kept
-  or all given up, at each of today's breaks and at that expiry.
+- **A tenant decides once.** In both runs, a suite has the luck of the first row with the same
+  tenant and expiry, or its own if it's vacant. Those that also have the same extension, breaks and
+  odds are all kept or all given up, at each of today's breaks and at that expiry.
 - **Each future's reserve is just enough.** An account that starts with it, and pays out anything
   above that, isn't overdrawn at the end of any month in the outlook. With a cent less, it is. The
   future's yearly and total income, worst year and peak vacancy also agree with its months.

@@ -33,7 +33,7 @@ pub fn Statement.cash(self) -> Int {
 // The lease that a suite is under. Only a sitting tenant's first lease has breaks.
 data Tenancy { is_first: Bool, rent: Int, first_paid_month: Int, last_month: Int }
 
-// Returns a statement for each month.
+// Returns a statement for each month. `run_with_keys` has its claims.
 pub fn run(scenario: Scenario, future: u32) -> List<Statement> {
   run_with_keys(scenario, dice.suite_keys(scenario.building.suites), future)
 }
