@@ -156,7 +156,7 @@ test "every amount can be up to a billion, and no more" with scenarios {
   })
 }
 
-// Each NAME.csv there is a roll, and NAME.txt is what's printed for it.
+// Each .csv there is a roll, and each .txt is what's printed for one of them.
 const golden = embed "golden/"
 
 fn golden_file(wanted: Str) -> Text {
@@ -164,10 +164,13 @@ fn golden_file(wanted: Str) -> Text {
   bytes.utf8_lossy()
 }
 
-fn expect_golden(name: Str, options: Str) {
-  expect run_command("- --start 2027-01 {options}", input: golden_file("{name}.csv"))
-    == CommandResult { stdout: golden_file("{name}.txt") }
+fn expect_output(roll: Str, options: Str, output: Str) {
+  expect run_command("- --start 2027-01 {options}", input: golden_file("{roll}.csv"))
+    == CommandResult { stdout: golden_file("{output}.txt") }
 }
+
+// This is for a roll with just one output, which has the same name.
+fn expect_golden(name: Str, options: Str) { expect_output(name, options, name) }
 
 test "a report ends with a warning for each way in which the suggested terms are worse"
     with scenarios {
@@ -217,13 +220,13 @@ test "a ledger follows the planned extensions" with scenarios {
 }
 
 test "a budget brings suggested extensions, or says that none are better" with scenarios {
-  (name, options) = each(
-    ("ample-budget", "--years 10 --budget 100000"),
-    ("cent-short", "--years 10 --budget 56249.99 --check"),
-    ("suggestions-copied", "--years 10 --budget 56250"),
-    ("extension-dropped", "--years 6 --budget 100000"),
+  (roll, options, output) = each(
+    ("five-suites", "--years 10 --budget 100000", "ample-budget"),
+    ("five-suites", "--years 10 --budget 56249.99 --check", "cent-short"),
+    ("suggestions-copied", "--years 10 --budget 56250", "suggestions-copied"),
+    ("extension-dropped", "--years 6 --budget 100000", "extension-dropped"),
   )
-  with_tool(() => expect_golden(name, "--futures 500 --costs 30000 {options}"))
+  with_tool(() => expect_output(roll, "--futures 500 --costs 30000 {options}", output))
 }
 
 test "the budget has to cover the planned extensions, which a ledger still follows" with scenarios {
@@ -254,14 +257,14 @@ test "without a budget, planned extensions stand and have no section" with scena
 
 test "--whole-years suggests whole years, and compares them with the plan as it was written"
     with scenarios {
-  (name, options) = each(
-    ("any-months", ""),
-    ("whole-years", " --whole-years"),
-    ("nearest-years", " --whole-years"),
-    ("no-better-years", " --whole-years"),
-    ("years-after-extensions", " --budget 40000 --check --whole-years"),
+  (roll, options, output) = each(
+    ("three-suites", "", "any-months"),
+    ("three-suites", " --whole-years", "whole-years"),
+    ("nearest-years", " --whole-years", "nearest-years"),
+    ("no-better-years", " --whole-years", "no-better-years"),
+    ("years-after-extensions", " --budget 40000 --check --whole-years", "years-after-extensions"),
   )
-  with_tool(() => expect_golden(name, "--years 10 --futures 500 --costs 30000{options}"))
+  with_tool(() => expect_output(roll, "--years 10 --futures 500 --costs 30000{options}", output))
 }
 
 test "--whole-years is in the help, and changes nothing in a ledger" with scenarios {

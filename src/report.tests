@@ -18,6 +18,11 @@ fn report_of(planned: Scenario, new_terms: [building.Term], unit: Unit = :months
   )
 }
 
+// With one space between words, a row doesn't depend on the widths of its table's columns.
+fn squeezed_lines(report: Str) -> List<Text> {
+  report.lines().map(line => line.words().list().join(" "))
+}
+
 // Acme pays 1,000 for a year and leaves. The suite is then empty for a month, at a cost of 100 and
 // a refit of 20,000.50, and pays 1,200 from there on.
 test "a report in which nothing is left to chance" {
@@ -79,7 +84,7 @@ const renewing_roll = """
   """
 
 test "other terms are compared with the planned ones, with a warning if they need more cash" {
-  lines = report_on(renewing_roll, 2, [12, 36]).lines().map(line => line.words().list().join(" "))
+  lines = squeezed_lines(report_on(renewing_roll, 2, [12, 36]))
   expect lines.has("1 Acme 2027-01 1-36 23 12 2028-01")
   expect lines.has("2 Bolt 2028-01 1-36 36 same 2031-01")
   expect lines.has("Reserve for 95% of futures 800 1,800")
@@ -96,7 +101,7 @@ test "a reserve that prints the same gets no warning" {
     1,Acme,300,100,2027-01,100,0,1000.10,1,36,23
     2,Bolt,300,100,2028-01,100,0,0.20,1,36,36
     """
-  lines = report_on(roll, 2, [12, 36]).lines().map(line => line.words().list().join(" "))
+  lines = squeezed_lines(report_on(roll, 2, [12, 36]))
   expect lines.has("Reserve for 95% of futures 801 801")
   expect not lines.any(line => line.starts_with("Careful"))
 }
@@ -125,7 +130,7 @@ test "a year's vacancy is shown even if it averages less than one unit of area" 
     suite,tenant,area,rent,expires,renewal_odds,refit,empty_months
     1,Acme,3,1000,2027-06,0,0,1
     """
-  lines = report_on(roll, 1, [60]).lines().map(line => line.words().list().join(" "))
+  lines = squeezed_lines(report_on(roll, 1, [60]))
   expect lines.has("2027-01 11,000 11,000 11,000 0% 8% │ ●")
 }
 
