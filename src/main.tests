@@ -314,13 +314,29 @@ test "terms that bring leases closer aren't said to spread them out" with scenar
   })
 }
 
+// The command has to succeed.
+fn output_of(roll: Str, options: Str) -> Text {
+  result = run_command("- {options}", input: roll)
+  expect result.exit_code == 0
+  result.stdout
+}
+
+// The paragraph that starts with the heading, and all that follow it.
+fn paragraphs_from(heading: Str, report: Str) -> List<Text> {
+  paragraphs = report.split_text("\n\n").list()
+  at = paragraphs.find_where(it => it.starts_with(heading)) else return []
+  paragraphs[at..].map(it => copy it)
+}
+
 // The words of each row in the table under a heading, without any bars.
 fn table_under(heading: Str, report: Str) -> List<List<Text>> {
-  blocks = report.split_text("\n\n").list()
-  at = blocks.find_where(block => block.starts_with(heading)) else return []
-  blocks[at + 1].lines()[1..]
+  paragraphs = paragraphs_from(heading, report)
+  if paragraphs.is_empty() { return [] }
+  paragraphs[1].lines()[1..]
     .map(line => line.words().map(word => copy word).filter(word => word.is_ascii()))
 }
+
+const six_years = "--start 2027-01 --years 6 --futures 20"
 
 // A tenant's cells up to the longest extension, and the extension and term that are planned.
 data Tenant { cells: Text, extension: Text, term: Text }
@@ -335,23 +351,22 @@ fn any_tenant() -> Tenant {
   }
 }
 
-fn report_for(tenants: [Tenant], range: Str, options: Str) -> Text {
+fn roll_of(tenants: [Tenant], range: Str) -> Text {
   var roll = "suite,tenant,area,rent,expires,breaks,break_odds,renewal_odds,refit,extension_cost,"
   roll.add("max_extension,planned_extension,planned_term,min_term,max_term\n")
   for i, tenant in tenants {
     roll.add("{i},T,{100 + i},{tenant.cells},{tenant.extension},{tenant.term},{range}\n")
   }
 
-  result = run_command("- --start 2027-01 --years 6 --futures 20 {options}", input: roll)
-  expect result.exit_code == 0
-  result.stdout
+  roll
 }
 
 test "--whole-years changes nothing above the renewal terms" (seed: u32) with scenarios {
   tenants = List.filled_by(3, _ => any_tenant())
   with_tool(() => {
-    in_months = report_for(tenants, "12,36", "--seed {seed} --budget 22000")
-    in_years = report_for(tenants, "12,36", "--seed {seed} --budget 22000 --whole-years")
+    in_months = output_of(roll_of(tenants, "12,36"), "{six_years} --seed {seed} --budget 22000")
+    in_years =
+      output_of(roll_of(tenants, "12,36"), "{six_years} --seed {seed} --budget 22000 --whole-years")
     expect in_years.cut_text("RENEWAL TERMS").0 == in_months.cut_text("RENEWAL TERMS").0
     for words in table_under("RENEWAL TERMS,", in_years) {
       expect words[5] is "same" | "12" | "24" | "36"
@@ -370,7 +385,8 @@ test "copying the suggestions into the plan gives the figures that were shown" (
   var tenants = List.filled_by(3, _ => any_tenant())
   unit = each("", " --whole-years")
   with_tool(() => {
-    first = report_for(tenants, "12,36", "--seed {seed} --budget 22000 --check{unit}")
+    first =
+      output_of(roll_of(tenants, "12,36"), "{six_years} --seed {seed} --budget 22000 --check{unit}")
     for i, words in table_under("EXTENSIONS,", first) {
       if words[5] != "same" { tenants[i].extension = words[5] }
     }
@@ -380,7 +396,7 @@ test "copying the suggestions into the plan gives the figures that were shown" (
     }
 
     // Wider ranges leave the plan alone, and nearly always bring the last two tables back.
-    second = report_for(tenants, "1,120", "--seed {seed}")
+    second = output_of(roll_of(tenants, "1,120"), "{six_years} --seed {seed}")
     (shown, planned) = (figures_in(first, 1), figures_in(second, 0))
     if shown.is_empty() { return }
     expect second.lines()
@@ -389,18 +405,18 @@ test "copying the suggestions into the plan gives the figures that were shown" (
   })
 }
 
+const from_march = "--start 2027-03 --years 2 --futures 9"
+
 fn opening_lines(report: Str) -> List<Text> { report.cut_text("\n\n").0.lines().map(it => copy it) }
 
 // The rows' names run backward, so that row order isn't name order.
-fn run_with_breaks(rows: [List<Text>], options: Str) -> Text {
+fn roll_with_breaks(rows: [List<Text>]) -> Text {
   var roll = "suite,tenant,area,rent,expires,breaks,break_odds,renewal_odds,refit\n"
   for i, breaks in rows {
     roll.add("{9 - i},T,1,100,2030-01,{breaks.join(" ")},40,50,900\n")
   }
 
-  result = run_command("- --start 2027-03 --years 2 --futures 9 {options}", input: roll)
-  expect result.exit_code == 0
-  result.stdout
+  roll
 }
 
 // Most are within a few months of the start, so that they often repeat.
@@ -418,14 +434,15 @@ test "a report names each break before the start, and no ledger does" (seed: u32
     }
   }
 
-  options = "--seed {seed} --costs {sim.one_of([0, 50])}"
+  (written_roll, clean_roll) = (roll_with_breaks(written), roll_with_breaks(to_come))
+  options = "{from_march} --seed {seed} --costs {sim.one_of([0, 50])}"
   with_tool(() => {
-    (report, without) = (run_with_breaks(written, options), run_with_breaks(to_come, options))
+    (report, without) = (output_of(written_roll, options), output_of(clean_roll, options))
     expect not without.contains("ignored")
     expect opening_lines(report) == opening_lines(without) + notices
     expect report.cut_text("\n\n").1 == without.cut_text("\n\n").1
-    expect run_with_breaks(written, "{options} --ledger 0")
-      == run_with_breaks(to_come, "{options} --ledger 0")
+    expect output_of(written_roll, "{options} --ledger 0")
+      == output_of(clean_roll, "{options} --ledger 0")
   })
 }
 
@@ -433,17 +450,19 @@ test "the third line says that costs are 0, just when they are" (cents: building
     with scenarios {
   notice = "--costs is 0, so staff, loans and other running costs aren't counted."
   rows = List.filled_by(1 + Sim.below(3), _ => List.filled_by(Sim.below(3), _ => any_break()))
+  roll = roll_with_breaks(rows)
   with_tool(() => {
-    with_costs = opening_lines(run_with_breaks(rows, "--costs 0.01"))
+    with_costs = opening_lines(output_of(roll, "{from_march} --costs 0.01"))
     expect not with_costs.has(notice)
     if cents > 0 {
-      expect opening_lines(run_with_breaks(rows, "--costs {Amount.units(cents)}")) == with_costs
+      expect opening_lines(output_of(roll, "{from_march} --costs {Amount.units(cents)}"))
+        == with_costs
     }
 
     for option in ["", "--costs 0", "--costs 0.00"] {
-      expect opening_lines(run_with_breaks(rows, option))
+      expect opening_lines(output_of(roll, "{from_march} {option}"))
         == with_costs[..2] + [notice] + with_costs[2..]
-      expect not run_with_breaks(rows, "{option} --ledger 0").contains("--costs")
+      expect not output_of(roll, "{from_march} {option} --ledger 0").contains("--costs")
     }
   })
 }
@@ -494,9 +513,7 @@ test "with --whole-years, each tenant is offered those or is named as keeping od
 
     expect report.count(" keeps ") == notices.size
     if notices.is_empty() { return }
-    blocks = report.split_text("\n\n").list()
-    at = blocks.find_where(block => block.starts_with("RENEWAL TERMS"))
-      else panic("it's always there")
-    expect blocks[at + if table.is_empty() { 1 } else { 2 }].lines() == notices.map(it => it[..])
+    paragraphs = paragraphs_from("RENEWAL TERMS", report)
+    expect paragraphs[if table.is_empty() { 1 } else { 2 }].lines() == notices.map(it => it[..])
   })
 }
