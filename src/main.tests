@@ -32,8 +32,8 @@ pub fn golden_file(wanted: Str) -> Text {
   bytes.utf8_lossy()
 }
 
-pub fn expect_output(roll: Str, options: Str, output: Str) {
-  expect run_command("- --start 2027-01 {options}", input: golden_file("{roll}.csv"))
+pub fn expect_output(roll: Str, options: Str, output: Str, start: Str = "2027-01") {
+  expect run_command("- --start {start} {options}", input: golden_file("{roll}.csv"))
     == CommandResult { stdout: golden_file("{output}.txt") }
 }
 
@@ -56,7 +56,8 @@ test "--check adds a line to the same report" with scenarios {
     line = "Checked: every month of every future matches a plain run, to the cent."
     expect run_command("{command} --check")
       == CommandResult { stdout: "{run_command(command).stdout}\n{line}\n" }
-    expect run_command("{command} --check --ledger 1").exit_code == 2
+    expect run_command("{command} --check --ledger 1")
+      == refusal(2, "--check is for the report, since a ledger is always a plain run (see --help)")
   })
 }
 

@@ -21,6 +21,18 @@ test "a mistake in an extension is refused by line and column" with scenarios {
   })
 }
 
+test "an extension can't revive a lease that expired before the start" with scenarios {
+  roll = """
+    {extension_header}
+    1,Alder,400,900.00,2027-06,50,45000.00,,,
+    2,Birch,400,900.00,2026-12,50,45000.00,12,100.00,12
+    """
+  with_tool(() => {
+    expect run_command("- --start 2027-01 --years 1", input: roll)
+      == refusal(1, "line 3: expires is before the outlook starts, in 2027-01")
+  })
+}
+
 test "a ledger follows the planned extensions" with scenarios {
   with_tool(
     () => expect_golden("planned-extensions", "--years 1 --market flat --costs 1000 --ledger 0")
@@ -48,6 +60,11 @@ test "a budget brings suggested extensions, or says that none are better" with s
     ("extension-dropped", "--years 6 --budget 100000", "extension-dropped"),
   )
   with_tool(() => expect_output(roll, "--futures 500 --costs 30000 {options}", output))
+}
+
+test "the search keeps its choice of extensions, among too many to try them all" with scenarios {
+  options = "--years 12 --futures 300 --costs 300000 --budget 150000"
+  with_tool(() => expect_output("many-suites", options, "many-extended"))
 }
 
 test "the budget has to cover the planned extensions, which a ledger still follows" with scenarios {

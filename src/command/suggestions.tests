@@ -82,6 +82,20 @@ test "--whole-years suggests whole years, and compares them with the plan as it 
   with_tool(() => expect_output(roll, "--years 10 --futures 500 --costs 30000{options}", output))
 }
 
+// Other terms may be as good. These are the ones that each search's steps and seed lead to.
+test "both searches keep their choices, on a roll that's too large to try every plan"
+    with scenarios {
+  (unit, output) = each(("", "many-in-months"), (" --whole-years", "many-in-years"))
+  with_tool(
+    () => expect_output("many-suites", "--years 12 --futures 300 --costs 300000{unit}", output)
+  )
+}
+
+test "two renewals that are in each other's way both get whole years" with scenarios {
+  options = "--years 10 --futures 300 --costs 5000 --whole-years"
+  with_tool(() => expect_golden("changing-places", options))
+}
+
 test "--whole-years is in the help, and changes nothing in a ledger" with scenarios {
   with_tool(() => {
     expect run_command("--help").stdout.contains("--whole-years ")
