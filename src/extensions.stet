@@ -38,9 +38,9 @@ data Bounds {
   ceiling: Int,  // what the planned extensions have at risk in their worst twelve months
 }
 
-// An extension for each suite, and the rent that's then at risk in the twelve months that end in
-// each month.
-data Plan {
+// The search's state: an extension for each suite, and the rent that's then at risk in the twelve
+// months that end in each month.
+data Draft {
   months: List<Extension>,
   bill: Int,
   todays: List<Int>,  // of today's leases
@@ -63,7 +63,7 @@ pub fn suggest(building: Building, budget: Cents) -> Building {
 
   ceiling = risk.worst_twelve_months(building, :next_leases_too)
   bounds = Bounds { offers: building.suites.map(suite => Offer.new(suite)), budget, ceiling }
-  planned = Plan.new(building, bounds.offers)
+  planned = Draft.new(building, bounds.offers)
   proof bills_agree(building.suites, bounds.offers, planned.months)
   best = if has_few_combinations(bounds.offers) {
     best_of_all(planned, bounds)
@@ -118,7 +118,7 @@ fn Offer.new(suite: Suite) -> Offer {
   }
 }
 
-fn Plan.new(building: Building, offers: [Offer]) -> Plan {
+fn Draft.new(building: Building, offers: [Offer]) -> Draft {
   claim result.is_priced(offers) and result.months == offers.map(offer => offer.planned)
 
   todays = risk.by_month(building, :todays_leases)
@@ -133,7 +133,7 @@ fn Plan.new(building: Building, offers: [Offer]) -> Plan {
     }
   }
 
-  Plan {
+  Draft {
     months: offers.map(offer => offer.planned),
     bill: offers.sum(offer => offer.planned * offer.price),
     todays: windows_of(todays, todays_months),
@@ -154,7 +154,7 @@ fn expose(edit windows: [Int], month: Int, rent: Int) {
 fn worst(windows: [Int]) -> Int { windows.max() else panic("there's at least one window") }
 
 // Lower is better.
-fn Plan.score(self) -> (Int, Int, Int, [Extension]) {
+fn Draft.score(self) -> (Int, Int, Int, [Extension]) {
   (worst(@todays), @bill, @months.sum(months => Int(months)), @months[..])
 }
 
@@ -168,7 +168,7 @@ fn has_few_combinations(offers: [Offer]) -> Bool {
   true
 }
 
-fn best_of_all(planned: Plan, bounds: Bounds) -> Plan {
+fn best_of_all(planned: Draft, bounds: Bounds) -> Draft {
   proved require planned.is_affordable(bounds)
   claim result.is_affordable(bounds)
 
@@ -193,7 +193,7 @@ fn best_of_all(planned: Plan, bounds: Bounds) -> Plan {
 
 // Changing one tenant at a time soon gets stuck, as it does if two different years are equally bad.
 // So this keeps loosening the best plan, and squeezing it under a lower target.
-fn best_found(planned: Plan, bounds: Bounds) -> Plan {
+fn best_found(planned: Draft, bounds: Bounds) -> Draft {
   proved require planned.is_affordable(bounds)
   claim result.is_affordable(bounds)
 
@@ -231,12 +231,12 @@ fn best_found(planned: Plan, bounds: Bounds) -> Plan {
 }
 
 // The trial's work is counted even if it's thrown away.
-fn Plan.keep_better(edit self, take trial: Plan) {
+fn Draft.keep_better(edit self, take trial: Draft) {
   if trial.score() < @score() { self = trial } else { @work = trial.work }
 }
 
 // Each has a chance of 1 in `odds` of being dropped.
-fn Plan.drop_extensions(edit self, bounds: Bounds, odds: Int, edit rng: random.Rng) {
+fn Draft.drop_extensions(edit self, bounds: Bounds, odds: Int, edit rng: random.Rng) {
   proved require @is_affordable(bounds)
   claim @is_affordable(bounds)
 
@@ -245,7 +245,7 @@ fn Plan.drop_extensions(edit self, bounds: Bounds, odds: Int, edit rng: random.R
   }
 }
 
-fn Plan.extend_if_allowed(edit self, bounds: Bounds, i: Size, months: Extension) {
+fn Draft.extend_if_allowed(edit self, bounds: Bounds, i: Size, months: Extension) {
   proved require @is_affordable(bounds)
   claim @is_affordable(bounds)
 
@@ -263,7 +263,7 @@ data Bargain { months: Extension, rate: Int }
 
 // Lowers the windows' excess over the target, starting with the best bargains. Then it drops
 // the months that turn out not to help, and spends what's left.
-fn Plan.squeeze(edit self, bounds: Bounds, target: Int) {
+fn Draft.squeeze(edit self, bounds: Bounds, target: Int) {
   proved require @is_affordable(bounds)
   claim @is_affordable(bounds)
 
@@ -287,7 +287,7 @@ fn Plan.squeeze(edit self, bounds: Bounds, target: Int) {
   }
 }
 
-fn Plan.best_bargain(edit self, bounds: Bounds, i: Size, target: Int) -> Bargain? {
+fn Draft.best_bargain(edit self, bounds: Bounds, i: Size, target: Int) -> Bargain? {
   proved require @is_affordable(bounds), i < bounds.offers.size
   claim if result is some(bargain) { @can_afford(bounds, i, bargain.months) }
 
@@ -328,7 +328,7 @@ fn Offer.added_excess(self, rent: Int, target: Int) -> Int {
 }
 
 // Gives each tenant in turn their best extension, and returns whether that changed any.
-fn Plan.improve(edit self, bounds: Bounds) -> Bool {
+fn Draft.improve(edit self, bounds: Bounds) -> Bool {
   proved require @is_affordable(bounds)
   claim @is_affordable(bounds)
 
@@ -345,7 +345,7 @@ fn Plan.improve(edit self, bounds: Bounds) -> Bool {
 }
 
 // Between two of one tenant's extensions that leave the same at risk, the shorter is always better.
-fn Plan.best_extension(edit self, bounds: Bounds, i: Size) -> Extension {
+fn Draft.best_extension(edit self, bounds: Bounds, i: Size) -> Extension {
   proved require @is_affordable(bounds), i < bounds.offers.size
   claim @can_afford(bounds, i, result)
 
@@ -377,7 +377,7 @@ fn Plan.best_extension(edit self, bounds: Bounds, i: Size) -> Extension {
   best
 }
 
-fn Plan.longest_affordable(self, bounds: Bounds, i: Size) -> Extension {
+fn Draft.longest_affordable(self, bounds: Bounds, i: Size) -> Extension {
   proved require @is_affordable(bounds), i < bounds.offers.size
   claim every months in 0..=result { @can_afford(bounds, i, months) }
 
@@ -387,11 +387,11 @@ fn Plan.longest_affordable(self, bounds: Bounds, i: Size) -> Extension {
 }
 
 // This and `has_room` need the offer's exposures to have been taken out of the windows.
-fn Plan.worst_at_expiry(self, offer: Offer, months: Extension) -> Int {
+fn Draft.worst_at_expiry(self, offer: Offer, months: Extension) -> Int {
   worst(@todays[offer.expires + months..][..window]) + offer.rent
 }
 
-fn Plan.has_room(self, offer: Offer, months: Extension, ceiling: Int) -> Bool {
+fn Draft.has_room(self, offer: Offer, months: Extension, ceiling: Int) -> Bool {
   for exposure in offer.moving {
     for end in exposure.month..exposure.month + window {
       own = offer.moving.sum(it => if end - window < it.month <= end { it.rent } else { 0 })
@@ -402,7 +402,7 @@ fn Plan.has_room(self, offer: Offer, months: Extension, ceiling: Int) -> Bool {
   true
 }
 
-fn Plan.extend(edit self, offers: [Offer], i: Size, months: Extension) {
+fn Draft.extend(edit self, offers: [Offer], i: Size, months: Extension) {
   proved require @is_priced(offers), i < offers.size, months <= offers[i].most
   claim @is_priced(offers) and @bill == old @bill + (months - (old @months)[i]) * offers[i].price
 
@@ -422,7 +422,7 @@ fn Plan.extend(edit self, offers: [Offer], i: Size, months: Extension) {
 }
 
 // Puts the offer's exposures into the windows if `sign` is 1, and takes them out if it's -1.
-fn Plan.shift(edit self, offer: Offer, months: Extension, sign: Int) {
+fn Draft.shift(edit self, offer: Offer, months: Extension, sign: Int) {
   @work += window
   expose(edit @todays, offer.expires + months, sign * offer.rent)
   for exposure in offer.moving {

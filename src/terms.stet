@@ -42,8 +42,8 @@ data Renewal {
   own_overlap: List<Int>,  // for each accepted term, the part of its overlap that's with this suite
 } where accepted.has(planned)
 
-// A term for each suite, and the risk that follows.
-data Plan {
+// The search's state: a term for each suite, and the risk that follows.
+data Draft {
   terms: List<Term>,
   windows: List<Int>,       // the rent that's at risk in the twelve months that end in each month
   overlaps: List<Int>,      // how much one cent at risk in each month would overlap with the rest
@@ -80,7 +80,7 @@ pub fn suggest(building: Building, unit: Unit = :months) -> List<Term> {
 
   risks = risk.of_each(building.suites)
   renewals = List.filled_by(risks.size, i => Renewal.new(building.suites[i], risks[i], unit))
-  var best = Plan.new(renewals, risks)
+  var best = Draft.new(renewals, risks)
   ceiling = best.windows.max() else panic("there's at least one suite")
   spec planned = best
   best.improve(renewals, ceiling, 0)
@@ -191,7 +191,7 @@ fn Renewal.random_term(self, edit rng: random.Rng) -> Term {
   if fewest <= most { @unit.length * rng.between(fewest, most) } else { @planned }
 }
 
-fn Plan.new(renewals: [Renewal], risks: [Risks]) -> Plan {
+fn Draft.new(renewals: [Renewal], risks: [Risks]) -> Draft {
   claim all_allowed(renewals, result.terms)
   claim result.terms == renewals.map(renewal => renewal.planned)
   claim every end: Int {
@@ -206,7 +206,7 @@ fn Plan.new(renewals: [Renewal], risks: [Risks]) -> Plan {
   fixed = risks.flat_map(suite => copy suite.fixed)
   for exposure in fixed { last_month = max(last_month, exposure.month) }
 
-  var plan = Plan {
+  var draft = Draft {
     terms: renewals.map(renewal => renewal.planned),
     windows: List.filled(last_month + window, 0),
     overlaps: List.filled(last_month + 1, 0),
@@ -215,30 +215,30 @@ fn Plan.new(renewals: [Renewal], risks: [Risks]) -> Plan {
   for i, suite in risks {
     for k, exposure in suite.fixed {
       invariant every end: Int {
-        plan.at_risk(end)
+        draft.at_risk(end)
           == fixed_at_risk(risks[..i], end) + risk.total_in_window(suite.fixed[..k], end)
       }
 
-      plan.expose(exposure.month, exposure.rent)
+      draft.expose(exposure.month, exposure.rent)
     }
   }
 
   for i, renewal in renewals {
     invariant every end: Int {
-      plan.at_risk(end)
+      draft.at_risk(end)
         == fixed_at_risk(risks, end)
           + range_list(0, i).sum(k => renewals[k].at_risk(renewals[k].planned, end))
     }
 
-    plan.expose(renewal.after + renewal.planned, renewal.rent)
+    draft.expose(renewal.after + renewal.planned, renewal.rent)
   }
 
-  plan
+  draft
 }
 
 // In whole years, having more terms in those comes before the score, and shorter ones come after
 // it.
-fn Plan.beats(self, other: Plan, renewals: [Renewal], unit: Unit) -> Bool {
+fn Draft.beats(self, other: Draft, renewals: [Renewal], unit: Unit) -> Bool {
   if unit == :months { return @score(renewals) < other.score(renewals) }
   (@terms.count(has_odd_months), @score(renewals), @terms[..])
     < (other.terms.count(has_odd_months), other.score(renewals), other.terms[..])
@@ -247,7 +247,7 @@ fn Plan.beats(self, other: Plan, renewals: [Renewal], unit: Unit) -> Bool {
 pub fn has_odd_months(term: Term) -> Bool { term % 12 != 0 }
 
 // Lower is better. Among plans that overlap equally, the best is nearest to what was planned.
-fn Plan.score(self, renewals: [Renewal]) -> (i128, Int) {
+fn Draft.score(self, renewals: [Renewal]) -> (i128, Int) {
   var distance = 0
   for i, renewal in renewals { distance += (@terms[i] - renewal.planned).abs() }
   (@extra_overlap, distance)
@@ -256,7 +256,7 @@ fn Plan.score(self, renewals: [Renewal]) -> (i128, Int) {
 // Gives each suite in turn its best term, starting with `first`, until none can do better. That
 // ends, because each change takes a renewal out of a window that's over the ceiling, or else makes
 // a plan that beats the last.
-fn Plan.improve(edit self, renewals: [Renewal], ceiling: Int, first: Size) {
+fn Draft.improve(edit self, renewals: [Renewal], ceiling: Int, first: Size) {
   proved require all_allowed(renewals, @terms)
   claim @is_rearranged(old self, renewals, ceiling)
 
@@ -280,7 +280,7 @@ fn Plan.improve(edit self, renewals: [Renewal], ceiling: Int, first: Size) {
 }
 
 // Gives up to three suites a random term, and returns the index of the last.
-fn Plan.shake(edit self, renewals: [Renewal], ceiling: Int, edit rng: random.Rng) -> Size {
+fn Draft.shake(edit self, renewals: [Renewal], ceiling: Int, edit rng: random.Rng) -> Size {
   proved require all_allowed(renewals, @terms)
   claim @is_rearranged(old self, renewals, ceiling)
 
@@ -302,7 +302,7 @@ fn Plan.shake(edit self, renewals: [Renewal], ceiling: Int, edit rng: random.Rng
 }
 
 // In whole years, half of the picks go to the suites that are still waiting for room, if any are.
-fn Plan.random_suite(self, renewals: [Renewal], edit rng: random.Rng) -> Size {
+fn Draft.random_suite(self, renewals: [Renewal], edit rng: random.Rng) -> Size {
   pick = rng.below(renewals.size)
   if renewals[pick].unit == :months or rng.below(2) == 0 { return pick }
 
@@ -315,7 +315,7 @@ fn Plan.random_suite(self, renewals: [Renewal], edit rng: random.Rng) -> Size {
 }
 
 // A quick test, with the renewal still in the plan. If it's false, `best_term` would keep the term.
-fn Plan.may_improve(self, renewal: Renewal, current: Term) -> Bool {
+fn Draft.may_improve(self, renewal: Renewal, current: Term) -> Bool {
   if renewal.unit == :whole_years { return true }  // There are few enough to try them all.
   if renewal.rent == 0 { return current != renewal.planned }
 
@@ -359,7 +359,7 @@ simd fn count_as_low(
 }
 
 // The renewal has to have been lifted out of the plan.
-fn Plan.best_term(self, renewal: Renewal, current: Term, ceiling: Int) -> Term {
+fn Draft.best_term(self, renewal: Renewal, current: Term, ceiling: Int) -> Term {
   claim result == current or renewal.allows(result)
   claim result == current or renewal.rent == 0 or @fits(renewal, result, ceiling)
 
@@ -376,7 +376,7 @@ fn Plan.best_term(self, renewal: Renewal, current: Term, ceiling: Int) -> Term {
 }
 
 // If a restart has left no room for the current term, any that has room is better.
-fn Plan.best_years(self, renewal: Renewal, current: Term, ceiling: Int) -> Term {
+fn Draft.best_years(self, renewal: Renewal, current: Term, ceiling: Int) -> Term {
   claim result == current or (renewal.allows(result) and @fits(renewal, result, ceiling))
 
   var best = current, has_room = @has_room(renewal, current, ceiling)
@@ -394,39 +394,39 @@ fn Plan.best_years(self, renewal: Renewal, current: Term, ceiling: Int) -> Term 
 }
 
 // Orders one suite's terms as `beats` orders plans.
-fn Plan.cost_in_years(self, renewal: Renewal, term: Term) -> (Bool, Int, Int, Term) {
+fn Draft.cost_in_years(self, renewal: Renewal, term: Term) -> (Bool, Int, Int, Term) {
   overlap = if renewal.rent == 0 { 0 } else { @overlap(renewal, term) }
   (has_odd_months(term), overlap, (term - renewal.planned).abs(), term)
 }
 
 // Returns how much each cent of the renewal would overlap with the other suites.
-fn Plan.overlap(self, renewal: Renewal, term: Term) -> Int {
+fn Draft.overlap(self, renewal: Renewal, term: Term) -> Int {
   @overlaps[renewal.after + term] - renewal.own_overlap[term - renewal.accepted.shortest]
 }
 
-spec fn Plan.fits(self, renewal: Renewal, term: Int, ceiling: Int) -> Bool {
+spec fn Draft.fits(self, renewal: Renewal, term: Int, ceiling: Int) -> Bool {
   month = renewal.after + term
   every end in month..month + 12 { @at_risk(end) + renewal.rent <= ceiling }
 }
 
-fn Plan.has_room(self, renewal: Renewal, term: Term, ceiling: Int) -> Bool {
+fn Draft.has_room(self, renewal: Renewal, term: Term, ceiling: Int) -> Bool {
   claim if result { @fits(renewal, term, ceiling) }
 
   month = renewal.after + term
   @windows[month..month + window].all(rent => rent + renewal.rent <= ceiling)
 }
 
-fn Plan.lift(edit self, renewal: Renewal, term: Term) {
+fn Draft.lift(edit self, renewal: Renewal, term: Term) {
   @expose(renewal.after + term, -renewal.rent)
   @extra_overlap -= i128(renewal.rent) * @overlap(renewal, term)
 }
 
-fn Plan.place(edit self, renewal: Renewal, term: Term) {
+fn Draft.place(edit self, renewal: Renewal, term: Term) {
   @extra_overlap += i128(renewal.rent) * @overlap(renewal, term)
   @expose(renewal.after + term, renewal.rent)
 }
 
-fn Plan.expose(edit self, month: Int, rent: Int) {
+fn Draft.expose(edit self, month: Int, rent: Int) {
   claim every end: Int {
     @at_risk(end) == (old self).at_risk(end) + risk.in_window(month, rent, end)
   }

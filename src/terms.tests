@@ -91,14 +91,14 @@ test "the quick test passes over a suite only if no term is better" (seed: u32) 
   building = any_scenario(seed).building
   risks = building.suites.map(suite => risk.of(suite))
   renewals = List.filled_by(risks.size, i => Renewal.new(building.suites[i], risks[i], :months))
-  var plan = Plan.new(renewals, risks), rng = random.new(seed)
-  _ = plan.shake(renewals, Int.max_value(), edit rng)
+  var draft = Draft.new(renewals, risks), rng = random.new(seed)
+  _ = draft.shake(renewals, Int.max_value(), edit rng)
   for i, renewal in renewals {
-    term = plan.terms[i]
-    may_improve = plan.may_improve(renewal, term)
-    plan.lift(renewal, term)
-    expect may_improve or plan.best_term(renewal, term, Int.max_value()) == term
-    plan.place(renewal, term)
+    term = draft.terms[i]
+    may_improve = draft.may_improve(renewal, term)
+    draft.lift(renewal, term)
+    expect may_improve or draft.best_term(renewal, term, Int.max_value()) == term
+    draft.place(renewal, term)
   }
 }
 

@@ -6,17 +6,17 @@ spec fn bill_for(offers: [Offer], months: [Extension]) -> Int {
 }
 
 // Each tenant would accept their extension, and the bill is what those cost.
-spec fn Plan.is_priced(self, offers: [Offer]) -> Bool {
+spec fn Draft.is_priced(self, offers: [Offer]) -> Bool {
   @months.size == offers.size
     and (every i, offer in offers { @months[i] <= offer.most })
     and @bill == bill_for(offers, @months)
 }
 
-spec fn Plan.is_affordable(self, bounds: Bounds) -> Bool {
+spec fn Draft.is_affordable(self, bounds: Bounds) -> Bool {
   @is_priced(bounds.offers) and @bill <= bounds.budget
 }
 
-spec fn Plan.can_afford(self, bounds: Bounds, i: Size, months: Int) -> Bool {
+spec fn Draft.can_afford(self, bounds: Bounds, i: Size, months: Int) -> Bool {
   i < min(bounds.offers.size, @months.size)
     and months <= bounds.offers[i].most
     and @bill + (months - @months[i]) * bounds.offers[i].price <= bounds.budget

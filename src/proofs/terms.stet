@@ -9,21 +9,21 @@ spec fn renewals_at_risk(renewals: [Renewal], terms: [Term], end: Int) -> Int {
   range_list(0, min(renewals.size, terms.size)).sum(i => renewals[i].at_risk(terms[i], end))
 }
 
-spec fn Plan.at_risk(self, end: Int) -> Int {
+spec fn Draft.at_risk(self, end: Int) -> Int {
   if 0 <= end < @windows.size { @windows[end] } else { 0 }
 }
 
 // What a window holds apart from the renewals. The search never changes this.
-spec fn Plan.fixed_risk(self, renewals: [Renewal], end: Int) -> Int {
+spec fn Draft.fixed_risk(self, renewals: [Renewal], end: Int) -> Int {
   @at_risk(end) - renewals_at_risk(renewals, @terms, end)
 }
 
-spec fn Plan.is_under(self, ceiling: Int) -> Bool {
+spec fn Draft.is_under(self, ceiling: Int) -> Bool {
   every end: Int { @at_risk(end) <= max(ceiling, 0) }
 }
 
 // Only renewals have moved, within their ranges, and they've put no window over the ceiling.
-spec fn Plan.is_rearranged(self, before: Plan, renewals: [Renewal], ceiling: Int) -> Bool {
+spec fn Draft.is_rearranged(self, before: Draft, renewals: [Renewal], ceiling: Int) -> Bool {
   all_allowed(renewals, @terms)
     and (every end: Int {
       @fixed_risk(renewals, end) == before.fixed_risk(renewals, end)
@@ -31,14 +31,16 @@ spec fn Plan.is_rearranged(self, before: Plan, renewals: [Renewal], ceiling: Int
     and (@is_under(ceiling) or not before.is_under(ceiling))
 }
 
-proof fn shows_risk(plan: Plan, suites: [Suite], risks: [Risks], renewals: [Renewal]) {
-  require risks.size == suites.size, renewals.size == suites.size, plan.terms.size == suites.size
+proof fn shows_risk(draft: Draft, suites: [Suite], risks: [Risks], renewals: [Renewal]) {
+  require risks.size == suites.size, renewals.size == suites.size, draft.terms.size == suites.size
   require every i, renewal in renewals {
     renewal.after == (suites[i].lease?.last_month() else 0) and renewal.rent == risks[i].renewal
   }
 
-  require every end: Int { plan.fixed_risk(renewals, end) == fixed_at_risk(risks, end) }
-  claim every end: Int { at_risk(suites, risks, plan.terms, end) == plan.at_risk(end) }
+  require every end: Int { draft.fixed_risk(renewals, end) == fixed_at_risk(risks, end) }
+  claim every end: Int {
+    at_risk(suites, risks, draft.terms, end) == draft.at_risk(end)
+  }
 }
 
 proof fn moves_one_renewal(renewals: [Renewal], before: [Term], after: [Term], at: Int) {
