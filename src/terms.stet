@@ -1,43 +1,34 @@
 // Searches for renewal terms that keep leases from ending together.
 //
 // Two exposures in different suites overlap by the product of their rents, times the number of
-// twelve-month windows that hold both. The search lowers the total overlap, and never lets a window
-// have more at risk than the worst one does on the planned terms.
+// twelve-month windows that hold both. A search lowers the total overlap, and leaves no window with
+// more at risk than the worst one has on the planned terms. That amount is the ceiling.
 //
-// In whole years, a planned term such as 66 months is kept only as a last resort: if its tenant
-// would accept no whole year, or there's no room for one under that ceiling.
-part proofs/terms
+// There's one search in months and another in whole years, each in its own part. This file has
+// what they share.
+part terms_in_months, terms_in_years, proofs/terms
 
 import random
 import ./building { Building, Cents, Lease, Suite, Term, TermRange, planned_terms }
 import ./risk { Exposure, Risks, window }
 import ./rules
 
-// To escape a local best, the search restarts this many times for each term that it can choose. In
+// To escape a local best, a search restarts this many times for each term that it can choose. In
 // a large building it stops sooner, when the restarts times the choices reach the budget.
 const restarts_per_choice = 5
 const restart_budget = 2_000_000
 
-// How many windows two months share, for each distance from `-max_term` to `max_term`.
-type Shared = Int where 0 <= it <= window
-
-const shared_windows: List<Shared> = List.filled_by(
-  2 * building.max_term + 1,
-  i => Shared(max(window - (i - building.max_term).abs(), 0)),
-)
+// A fixed seed makes the terms depend on the building alone.
+const restart_seed = 1
 
 // What the suggested terms are counted in.
-pub table Unit | length: Int {
-  months       | 1
-  whole_years  | 12
-}
+pub type Unit = months | whole_years
 
 // One suite's choice. A vacant suite has only one term to choose from, and nothing at risk on it.
 data Renewal {
   after: Int,  // the last month of the current lease
   accepted: TermRange,
   planned: Term,
-  unit: Unit,
   rent: Cents,             // what's at risk when it ends
   own_overlap: List<Int>,  // for each accepted term, the part of its overlap that's with this suite
 } where accepted.has(planned)
@@ -51,7 +42,7 @@ data Draft {
 }
 
 // Returns a term for each suite. That of a vacant one is its usual term.
-pub fn suggest(building: Building, unit: Unit = :months) -> List<Term> {
+pub fn suggest(building: Building, unit: Unit) -> List<Term> {
   claim result.size == building.suites.size
   claim every i, suite in building.suites {
     if suite.lease is some(lease) {
@@ -79,28 +70,12 @@ pub fn suggest(building: Building, unit: Unit = :months) -> List<Term> {
   }
 
   risks = risk.of_each(building.suites)
-  renewals = List.filled_by(risks.size, i => Renewal.new(building.suites[i], risks[i], unit))
-  var best = Draft.new(renewals, risks)
-  ceiling = best.windows.max() else panic("there's at least one suite")
-  spec planned = best
-  best.improve(renewals, ceiling, 0)
-
-  // Whole years leave so little choice that two renewals can each be in the other's way. So there a
-  // restart may go over the ceiling, and only counts if it ends up back under.
-  shake_limit = if unit == :whole_years { Int.max_value() } else { ceiling }
-
-  // A fixed seed makes the terms depend on the building alone.
-  var rng = random.new(1)
-  choices = renewals.sum(renewal => renewal.own_overlap.size)
-  for _ in 0..min(restart_budget / choices, restarts_per_choice * choices) {
-    invariant all_allowed(renewals, best.terms) and best.is_under(ceiling)
-
-    var trial = copy best
-    moved = trial.shake(renewals, shake_limit, edit rng)
-    trial.improve(renewals, ceiling, moved + 1)
-    if trial.beats(best, renewals, unit) and trial.windows.all(rent => rent <= ceiling) {
-      best = trial
-    }
+  renewals = List.filled_by(risks.size, i => Renewal.new(building.suites[i], risks[i]))
+  planned = Draft.new(renewals, risks)
+  ceiling = planned.windows.max() else panic("there's at least one suite")
+  best = match unit {
+    :months => search_in_months(planned, renewals, ceiling)
+    :whole_years => search_in_years(planned, renewals, ceiling)
   }
 
   prove planned.terms == planned_terms(building.suites)
@@ -158,18 +133,10 @@ pub fn applied(take building: Building, terms: [Term]) -> Building {
   Building { ..building, suites }
 }
 
-spec fn all_allowed(renewals: [Renewal], terms: [Term]) -> Bool {
-  terms.size == renewals.size and every i, renewal in renewals { renewal.allows(terms[i]) }
-}
-
-spec fn Renewal.allows(self, term: Int) -> Bool {
-  @accepted.has(term) and (@unit == :months or term % 12 == 0 or term == @planned)
-}
-
-fn Renewal.new(suite: Suite, risks: Risks, unit: Unit) -> Renewal {
+fn Renewal.new(suite: Suite, risks: Risks) -> Renewal {
   claim if suite.lease is some(lease) { result.accepted == lease.accepted_terms }
   claim result.after == (suite.lease?.last_month() else 0) and result.rent == risks.renewal
-  claim result.planned == (suite.lease?.planned_term else suite.term) and result.unit == unit
+  claim result.planned == (suite.lease?.planned_term else suite.term)
 
   after = suite.lease?.last_month() else 0
   planned = suite.lease?.planned_term else suite.term
@@ -180,19 +147,16 @@ fn Renewal.new(suite: Suite, risks: Risks, unit: Unit) -> Renewal {
     add_overlap(edit own_overlap, exposure.month - (after + accepted.shortest), exposure.rent)
   }
 
-  Renewal { after, accepted, planned, unit, rent: risks.renewal, own_overlap }
+  Renewal { after, accepted, planned, rent: risks.renewal, own_overlap }
 }
 
-// Returns an accepted term in whole units, or the planned one if there's none.
-fn Renewal.random_term(self, edit rng: random.Rng) -> Term {
-  claim @allows(result)
-
-  (fewest, most) = (@accepted.shortest.ceil_div(@unit.length), @accepted.longest / @unit.length)
-  if fewest <= most { @unit.length * rng.between(fewest, most) } else { @planned }
+fn restart_count(renewals: [Renewal]) -> Int {
+  choices = renewals.sum(renewal => renewal.own_overlap.size)
+  min(restart_budget / choices, restarts_per_choice * choices)
 }
 
 fn Draft.new(renewals: [Renewal], risks: [Risks]) -> Draft {
-  claim all_allowed(renewals, result.terms)
+  claim all_accepted(renewals, result.terms)
   claim result.terms == renewals.map(renewal => renewal.planned)
   claim every end: Int {
     result.fixed_risk(renewals, end) == fixed_at_risk(risks, end)
@@ -236,16 +200,6 @@ fn Draft.new(renewals: [Renewal], risks: [Risks]) -> Draft {
   draft
 }
 
-// In whole years, having more terms in those comes before the score, and shorter ones come after
-// it.
-fn Draft.beats(self, other: Draft, renewals: [Renewal], unit: Unit) -> Bool {
-  if unit == :months { return @score(renewals) < other.score(renewals) }
-  (@terms.count(has_odd_months), @score(renewals), @terms[..])
-    < (other.terms.count(has_odd_months), other.score(renewals), other.terms[..])
-}
-
-pub fn has_odd_months(term: Term) -> Bool { term % 12 != 0 }
-
 // Lower is better. Among plans that overlap equally, the best is nearest to what was planned.
 fn Draft.score(self, renewals: [Renewal]) -> (i128, Int) {
   var distance = 0
@@ -253,150 +207,14 @@ fn Draft.score(self, renewals: [Renewal]) -> (i128, Int) {
   (@extra_overlap, distance)
 }
 
-// Gives each suite in turn its best term, starting with `first`, until none can do better. That
-// ends, because each change takes a renewal out of a window that's over the ceiling, or else makes
-// a plan that beats the last.
-fn Draft.improve(edit self, renewals: [Renewal], ceiling: Int, first: Size) {
-  proved require all_allowed(renewals, @terms)
-  claim @is_rearranged(old self, renewals, ceiling)
-
+// Goes round the suites, starting with `first`, until none can do better. `improve` returns whether
+// it changed a suite's term.
+inline fn until_settled(suites: Size, first: Size, improve: fn(Size) -> Bool) {
   var turn = first, settled = 0
-  while settled < renewals.size {
-    invariant @is_rearranged(old self, renewals, ceiling)
-
-    i = turn % renewals.size
-    before = @terms[i]
-    if @may_improve(renewals[i], before) {
-      spec earlier = @terms
-      @lift(renewals[i], before)
-      @terms[i] = @best_term(renewals[i], before, ceiling)
-      @place(renewals[i], @terms[i])
-      proof moves_one_renewal(renewals, earlier, @terms, i)
-    }
-
-    settled = if @terms[i] == before { settled + 1 } else { 1 }
+  while settled < suites {
+    settled = if improve(turn % suites) { 1 } else { settled + 1 }
     turn += 1
   }
-}
-
-// Gives up to three suites a random term, and returns the index of the last.
-fn Draft.shake(edit self, renewals: [Renewal], ceiling: Int, edit rng: random.Rng) -> Size {
-  proved require all_allowed(renewals, @terms)
-  claim @is_rearranged(old self, renewals, ceiling)
-
-  var i: Size = 0
-  for _ in 0..rng.between(1, 3) {
-    invariant @is_rearranged(old self, renewals, ceiling)
-
-    spec earlier = @terms
-    i = @random_suite(renewals, edit rng)
-    renewal = renewals[i]
-    term = renewal.random_term(edit rng)
-    @lift(renewal, @terms[i])
-    if @has_room(renewal, term, ceiling) { @terms[i] = term }
-    @place(renewal, @terms[i])
-    proof moves_one_renewal(renewals, earlier, @terms, i)
-  }
-
-  i
-}
-
-// In whole years, half of the picks go to the suites that are still waiting for room, if any are.
-fn Draft.random_suite(self, renewals: [Renewal], edit rng: random.Rng) -> Size {
-  pick = rng.below(renewals.size)
-  if renewals[pick].unit == :months or rng.below(2) == 0 { return pick }
-
-  var waiting = List<Size>()
-  for i, renewal in renewals {
-    if renewal.accepted.has_whole_year() and has_odd_months(@terms[i]) { waiting.push(i) }
-  }
-
-  rng.choice(waiting) else pick
-}
-
-// A quick test, with the renewal still in the plan. If it's false, `best_term` would keep the term.
-fn Draft.may_improve(self, renewal: Renewal, current: Term) -> Bool {
-  if renewal.unit == :whole_years { return true }  // There are few enough to try them all.
-  if renewal.rent == 0 { return current != renewal.planned }
-
-  (shortest, count) = (renewal.accepted.shortest, renewal.own_overlap.size)
-  overlaps = @overlaps[renewal.after + shortest..][..count]
-  shared = shared_windows[building.max_term + shortest - current..][..count]
-  now = @overlap(renewal, current) - renewal.rent * window
-  count_as_low(overlaps, renewal.own_overlap, shared, Cents(renewal.rent), now) > 1
-}
-
-// Counts the terms whose overlap would be at most `limit`, if the renewal were lifted out.
-simd fn count_as_low(
-  overlaps: [Int],
-  own: [Int],
-  shared: [Shared],
-  rent: Cents,
-  limit: Int,
-) -> Int {
-  require own.size == overlaps.size, shared.size == overlaps.size
-
-  var count = 0
-  whole = overlaps.size / 8
-  for row in 0..whole {
-    var lifted = [0; 8], bits: u8 = 0
-    for k in 0..8 {
-      lifted[k] = overlaps[8 * row + k] - own[8 * row + k] - rent * shared[8 * row + k]
-    }
-
-    for k in 0..8 {
-      bits |= if lifted[k] <= limit { u8(1) << k } else { 0 }
-    }
-
-    count += bits.count_ones()
-  }
-
-  for i in 8 * whole..overlaps.size {
-    count += Int(overlaps[i] - own[i] - rent * shared[i] <= limit)
-  }
-
-  count
-}
-
-// The renewal has to have been lifted out of the plan.
-fn Draft.best_term(self, renewal: Renewal, current: Term, ceiling: Int) -> Term {
-  claim result == current or renewal.allows(result)
-  claim result == current or renewal.rent == 0 or @fits(renewal, result, ceiling)
-
-  if renewal.unit == :whole_years { return @best_years(renewal, current, ceiling) }
-  if renewal.rent == 0 { return renewal.planned }
-
-  var best = current, lowest = (@overlap(renewal, current), (current - renewal.planned).abs())
-  for term in renewal.accepted.shortest..=renewal.accepted.longest {
-    cost = (@overlap(renewal, term), (term - renewal.planned).abs())
-    if cost < lowest and @has_room(renewal, term, ceiling) { (best, lowest) = (term, cost) }
-  }
-
-  best
-}
-
-// If a restart has left no room for the current term, any that has room is better.
-fn Draft.best_years(self, renewal: Renewal, current: Term, ceiling: Int) -> Term {
-  claim result == current or (renewal.allows(result) and @fits(renewal, result, ceiling))
-
-  var best = current, has_room = @has_room(renewal, current, ceiling)
-  if not has_room and @has_room(renewal, renewal.planned, ceiling) {
-    (best, has_room) = (renewal.planned, true)
-  }
-
-  for years in renewal.accepted.shortest.ceil_div(12)..=renewal.accepted.longest / 12 {
-    term = 12 * years
-    is_better = not has_room or @cost_in_years(renewal, term) < @cost_in_years(renewal, best)
-    if is_better and @has_room(renewal, term, ceiling) { (best, has_room) = (term, true) }
-  }
-
-  best
-}
-
-// Orders one suite's terms as `beats` orders plans.
-fn Draft.cost_in_years(self, renewal: Renewal, term: Term) -> (Bool, Int, Int, Term) {
-  overlap = if renewal.rent == 0 { 0 } else { @overlap(renewal, term) }
-  (has_odd_months(term), overlap, (term - renewal.planned).abs(), term)
 }
 
 // Returns how much each cent of the renewal would overlap with the other suites.

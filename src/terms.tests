@@ -48,18 +48,20 @@ fn building_of(tenants: [Str]) -> Building {
 
 test "three leases that end together are renewed to end a year apart" {
   tenant = "1000,2029-06,50,0,36,84,60"
-  expect suggest(building_of([tenant, tenant, tenant])).sorted() == [48, 60, 72]
+  expect suggest(building_of([tenant, tenant, tenant]), :months).sorted() == [48, 60, 72]
 }
 
 test "a tenant with a narrow range stays in it, and the other makes room" {
-  expect suggest(building_of(["9000,2029-06,50,0,59,60,60", "10,2029-06,50,0,36,65,60"]))
+  expect suggest(building_of(["9000,2029-06,50,0,59,60,60", "10,2029-06,50,0,36,65,60"]), :months)
     == [60, 48]
 }
 
 test "terms are left alone where nothing would be gained" {
-  expect suggest(building_of(["1000,2029-06,50,0,1,600,245"])) == [245]
-  expect suggest(building_of(["9,2029-06,50,0,36,84,60", "9,2030-06,50,0,36,84,60"])) == [60, 60]
-  expect suggest(building_of(["9,2029-06,100,0,36,84,60", "9,2029-06,50,0,36,84,60"])) == [60, 60]
+  expect suggest(building_of(["1000,2029-06,50,0,1,600,245"]), :months) == [245]
+  expect suggest(building_of(["9,2029-06,50,0,36,84,60", "9,2030-06,50,0,36,84,60"]), :months)
+    == [60, 60]
+  expect suggest(building_of(["9,2029-06,100,0,36,84,60", "9,2029-06,50,0,36,84,60"]), :months)
+    == [60, 60]
 }
 
 // Any longer term would take Acme's renewal away from Bolt's expiry, in month 48. But it would come
@@ -70,12 +72,12 @@ test "less overlap isn't bought with a worse twelve months" {
     1,Acme,1,100,1000,2027-01,50,0,51,48,60,48
     2,Bolt,1,10,0,2031-01,50,0,60,,,
     """
-  expect suggest(scenario_of(roll, 1).building) == [48, 60]
+  expect suggest(scenario_of(roll, 1).building, :months) == [48, 60]
 }
 
 test "suggested terms are in range, and never worse than the planned ones" (seed: u32) {
   building = any_scenario(seed).building
-  terms = suggest(building)
+  terms = suggest(building, :months)
   for i, suite in building.suites {
     if suite.lease is some(lease) {
       expect lease.accepted_terms.shortest <= terms[i] <= lease.accepted_terms.longest
@@ -90,14 +92,14 @@ test "suggested terms are in range, and never worse than the planned ones" (seed
 test "the quick test passes over a suite only if no term is better" (seed: u32) {
   building = any_scenario(seed).building
   risks = building.suites.map(suite => risk.of(suite))
-  renewals = List.filled_by(risks.size, i => Renewal.new(building.suites[i], risks[i], :months))
+  renewals = List.filled_by(risks.size, i => Renewal.new(building.suites[i], risks[i]))
   var draft = Draft.new(renewals, risks), rng = random.new(seed)
-  _ = draft.shake(renewals, Int.max_value(), edit rng)
+  _ = draft.shake_months(renewals, Int.max_value(), edit rng)
   for i, renewal in renewals {
     term = draft.terms[i]
     may_improve = draft.may_improve(renewal, term)
     draft.lift(renewal, term)
-    expect may_improve or draft.best_term(renewal, term, Int.max_value()) == term
+    expect may_improve or draft.best_months(renewal, term, Int.max_value()) == term
     draft.place(renewal, term)
   }
 }
@@ -122,7 +124,7 @@ test "it finds the best plan for these small buildings, as trying every one show
     if worst_twelve_months(other) <= ceiling { lowest = min(lowest, total_overlap(other)) }
   }
 
-  expect total_overlap(applied(building, suggest(building))) == lowest
+  expect total_overlap(applied(building, suggest(building, :months))) == lowest
 }
 
 fn in_years(tenants: [Str]) -> List<Term> { suggest(building_of(tenants), :whole_years) }
@@ -135,7 +137,7 @@ test "where nothing else decides, a term becomes the nearest whole years, or the
 
 test "whole years are searched for, where rounding would bring leases back together" {
   tenants = ["1000,2029-06,50,0,60,60,60", "1000,2030-02,50,0,36,84,60"]
-  expect suggest(building_of(tenants)) == [60, 64]
+  expect suggest(building_of(tenants), :months) == [60, 64]
   expect in_years(tenants) == [60, 72]
 }
 

@@ -1,5 +1,18 @@
-// Why the search never worsens the worst twelve months.
+// Why neither search worsens the worst twelve months, or offers a term that it shouldn't.
 part of terms
+
+spec fn all_accepted(renewals: [Renewal], terms: [Term]) -> Bool {
+  terms.size == renewals.size and every i, renewal in renewals { renewal.accepted.has(terms[i]) }
+}
+
+spec fn Renewal.is_years_or_planned(self, term: Int) -> Bool {
+  @accepted.has(term) and (term % 12 == 0 or term == @planned)
+}
+
+spec fn all_years_or_planned(renewals: [Renewal], terms: [Term]) -> Bool {
+  terms.size == renewals.size
+    and every i, renewal in renewals { renewal.is_years_or_planned(terms[i]) }
+}
 
 spec fn Renewal.at_risk(self, term: Int, end: Int) -> Int {
   risk.in_window(@after + term, @rent, end)
@@ -18,16 +31,20 @@ spec fn Draft.fixed_risk(self, renewals: [Renewal], end: Int) -> Int {
   @at_risk(end) - renewals_at_risk(renewals, @terms, end)
 }
 
+spec fn Draft.has_same_fixed_risk(self, before: Draft, renewals: [Renewal]) -> Bool {
+  every end: Int {
+    @fixed_risk(renewals, end) == before.fixed_risk(renewals, end)
+  }
+}
+
 spec fn Draft.is_under(self, ceiling: Int) -> Bool {
   every end: Int { @at_risk(end) <= max(ceiling, 0) }
 }
 
 // Only renewals have moved, within their ranges, and they've put no window over the ceiling.
 spec fn Draft.is_rearranged(self, before: Draft, renewals: [Renewal], ceiling: Int) -> Bool {
-  all_allowed(renewals, @terms)
-    and (every end: Int {
-      @fixed_risk(renewals, end) == before.fixed_risk(renewals, end)
-    })
+  all_accepted(renewals, @terms)
+    and @has_same_fixed_risk(before, renewals)
     and (@is_under(ceiling) or not before.is_under(ceiling))
 }
 
