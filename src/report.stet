@@ -13,12 +13,7 @@ import ./terms { Unit, has_odd_months }
 pub data Forecast { scenario: Scenario, outlook: Outlook }
 
 // The two forecasts differ only in their extensions and renewal terms.
-pub fn text(
-  planned: Forecast,
-  suggested: Forecast,
-  has_budget: Bool = false,
-  unit: Unit = :months,
-) -> Text {
+pub fn text(planned: Forecast, suggested: Forecast, has_budget: Bool, unit: Unit) -> Text {
   // It tells of every break that it ignored and, in whole years, every tenant left on odd months.
   claim tells_of_breaks(result, planned.scenario.building.suites)
   claim if unit == :whole_years {
@@ -26,22 +21,25 @@ pub fn text(
   }
 
   (building, changed) = (planned.scenario.building, suggested.scenario.building)
-  var sections: List<Text> = [
-    heading(planned.scenario, planned.outlook.futures),
-    income(building, planned.outlook),
-    reserve(planned.outlook),
-  ]
+  var report = heading(planned.scenario, planned.outlook.futures)
+  add_section(edit report, income(building, planned.outlook))
+  add_section(edit report, reserve(planned.outlook))
+  if has_budget { add_section(edit report, extensions(building, changed)) }
+  add_section(edit report, renewal_terms(building, changed))
+  if unit == :whole_years { add_section(edit report, odd_month_notices(changed)) }
+  if suggested.scenario != planned.scenario {
+    comparison = Comparison.new(planned.outlook, suggested.outlook, building.area())
+    add_section(edit report, rent_at_risk(planned.scenario, suggested.scenario))
+    add_section(edit report, what_would_change(what_is_suggested(building, changed), comparison))
+    add_section(edit report, warnings(comparison))
+  }
 
-  if has_budget { sections.push(extensions(building, changed)) }
-  sections.push(renewal_terms(building, changed))
-  notices = if unit == :whole_years { odd_terms(changed) } else { "" }
-  if not notices.is_empty() { sections.push(notices) }
-  if suggested.scenario == planned.scenario { return sections.join("\n") }
-  more = [
-    rent_at_risk(planned.scenario, suggested.scenario),
-    comparison(building, planned.outlook, suggested.outlook, extensions_differ(building, changed)),
-  ]
-  "{sections.join("\n")}\n{more.join("\n")}"
+  report
+}
+
+// A blank line comes before each section, unless it has nothing to say.
+fn add_section(edit report: Text, section: Str) {
+  if not section.is_empty() { report.add("\n{section}") }
 }
 
 spec fn tells_of_breaks(lines: Str, suites: [Suite]) -> Bool {
@@ -70,16 +68,16 @@ fn heading(scenario: Scenario, futures: Int) -> Text {
   """
     {counted(building.suites.size, "suite")} with a floor area of {building.area().with_commas()}, of which {percent(vacant, building.area())} is vacant.
     {counted(futures, "future")} of {counted(scenario.years, "year")} from {building.start}, in a {scenario.market.name} market.
-    {uncounted_costs(building)}{ignored_breaks(building)}
+    {no_costs_notice(building)}{past_break_notices(building)}
     """
 }
 
-fn uncounted_costs(building: Building) -> Str {
+fn no_costs_notice(building: Building) -> Str {
   if building.costs > 0 { return "" }
   "--costs is 0, so staff, loans and other running costs aren't counted.\n"
 }
 
-fn ignored_breaks(building: Building) -> Text {
+fn past_break_notices(building: Building) -> Text {
   claim tells_of_breaks(result, building.suites)
 
   var lines = ""
@@ -228,7 +226,7 @@ fn renewal_terms(planned: Building, suggested: Building) -> Text {
 }
 
 // The search only leaves a tenant on odd months if none of their whole years has room.
-fn odd_terms(suggested: Building) -> Text {
+fn odd_month_notices(suggested: Building) -> Text {
   claim tells_of_odd_terms(result, suggested.suites)
 
   var lines = ""
@@ -271,47 +269,63 @@ fn rent_at_risk(planned: Scenario, suggested: Scenario) -> Text {
     """
 }
 
-fn comparison(
-  building: Building,
-  planned: Outlook,
-  suggested: Outlook,
-  with_extensions: Bool,
-) -> Text {
-  area = building.area()
-  needed = change(planned.reserve, suggested.reserve, confidence, money_up)
-  worst_year = [50, 100 - confidence].map(
-    share => change(planned.worst_year, suggested.worst_year, share, money)
-  )
-  vacancy = [50, confidence].map(share => {
-    change(planned.peak_vacancy, suggested.peak_vacancy, share, vacant => percent(vacant, area))
-  })
+// The figures of the last table, which also decide the warnings.
+type Comparison {
+  reserve: Change,
+  typical_worst_year: Change,
+  bad_worst_year: Change,
+  typical_vacancy: Change,
+  bad_vacancy: Change,
+  total_income: Change,
+}
 
-  total = change(planned.total_income, suggested.total_income, 50, money)
+fn Comparison.new(planned: Outlook, suggested: Outlook, area: Int) -> Comparison {
+  (peaks, new_peaks) = (planned.peak_vacancy, suggested.peak_vacancy)
+  Comparison {
+    reserve: change(planned.reserve, suggested.reserve, confidence, money_up),
+    typical_worst_year: change(planned.worst_year, suggested.worst_year, 50, money),
+    bad_worst_year: change(planned.worst_year, suggested.worst_year, 100 - confidence, money),
+    typical_vacancy: change(peaks, new_peaks, 50, vacant => percent(vacant, area)),
+    bad_vacancy: change(peaks, new_peaks, confidence, vacant => percent(vacant, area)),
+    total_income: change(planned.total_income, suggested.total_income, 50, money),
+  }
+}
+
+fn what_is_suggested(planned: Building, suggested: Building) -> Text {
+  if extensions_differ(planned, suggested) { "EXTENSIONS AND TERMS" } else { "TERMS" }
+}
+
+fn what_would_change(subject: Str, comparison: Comparison) -> Text {
   rows: List<List<Text>> = [
     ["", "Planned", "Suggested"],
-    needed.row("Reserve for {confidence}% of futures"),
-    worst_year[0].row("Worst year's income, typical"),
-    worst_year[1].row("Worst year's income, bad"),
-    vacancy[0].row("Peak vacancy, typical"),
-    vacancy[1].row("Peak vacancy, bad"),
-    total.row("Total income, typical"),
+    comparison.reserve.row("Reserve for {confidence}% of futures"),
+    comparison.typical_worst_year.row("Worst year's income, typical"),
+    comparison.bad_worst_year.row("Worst year's income, bad"),
+    comparison.typical_vacancy.row("Peak vacancy, typical"),
+    comparison.bad_vacancy.row("Peak vacancy, bad"),
+    comparison.total_income.row("Total income, typical"),
   ]
 
-  var warnings = ""
-  if needed.rises { warnings.add(warning("need a larger reserve")) }
-  if worst_year.any(it => it.falls) {
-    warnings.add(warning("have a lower income in the worst year"))
-  }
-
-  if vacancy.any(it => it.rises) { warnings.add(warning("have a higher peak vacancy")) }
-  gap = if warnings.is_empty() { "" } else { "\n" }
-  subject = if with_extensions { "EXTENSIONS AND TERMS" } else { "TERMS" }
   """
     WHAT THE SUGGESTED {subject} WOULD CHANGE, in the same futures
     Longer terms put off refits and empty months, some of them until after the outlook ends.
 
-    {unicode.format_table(rows, [:left, :right, :right])}{gap}{warnings}
+    {unicode.format_table(rows, [:left, :right, :right])}
     """
+}
+
+fn warnings(comparison: Comparison) -> Text {
+  var lines = ""
+  if comparison.reserve.rises { lines.add(warning("need a larger reserve")) }
+  if comparison.typical_worst_year.falls or comparison.bad_worst_year.falls {
+    lines.add(warning("have a lower income in the worst year"))
+  }
+
+  if comparison.typical_vacancy.rises or comparison.bad_vacancy.rises {
+    lines.add(warning("have a higher peak vacancy"))
+  }
+
+  lines
 }
 
 fn warning(drawback: Str) -> Text { "Careful: the suggested terms {drawback} than yours.\n" }

@@ -14,6 +14,7 @@ fn report_of(planned: Scenario, new_terms: [building.Term], unit: Unit = :months
   text(
     Forecast { scenario: planned, outlook: before },
     Forecast { scenario: suggested, outlook: after },
+    has_budget: false,
     unit: unit,
   )
 }
