@@ -176,7 +176,7 @@ pub proof fn matches_plain_run(
 }
 
 spec fn figure_in(statement: plain.Statement, p: Probe) -> Int {
-  if p.is_cash { statement.net() } else { statement.vacant }
+  if p.is_cash { statement.exact_cash() } else { statement.vacant }
 }
 
 // `suggested_terms` has a term for each suite, in the building's order.

@@ -2,6 +2,11 @@
 // model, so keep it obvious, and share no arithmetic on leases or money with a faster run.
 //
 // Each month, rent and costs are counted first. Leases are then signed and given up at its end.
+//
+// The rules for one suite's month come first, and then the loops that apply them. The claims show
+// that the run follows rules.stet, which goes on to prove when a tenant can leave.
+part proofs/plain
+
 import ./building { Month, Percent, Suite, Term, planned_terms }
 import ./dice { Roll }
 import ./market { Mood }
@@ -25,96 +30,13 @@ pub data Statement {
 }
 
 pub fn Statement.cash(self) -> Int {
-  claim result == @net()
+  claim result == @exact_cash()
 
   @rent - @refits - @costs
 }
 
 // The lease that a suite is under. Only a sitting tenant's first lease has breaks.
 data Tenancy { is_first: Bool, rent: Int, first_paid_month: Int, last_month: Int }
-
-// Returns a statement for each month. `run_with_keys` has its claims.
-pub fn run(scenario: Scenario, future: u32) -> List<Statement> {
-  run_with_keys(scenario, dice.suite_keys(scenario.building.suites), future)
-}
-
-// The suites' keys are the same in every future, so a caller that runs many can work them out once.
-pub fn run_with_keys(scenario: Scenario, suite_keys: [u32], future: u32) -> List<Statement> {
-  proved require suite_keys == rules.suite_keys(scenario.building.suites)
-  claim result.size == 12 * scenario.years
-  claim every statement in result {
-    statement.occupied + statement.vacant == scenario.building.suites.sum(suite => suite.area)
-  }
-
-  // No month is short of the tenants who have had no chance to leave yet.
-  claim every month, statement in result {
-    statement.occupied >= committed_area(scenario.building.suites, month)
-  }
-
-  // Its cash, its vacant area and its market are those that the rules give.
-  claim every month, statement in result {
-    ruled = Future.of(scenario, planned_terms(scenario.building.suites), future)
-    statement.net() == ruled.cash(month)
-      and statement.vacant == ruled.vacant(month)
-      and statement.mood == ruled.luck.mood(month)
-  }
-
-  suites = scenario.building.suites
-  spec planned = Future.of(scenario, planned_terms(suites), future)
-  future_key = dice.future_key(scenario.seed, future)
-  var tenancies = suites.map(suite => first_tenancy(suite))
-  var statements = List<Statement>(), mood: Mood = 0
-  for month in 0..scenario.months() {
-    // This is why no month is short of its committed tenants.
-    invariant keeps_commitments(suites, tenancies, month)
-    invariant mood == planned.luck.mood(month) and follows(planned, suites, tenancies, month)
-
-    key = dice.month_key(future_key, u32(month))
-    var statement = Statement { mood, costs: scenario.building.costs }
-    if month == 0 { statement.extend_leases(suites) }
-    run_month(suites, suite_keys, edit tenancies, month, key, edit statement, proof_only(planned))
-    statements.push(statement)
-    mood = market.next_mood(mood, scenario.market.step, dice.roll(key, dice.market_key))
-  }
-
-  statements
-}
-
-spec fn is_committed(suite: Suite, month: Int) -> Bool {
-  suite.lease is some(lease)
-    and month <= lease.last_month()
-    and every at in lease.breaks { month <= at }
-}
-
-spec fn committed_area(suites: [Suite], month: Int) -> Int {
-  suites.sum(suite => if is_committed(suite, month) { suite.area } else { 0 })
-}
-
-spec fn keeps_commitments(suites: [Suite], tenancies: [Tenancy?], month: Int) -> Bool {
-  tenancies.size == suites.size and every i, suite in suites {
-    if is_committed(suite, month) { tenancies[i] == first_tenancy(suite) }
-  }
-}
-
-pub spec fn Statement.net(self) -> Int { @rent - @refits - @costs }
-
-spec fn tenure_of(tenancy: Tenancy?) -> Tenure? {
-  Tenancy { is_first, rent, first_paid_month, last_month } = try tenancy
-  Tenure { is_first, rent, first_paid_month, last_month }
-}
-
-spec fn site_of(suite: Suite, key: u32) -> Site {
-  Site.of(suite, key, suite.lease?.planned_term else suite.term)
-}
-
-spec fn follows(future: Future, suites: [Suite], tenancies: [Tenancy?], month: Int) -> Bool {
-  future.sites.size == suites.size
-    and tenancies.size == suites.size
-    and every i, site in future.sites {
-      site == site_of(suites[i], rules.suite_keys(suites)[i])
-        and tenure_of(tenancies[i]) == site.tenure(future.luck, month)
-    }
-}
 
 fn first_tenancy(suite: Suite) -> Tenancy? {
   lease = try suite.lease
@@ -123,88 +45,6 @@ fn first_tenancy(suite: Suite) -> Tenancy? {
     rent: lease.rent,
     first_paid_month: lease.first_paid_month,
     last_month: lease.last_month(),
-  }
-}
-
-// Extensions are agreed and paid for before anything else happens.
-fn Statement.extend_leases(edit self, suites: [Suite]) {
-  claim @net() == (old self).net() - rules.bill_of(suites)
-
-  for i, suite in suites {
-    if suite.lease is some(lease) and lease.planned_extension > 0 {
-      @happenings.push(Happening { suite: i, event: :extended })
-      @refits += lease.planned_extension * lease.extension_cost
-    }
-  }
-}
-
-fn run_month(
-  suites: [Suite],
-  suite_keys: [u32],
-  edit tenancies: [Tenancy?],
-  month: Month,
-  key: u32,
-  edit statement: Statement,
-  future: ProofOnly<Future>,
-) {
-  proved require keeps_commitments(suites, tenancies, month)
-  proved require follows(future, suites, tenancies, month)
-  proved require suite_keys == rules.suite_keys(suites)
-  proved require key == future.luck.month_key(month), statement.mood == future.luck.mood(month)
-  claim follows(future, suites, tenancies, month + 1)
-  claim statement.net() == (old statement).net() + future.own_costs(month) + future.cash(month)
-  claim statement.vacant == old statement.vacant + future.vacant(month)
-  claim keeps_commitments(suites, tenancies, month + 1)
-  claim statement.occupied + statement.vacant
-    == old statement.occupied + old statement.vacant + suites.sum(suite => suite.area)
-  claim statement.occupied >= old statement.occupied + committed_area(suites, month)
-
-  spec (sites, luck) = (future.sites, future.luck)
-  for i, suite in suites {
-    invariant statement.net()
-      == (old statement).net() + sites[..i].sum(site => site.cash(luck, month))
-    invariant statement.occupied >= old statement.occupied + committed_area(suites[..i], month)
-
-    roll = dice.roll(key, suite_keys[i])
-    statement.run_suite(i, suite, edit tenancies[i], month, roll, proof_only((sites[i], luck)))
-  }
-}
-
-fn Statement.run_suite(
-  edit self,
-  i: Size,
-  suite: Suite,
-  edit tenancy: Tenancy?,
-  month: Month,
-  roll: Roll,
-  ruled: ProofOnly<(Site, Luck)>,
-) {
-  spec site = ruled.0
-  spec luck = ruled.1
-  proved require site == site_of(suite, site.key), @mood == luck.mood(month)
-  proved require roll == rules.roll(luck.month_key(month), site.key)
-  claim tenure_of(tenancy) == site.next(tenure_of(old tenancy), luck, month)
-  claim @net() == (old self).net() + site.cash_under(tenure_of(old tenancy), luck, month)
-  claim @vacant == old @vacant + if old tenancy is none { suite.area } else { 0 }
-  claim @occupied == old @occupied + if old tenancy is none { 0 } else { suite.area }
-
-  @count(suite, tenancy, month)
-  event = end_month(suite, edit tenancy, month, @mood, roll) else return
-  @happenings.push(Happening { suite: i, event })
-  @refits += match event {
-    :let => suite.refit
-    :renewed => suite.renewal_refit
-    :extended | :left_at_expiry | :left_at_break => 0
-  }
-}
-
-fn Statement.count(edit self, suite: Suite, tenancy: Tenancy?, month: Int) {
-  if tenancy is some(lease) {
-    @occupied += suite.area
-    if month < lease.first_paid_month { @rent_free += suite.area } else { @rent += lease.rent }
-  } else {
-    @vacant += suite.area
-    @costs += suite.empty_cost
   }
 }
 
@@ -285,4 +125,137 @@ fn nudged(odds: Odds, mood: Mood) -> Int {
 
   leeway = odds * (dice.sides - odds) / dice.sides
   odds + (leeway * mood).floor_div(market.boom)
+}
+
+// Extensions are agreed and paid for before anything else happens.
+fn Statement.extend_leases(edit self, suites: [Suite]) {
+  claim @exact_cash() == (old self).exact_cash() - rules.bill_of(suites)
+
+  for i, suite in suites {
+    if suite.lease is some(lease) and lease.planned_extension > 0 {
+      @happenings.push(Happening { suite: i, event: :extended })
+      @refits += lease.planned_extension * lease.extension_cost
+    }
+  }
+}
+
+// Adds one suite's area, and its rent or its cost, to the month.
+fn Statement.count(edit self, suite: Suite, tenancy: Tenancy?, month: Int) {
+  if tenancy is some(lease) {
+    @occupied += suite.area
+    if month < lease.first_paid_month { @rent_free += suite.area } else { @rent += lease.rent }
+  } else {
+    @vacant += suite.area
+    @costs += suite.empty_cost
+  }
+}
+
+// A refit is paid in the month of signing.
+fn Statement.record(edit self, i: Size, suite: Suite, event: Event) {
+  @happenings.push(Happening { suite: i, event })
+  @refits += match event {
+    :let => suite.refit
+    :renewed => suite.renewal_refit
+    :extended | :left_at_expiry | :left_at_break => 0
+  }
+}
+
+// Returns a statement for each month.
+pub fn run(scenario: Scenario, future: u32) -> List<Statement> {
+  claim result.size == 12 * scenario.years
+  claim every statement in result { statement.has_whole_area(scenario.building.suites) }
+  claim every month, statement in result { statement.is_as_ruled(scenario, future, month) }
+
+  run_with_keys(scenario, dice.suite_keys(scenario.building.suites), future)
+}
+
+spec fn Statement.has_whole_area(self, suites: [Suite]) -> Bool {
+  @occupied + @vacant == suites.sum(suite => suite.area)
+}
+
+// Its cash, its vacant area and its market are those that the rules give.
+spec fn Statement.is_as_ruled(self, scenario: Scenario, future: u32, month: Int) -> Bool {
+  ruled = Future.of(scenario, planned_terms(scenario.building.suites), future)
+  @exact_cash() == ruled.cash(month)
+    and @vacant == ruled.vacant(month)
+    and @mood == ruled.luck.mood(month)
+}
+
+// The suites' keys are the same in every future, so a caller that runs many can work them out once.
+pub fn run_with_keys(scenario: Scenario, suite_keys: [u32], future: u32) -> List<Statement> {
+  proved require suite_keys == rules.suite_keys(scenario.building.suites)
+  claim result.size == 12 * scenario.years
+  claim every statement in result { statement.has_whole_area(scenario.building.suites) }
+  claim every month, statement in result { statement.is_as_ruled(scenario, future, month) }
+
+  suites = scenario.building.suites
+  spec planned = Future.of(scenario, planned_terms(suites), future)
+  future_key = dice.future_key(scenario.seed, future)
+  var tenancies = suites.map(suite => first_tenancy(suite))
+  var statements = List<Statement>(), mood: Mood = 0
+  for month in 0..scenario.months() {
+    invariant mood == planned.luck.mood(month) and follows(planned, suites, tenancies, month)
+
+    key = dice.month_key(future_key, u32(month))
+    var statement = Statement { mood, costs: scenario.building.costs }
+    if month == 0 { statement.extend_leases(suites) }
+    run_month(suites, suite_keys, edit tenancies, month, key, edit statement, proof_only(planned))
+    statements.push(statement)
+    mood = market.next_mood(mood, scenario.market.step, dice.roll(key, dice.market_key))
+  }
+
+  statements
+}
+
+fn run_month(
+  suites: [Suite],
+  suite_keys: [u32],
+  edit tenancies: [Tenancy?],
+  month: Month,
+  key: u32,
+  edit statement: Statement,
+  future: ProofOnly<Future>,
+) {
+  proved require follows(future, suites, tenancies, month)
+  proved require suite_keys == rules.suite_keys(suites)
+  proved require key == future.luck.month_key(month), statement.mood == future.luck.mood(month)
+  claim follows(future, suites, tenancies, month + 1)
+  claim statement.exact_cash()
+    == (old statement).exact_cash() + future.own_costs(month) + future.cash(month)
+  claim statement.vacant == old statement.vacant + future.vacant(month)
+  claim statement.occupied + statement.vacant
+    == old statement.occupied + old statement.vacant + suites.sum(suite => suite.area)
+
+  spec (sites, luck) = (future.sites, future.luck)
+  for i, suite in suites {
+    invariant statement.exact_cash()
+      == (old statement).exact_cash() + sites[..i].sum(site => site.cash(luck, month))
+
+    roll = dice.roll(key, suite_keys[i])
+    statement.run_suite(i, suite, edit tenancies[i], month, roll, proof_only((sites[i], luck)))
+  }
+}
+
+fn Statement.run_suite(
+  edit self,
+  i: Size,
+  suite: Suite,
+  edit tenancy: Tenancy?,
+  month: Month,
+  roll: Roll,
+  ruled: ProofOnly<(Site, Luck)>,
+) {
+  spec site = ruled.0
+  spec luck = ruled.1
+  proved require site == site_of(suite, site.key), @mood == luck.mood(month)
+  proved require roll == rules.roll(luck.month_key(month), site.key)
+  claim tenure_of(tenancy) == site.next(tenure_of(old tenancy), luck, month)
+  claim @exact_cash()
+    == (old self).exact_cash() + site.cash_under(tenure_of(old tenancy), luck, month)
+  claim @vacant == old @vacant + if old tenancy is none { suite.area } else { 0 }
+  claim @occupied == old @occupied + if old tenancy is none { 0 } else { suite.area }
+
+  @count(suite, tenancy, month)
+  event = end_month(suite, edit tenancy, month, @mood, roll) else return
+  @record(i, suite, event)
 }
