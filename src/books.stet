@@ -13,11 +13,25 @@ import ./reserve
 // The months from one closing to the next. A longer period pushes the pages out of the cache.
 pub const period = 6
 
-pub type Book = Int where 0 <= it <= 2
+// Plans and books are numbers, and not cases, because they index arrays and make up an Account.
 pub type Plan = Int where 0 <= it < 2
-pub const planned = 0
-pub const suggested = 1
-pub const both = 2
+pub const planned: Plan = 0
+pub const suggested: Plan = 1
+
+// A plan's own book has that plan's number.
+pub type Book = Int where 0 <= it <= 2
+pub const both: Book = 2
+
+pub type Bit = Int where 0 <= it <= 1
+
+// The book for a change that happens under the plans whose bits are 1. At least one has to be.
+pub inline fn book_for(planned_bit: Bit, suggested_bit: Bit) -> Book {
+  claim result
+    == if suggested_bit == 0 { planned } else if planned_bit == 0 { suggested } else { both }
+
+  // This runs for every letting, where an `if` or Bools would take more instructions.
+  suggested_bit << planned_bit
+}
 
 // One lane of one book, numbered `book * lanes + lane`.
 pub type Account = u16 where it < accounts

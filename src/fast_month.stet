@@ -250,11 +250,12 @@ fn Run.reach_date(edit self, model: Model, date: Date) {
   members = @decide(date.decision, model.suites, suite, books.both, @sitting[suite])
   @sitting[suite] = members
   terms = date.renewal_terms else return
-  if terms[books.planned] == terms[books.suggested] {
-    @schedule(model, Cohort { members, suite, book: books.both, signed_in: @month }, terms[0])
+  (planned, suggested) = (terms[books.planned], terms[books.suggested])
+  if planned == suggested {
+    @schedule(model, Cohort { members, suite, book: books.both, signed_in: @month }, planned)
   } else {
-    @schedule(model, Cohort { members, suite, book: books.planned, signed_in: @month }, terms[0])
-    @schedule(model, Cohort { members, suite, book: books.suggested, signed_in: @month }, terms[1])
+    @schedule(model, Cohort { members, suite, book: books.planned, signed_in: @month }, planned)
+    @schedule(model, Cohort { members, suite, book: books.suggested, signed_in: @month }, suggested)
   }
 }
 

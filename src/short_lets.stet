@@ -3,7 +3,7 @@
 part proofs/short_lets
 
 import ./block { Keys, Lane, LaneCount, Moods, lanes }
-import ./books { Account, Books, Plan }
+import ./books { Account, Books, Plan, planned, suggested }
 import ./building { Lease, Term }
 import ./chance { Chance }
 import ./dice
@@ -168,8 +168,8 @@ fn Row.enter_month(
     climate,
     edit sums,
   )
-  enter_changes(@last_sums[0], sums[0], 0, number, count, edit books)
-  enter_changes(@last_sums[1], sums[1], 1, number, count, edit books)
+  enter_changes(@last_sums[planned], sums[planned], planned, number, count, edit books)
+  enter_changes(@last_sums[suggested], sums[suggested], suggested, number, count, edit books)
   @last_sums = sums
 }
 
@@ -252,8 +252,8 @@ inline fn run_suite(
   }
 
   offers = Offers.new(suite, climate)
-  states[0].run_month(suite.rates, offers, climate.month, edit sums[0])
-  states[1].run_month(suite.rates, offers, climate.month, edit sums[1])
+  states[planned].run_month(suite.rates, offers, climate.month, edit sums[planned])
+  states[suggested].run_month(suite.rates, offers, climate.month, edit sums[suggested])
 }
 
 // A suite has at most one decision in a month, so one roll serves for a renewal or a letting,
@@ -349,7 +349,10 @@ fn reach_dates(
 ) {
   spec month = Int(climate.month)
   proved require states.size == suites.size
-  proved require every i, suite in suites { lists(due, i) == has_date(suite.rates.site(0), month) }
+  proved require every i, suite in suites {
+    lists(due, i) == has_date(suite.rates.site(planned), month)
+  }
+
   claim every p: Probe {
     if climate.suits(p) and all_are_run(suites, old states, old sums, month, p) {
       all_follow(suites, states, month + 1, p)
@@ -375,7 +378,7 @@ fn reach_dates(
 }
 
 fn reach_date(suite: ShortLet, edit states: [State; 2], climate: Climate, edit sums: [Sums; 2]) {
-  proved require has_date(suite.rates.site(0), climate.month)
+  proved require has_date(suite.rates.site(planned), climate.month)
   claim every p: Probe {
     if climate.suits(p) {
       cell_in(states, p).has_settled(
@@ -388,13 +391,13 @@ fn reach_date(suite: ShortLet, edit states: [State; 2], climate: Climate, edit s
     }
   }
 
-  states[0].decide(suite, 0, climate, edit sums[0])
-  states[1].decide(suite, 1, climate, edit sums[1])
+  states[planned].decide(suite, planned, climate, edit sums[planned])
+  states[suggested].decide(suite, suggested, climate, edit sums[suggested])
 }
 
 // Lets the sitting tenant decide, in the lanes where they haven't left at an earlier break.
 fn State.decide(edit self, suite: ShortLet, plan: Plan, climate: Climate, edit sums: Sums) {
-  proved require has_date(suite.rates.site(0), climate.month)
+  proved require has_date(suite.rates.site(planned), climate.month)
   claim every p: Probe {
     if p.plan == plan and climate.suits(p) {
       @cell(p.lane % 16).has_settled(

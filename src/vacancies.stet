@@ -124,8 +124,9 @@ inline fn Group.add(edit self, slot: Int, book: Book, word: Int, bits: u64) {
   (vacant, at) = (@vacant[word][slot], slot * words + word)
   for_planned = if book != books.suggested { bits } else { 0 }
   for_suggested = if book != books.planned { bits } else { 0 }
-  @vacant_under[0][at] = joined(@vacant_under[0][at], vacant, for_planned)
-  @vacant_under[1][at] = joined(@vacant_under[1][at], vacant, for_suggested)
+  @vacant_under[books.planned][at] = joined(@vacant_under[books.planned][at], vacant, for_planned)
+  @vacant_under[books.suggested][at] =
+    joined(@vacant_under[books.suggested][at], vacant, for_suggested)
   @vacant[word][slot] = vacant | bits
 }
 
@@ -404,8 +405,10 @@ inline fn Group.tenancy(self, group: u8, at: u8, bit: Int, moods: Moods) -> Tena
     spot.is_let_by(result) == (@lists(spot, group) and spot.at() == at and spot.bit() == bit)
   }
 
-  book = Int((@vacant_under[1][at] >> bit) & 1) << Int((@vacant_under[0][at] >> bit) & 1)
-
+  book = books.book_for(
+    planned_bit: Int((@vacant_under[books.planned][at] >> bit) & 1),
+    suggested_bit: Int((@vacant_under[books.suggested][at] >> bit) & 1),
+  )
   lane = 64 * Int(at % words) + bit
   Tenancy {
     mood: moods[lane],

@@ -94,7 +94,9 @@ spec fn Cell.follows(self, suite: ShortLet, month: Int, p: Probe) -> Bool {
 // The month has been worked out, unless the sitting tenant has yet to decide.
 spec fn Cell.is_run(self, suite: ShortLet, month: Int, p: Probe) -> Bool {
   @follows(suite, month + 1, p)
-    or @follows(suite, month, p) and @last_month == sitting and has_date(suite.rates.site(0), month)
+    or @follows(suite, month, p)
+      and @last_month == sitting
+      and has_date(suite.rates.site(planned), month)
 }
 
 // What a cell that has been run has put in the sums.
@@ -182,7 +184,7 @@ proof fn a_month_follows_the_rules(cell: Cell, suite: ShortLet, month: Int, p: P
 }
 
 proof fn a_date_follows_the_rules(cell: Cell, suite: ShortLet, month: Int, p: Probe) {
-  require 0 <= month < 12 * building.max_years, has_date(suite.rates.site(0), month)
+  require 0 <= month < 12 * building.max_years, has_date(suite.rates.site(planned), month)
 
   spec next = cell.at_date(suite, month, p)
   claim next.0.has_settled(cell, next.1, suite, month, p)

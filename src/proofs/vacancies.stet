@@ -15,8 +15,8 @@ spec fn has_a_plan_for_each(
     every slot in 0..group_size {
       every k in 0..64 {
         if has_bit(vacant[word][slot], k) {
-          has_bit(vacant_under[0][slot * words + word], k)
-            or has_bit(vacant_under[1][slot * words + word], k)
+          has_bit(vacant_under[books.planned][slot * words + word], k)
+            or has_bit(vacant_under[books.suggested][slot * words + word], k)
         }
       }
     }
@@ -38,7 +38,8 @@ spec fn Group.is_vacant(self, spot: Spot) -> Bool {
 // Whether the spot would get a tenancy, if its lane were in the queue of group `number`.
 spec fn Group.lists(self, spot: Spot, number: Int) -> Bool {
   spot.suite / group_size == number
-    and (@is_under(spot.plan, spot) or spot.plan == 0 and not @is_under(1, spot))
+    and (@is_under(spot.plan, spot)
+      or spot.plan == books.planned and not @is_under(books.suggested, spot))
 }
 
 spec fn are_listed(listings: [Listing], groups: [Group], cutoffs: [Cutoff]) -> Bool {
