@@ -327,6 +327,20 @@ pub inline fn Books.add_cash_in(
   proof wrote_cash(charged, self, @month + 1)
 }
 
+// Pays `amount` in each lane of `paying`, in this month only.
+pub inline fn Books.pay_in(edit self, book: Book, paying: Mask, amount: Cents) {
+  claim every p: Probe {
+    if @has(p) {
+      @shows(p)
+        == (old self).shows(p)
+          + only_if(p.reads_book(book) and p.is_in(paying), p.payment(@month, amount))
+    }
+  }
+
+  // It's entered as a refit is, but with no change in any lane's monthly cash.
+  @add_cash_in(book, paying, paying, amount, _ => (0, 0))
+}
+
 spec fn lane_change(
   changing: [u64],
   paying: Mask,

@@ -171,7 +171,7 @@ fn Run.start(edit self, model: Model, futures: Block) {
   clear_each(edit @tenancies)
 
   used = block.first_lanes(futures.count)
-  @books.add_cash_in(books.both, used, used, model.extension_bill, _ => (0, 0))
+  @books.pay_in(books.both, used, model.extension_bill)
   @sitting.fill(used)
   start_vacancies(edit @vacancies, model.first_vacant_suites, used)
 }

@@ -222,12 +222,14 @@ fn Survey.sieves_of(self, measure: Measure) -> read List<Sieve> {
   @sieves.get(measure) else panic("a survey has every measure")
 }
 
+// Remembers which future needs each of these reserves, if it may yet be the recommended one.
 fn Survey.note_reserves(edit self, plan: Plan, reserves: [Int], first: Int) {
-  recommended = @sieves_of(:reserve(plan)).first_where(sieve => sieve.percent == confidence)
-    else panic("it's one of the levels")
-  window = recommended.fork()
+  // `sieves_of` borrows the whole survey, so with that, the edit below would copy the sieve.
+  sieves = @sieves.get(:reserve(plan)) else panic("a survey has every measure")
+  recommended =
+    sieves.first_where(sieve => sieve.percent == confidence) else panic("it's one of the levels")
   for lane, reserve in reserves {
-    if window.may_be(reserve) { note_first(edit @first_needing[plan], reserve, first + lane) }
+    if recommended.may_be(reserve) { note_first(edit @first_needing[plan], reserve, first + lane) }
   }
 }
 
