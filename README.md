@@ -245,7 +245,7 @@ These are tests in the code, which panic if they fail. The proofs rely on all bu
 - Nobody leaves a suite that's already empty.
 - Nothing is entered further ahead than the books have pages for.
 - A reused run has the same suites, letting odds and length as the building that it's given.
-- A sieve's window only narrows, and only takes in one that's at least as wide.
+- A sieve's band only narrows, and only takes in one that's at least as wide.
 - The terms in the report are within the tenants' ranges.
 - On the planned terms, the suggested extensions have no more rent at risk in their worst twelve
   months than your plan has, counting next leases too.

@@ -1,64 +1,64 @@
 // Finds an exact percentile of many futures' amounts, while keeping only a few of them.
 //
 // The futures so far are a fair sample of all of them, so they show roughly where the percentile
-// will be. Amounts in a window around that are kept, and the rest are only counted. If the
-// percentile ends up outside the window, the counts show it, and there's no answer.
+// will be. Amounts in a band around that are kept, and the rest are only counted. If the
+// percentile ends up outside the band, the counts show it, and there's no answer.
 import ./block { LaneCount, lanes }
 import ./spread { Share, is_percentile }
-import ./window { Window, up_to }
+import ./band { Band, up_to }
 
 pub type Sieve {
   pub readonly percent: Share,
   pub readonly amounts: ProofOnly<List<Int>> = proof_only([]),  // all that it has been given
   seen: Size = 0,
   narrowed_at: Size = 0,
-  window: Window,
+  band: Band,
 }
   // However it was filled and narrowed, its counts are those of the amounts that it was given.
   claim @seen == @amounts.size
-  claim every limit in @window.low - 1..@window.high + 1 {
-    @window.up_to(limit) == up_to(@amounts, limit)
+  claim every limit in @band.low - 1..@band.high + 1 {
+    @band.up_to(limit) == up_to(@amounts, limit)
   }
   claim every method { @percent == old @percent }
 
 pub fn Sieve.new(percent: Share) -> Sieve {
   claim result.percent == percent and result.amounts == []
 
-  Sieve { percent, window: Window.new() }
+  Sieve { percent, band: Band.new() }
 }
 
-// Returns an empty sieve with the same window, to be filled elsewhere and merged into this one.
+// Returns an empty sieve with the same band, to be filled elsewhere and merged into this one.
 pub fn Sieve.fork(self) -> Sieve {
   claim result.percent == @percent and result.amounts == []
 
-  Sieve { percent: @percent, window: @window.emptied() }
+  Sieve { percent: @percent, band: @band.emptied() }
 }
 
 pub inline fn Sieve.may_be(self, amount: Int) -> Bool {
-  (@window.low <= amount) & (amount <= @window.high)
+  (@band.low <= amount) & (amount <= @band.high)
 }
 
 // Adds the first `count` amounts.
 pub fn Sieve.add(edit self, amounts: [Int; lanes], count: LaneCount) {
   claim @amounts == old @amounts + amounts[..count]
 
-  @window.add(amounts, count)
+  @band.add(amounts, count)
   @seen += count
   @amounts = proof_only(@amounts + amounts[..count])
 }
 
-// `other` has to have been forked from this sieve, whose window can only have narrowed since.
+// `other` has to have been forked from this sieve, whose band can only have narrowed since.
 pub fn Sieve.merge(edit self, other: Sieve) {
   claim @amounts == old @amounts + other.amounts
 
-  @window.merge(other.window)
+  @band.merge(other.band)
   @seen += other.seen
   @amounts = proof_only(@amounts + other.amounts)
 }
 
 pub fn Sieve.is_worth_narrowing(self) -> Bool { 4 * @seen > 5 * @narrowed_at }
 
-// Shrinks the window to `margin` standard deviations on each side of where the percentile of all
+// Shrinks the band to `margin` standard deviations on each side of where the percentile of all
 // `total` amounts is expected.
 pub fn Sieve.narrow(edit self, total: Int, margin: Size) {
   require 0 < @seen <= total
@@ -66,10 +66,10 @@ pub fn Sieve.narrow(edit self, total: Int, margin: Size) {
 
   variance = @seen * @percent * (100 - @percent) * (total - @seen) / (10_000 * total)
   reach = margin * (variance.isqrt() + 1)
-  @window.sort()
-  low = @window.at_rank(@rank() - reach) else @window.low
-  high = @window.at_rank(@rank() + reach) else @window.high
-  @window.narrow(low, high)
+  @band.sort()
+  low = @band.at_rank(@rank() - reach) else @band.low
+  high = @band.at_rank(@rank() + reach) else @band.high
+  @band.narrow(low, high)
   @narrowed_at = @seen
 }
 
@@ -79,13 +79,13 @@ pub fn Sieve.percentile(edit self) -> Int? {
   // An answer is the exact percentile of all the amounts, including those that were dropped.
   claim if result is some(limit) { is_percentile(@amounts, @percent, limit) }
 
-  // There is one unless the percentile is outside the window.
+  // There is one unless the percentile is outside the band.
   claim if result is none {
-    every limit in @window.low..@window.high + 1 { not is_percentile(@amounts, @percent, limit) }
+    every limit in @band.low..@band.high + 1 { not is_percentile(@amounts, @percent, limit) }
   }
 
-  @window.sort()
-  @window.at_rank(@rank())
+  @band.sort()
+  @band.at_rank(@rank())
 }
 
 // The lowest amount has rank 1.

@@ -15,7 +15,7 @@ fn sift(amounts: [Int], part_size: LaneCount, percent: Share, margin: Size) -> S
   sieve
 }
 
-test "a sieve gives what sorting does, unless that's outside its window" (
+test "a sieve gives what sorting does, unless that's outside its band" (
   first: i8,
   rest: List<i8>,
   part_size: u8,
@@ -36,7 +36,7 @@ test "few of many amounts are kept, whether they differ or are tied" {
   amounts = List.filled_by(20_001, _ => rng.below(kinds))
   var sieve = sift(amounts, lanes, percent, 5)
   expect sieve.percentile() == Spread.of(amounts).percentile(percent)
-  expect sieve.window.inside.size < 600
+  expect sieve.band.inside.size < 600
 }
 
 test "amounts that come in order get no answer, and not a wrong one" {

@@ -6,7 +6,7 @@ import ./bits { bitmask_x8, ones_below, with_byte }
 import ./block { LaneCount, lanes, words }
 
 // Amounts at the two ends are only counted too, so that many equal ones take no room.
-pub type Window {
+pub type Band {
   pub readonly low: Int = Int.min_value(),
   pub readonly high: Int = Int.max_value(),
   below: Size = 0,
@@ -18,7 +18,7 @@ pub type Window {
   claim every amount in @inside { @low < amount < @high }
 
 // How many amounts are at most `limit`, if that's from `low - 1` to `high`.
-pub spec fn Window.up_to(self, limit: Int) -> Int {
+pub spec fn Band.up_to(self, limit: Int) -> Int {
   @below
     + (if @low <= limit { @at_low } else { 0 })
     + up_to(@inside, limit)
@@ -28,18 +28,18 @@ pub spec fn Window.up_to(self, limit: Int) -> Int {
 pub spec fn up_to(amounts: [Int], limit: Int) -> Int { amounts.count(amount => amount <= limit) }
 
 // It has the same range as before, and has counted these amounts as well.
-pub spec fn Window.has_added(self, before: Window, amounts: [Int]) -> Bool {
+pub spec fn Band.has_added(self, before: Band, amounts: [Int]) -> Bool {
   @low == before.low and @high == before.high and every limit in @low - 1..@high + 1 {
     @up_to(limit) == before.up_to(limit) + up_to(amounts, limit)
   }
 }
 
-pub fn Window.new() -> Window { Window {} }
+pub fn Band.new() -> Band { Band {} }
 
-pub fn Window.emptied(self) -> Window { Window { low: @low, high: @high } }
+pub fn Band.emptied(self) -> Band { Band { low: @low, high: @high } }
 
 // Adds the first `count` amounts.
-pub simd fn Window.add(edit self, amounts: [Int; lanes], count: LaneCount) {
+pub simd fn Band.add(edit self, amounts: [Int; lanes], count: LaneCount) {
   claim @has_added(old self, amounts[..count])
 
   (low, high) = (@low, @high)
@@ -68,7 +68,7 @@ inline fn outside(amounts: [Int; lanes], word: Int, low: Int, high: Int) -> (u64
   (under, over)
 }
 
-inline fn Window.add_word(edit self, amounts: [Int], under: u64, over: u64) {
+inline fn Band.add_word(edit self, amounts: [Int], under: u64, over: u64) {
   require 1 <= amounts.size <= 64
   proved require every k, amount in amounts {
     has_bit(under, k) == (amount < @low) and has_bit(over, k) == (amount > @high)
@@ -133,7 +133,7 @@ proof fn passes_over(
   if from < to { passes_over(amounts, low, high, lower, inner, from, to - 1) }
 }
 
-pub fn Window.merge(edit self, wider: Window) {
+pub fn Band.merge(edit self, wider: Band) {
   require wider.low <= @low, @high <= wider.high
   claim @low == old @low and @high == old @high
   claim every limit in @low - 1..@high + 1 {
@@ -149,9 +149,9 @@ pub fn Window.merge(edit self, wider: Window) {
   @put(wider.high, wider.at_high)
 }
 
-inline fn Window.is_inside(self, amount: Int) -> Bool { @low < amount < @high }
+inline fn Band.is_inside(self, amount: Int) -> Bool { @low < amount < @high }
 
-inline fn Window.put(edit self, amount: Int, times: Size) {
+inline fn Band.put(edit self, amount: Int, times: Size) {
   claim @low == old @low and @high == old @high
   claim every limit in @low - 1..@high + 1 {
     @up_to(limit) == (old self).up_to(limit) + if amount <= limit { times } else { 0 }
@@ -176,13 +176,13 @@ inline fn Window.put(edit self, amount: Int, times: Size) {
   }
 }
 
-pub fn Window.narrow(edit self, low: Int, high: Int) {
+pub fn Band.narrow(edit self, low: Int, high: Int) {
   require @low <= low <= high <= @high
   claim @low == low and @high == high
   claim every limit in low - 1..high + 1 { @up_to(limit) == (old self).up_to(limit) }
 
   // The amounts that are still inside stay in their list, so that nothing is allocated.
-  var narrower = Window { low, high }, inside = replace(edit @inside, [])
+  var narrower = Band { low, high }, inside = replace(edit @inside, [])
   narrower.merge(self)
   for i, amount in inside {
     invariant narrower.low == low and narrower.high == high and narrower.inside.is_empty()
@@ -203,14 +203,14 @@ spec fn between(amounts: [Int], low: Int, high: Int) -> [Int] {
   amounts.filter(amount => low < amount < high)
 }
 
-pub fn Window.sort(edit self) {
+pub fn Band.sort(edit self) {
   claim @inside.is_sorted() and @has_added(old self, [])
 
   numbers.sort_ints(edit @inside)
 }
 
 // Returns the amount that has this rank, or none if it's outside the range. The lowest has rank 1.
-pub fn Window.at_rank(self, rank: Int) -> Int? {
+pub fn Band.at_rank(self, rank: Int) -> Int? {
   proved require @inside.is_sorted()
   claim if result is some(amount) {
     @low <= amount <= @high and @up_to(amount - 1) < rank <= @up_to(amount)
