@@ -1,14 +1,14 @@
 // What --check does: runs every future the plain way, and compares both the fast run and the
 // report.
 import parallel
+import ./block
 import ./books
 import ./building { Term }
-import ./block
 import ./fast
 import ./figures { Figures }
 import ./outlook { Futures, Outlook }
+import ./percentile { Share }
 import ./scenario { Scenario }
-import ./spread { Share }
 import ./survey { confidence }
 
 // Each fast run is reused for this many blocks. All of their months are held at once.

@@ -5,8 +5,8 @@ import ./books { Plan }
 import ./building { Term }
 import ./fast { Run }
 import ./model { Model }
+import ./percentile { Share }
 import ./scenario { Scenario }
-import ./spread { Share }
 import ./survey { Percentiles, Survey, confidence }
 
 pub type Futures = Int where 1 <= it <= 1_000_000

@@ -3,7 +3,7 @@ import ./building { Building, Lease, Suite }
 import ./market { Market }
 import ./plain { Statement }
 import ./samples { any_scenario, any_terms, harbor_house, longest_terms, scenario_of }
-import ./spread { Spread }
+import ./slow_percentiles { SortedAmounts }
 import ./terms
 
 const every_level: List<Share> = List.filled_by(100, i => Share(i + 1))
@@ -40,9 +40,9 @@ fn on_planned_terms(scenario: Scenario, futures: Futures) -> Outlook {
 }
 
 fn expect_percentiles(found: Percentiles, take amounts: List<Int>) {
-  spread = Spread.of(amounts)
+  sorted = SortedAmounts.of(amounts)
   for percent in every_level {
-    expect found.percentile(percent) == spread.percentile(percent)
+    expect found.percentile(percent) == sorted.percentile(percent)
   }
 }
 
@@ -60,13 +60,13 @@ fn expect_whole_futures(outlook: Outlook, runs: [List<Statement>]) {
 fn expect_years(outlook: Outlook, runs: [List<Statement>]) {
   for i, year in outlook.years {
     incomes = runs.map(run => cash_in(run[12 * i..12 * i + 12]))
-    spread = Spread.of(incomes)
+    sorted = SortedAmounts.of(incomes)
     vacancy = runs.sum(run => run[12 * i..12 * i + 12].sum(month => month.vacant))
     expect year == Year {
       income: Range {
-        low: spread.percentile(5),
-        typical: spread.percentile(50),
-        high: spread.percentile(95),
+        low: sorted.percentile(5),
+        typical: sorted.percentile(50),
+        high: sorted.percentile(95),
       },
       losses: incomes.count(income => income < 0),
       vacancy,

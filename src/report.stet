@@ -4,9 +4,9 @@ import unicode
 import ./building { Building, Lease, Suite }
 import ./chart { Scale }
 import ./outlook { Outlook }
+import ./percentile { Share }
 import ./risk
 import ./scenario { Scenario }
-import ./spread { Share }
 import ./survey { Percentiles, confidence, reserve_levels }
 import ./terms { Unit, has_odd_months }
 

@@ -1,5 +1,5 @@
 // The cash reserve that one future needs, and why a percentile of those is enough.
-import ./spread { Share, is_percentile }
+import ./percentile { Share, is_percentile }
 
 // The furthest that the running cash falls below an earlier high. `cash` has each month's.
 pub fn deepest_fall(cash: [Int]) -> Int {

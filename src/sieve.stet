@@ -3,9 +3,9 @@
 // The futures so far are a fair sample of all of them, so they show roughly where the percentile
 // will be. Amounts in a band around that are kept, and the rest are only counted. If the
 // percentile ends up outside the band, the counts show it, and there's no answer.
-import ./block { LaneCount, lanes }
-import ./spread { Share, is_percentile }
 import ./band { Band, up_to }
+import ./block { LaneCount, lanes }
+import ./percentile { Share, is_percentile }
 
 pub type Sieve {
   pub readonly percent: Share,

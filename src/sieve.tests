@@ -1,5 +1,5 @@
 import random
-import ./spread { Spread }
+import ./slow_percentiles { SortedAmounts }
 
 // Adds the amounts in parts, each to a fork that's one narrowing out of date, as on several cores.
 fn sift(amounts: [Int], part_size: LaneCount, percent: Share, margin: Size) -> Sieve {
@@ -22,7 +22,7 @@ test "a sieve gives what sorting does, unless that's outside its band" (
   percent: Share,
 ) {
   amounts = [Int(first)] + rest.map(amount => Int(amount))
-  expected = Spread.of(amounts).percentile(percent)
+  expected = SortedAmounts.of(amounts).percentile(percent)
   for margin in [0, 1, amounts.size] {
     var sieve = sift(amounts, 1 + part_size % 4, percent, margin)
     expect sieve.percentile() == if sieve.may_be(expected) { expected } else { none }
@@ -35,7 +35,7 @@ test "few of many amounts are kept, whether they differ or are tied" {
   var rng = random.new(1)
   amounts = List.filled_by(20_001, _ => rng.below(kinds))
   var sieve = sift(amounts, lanes, percent, 5)
-  expect sieve.percentile() == Spread.of(amounts).percentile(percent)
+  expect sieve.percentile() == SortedAmounts.of(amounts).percentile(percent)
   expect sieve.band.inside.size < 600
 }
 

@@ -3,8 +3,8 @@
 import ./block { Block, Row }
 import ./books { Plan }
 import ./figures { Figures }
+import ./percentile { Share, is_percentile }
 import ./sieve { Sieve }
-import ./spread { Share, is_percentile }
 
 // The share of futures that the recommended reserve is enough for.
 pub const confidence = 95
