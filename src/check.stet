@@ -10,6 +10,7 @@ import ./outlook { Futures, Outlook }
 import ./percentile { Share }
 import ./scenario { Scenario }
 import ./survey { confidence }
+import ./traces
 
 // Each fast run is reused for this many blocks. All of their months are held at once.
 const blocks_per_run = 4
@@ -38,10 +39,10 @@ pub fn matches_plain_runs(
   blocks = block.split(0, futures)
   batches = parallel.filled_by(blocks.size.ceil_div(blocks_per_run), i => {
     batch = blocks[blocks_per_run * i..].first_items(blocks_per_run)
-    traces = fast.plain_run(scenario, suggested, batch)
+    expected = traces.of_plain_runs(scenario, suggested, batch)
     (
-      fast.run(scenario, suggested, batch) == traces,
-      traces.map(it => Evidence.new(it.figures, outlooks)),
+      fast.run(scenario, suggested, batch) == expected,
+      expected.map(it => Evidence.new(it.figures, outlooks)),
     )
   })
 

@@ -7,7 +7,6 @@
 part fast_month, proofs/fast
 
 import masks
-import parallel
 import ./bits { with_quarter }
 import ./block { Block, Keys, Lane, LaneCount, Mask, Moods, Row, lanes, no_lanes, words }
 import ./books { Account, Book, Books, Plan, Totals }
@@ -17,7 +16,6 @@ import ./dice
 import ./figures { Figures, PlanFigures, Tally, YearFigures }
 import ./market { Mood, Step }
 import ./model { Date, Decision, Model, Rates, Rent, Visit }
-import ./plain
 import ./probe { Probe, only_if }
 import ./prospects { at_expiry, while_empty, while_sitting }
 import ./reserve
@@ -25,11 +23,8 @@ import ./rules { Luck }
 import ./scenario { Scenario }
 import ./short_lets { ShortLets }
 import ./terms
+import ./traces { Trace }
 import ./vacancies { Spot, Tenancy, Vacancies, group_size, have_moods }
-
-// All that can be seen of a block. It has each lane's months on the planned terms, and then on the
-// suggested ones.
-pub data Trace { tallies: List<List<Tally>>, figures: Figures }
 
 // The lanes in which a suite's lease was signed in the same month.
 type Cohort { members: Mask, suite: u16, book: Book, signed_in: Size }
@@ -64,7 +59,7 @@ pub type Run {
 // area.
 pub fn run(scenario: Scenario, suggested: [Term], blocks: [Block]) -> List<Trace> {
   require terms.are_accepted(scenario.building, suggested)
-  tested claim same as plain_run
+  tested claim same as traces.of_plain_runs
 
   model = Model.new(scenario, suggested)
   var state = Run.new(model)
@@ -81,27 +76,6 @@ pub fn run(scenario: Scenario, suggested: [Term], blocks: [Block]) -> List<Trace
     })
 
     Trace { tallies, figures }
-  })
-}
-
-// Gives what `run` has to, from a plain run of each future.
-pub fn plain_run(scenario: Scenario, suggested: [Term], blocks: [Block]) -> List<Trace> {
-  require terms.are_accepted(scenario.building, suggested)
-
-  plans = [scenario, Scenario { ..scenario, building: terms.applied(scenario.building, suggested) }]
-  blocks.map(block => {
-    runs = plans.map(plan => plain_tallies(plan, block))
-    Trace { tallies: runs[0] + runs[1], figures: Figures.of_plain_runs(block, runs) }
-  })
-}
-
-// Each future's statements are dropped at once, since they list every suite's events. A block's
-// worth of those can take gigabytes.
-fn plain_tallies(scenario: Scenario, block: Block) -> List<List<Tally>> {
-  keys = dice.suite_keys(scenario.building.suites)
-  parallel.filled_by(block.count, lane => {
-    plain.run_with_keys(scenario, keys, block.first + u32(lane))
-      .map(month => Tally { cash: month.cash(), occupied: month.occupied, vacant: month.vacant })
   })
 }
 

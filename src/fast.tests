@@ -4,13 +4,13 @@ import ./samples { Shape, any_scenario, any_terms, harbor_house, longest_terms, 
 // Compares each month and the report's figures with the plain run's, and adds up the areas.
 fn expect_match(scenario: Scenario, blocks: [Block]) {
   suggested = any_terms(scenario.building)
-  traces = run(scenario, suggested, blocks)
+  fast_traces = run(scenario, suggested, blocks)
   area = scenario.building.area()
-  for traced in traces {
+  for traced in fast_traces {
     expect traced.tallies.all(months => months.all(tally => tally.occupied + tally.vacant == area))
   }
 
-  expect traces == plain_run(scenario, suggested, blocks)
+  expect fast_traces == traces.of_plain_runs(scenario, suggested, blocks)
 }
 
 test "every lane matches the plain run, to the cent" (seed: u32, first: u16) {
@@ -23,7 +23,7 @@ test "so does each lane of a larger scenario" (seed: u32, first: u16, shape: Sha
 
 fn matches_plain_run(scenario: Scenario, first: u32, count: LaneCount) -> Bool {
   (suggested, blocks) = (longest_terms(scenario.building), [Block { first, count }])
-  run(scenario, suggested, blocks) == plain_run(scenario, suggested, blocks)
+  run(scenario, suggested, blocks) == traces.of_plain_runs(scenario, suggested, blocks)
 }
 
 test "a real building matches the plain run in each market" {
