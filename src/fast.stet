@@ -24,7 +24,7 @@ import ./scenario { Scenario }
 import ./short_lets { ShortLets }
 import ./terms
 import ./traces { Trace }
-import ./vacancies { Spot, Tenancy, Vacancies, group_size, have_moods }
+import ./vacancies { Spot, LaneLease, Vacancies, group_size, have_moods }
 
 // The lanes in which a suite's lease was signed in the same month.
 type Cohort { members: Mask, suite: u16, book: Book, signed_in: Size }
@@ -42,16 +42,16 @@ pub type Run {
 
   // The leases that expire in each month.
   cohorts: List<List<Cohort>>,
-  tenancies: List<List<Tenancy>>,
+  lane_leases: List<List<LaneLease>>,
 
-  // Scratch space, for new tenancies and for positions in the list of those that expire.
-  found: List<Tenancy> = [],
+  // Scratch space, for new lane leases and for positions in the list of those that expire.
+  found: List<LaneLease> = [],
   renewing: List<u32> = [],
   leaving: List<u32> = [],
 }
   claim @month == @books.month
     and @cohorts.size == @books.months
-    and @tenancies.size == @books.months
+    and @lane_leases.size == @books.months
   claim @moods.size >= 2 and remembers_signings(@cohorts, @moods.size)
 
 // Runs the blocks in turn as the report does, reusing one run. `run_block` has the proved claims.
@@ -97,7 +97,7 @@ pub fn Run.new(model: Model) -> Run {
     short_lets: ShortLets.new(),
     sitting: List.filled(model.suites.size, no_lanes),
     cohorts: List.filled(model.months(), List<Cohort>()),
-    tenancies: List.filled(model.months(), List<Tenancy>()),
+    lane_leases: List.filled(model.months(), List<LaneLease>()),
   }
 }
 
@@ -126,7 +126,7 @@ fn Run.start(edit self, model: Model, futures: Block) {
     if is_in_block(p, model, futures) { @follows(model, p) }
   } by {
     starts_in_balance(model, @vacancies, @sitting, p)
-    empty_calendars_gain_nothing(model.suites, @cohorts, @tenancies, 0, p)
+    empty_calendars_gain_nothing(model.suites, @cohorts, @lane_leases, 0, p)
   }
 
   for lane in 0..futures.count {
@@ -142,7 +142,7 @@ fn Run.start(edit self, model: Model, futures: Block) {
   @books.open(futures.count, model.first_cash, model.first_vacant_area)
   @short_lets.start(model.short_lets, futures.count)
   clear_each(edit @cohorts)
-  clear_each(edit @tenancies)
+  clear_each(edit @lane_leases)
 
   used = block.first_lanes(futures.count)
   @books.pay_in(books.both, used, model.extension_bill)

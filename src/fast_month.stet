@@ -29,7 +29,7 @@ fn Run.enter_changes(edit self, model: Model) {
   @find_tenants(model.suites)
   @reach_dates(model)
   @expire_cohorts(model)
-  @expire_tenancies(model.suites)
+  @expire_lane_leases(model.suites)
 }
 
 // Sets this month's keys, and next month's moods.
@@ -97,10 +97,10 @@ fn Run.find_tenants(edit self, suites: [Rates]) {
     if @deals(p) {
       @books.shows(p)
           + vacant_gain(suites, @vacancies, @month + 1, p)
-          + tenancy_gain(suites, @tenancies, @month, p)
+          + lease_gain(suites, @lane_leases, @month, p)
         == (old @books).shows(p)
           + vacant_gain(suites, old @vacancies, @month, p)
-          + tenancy_gain(suites, old @tenancies, @month, p)
+          + lease_gain(suites, old @lane_leases, @month, p)
     }
   }
 
@@ -116,17 +116,17 @@ fn Run.find_tenants(edit self, suites: [Rates]) {
       if @books.has(p) and p.is_dealt(@keys, moods, @month) {
         @books.shows(p)
             + rolled_gain(suites, @vacancies, group, @month, p)
-            + tenancy_gain(suites, @tenancies, @month, p)
+            + lease_gain(suites, @lane_leases, @month, p)
           == (old @books).shows(p)
             + vacant_gain(suites, old @vacancies, @month, p)
-            + tenancy_gain(suites, old @tenancies, @month, p)
+            + lease_gain(suites, old @lane_leases, @month, p)
       }
     }
 
     spec before = @vacancies
     count = @vacancies.fill(group, @keys, moods, edit @found)
     proof group_is_rolled(suites, before, @vacancies, group, @found[..count], @keys, moods, @month)
-    sign(suites, @found[..count], @month, edit @books, edit @tenancies)
+    sign(suites, @found[..count], @month, edit @books, edit @lane_leases)
   }
 
   prove every p: Probe {
@@ -135,37 +135,37 @@ fn Run.find_tenants(edit self, suites: [Rates]) {
   }
 }
 
-// `calendar` has the tenancies that expire in each month.
+// `calendar` has the lane leases that expire in each month.
 simd fn sign(
   suites: [Rates],
-  new: [Tenancy],
+  new: [LaneLease],
   month: Size,
   edit books: Books,
-  edit calendar: [List<Tenancy>],
+  edit calendar: [List<LaneLease>],
 ) {
   proved require books.month == month, books.months == calendar.size
   claim every p: Probe {
     if books.has(p) {
-      books.shows(p) + tenancy_gain(suites, calendar, month, p)
+      books.shows(p) + lease_gain(suites, calendar, month, p)
         == (old books).shows(p)
-          + tenancy_gain(suites, old calendar, month, p)
+          + lease_gain(suites, old calendar, month, p)
           + signing_gain(suites, new, month, p)
     }
   }
 
-  for done, tenancy in new {
+  for done, lease in new {
     invariant every p: Probe {
       if books.has(p) {
-        books.shows(p) + tenancy_gain(suites, calendar, month, p)
+        books.shows(p) + lease_gain(suites, calendar, month, p)
           == (old books).shows(p)
-            + tenancy_gain(suites, old calendar, month, p)
+            + lease_gain(suites, old calendar, month, p)
             + signing_gain(suites, new[..done], month, p)
       }
     }
 
-    rates = suites[tenancy.suite]
-    enter_letting(rates, tenancy.mood, tenancy.account, edit books)
-    note_expiry(edit calendar, month + rates.term, tenancy, proof_only(suites))
+    rates = suites[lease.suite]
+    enter_letting(rates, lease.mood, lease.account, edit books)
+    note_expiry(edit calendar, month + rates.term, lease, proof_only(suites))
   }
 }
 
@@ -184,23 +184,23 @@ inline fn enter_letting(rates: Rates, mood: Mood, account: Account, edit books: 
 }
 
 inline fn note_expiry(
-  edit calendar: [List<Tenancy>],
+  edit calendar: [List<LaneLease>],
   month: Int,
-  tenancy: Tenancy,
+  lease: LaneLease,
   suites: ProofOnly<List<Rates>>,
 ) {
   claim every from in 0..month {
     every p: Probe {
       if p.month < calendar.size {
-        tenancy_gain(suites, calendar, from, p)
-          == tenancy_gain(suites, old calendar, from, p) + expiry_gain(suites, tenancy, month, p)
+        lease_gain(suites, calendar, from, p)
+          == lease_gain(suites, old calendar, from, p) + expiry_gain(suites, lease, month, p)
       }
     }
   } by {
-    one_more_tenancy(suites, old calendar, calendar, from, month, tenancy, p)
+    one_more_lease(suites, old calendar, calendar, from, month, lease, p)
   }
 
-  if month < calendar.size { calendar[month].push(tenancy) }
+  if month < calendar.size { calendar[month].push(lease) }
 }
 
 fn Run.reach_dates(edit self, model: Model) {
@@ -496,17 +496,17 @@ inline fn LaneRents.at(self, lane: Lane) -> Int {
   model.rent_in_mood(@normal, @moods[lane])
 }
 
-fn Run.expire_tenancies(edit self, suites: [Rates]) {
+fn Run.expire_lane_leases(edit self, suites: [Rates]) {
   proved require @vacancies.listings.size == suites.size
   claim every p: Probe {
     if @deals(p) {
-      @entered(suites, p) + tenancy_gain(suites, @tenancies, @month + 1, p)
-        == (old self).entered(suites, p) + tenancy_gain(suites, old @tenancies, @month, p)
+      @entered(suites, p) + lease_gain(suites, @lane_leases, @month + 1, p)
+        == (old self).entered(suites, p) + lease_gain(suites, old @lane_leases, @month, p)
     }
   }
 
-  var due = replace(edit @tenancies[@month], [])
-  proof this_months_tenancies_come_first(suites, old @tenancies, @tenancies, @month)
+  var due = replace(edit @lane_leases[@month], [])
+  proof this_months_leases_come_first(suites, old @lane_leases, @lane_leases, @month)
   moods = @moods[@month % @moods.size]
   @renewing.grow_to(due.size, 0)
   @leaving.grow_to(due.size, 0)
@@ -514,18 +514,18 @@ fn Run.expire_tenancies(edit self, suites: [Rates]) {
     sort_out(suites, due, @keys, moods, edit @renewing[..due.size], edit @leaving[..due.size])
   (renewing, leaving) = (@renewing[..renewals], @leaving[..due.size - renewals])
   proof each_renews_or_leaves(suites, due, renewing, leaving, @keys, moods, @month)
-  renew(suites, due, renewing, moods, @month, edit @books, edit @tenancies)
+  renew(suites, due, renewing, moods, @month, edit @books, edit @lane_leases)
   give_up(suites, due, leaving, edit @books, edit @vacancies)
 
   // A short list's memory is kept for the next block, which clears it as it starts. Keeping long
   // ones would take far too much.
-  if due.size <= 1024 { @tenancies[@month] = due }
+  if due.size <= 1024 { @lane_leases[@month] = due }
 }
 
 // Lists who renews and who leaves, with no branch on a roll, and returns how many renew.
 simd fn sort_out(
   suites: [Rates],
-  due: [Tenancy],
+  due: [LaneLease],
   keys: Keys,
   moods: Moods,
   edit renewing: [u32],
@@ -536,15 +536,15 @@ simd fn sort_out(
   claim leaving[..due.size - result] == positions(false, suites, due, keys, moods)
 
   var renewals: Size = 0
-  for i, tenancy in due {
+  for i, lease in due {
     invariant renewals <= i
       and renewing[..renewals] == positions(true, suites, due[..i], keys, moods)
 
-    (rates, lane) = (suites[tenancy.suite], tenancy.account % lanes)
+    (rates, lane) = (suites[lease.suite], lease.account % lanes)
     renewing[renewals] = u32(i)
     leaving[i - renewals] = u32(i)
     stays = dice.roll(keys[lane], rates.key) < rates.renewal.winning_sides(moods[lane])
-    prove stays == renews(suites, tenancy, keys, moods)
+    prove stays == renews(suites, lease, keys, moods)
     renewals += Int(stays)
   }
 
@@ -553,19 +553,19 @@ simd fn sort_out(
 
 simd fn renew(
   suites: [Rates],
-  due: [Tenancy],
+  due: [LaneLease],
   renewing: [u32],
   moods: Moods,
   month: Size,
   edit books: Books,
-  edit calendar: [List<Tenancy>],
+  edit calendar: [List<LaneLease>],
 ) {
   proved require books.month == month, books.months == calendar.size
   claim every p: Probe {
     if books.has(p) and moods[p.lane] == p.luck.mood(month) {
-      books.shows(p) + tenancy_gain(suites, calendar, month + 1, p)
+      books.shows(p) + lease_gain(suites, calendar, month + 1, p)
         == (old books).shows(p)
-          + tenancy_gain(suites, old calendar, month + 1, p)
+          + lease_gain(suites, old calendar, month + 1, p)
           + outcomes_gain(true, suites, due, renewing, month, p)
     }
   }
@@ -573,24 +573,24 @@ simd fn renew(
   for done, i in renewing {
     invariant every p: Probe {
       if books.has(p) and moods[p.lane] == p.luck.mood(month) {
-        books.shows(p) + tenancy_gain(suites, calendar, month + 1, p)
+        books.shows(p) + lease_gain(suites, calendar, month + 1, p)
           == (old books).shows(p)
-            + tenancy_gain(suites, old calendar, month + 1, p)
+            + lease_gain(suites, old calendar, month + 1, p)
             + outcomes_gain(true, suites, due, renewing[..done], month, p)
       }
     }
 
-    tenancy = due[i]
-    (rates, mood) = (suites[tenancy.suite], moods[tenancy.account % lanes])
-    rise = rates.going_rent(mood) - rates.going_rent(tenancy.mood)
-    books.pay_and_add_cash(tenancy.account, rates.renewal_refit, rise)
-    note_expiry(edit calendar, month + rates.term, Tenancy { ..tenancy, mood }, proof_only(suites))
+    lease = due[i]
+    (rates, mood) = (suites[lease.suite], moods[lease.account % lanes])
+    rise = rates.going_rent(mood) - rates.going_rent(lease.mood)
+    books.pay_and_add_cash(lease.account, rates.renewal_refit, rise)
+    note_expiry(edit calendar, month + rates.term, LaneLease { ..lease, mood }, proof_only(suites))
   }
 }
 
 simd fn give_up(
   suites: [Rates],
-  due: [Tenancy],
+  due: [LaneLease],
   leaving: [u32],
   edit books: Books,
   edit vacancies: Vacancies,
@@ -616,7 +616,7 @@ simd fn give_up(
       }
     }
 
-    Tenancy { mood, suite, account } = due[i]
+    LaneLease { mood, suite, account } = due[i]
     rates = suites[suite]
     books.add_cash(account, -rates.going_rent(mood) - rates.empty_cost)
     books.add_vacant(account, rates.area)
@@ -636,7 +636,7 @@ inline fn vacate_account(edit vacancies: Vacancies, suite: u16, account: Account
   proved require suite < vacancies.listings.size
   claim every spot: Spot {
     Int(vacancies.is_vacant(spot))
-      == Int((old vacancies).is_vacant(spot)) + Int(spot.is_let_by(Tenancy { suite, account }))
+      == Int((old vacancies).is_vacant(spot)) + Int(spot.is_let_by(LaneLease { suite, account }))
   }
 
   lane = Int(account % lanes)

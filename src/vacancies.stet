@@ -21,7 +21,7 @@ const group_words = group_size * words
 pub data Listing { key: u32, letting: Chance }
 
 // A lease in one lane, and the mood in which it was signed.
-pub data Tenancy { mood: Mood = 0, suite: u16 = 0, account: Account = 0 }
+pub data LaneLease { mood: Mood = 0, suite: u16 = 0, account: Account = 0 }
 
 type Group {
   vacant: [[u64; group_size]; words] = [[0; group_size]; words],  // under either plan
@@ -49,9 +49,9 @@ pub type Vacancies {
 // One suite in one lane, under one plan.
 pub spec data Spot { suite: Size, plan: Plan, lane: Lane }
 
-pub spec fn Spot.is_let_by(self, tenancy: Tenancy) -> Bool {
-  tenancy.suite == @suite
-    and (tenancy.account == @plan * lanes + @lane or tenancy.account == books.both * lanes + @lane)
+pub spec fn Spot.is_let_by(self, lease: LaneLease) -> Bool {
+  lease.suite == @suite
+    and (lease.account == @plan * lanes + @lane or lease.account == books.both * lanes + @lane)
 }
 
 pub spec fn Vacancies.is_vacant(self, spot: Spot) -> Bool {
@@ -156,7 +156,7 @@ pub fn Vacancies.set_market(edit self, moods: Moods) {
   }
 }
 
-// Rolls for each empty suite of a group, puts the new tenancies at the front of `found`, and
+// Rolls for each empty suite of a group, puts the new lane leases at the front of `found`, and
 // returns how many there are. A suite that was empty under both plans gets just one, in the book of
 // both.
 pub inline fn Vacancies.fill(
@@ -164,7 +164,7 @@ pub inline fn Vacancies.fill(
   number: Size,
   keys: Keys,
   moods: Moods,
-  edit found: List<Tenancy>,
+  edit found: List<LaneLease>,
 ) -> Size {
   proved require @is_in_market(moods)
   claim @is_in_market(moods)
@@ -180,12 +180,12 @@ pub inline fn Vacancies.fill(
   @groups[number].fill(u8(number), suites, keys, moods, @limits, edit found)
 }
 
-pub spec fn Spot.count_in(self, tenancies: [Tenancy]) -> Int {
-  tenancies.count(it => @is_let_by(it))
+pub spec fn Spot.count_in(self, lane_leases: [LaneLease]) -> Int {
+  lane_leases.count(it => @is_let_by(it))
 }
 
-pub spec fn have_moods(tenancies: [Tenancy], moods: Moods) -> Bool {
-  every tenancy in tenancies { tenancy.mood == moods[tenancy.account % lanes] }
+pub spec fn have_moods(lane_leases: [LaneLease], moods: Moods) -> Bool {
+  every lease in lane_leases { lease.mood == moods[lease.account % lanes] }
 }
 
 inline fn Group.fill(
@@ -195,7 +195,7 @@ inline fn Group.fill(
   keys: Keys,
   moods: Moods,
   limits: [[u32; 64]],
-  edit found: List<Tenancy>,
+  edit found: List<LaneLease>,
 ) -> Size {
   claim result <= found.size and have_moods(found[..result], moods)
   claim every spot: Spot {
@@ -207,7 +207,7 @@ inline fn Group.fill(
 
   queued = @roll(suites, keys, limits)
   count = count_lanes(@let_lanes[..queued])
-  found.grow_to(count, Tenancy {})
+  found.grow_to(count, LaneLease {})
   @list_queued(u16(queued), number, moods, edit found[..count])
   count
 }
@@ -359,7 +359,13 @@ inline fn nonzero(row_of_words: [u64; group_size], count: Int) -> u64 {
 
 // Takes one lane from the word at the front, and sends any others to the back. That saves a loop
 // over each word's bits, whose end the processor couldn't predict.
-simd fn Group.list_queued(edit self, queued: u16, group: u8, moods: Moods, edit found: [Tenancy]) {
+simd fn Group.list_queued(
+  edit self,
+  queued: u16,
+  group: u8,
+  moods: Moods,
+  edit found: [LaneLease],
+) {
   spec whole = (old self).queue(queued)
   proved require queued <= group_words,
     found.size == lanes_in(whole),
@@ -391,14 +397,14 @@ simd fn Group.list_queued(edit self, queued: u16, group: u8, moods: Moods, edit 
     spec queue = pushed(queue[1..], Entry { bits: others, at })
 
     spec listed = found[..front]
-    found[front] = @tenancy(group, at, bit, moods)
+    found[front] = @lane_lease(group, at, bit, moods)
     prove found[..front + 1] == listed + [found[front]]
   }
 
   proof has_a_lane_for_each_word(queue)
 }
 
-inline fn Group.tenancy(self, group: u8, at: u8, bit: Int, moods: Moods) -> Tenancy {
+inline fn Group.lane_lease(self, group: u8, at: u8, bit: Int, moods: Moods) -> LaneLease {
   require 0 <= bit < 64
   claim result.mood == moods[result.account % lanes]
   claim every spot: Spot {
@@ -410,7 +416,7 @@ inline fn Group.tenancy(self, group: u8, at: u8, bit: Int, moods: Moods) -> Tena
     suggested_bit: Int((@vacant_under[books.suggested][at] >> bit) & 1),
   )
   lane = 64 * Int(at % words) + bit
-  Tenancy {
+  LaneLease {
     mood: moods[lane],
     suite: u16(Int(group) * group_size + Int(at) / words),
     account: Account(book * lanes + lane),

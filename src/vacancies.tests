@@ -1,14 +1,14 @@
 import ./market { Mood }
 
-fn fill_all(edit vacancies: Vacancies, keys: Keys, moods: Moods) -> List<Tenancy> {
-  var tenancies = List<Tenancy>(), found = List<Tenancy>()
+fn fill_all(edit vacancies: Vacancies, keys: Keys, moods: Moods) -> List<LaneLease> {
+  var lane_leases = List<LaneLease>(), found = List<LaneLease>()
   vacancies.set_market(moods)
   for group in 0..vacancies.group_count() {
     count = vacancies.fill(group, keys, moods, edit found)
-    tenancies.extend(found[..count])
+    lane_leases.extend(found[..count])
   }
 
-  tenancies
+  lane_leases
 }
 
 test "each empty suite is let once, when its roll first wins, in the books that it's empty in" {
@@ -35,9 +35,9 @@ test "each empty suite is let once, when its roll first wins, in the books that 
       moods[lane] = Mood((lane % 3 - 1) * market.boom)
     }
 
-    for tenancy in fill_all(edit vacancies, keys, moods) {
-      expect tenancy.mood == moods[tenancy.account % lanes]
-      signed.push((tenancy.suite, tenancy.account))
+    for lease in fill_all(edit vacancies, keys, moods) {
+      expect lease.mood == moods[lease.account % lanes]
+      signed.push((lease.suite, lease.account))
     }
 
     winners = waiting.filter(((suite, account)) => {
@@ -59,7 +59,7 @@ test "a whole group can be let at once" {
   }
 
   var signings = [0; group_size]
-  for tenancy in fill_all(edit vacancies, [0; lanes], [0; lanes]) { signings[tenancy.suite] += 1 }
+  for lease in fill_all(edit vacancies, [0; lanes], [0; lanes]) { signings[lease.suite] += 1 }
 
   expect signings == [lanes; group_size]
 }

@@ -1,8 +1,8 @@
 // Why the fast run follows the rules.
 //
-// Each suite is waiting somewhere: as a vacancy, a sitting tenant, in a cohort or as a tenancy. The
-// *gain* of each of those is the sum of its suites' prospects. Every step takes as much from the
-// gains as it enters in the books, and no gain is left for a month that's over.
+// Each suite is waiting somewhere: as a vacancy, a sitting tenant, in a cohort or as a lane lease.
+// The *gain* of each of those is the sum of its suites' prospects. Every step takes as much from
+// the gains as it enters in the books, and no gain is left for a month that's over.
 part of fast
 
 spec fn Run.fits(self, model: Model) -> Bool {
@@ -35,7 +35,7 @@ spec fn Run.foreseen(self, suites: [Rates], month: Int, p: Probe) -> Int {
     + vacant_gain(suites, @vacancies, month, p)
     + sitting_gain(suites, @sitting, month, p)
     + cohort_gain(suites, @cohorts, month, p)
-    + tenancy_gain(suites, @tenancies, month, p)
+    + lease_gain(suites, @lane_leases, month, p)
 }
 
 // These are parts of that, once this month's new tenants have been found.
@@ -117,22 +117,22 @@ spec fn letting_gain(suites: [Rates], suite: Int, mood: Mood, month: Int, p: Pro
     + at_expiry(site, month + site.term, rules.rent_in(site.market_rent, mood), p)
 }
 
-spec fn signing_gain(suites: [Rates], new: [Tenancy], month: Int, p: Probe) -> Int {
+spec fn signing_gain(suites: [Rates], new: [LaneLease], month: Int, p: Probe) -> Int {
   new.sum(it => only_if(p.reads(it.account), letting_gain(suites, it.suite, it.mood, month, p)))
 }
 
-spec fn times_let(new: [Tenancy], suite: Int, p: Probe) -> Int {
+spec fn times_let(new: [LaneLease], suite: Int, p: Probe) -> Int {
   new.count(it => it.suite == suite and p.reads(it.account))
 }
 
-spec fn gain_if_let(suites: [Rates], new: [Tenancy], suite: Int, month: Int, p: Probe) -> Int {
+spec fn gain_if_let(suites: [Rates], new: [LaneLease], suite: Int, month: Int, p: Probe) -> Int {
   only_if(times_let(new, suite, p) > 0, letting_gain(suites, suite, p.luck.mood(month), month, p))
 }
 
-proof fn signings_by_suite(suites: [Rates], new: [Tenancy], month: Int, p: Probe) {
+proof fn signings_by_suite(suites: [Rates], new: [LaneLease], month: Int, p: Probe) {
   require every i in 0..suites.size { times_let(new, i, p) <= 1 }
-  require every tenancy in new {
-    if p.reads(tenancy.account) { tenancy.mood == p.luck.mood(month) }
+  require every lease in new {
+    if p.reads(lease.account) { lease.mood == p.luck.mood(month) }
   }
 
   claim signing_gain(suites, new, month, p)
@@ -161,7 +161,7 @@ spec fn was_filled(
   before: Vacancies,
   after: Vacancies,
   group: Int,
-  new: [Tenancy],
+  new: [LaneLease],
   keys: Keys,
   moods: Moods,
 ) -> Bool {
@@ -177,7 +177,7 @@ proof fn group_is_rolled(
   before: Vacancies,
   after: Vacancies,
   group: Int,
-  new: [Tenancy],
+  new: [LaneLease],
   keys: Keys,
   moods: Moods,
   month: Int,
@@ -207,7 +207,7 @@ spec fn suite_is_rolled(
   before: Vacancies,
   after: Vacancies,
   group: Int,
-  new: [Tenancy],
+  new: [LaneLease],
   i: Int,
   month: Int,
   p: Probe,
@@ -223,7 +223,7 @@ proof fn rolls_one_suite(
   before: Vacancies,
   after: Vacancies,
   group: Int,
-  new: [Tenancy],
+  new: [LaneLease],
   keys: Keys,
   moods: Moods,
   i: Int,
@@ -428,68 +428,67 @@ proof fn this_months_cohorts_come_first(suites: [Rates], calendar: [List<Cohort>
   }
 }
 
-// Tenancies
+// Lane leases
 
-spec fn expiry_gain(suites: [Rates], tenancy: Tenancy, month: Int, p: Probe) -> Int {
-  if not (tenancy.suite < suites.size and p.reads(tenancy.account)) { return 0 }
-  site = suites[tenancy.suite].site(p.plan)
-  at_expiry(site, month, rules.rent_in(site.market_rent, tenancy.mood), p)
+spec fn expiry_gain(suites: [Rates], lease: LaneLease, month: Int, p: Probe) -> Int {
+  if not (lease.suite < suites.size and p.reads(lease.account)) { return 0 }
+  site = suites[lease.suite].site(p.plan)
+  at_expiry(site, month, rules.rent_in(site.market_rent, lease.mood), p)
 }
 
-spec fn tenancies_due_gain(suites: [Rates], due: [Tenancy], month: Int, p: Probe) -> Int {
-  due.sum(tenancy => expiry_gain(suites, tenancy, month, p))
+spec fn leases_due_gain(suites: [Rates], due: [LaneLease], month: Int, p: Probe) -> Int {
+  due.sum(lease => expiry_gain(suites, lease, month, p))
 }
 
-spec fn tenancy_gain(suites: [Rates], calendar: [List<Tenancy>], from: Int, p: Probe) -> Int {
+spec fn lease_gain(suites: [Rates], calendar: [List<LaneLease>], from: Int, p: Probe) -> Int {
   opaque
 
   decreases max(calendar.size - from, 0)
 
   if not (0 <= from < calendar.size) or from > p.month { return 0 }
-  tenancies_due_gain(suites, calendar[from], from, p) + tenancy_gain(suites, calendar, from + 1, p)
+  leases_due_gain(suites, calendar[from], from, p) + lease_gain(suites, calendar, from + 1, p)
 }
 
-proof fn one_more_tenancy(
+proof fn one_more_lease(
   suites: [Rates],
-  before: [List<Tenancy>],
-  after: [List<Tenancy>],
+  before: [List<LaneLease>],
+  after: [List<LaneLease>],
   from: Int,
   month: Int,
-  tenancy: Tenancy,
+  lease: LaneLease,
   p: Probe,
 ) {
   require from >= 0, after.size == before.size, p.month < before.size
   require every i, due in before {
-    after[i] == if i == month { due + [tenancy] } else { due }
+    after[i] == if i == month { due + [lease] } else { due }
   }
 
   decreases max(before.size - from, 0)
-  claim tenancy_gain(suites, after, from, p)
-    == tenancy_gain(suites, before, from, p)
-      + only_if(from <= month, expiry_gain(suites, tenancy, month, p))
+  claim lease_gain(suites, after, from, p)
+    == lease_gain(suites, before, from, p)
+      + only_if(from <= month, expiry_gain(suites, lease, month, p))
 
   if from < before.size {
-    one_more_tenancy(suites, before, after, from + 1, month, tenancy, p)
+    one_more_lease(suites, before, after, from + 1, month, lease, p)
   }
 }
 
-proof fn this_months_tenancies_come_first(
+proof fn this_months_leases_come_first(
   suites: [Rates],
-  before: [List<Tenancy>],
-  after: [List<Tenancy>],
+  before: [List<LaneLease>],
+  after: [List<LaneLease>],
   month: Int,
 ) {
   require 0 <= month < before.size,
     after.size == before.size,
     every i, due in before { i == month or after[i] == due }
   claim every p: Probe {
-    tenancy_gain(suites, before, month, p)
-      == tenancies_due_gain(suites, before[month], month, p)
-        + tenancy_gain(suites, before, month + 1, p)
+    lease_gain(suites, before, month, p)
+      == leases_due_gain(suites, before[month], month, p) + lease_gain(suites, before, month + 1, p)
   }
 
   claim every p: Probe {
-    tenancy_gain(suites, after, month + 1, p) == tenancy_gain(suites, before, month + 1, p)
+    lease_gain(suites, after, month + 1, p) == lease_gain(suites, before, month + 1, p)
   }
 }
 
@@ -497,19 +496,25 @@ spec fn is_win(chance: Chance, suite_key: u32, keys: Keys, moods: Moods, lane: I
   0 <= lane < lanes and rules.roll(keys[lane], suite_key) < rules.odds_in(chance.odds, moods[lane])
 }
 
-spec fn renews(suites: [Rates], tenancy: Tenancy, keys: Keys, moods: Moods) -> Bool {
-  tenancy.suite < suites.size
+spec fn renews(suites: [Rates], lease: LaneLease, keys: Keys, moods: Moods) -> Bool {
+  lease.suite < suites.size
     and is_win(
-      suites[tenancy.suite].renewal,
-      suites[tenancy.suite].key,
+      suites[lease.suite].renewal,
+      suites[lease.suite].key,
       keys,
       moods,
-      tenancy.account % lanes,
+      lease.account % lanes,
     )
 }
 
 // Where the tenants are who stay, or else those who don't.
-spec fn positions(stays: Bool, suites: [Rates], due: [Tenancy], keys: Keys, moods: Moods) -> [Int] {
+spec fn positions(
+  stays: Bool,
+  suites: [Rates],
+  due: [LaneLease],
+  keys: Keys,
+  moods: Moods,
+) -> [Int] {
   last = due.last() else return []
   earlier = positions(stays, suites, due[..due.size - 1], keys, moods)
   if renews(suites, last, keys, moods) == stays { earlier + [due.size - 1] } else { earlier }
@@ -518,7 +523,7 @@ spec fn positions(stays: Bool, suites: [Rates], due: [Tenancy], keys: Keys, mood
 spec fn outcome_gain(
   stays: Bool,
   suites: [Rates],
-  due: [Tenancy],
+  due: [LaneLease],
   i: Int,
   month: Int,
   p: Probe,
@@ -537,7 +542,7 @@ spec fn outcome_gain(
 spec fn outcomes_gain(
   stays: Bool,
   suites: [Rates],
-  due: [Tenancy],
+  due: [LaneLease],
   chosen: [Int],
   month: Int,
   p: Probe,
@@ -547,7 +552,7 @@ spec fn outcomes_gain(
 
 proof fn each_renews_or_leaves(
   suites: [Rates],
-  due: [Tenancy],
+  due: [LaneLease],
   renewing: [Int],
   leaving: [Int],
   keys: Keys,
@@ -558,7 +563,7 @@ proof fn each_renews_or_leaves(
     leaving == positions(false, suites, due, keys, moods)
   claim every p: Probe {
     if p.is_dealt(keys, moods, month) {
-      tenancies_due_gain(suites, due, month, p)
+      leases_due_gain(suites, due, month, p)
         == outcomes_gain(true, suites, due, renewing, month, p)
           + outcomes_gain(false, suites, due, leaving, month, p)
     }
@@ -569,7 +574,7 @@ proof fn each_renews_or_leaves(
 
 proof fn the_first_renew_or_leave(
   suites: [Rates],
-  due: [Tenancy],
+  due: [LaneLease],
   count: Int,
   keys: Keys,
   moods: Moods,
@@ -577,7 +582,7 @@ proof fn the_first_renew_or_leave(
   p: Probe,
 ) {
   require 0 <= count <= due.size, p.is_dealt(keys, moods, month)
-  claim tenancies_due_gain(suites, due[..count], month, p)
+  claim leases_due_gain(suites, due[..count], month, p)
     == outcomes_gain(
       true,
       suites,
@@ -609,16 +614,16 @@ spec fn LaneRents.rent(self, lane: Lane) -> Int { rules.rent_in(@normal, @moods[
 proof fn empty_calendars_gain_nothing(
   suites: [Rates],
   cohorts: [List<Cohort>],
-  tenancies: [List<Tenancy>],
+  lane_leases: [List<LaneLease>],
   from: Int,
   p: Probe,
 ) {
-  require (every due in cohorts { due.is_empty() }), every due in tenancies { due.is_empty() }
+  require (every due in cohorts { due.is_empty() }), every due in lane_leases { due.is_empty() }
   decreases max(p.month + 1 - from, 0)
-  claim cohort_gain(suites, cohorts, from, p) == 0 and tenancy_gain(suites, tenancies, from, p) == 0
+  claim cohort_gain(suites, cohorts, from, p) == 0 and lease_gain(suites, lane_leases, from, p) == 0
 
   if from <= p.month {
-    empty_calendars_gain_nothing(suites, cohorts, tenancies, from + 1, p)
+    empty_calendars_gain_nothing(suites, cohorts, lane_leases, from + 1, p)
   }
 }
 
@@ -664,7 +669,7 @@ proof fn past_months_are_ruled(run: Run, model: Model, p: Probe) {
   prove sitting_gain(suites, run.sitting, month, p) == 0
   prove vacant_gain(suites, run.vacancies, month, p) == 0
   prove cohort_gain(suites, run.cohorts, month, p) == 0
-    and tenancy_gain(suites, run.tenancies, month, p) == 0
+    and lease_gain(suites, run.lane_leases, month, p) == 0
   prove short_lets.booked(model.short_lets, month, p)
     == model.short_lets.sum(suite => suite.rates.ruled(p))
 }

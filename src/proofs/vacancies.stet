@@ -35,7 +35,7 @@ spec fn Group.is_vacant(self, spot: Spot) -> Bool {
   @is_offered(spot) and @is_under(spot.plan, spot)
 }
 
-// Whether the spot would get a tenancy, if its lane were in the queue of group `number`.
+// Whether the spot would get a lane lease, if its lane were in the queue of group `number`.
 spec fn Group.lists(self, spot: Spot, number: Int) -> Bool {
   spot.suite / group_size == number
     and (@is_under(spot.plan, spot)
