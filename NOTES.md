@@ -55,6 +55,8 @@
 
 ### Suggested extensions
 - A suggestion may shorten or drop a planned extension.
+- With `--whole-years`, extensions are still chosen by the month, and a renewal's years count from
+  the extended expiry.
 - Extensions are ruled out if, on the planned terms, they have more rent at risk in the worst twelve
   months than the plan has, counting next leases too. Of the rest, the best has the least at risk in
   the worst twelve months of today's leases, then the lowest cost, then the fewest months, and then
@@ -75,6 +77,10 @@
 ### The report and the ledger
 - The report's opening lines end with one for each ignored break, in row order and then date order,
   and give a repeated one once.
+- The tenants that `--whole-years` leaves on odd months are named after the renewal terms, in row
+  order. "Whole years would raise the risk" means that each of that tenant's would, with the others
+  on their suggested terms. The search may have missed a way to make room by moving several.
+- The worst year and the peak vacancy get a warning if either the typical or the bad one is worse.
 - The report rounds a reserve up to a whole unit, and other amounts to the nearest.
 - A ledger has the extensions' cost under `refits`, and lists them in row order before the first
   month's other events.

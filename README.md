@@ -1,12 +1,21 @@
 # Office Vacancy Outlook
 
-An office building can look healthy until three big tenants leave in the same year. This command
-reads a rent roll and simulates thousands of futures, month by month. It reports each year's range
-of income, the cash reserve that's needed, and renewal terms that keep leases from ending together.
-Given a budget, it also says which of today's tenants to pay to stay longer.
+An office building can look healthy until three big tenants leave in the same year. This command is
+for the building's manager. It reads a rent roll, which lists the suites and their leases, and
+simulates thousands of futures, month by month. It reports each year's range of income, the cash
+reserve that's needed, and renewal terms that keep leases from ending together.
+
+Each future has one rental market, which all the suites share. When it's weak, tenants are likelier
+to leave, suites stay empty longer, and new leases have lower rents and more free months.
+
+## Running it
+Build the program, and run it on an example building of twelve suites:
 
     stet build -o tmp/outlook
     tmp/outlook examples/harbor-house.csv --start 2027-01 --costs 260000
+
+`--start` is the first month to simulate. `--costs` is what the building pays each month whoever is
+in it, such as staff and loans. If it's 0 or left out, the report's third line says so.
 
 Here are some lines of that report:
 
@@ -24,72 +33,28 @@ Here are some lines of that report:
                                      Planned   Suggested
     Reserve for 95% of futures     5,910,019   5,067,078
 
-To see that future's months as CSV, with who left and when:
+Three big leases expire in 2029, so the building has a 52% chance of losing money in 2030. A
+future's reserve is the deepest fall in its running cash, from any earlier high. Renewing for the
+suggested numbers of months would lower the reserve to 5,067,078. The planned and suggested terms
+are simulated with the same luck, and the report ends with a warning if its last table shows a
+larger reserve, a lower income in the worst year or a higher peak vacancy. Total income gets no
+warning.
+
+A ledger shows one future's months as CSV, with who left and when:
 
     tmp/outlook examples/harbor-house.csv --start 2027-01 --costs 260000 --ledger 5317
 
-`--costs` is what the building pays each month whoever is in it, such as staff and loans. If it's 0
-or left out, the report's third line says so. `--help` lists the other options. The exit code is 1
-for a bad rent roll, 2 for a bad option or a file that can't be read, 3 if output was lost, and 4 if
-`--check` finds a difference.
+The income table, the reserve that you're told to keep and a ledger all follow your own plan. To
+adopt the suggested terms, copy them into the roll's `planned_term` column.
 
-## Renewing for whole years
-Rounding the suggested terms by hand can bring leases back together. `--whole-years` searches among
-12 months, 24, 36 and so on instead, even where you had planned something in between:
-
-    tmp/outlook examples/harbor-house.csv --start 2027-01 --costs 260000 --whole-years
-
-    Suite  Tenant               Expires   Range  Planned  Suggested  Then ends
-    200    Marlow & Finch LLP   2029-06  48-120       60        120  2039-06
-    300    Northwind Insurance  2029-09   36-96       60         84  2036-09
-    400    Tern Software        2029-12   36-84       60         48  2033-12
-
-Of equally good terms, it takes the nearest to your planned one, and then the shorter. So where
-nothing else decides it, 66 becomes 60, and 67 becomes 72. With `--budget`, extensions are still
-chosen by the month, and the years count from the extended expiry. The income table, the cash
-reserve section and a ledger still follow your plan.
-
-A term that isn't whole years stays as you planned it, shown as `same`, in two cases:
-- The tenant's range has no whole year. Without `min_term` and `max_term`, that range is just the
-  planned term.
-- The search found no way to give them one without putting more rent at risk in the worst twelve
-  months than the planned terms do, with the same extensions. So a budget may leave a tenant on odd
-  months who would get whole years without it.
-
-The report names each such tenant after the renewal terms, in row order:
-
-    Suite 2 keeps its 42-month term, since whole years would raise the risk in the worst twelve months.
-    Suite 4 keeps its 55-month term, since its range has no whole year.
-
-The first means that each of that tenant's whole years would do so, with the others on their
-suggested terms. The search may have missed a way to make room by moving several.
-
-## Extending today's leases
-No renewal term can move the three big expiries of 2029, but an extension can. In this roll, each
-tenant would add up to 36 months, each for a twelfth of their monthly rent:
-
-    tmp/outlook examples/harbor-house-extensions.csv --start 2027-01 --costs 260000 --budget 200000
-
-    They cost 191,148 in all. Today's leases then have 43,425 at risk in their worst twelve months, against 108,845.
-
-    Suite  Tenant               Expires  Most  Planned  Suggested  Then ends     Cost
-    200    Marlow & Finch LLP   2029-06    36        0       same  2029-06          0
-    300    Northwind Insurance  2029-09    36        0         21  2031-06    132,993
-    400    Tern Software        2029-12    36        0          6  2030-06     30,750
-
-An extended lease ends that many months later in every future, at the same rent. Its breaks and free
-months don't move. You pay the whole cost in the first month, even if the tenant later breaks.
-
-`--budget` is the most that all extensions may cost, and it's a bad option if your planned ones cost
-more. Without it, those stand. To adopt a suggestion, copy it into `planned_extension`, and the
-terms into `planned_term`. The least rent at risk comes before the lowest cost, so the last of a
-budget may buy very little. Try a smaller one too.
+`--help` lists the other options. The exit code is 1 for a bad rent roll, 2 for a bad option or a
+file that can't be read, 3 if output was lost, and 4 if `--check` finds a difference.
 
 ## The rent roll
-It's a CSV file with a row for each suite, and its columns in any order. Write amounts like 1250.50,
-months like 2029-06, and odds as whole percentages. Any one currency and unit of area will do.
-Columns with no name are ignored if all their cells are blank, and refused otherwise. Each row needs
-as many cells as the header.
+The roll is a CSV file with a row for each suite, and its columns in any order. Write amounts like
+1250.50, months like 2029-06, and odds as whole percentages. Any one currency and unit of area will
+do. Columns with no name are ignored if all their cells are blank, and refused otherwise. Each row
+needs as many cells as the header.
 
 | Column | Meaning | If it's blank or left out |
 |-|-|-|
@@ -118,6 +83,7 @@ as many cells as the header.
 
 A break before the start is ignored. The report names each one at its top, in case it's mistyped.
 
+### Limits on sizes and amounts
 A roll can have 10,000 suites, amounts of up to a billion, and terms and extensions of up to 1,200
 months. A lease has to end within 1,000 years, even with its longest extension. Together, the
 planned extensions can cost a billion.
@@ -131,7 +97,7 @@ its row too long. But if that row is also a cell short, and the 000 lands in a c
 such as `notes` or `planned_extension`, the row is valid and the amount is read as 45. That takes
 editing by hand, since a spreadsheet quotes such a cell.
 
-## A tenant with several suites
+### A tenant with several suites
 Rows with the same `tenant`, letter for letter, and the same `expires` share their luck, wherever
 they stand in the roll and whatever their extensions. Each has the luck of the first of them. So if
 they also have the same extension, breaks and odds, the tenant keeps them all or gives them all up,
@@ -150,55 +116,52 @@ The rule has these limits:
 - Rent at risk and the suggestions take each row by itself, so such rows may be offered different
   extensions or terms. The Suggested figures then count on the tenant deciding for each separately.
 
-## How it works
-Each future has one rental market, which all the suites share. When it's weak, tenants are likelier
-to leave, suites stay empty longer, and new leases have lower rents and more free months. NOTES.md
-has the details, and src/plain.stet is the whole model of the leases, written to be read.
+## Renewing for whole years
+Rounding the suggested terms by hand can bring leases back together. `--whole-years` searches among
+12 months, 24, 36 and so on instead, even where you had planned something in between:
 
-`--seed` chooses the random numbers. A rare pair of seeds gives the same futures, or mostly the
-same, in another order, so a second run would only seem to confirm the first. That's about 1 pair in
-400,000 at the default number of futures, and 1 in 4,000 at a million.
+    tmp/outlook examples/harbor-house.csv --start 2027-01 --costs 260000 --whole-years
 
-src/fast.stet follows 256 futures month by month, one in each vector lane, on every core. It runs
-the planned and the suggested terms together, and only works on a suite when it's empty or its lease
-changes. Suites with leases of a few months are instead worked out every month, in
-src/short_lets.stet.
+A term that isn't whole years stays as you planned it in two cases, and the report then says which:
+- The tenant's range has no whole year. Without `min_term` and `max_term`, that range is just the
+  planned term.
+- The search found no way to give them one without putting more rent at risk in the worst twelve
+  months than the planned terms do, with the same extensions. So a budget may leave a tenant on odd
+  months who would get whole years without it.
 
-The percentiles are exact, though src/sieve.stet keeps only the amounts near where it expects each
-one. If one ends up elsewhere, as it should in fewer than 1 run in 1,000, the futures are run again.
+## Extending today's leases
+No renewal term can move the three big expiries of 2029, but you can pay a tenant to stay longer.
+With `--budget`, the report suggests whom to pay, and then suggests terms for the extended leases:
 
-These are whole reports, on four cores with AVX-512. With AVX2, the second takes 0.5 s and the
-third 1 s.
+    tmp/outlook examples/harbor-house-extensions.csv --start 2027-01 --costs 260000 --budget 200000
 
-| Building | Futures | Years | Time | Memory |
-|-|-|-|-|-|
-| examples/harbor-house.csv, 12 suites | 10,000 | 15 | 0.01 s | 5 MB |
-| the same | 1,000,000 | 30 | 0.32 s | 9 MB |
-| examples/tower.csv, 300 suites | 500,000 | 15 | 0.69 s | 10 MB |
-| the same, with terms of one month | 50,000 | 15 | 0.9 s | 17 MB |
-| 10,000 suites | 20,000 | 50 | 7 s | 210 MB |
+    Suite  Tenant               Expires  Most  Planned  Suggested  Then ends     Cost
+    200    Marlow & Finch LLP   2029-06    36        0       same  2029-06          0
+    300    Northwind Insurance  2029-09    36        0         21  2031-06    132,993
+    400    Tern Software        2029-12    36        0          6  2030-06     30,750
 
-The terms come from a search in src/terms.stet, which lowers the rent that's at risk in the same
-twelve months. It may miss the very best plan. The planned and suggested terms are then simulated
-with the same luck. The report ends with a warning for each way in which its last table shows the
-suggested ones to be riskier: a larger reserve, a lower income in the worst year, or a higher peak
-vacancy, whether typical or bad. Total income gets no warning.
+An extended lease ends that many months later in every future, at the same rent. Its breaks and free
+months don't move. You pay the whole cost in the first month, even if the tenant later breaks.
 
-With a budget, src/extensions.stet first chooses the extensions, in the order of preference that
-NOTES.md gives, and the terms are then suggested for those. It tries every combination if there are
-at most 10,000. Otherwise it may miss the very best, but does as well as your plan, and as any
-change to one tenant. That takes a second or so for 300 suites, and has taken up to 25 s for 10,000
-that would each add 1,200 months. Extensions that differ from yours take a second run of the
-futures.
+`--budget` is the most that all extensions may cost, and it's a bad option if your planned ones cost
+more. Without it, those stand. To adopt a suggestion, copy it into `planned_extension`, and the
+terms into `planned_term`. The least rent at risk comes before the lowest cost, so the last of a
+budget may buy very little. Try a smaller one too.
+
+## How far to trust the answers
+- The reserve is right for the futures that were simulated. Other futures, or a longer outlook, may
+  need more.
+- The search for terms may miss the very best plan.
+- The search for extensions tries every combination if there are at most 10,000. Otherwise it may
+  miss the very best, but does as well as your plan, and as any change to one tenant.
+- `--seed` chooses the random numbers. A rare pair of seeds gives mostly the same futures in another
+  order, so a second run would only seem to confirm the first. That's about 1 pair in 400,000 at the
+  default number of futures, and 1 in 4,000 at a million.
 
 ## What's proved
 The report comes from the fast run, which follows many futures at once. A ledger comes from the
-plain run, which follows one.
-
-These rules hold for every building, seed and future, in any run that finishes. They're proved of
-the code that works out the figures and suggestions. Handing it your roll and options, and printing
-its answers in the right places, is only tested. It isn't proved that a run can't crash, as it would
-if a sum overflowed.
+plain run, which follows one. These rules are proved of the code that works out the figures and
+suggestions, for every building, seed and future, in any run that finishes.
 
 - **The fast run matches the plain run.** Every month's cash is the same to the cent, and so is its
   vacant area, on the planned terms and the suggested ones. The two runs share the random numbers
@@ -217,65 +180,84 @@ if a sum overflowed.
 - **Each future's reserve is just enough.** An account that starts with it, and pays out anything
   above that, isn't overdrawn at the end of any month in the outlook. With a cent less, it is. The
   future's yearly and total income, worst year and peak vacancy also agree with its months.
-- **The percentiles are exact for the simulated futures.** So the reserve for 95% of futures is the
-  least that gets 95% of those through. Other futures, or a longer outlook, may need more. That each
-  future is run and counted just once is only tested.
+- **The percentiles are exact for the futures that are counted.** So the reserve for 95% of futures
+  is the least that gets 95% of those through.
 - **The suggested extensions** cost no more than the budget, go no further than each tenant would
-  accept, and change nothing else in the building. That they're any good is only tested.
+  accept, and change nothing else in the building.
 - **The suggested terms** are within each tenant's range, and never put more rent at risk in the
   worst twelve months than the planned ones do, with the same extensions. That means any twelve
   months in a row, often those in which today's leases expire. Any year in the report's table, even
-  its worst, may rise to that level. How much each suite has at risk, and when, is only tested.
-- **With `--whole-years`, every term that changes becomes a whole number of years.** A planned term
-  such as 66 may stay as it is. That it's changed where it can be is only tested.
-- **The report names every break that it ignored and, with `--whole-years`, every tenant left on odd
-  months.** Reading a `breaks` cell loses no date: each is still to come, or is set aside as past.
-  Passing those on to the report is only tested, as are the lines' order and the reason that's given
-  for odd months.
-- **A ledger shows each month's market and events.** The market is from -100 to 100, rounded
-  toward 0. Each event names its suite and says what happened, and an extension gives the lease's
-  new last month. That the plain run records the right events is only tested.
-
-The fast run's claims are on `run_block` in src/fast.stet. To read their proof, start with
-src/prospects.stet. Its lemmas are in src/proofs/. Both runs are proved to follow src/rules.stet, so
-a change to the model has to be made there, in src/plain.stet and in the fast run.
+  its worst, may rise to that level.
+- **With `--whole-years`, every term that changes becomes a whole number of years.**
+- **The report names each break that it's given as ignored and, with `--whole-years`, every tenant
+  left on odd months.** Reading a `breaks` cell loses no date: each is still to come, or is set
+  aside as past.
+- **A ledger shows each month's market and the events that were recorded.** The market is from -100
+  to 100, rounded toward 0. Each event names its suite and says what happened, and an extension
+  gives the lease's new last month.
 
 ## What's checked on every run
-These are tests in the code, which panic if they fail. The proofs rely on all but the last two.
+The program stops with a panic if one of its own checks fails. The proofs rely on these checks:
 - Nobody leaves a suite that's already empty.
 - Nothing is entered further ahead than the books have pages for.
 - A reused run has the same suites, letting odds and length as the building that it's given.
 - A sieve's band only narrows, and only takes in one that's at least as wide.
+
+It also checks the suggestions:
 - The terms in the report are within the tenants' ranges.
 - On the planned terms, the suggested extensions have no more rent at risk in their worst twelve
   months than your plan has, counting next leases too.
 
 ## What's only tested
-- How src/outlook.stet puts the cores' batches together, and which percentile goes where.
-- Each year's chance of a loss and average vacancy, and the future that's named for `--ledger`.
-- Which events the plain run records, a ledger's rent-free area, and how its cash divides into rent,
-  refits and costs.
-- That an amount with a thousands separator is refused, in each column and option.
-- That the report says when `--costs` is 0, and has no line about a break or odd months that it
-  shouldn't.
-- That the warnings are just those that the printed table calls for.
-- Reading the roll, the fairness of the random numbers, the wording and rounding of the report and
-  the ledger, and that one core gives the same report as several.
-- That the search finds better terms at all. Without `--whole-years`, they overlap no more than the
-  planned ones, and are the best that there are for a dozen small buildings. With it, moving a
-  planned term to whole years can bring leases closer together.
-- That `--whole-years` reaches the search, and changes nothing above the report's renewal terms. No
-  change to one tenant's whole years is better in drawn buildings, and they're the best that there
-  are for a hundred small ones.
-- That the extensions are the very best among few combinations, and otherwise as good as the plan
-  and as any change to one tenant. Drawn buildings are compared with a slow search for that.
-- That a lease has the same outlook on several rows as on one.
-- That copying the suggested extensions and terms into the plan gives the Suggested figures.
-- That adding extensions, `--budget` and `--whole-years` changed no report or ledger that doesn't
-  use them.
+Everything else is only tested, including the following.
 
-`--check` tests the first two of those for your own building and processor. It runs every future the
-plain way, and compares each simulated figure behind the report with those runs. It also runs the
-blocks again as the report does, and compares every month's cash, vacant area and occupied area, and
-every future's reserve, incomes and peak vacancy. The tests make that comparison on drawn buildings
-of up to 150 suites and 50 years, in all 256 lanes, and at the roll's limits.
+- **The program doesn't crash,** as it would if a sum overflowed. Tests run it at the roll's limits.
+- **The roll and the options are read rightly,** and reach the proved code. That includes refusing a
+  thousands separator in each column and option, and passing the ignored breaks on to the report.
+- **The random numbers are fair,** and a lease has the same outlook on several rows as on one.
+- **Each future is run and counted just once,** and one core gives the same report as several.
+- **The report's other figures are right.** They are each year's chance of a loss and average
+  vacancy, the future that's named for `--ledger`, and how much each suite has at risk, and when.
+- **Each figure is printed in the right place,** with the right words and rounding.
+- **The warnings and notices are right.** The warnings are just those that the printed table calls
+  for, and the report says when `--costs` is 0. Its lines about breaks and odd months are in order,
+  give the right reason, and appear only where they should.
+- **A ledger's details are right.** They are which events the plain run records, the rent-free area,
+  and how the cash divides into rent, refits and costs.
+- **The terms in months are good ones.** They overlap no more than the planned ones, and are the
+  best that there are for a dozen small buildings.
+- **The terms in whole years are good ones.** A term in odd months is changed where it can be, no
+  change to one tenant's is better, and they're the best that there are for a hundred small
+  buildings. The option changes nothing above the report's renewal terms.
+- **The extensions are good ones.** Random buildings are compared with a slow search for that.
+- **Copying the suggested extensions and terms into the plan gives the Suggested figures.**
+
+`--check` tests the fast run for your own building and processor. It runs every future the plain way
+too, and compares every month's cash, vacant area and occupied area, and each simulated figure
+behind the report. The tests make that comparison on random buildings of up to 150 suites and 50
+years, and at the roll's limits.
+
+## Working on the code
+NOTES.md has the rules that must always hold, and the finer points of the others. To check a change,
+run `stet prove --thorough` and `stet test --thorough --scripts`.
+
+- src/plain.stet is the whole model of the leases, and the place to start. Both runs are proved to
+  follow src/rules.stet, so a change to the model has to be made in all three.
+- src/fast.stet follows 256 futures at once, one in each vector lane. Its claims are on `run_block`,
+  and src/prospects.stet explains their proof.
+- src/outlook.stet shares the futures among the cores, and src/sieve.stet finds their percentiles.
+- src/terms.stet and src/extensions.stet make the suggestions, and src/report.stet words the report.
+- src/main.tests and src/command/ test the whole command, and test/ runs the built program.
+
+These times are for whole reports, on four cores with AVX-512. AVX2 takes about half as long again.
+
+| Building | Futures | Years | Time | Memory |
+|-|-|-|-|-|
+| examples/harbor-house.csv, 12 suites | 10,000 | 15 | 0.01 s | 5 MB |
+| the same | 1,000,000 | 30 | 0.32 s | 9 MB |
+| examples/tower.csv, 300 suites | 500,000 | 15 | 0.69 s | 10 MB |
+| the same, with terms of one month | 50,000 | 15 | 0.9 s | 17 MB |
+| 10,000 suites | 20,000 | 50 | 7 s | 210 MB |
+
+Choosing extensions adds a second or so for 300 suites, and has taken up to 25 s for 10,000 that
+would each add 1,200 months. Extensions that differ from yours take a second run of the futures.
