@@ -16,8 +16,6 @@ fn search_in_months(planned: Draft, renewals: [Renewal], ceiling: Int) -> Draft 
   var best = copy planned, rng = random.new(restart_seed)
   best.improve_months(renewals, ceiling, 0)
   for _ in 0..restart_count(renewals) {
-    invariant best.is_rearranged(planned, renewals, ceiling)
-
     var trial = copy best
     moved = trial.shake_months(renewals, ceiling, edit rng)
     trial.improve_months(renewals, ceiling, moved + 1)

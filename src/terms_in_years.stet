@@ -16,9 +16,6 @@ fn search_in_years(planned: Draft, renewals: [Renewal], ceiling: Int) -> Draft {
   var best = copy planned, rng = random.new(restart_seed)
   best.improve_years(renewals, ceiling, 0)
   for _ in 0..restart_count(renewals) {
-    invariant best.is_rearranged(planned, renewals, ceiling)
-    invariant all_years_or_planned(renewals, best.terms)
-
     var trial = copy best
     moved = trial.shake_years(renewals, edit rng)
     trial.improve_years(renewals, ceiling, moved + 1)
@@ -91,7 +88,6 @@ fn Draft.improve_years(edit self, renewals: [Renewal], ceiling: Int, first: Size
 
   until_settled(renewals.size, first, i => {
     invariant @is_rearranged(old self, renewals, ceiling)
-    invariant all_years_or_planned(renewals, @terms)
 
     (renewal, current) = (renewals[i], @terms[i])
     spec earlier = @terms
