@@ -86,7 +86,8 @@ A break before the start is ignored. The report names each one at its top, in ca
 ### Limits on sizes and amounts
 A roll can have 10,000 suites, amounts of up to a billion, and terms and extensions of up to 1,200
 months. A lease has to end within 1,000 years, even with its longest extension. Together, the
-planned extensions can cost a billion.
+planned extensions can cost a billion. On four cores, 20,000 futures of 10,000 suites over 50 years
+take about 7 seconds and 210 MB, and a budget has added up to 25 seconds at that size.
 
 Write every amount, here and in `--costs` and `--budget`, without a thousands separator and with at
 most two decimals. One that ends in a point and exactly three digits is refused, even 1250.500,
@@ -134,11 +135,6 @@ No renewal term can move the three big expiries of 2029, but you can pay a tenan
 With `--budget`, the report suggests whom to pay, and then suggests terms for the extended leases:
 
     tmp/outlook examples/harbor-house-extensions.csv --start 2027-01 --costs 260000 --budget 200000
-
-    Suite  Tenant               Expires  Most  Planned  Suggested  Then ends     Cost
-    200    Marlow & Finch LLP   2029-06    36        0       same  2029-06          0
-    300    Northwind Insurance  2029-09    36        0         21  2031-06    132,993
-    400    Tern Software        2029-12    36        0          6  2030-06     30,750
 
 An extended lease ends that many months later in every future, at the same rent. Its breaks and free
 months don't move. You pay the whole cost in the first month, even if the tenant later breaks.
@@ -197,15 +193,11 @@ suggestions, for every building, seed and future, in any run that finishes.
   gives the lease's new last month.
 
 ## What's checked on every run
-The program stops with a panic if one of its own checks fails. The proofs rely on these checks:
-- Nobody leaves a suite that's already empty.
-- Nothing is entered further ahead than the books have pages for.
-- A reused run has the same suites, letting odds and length as the building that it's given.
-- A sieve's band only narrows, and only takes in one that's at least as wide.
-
-It also checks the suggestions:
-- The terms in the report are within the tenants' ranges.
-- On the planned terms, the suggested extensions have no more rent at risk in their worst twelve
+The program checks some rules as it runs, and stops with a panic if one is broken.
+- The proofs rely on its checks that nobody leaves an empty suite, that the fast run's reused memory
+  fits the building and its dates, and that the range of amounts kept for a percentile only narrows.
+- The terms in the report have to be within the tenants' ranges.
+- On the planned terms, the suggested extensions can have no more rent at risk in their worst twelve
   months than your plan has, counting next leases too.
 
 ## What's only tested
@@ -242,22 +234,9 @@ NOTES.md has the rules that must always hold, and the finer points of the others
 run `stet prove --thorough` and `stet test --thorough --scripts`.
 
 - src/plain.stet is the whole model of the leases, and the place to start. Both runs are proved to
-  follow src/rules.stet, so a change to the model has to be made in all three.
+  follow src/rules.stet, so a change to the model has to be made there and in each run.
 - src/fast.stet follows 256 futures at once, one in each vector lane. Its claims are on `run_block`,
   and src/prospects.stet explains their proof.
 - src/outlook.stet shares the futures among the cores, and src/sieve.stet finds their percentiles.
 - src/terms.stet and src/extensions.stet make the suggestions, and src/report.stet words the report.
 - src/main.tests and src/command/ test the whole command, and test/ runs the built program.
-
-These times are for whole reports, on four cores with AVX-512. AVX2 takes about half as long again.
-
-| Building | Futures | Years | Time | Memory |
-|-|-|-|-|-|
-| examples/harbor-house.csv, 12 suites | 10,000 | 15 | 0.01 s | 5 MB |
-| the same | 1,000,000 | 30 | 0.32 s | 9 MB |
-| examples/tower.csv, 300 suites | 500,000 | 15 | 0.69 s | 10 MB |
-| the same, with terms of one month | 50,000 | 15 | 0.9 s | 17 MB |
-| 10,000 suites | 20,000 | 50 | 7 s | 210 MB |
-
-Choosing extensions adds a second or so for 300 suites, and has taken up to 25 s for 10,000 that
-would each add 1,200 months. Extensions that differ from yours take a second run of the futures.
