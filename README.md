@@ -87,7 +87,7 @@ A break before the start is ignored. The report names each one at its top, in ca
 A roll can have 10,000 suites, amounts of up to a billion, and terms and extensions of up to 1,200
 months. A lease has to end within 1,000 years, even with its longest extension. Together, the
 planned extensions can cost a billion. On four cores, 20,000 futures of 10,000 suites over 50 years
-take about 7 seconds and 210 MB, and a budget has added up to 25 seconds at that size.
+take from 7 seconds to a minute or so, and a budget has added up to 25 seconds at that size.
 
 Write every amount, here and in `--costs` and `--budget`, without a thousands separator and with at
 most two decimals. One that ends in a point and exactly three digits is refused, even 1250.500,
