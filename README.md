@@ -136,7 +136,7 @@ With `--budget`, the report suggests whom to pay, and then suggests terms for th
 
     tmp/outlook examples/harbor-house-extensions.csv --start 2027-01 --costs 260000 --budget 200000
 
-An extended lease ends that many months later in every future, at the same rent. Its breaks and free
+An extension adds its months to the lease in every future, at the same rent. Breaks and free
 months don't move. You pay the whole cost in the first month, even if the tenant later breaks.
 
 `--budget` is the most that all extensions may cost, and it's a bad option if your planned ones cost
@@ -185,7 +185,7 @@ suggestions, for every building, seed and future, in any run that finishes.
   months in a row, often those in which today's leases expire. Any year in the report's table, even
   its worst, may rise to that level.
 - **With `--whole-years`, every term that changes becomes a whole number of years.**
-- **The report names each break that it's given as ignored and, with `--whole-years`, every tenant
+- **The report names every past break that reaches it and, with `--whole-years`, every tenant
   left on odd months.** Reading a `breaks` cell loses no date: each is still to come, or is set
   aside as past.
 - **A ledger shows each month's market and the events that were recorded.** The market is from -100
